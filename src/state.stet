@@ -1,0 +1,47 @@
+// The stored data, and the rules that every change follows. The table is private, so other modules
+// reach a season only through access.stet.
+part access
+
+import server/saved_state { Tx }
+import server/store
+import ./season { DayMinutes, Grower, Season, SeasonName }
+
+const max_seasons_each = 50
+
+data SeasonIndexes { member: store.Index<Text> }
+
+SeasonIndexes is store.Indexes<Text, Season> {
+  fn add_keys(edit self, _id: Text, season: Season) {
+    for grower in season.growers { @member.add(grower.member) }
+  }
+}
+
+// A whole game is one row, so each move sees and saves all of it at once.
+pub type State { seasons: store.Table<Text, Season, store.InMemory, SeasonIndexes> = store.Table() }
+
+pub State is store.Tables
+
+pub const database = saved_state.Database<State>.new()
+
+pub State is saved_state.Stored {
+  keeps_members = true
+
+  // This runs after every change, whichever route or job made it. If a rule is broken, nothing is
+  // saved.
+  fn rules(before: State, after: State, edit tx: Tx) {
+    State { seasons } = after
+
+    by_a_grower = seasons.all_changes(before.seasons, (_, was, now) => {
+      [was, now].any(row => row is some(season) and season.has_member(tx.user_id))
+    })
+
+    tx.guard_rule("only its growers can change a season", by_a_grower)
+
+    within_quota = seasons.count_by(it => it.member, tx.user_id) <= max_seasons_each
+    tx.guard_rule(
+      "a member is in at most 50 seasons",
+      within_quota,
+      message: "You are in too many seasons. Leave one first.",
+    )
+  }
+}
