@@ -1,19 +1,48 @@
 // The ways to reach a season. Each acts for one member, and only on the seasons that they play in.
+// Any other season gets 404, as if it didn't exist.
 part of state
+
+// A season, and the seat that the caller has in it.
+pub data Seated { season: Season, seat: Seat }
+
+pub fn State.seated(self, member_id: Str, id: Str) -> Seated {
+  season = error.found(@seasons.get(id))
+  seat = error.found(season.seat_of(member_id))
+  Seated { season, seat }
+}
+
+pub fn State.season_ids(self, member_id: Str) -> List<Text> {
+  @seasons.all_with_key(it => it.member, member_id).keys()
+}
 
 // Adds a season whose first grower is the caller, and returns its id.
 pub fn State.host(edit self, edit tx: Tx, name: SeasonName, day_minutes: DayMinutes) -> Text {
   id = tx.new_id()
-  @seasons.insert(id, Season(name, day_minutes, caller_as_grower(tx)))
+  invitation = "{uuid.v4(Random.bytes(16))}"
+  @seasons.insert(id, Season(name, day_minutes, invitation, caller_as_member(tx)))
   id
 }
 
-fn caller_as_grower(tx: Tx) -> Grower {
-  account = tx.members.get(tx.user_id) else panic("a signed-in caller has an account")
-  Grower { member: tx.user_id, name: account.name }
+pub fn State.join(edit self, tx: Tx, id: Str, invitation: Str) {
+  var season = error.found(@seasons.get(id))
+  if not sha256.constant_time_eq(invitation, season.invitation) { fail error.not_found() }
+  season.join(caller_as_member(tx)) catch refusal { fail refusal.error() }
+  @seasons.put(id, season)
 }
 
-// Deletes a removed member's seasons. The library calls it as that member.
+fn caller_as_member(tx: Tx) -> Member {
+  account = tx.members.get(tx.user_id) else panic("a signed-in caller has an account")
+  Member { id: tx.user_id, name: account.name }
+}
+
+// The last grower to leave takes the season with them.
+pub fn State.leave(edit self, tx: Tx, id: Str) {
+  var seated = @seated(tx.user_id, id)
+  seated.season.leave(seated.seat)
+  if seated.season.host() is none { @seasons.remove(id) } else { @seasons.put(id, seated.season) }
+}
+
+// The library calls this as the member whose account has been deleted.
 pub fn State.remove_member(edit self, edit tx: Tx, _member_id: Str) {
-  for id in @seasons.all_with_key(it => it.member, tx.user_id).keys() { @seasons.remove(id) }
+  for id in @season_ids(tx.user_id) { @leave(tx, id) }
 }

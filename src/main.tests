@@ -2,17 +2,9 @@
 import server/access_test { Customer }
 import server/request_search
 import server/scenarios { TestClient, anonymous, as_user, day, kill, start, wait }
+import ./clients { gather, log_in, refusal, sign_up }
 
 fn with_server(scenario: fn()) { scenarios.run(main, scenario) }
-
-fn sign_up(name: Str) -> TestClient {
-  as_user(name).with_login(anonymous().post("/join", "name={name}&password={name}+password", :form))
-}
-
-fn log_in(name: Str) -> TestClient {
-  as_user(name)
-    .with_login(anonymous().post("/login", "name={name}&password={name}+password", :form))
-}
 
 test "a season is made once for each idempotency key, even across a crash" with scenarios {
   with_server(() => {
@@ -35,6 +27,46 @@ test "a season needs a name, and days of a minute to a week" with scenarios {
   })
 }
 
+test "only someone with the invitation can join a season, or see it" with scenarios {
+  with_server(() => {
+    (ann, bo) = (sign_up("ann"), sign_up("bo"))
+    season = gather(ann, [])
+    expect bo.get(season).status() == 404 and bo.get("{season}/invitation").status() == 404
+    expect bo.post("{season}/growers", `{"invitation":"a guess"}`).status() == 404
+    expect bo.get("/seasons").int_at("seasons.size") == 0
+
+    invitation = ann.get("{season}/invitation").body
+    expect bo.post("{season}/growers", invitation).int_at("your_seat") == 1
+    expect refusal(bo.post("{season}/growers", invitation)) == "409 already_joined"
+    expect bo.get("/seasons").text_at("seasons.0.growers.0.name") == "ann"
+  })
+}
+
+test "the next grower hosts when the host leaves, and the last one takes the season away"
+    with scenarios {
+  with_server(() => {
+    (ann, bo) = (sign_up("ann"), sign_up("bo"))
+    season = gather(ann, [bo])
+    invitation = ann.get("{season}/invitation").body
+    expect ann.delete("{season}/growers/me").status() == 204
+    expect ann.get(season).status() == 404
+    expect bo.get(season).int_at("host") == bo.get(season).int_at("your_seat")
+
+    expect bo.delete("{season}/growers/me").status() == 204
+    expect ann.post("{season}/growers", invitation).status() == 404
+  })
+}
+
+test "deleting an account takes its name out of its seasons" with scenarios {
+  with_server(() => {
+    (ann, bo) = (sign_up("ann"), sign_up("bolivar"))
+    season = gather(ann, [bo])
+    expect bo.delete("/me").status() == 204
+    wait(1m)
+    expect not ann.get(season).contains("bolivar")
+  })
+}
+
 test "an old session needs the password to delete the account" with scenarios {
   with_server(() => {
     ann = sign_up("ann")
@@ -47,13 +79,18 @@ test "an old session needs the password to delete the account" with scenarios {
 // Makes one group of players, who have to be kept apart from every other. The next two tests find
 // each route by themselves.
 fn set_up_customer(name: Str) -> Customer {
-  (host, spare) = (sign_up(name), log_in(name))
-  Customer { people: [host], leavers: [(spare, spare.new_request("POST", "/logout", ""))] }
+  (host, guest, spare) = (sign_up(name), sign_up("{name}-guest"), log_in(name))
+  _ = gather(host, [guest])
+  Customer { people: [host, guest], leavers: [(spare, spare.new_request("POST", "/logout", ""))] }
 }
 
 test "each route keeps one group's seasons from another" with scenarios {
   set_time_limit(5m)
-  access_test.run(with_server, set_up_customer)
+
+  // An invitation is meant to work for whoever has it.
+  access_test.run(with_server, set_up_customer, [
+    :shared_input("POST /seasons/:id/growers", "invitation"),
+  ])
 }
 
 // This sends thousands of generated requests, and fails if one breaks a rule in state.stet, causes

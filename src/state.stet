@@ -2,9 +2,12 @@
 // reach a season only through access.stet.
 part access
 
+import error
+import sha256
+import uuid
 import server/saved_state { Tx }
 import server/store
-import ./season { DayMinutes, Grower, Season, SeasonName }
+import ./season { DayMinutes, Member, Season, SeasonName, Seat }
 
 const max_seasons_each = 50
 
@@ -12,7 +15,7 @@ data SeasonIndexes { member: store.Index<Text> }
 
 SeasonIndexes is store.Indexes<Text, Season> {
   fn add_keys(edit self, _id: Text, season: Season) {
-    for grower in season.growers { @member.add(grower.member) }
+    for grower in season.growers { @member.add(grower.member.id) }
   }
 }
 
@@ -32,7 +35,7 @@ pub State is saved_state.Stored {
     State { seasons } = after
 
     by_a_grower = seasons.all_changes(before.seasons, (_, was, now) => {
-      [was, now].any(row => row is some(season) and season.has_member(tx.user_id))
+      [was, now].any(row => row is some(season) and season.seat_of(tx.user_id) is not none)
     })
 
     tx.guard_rule("only its growers can change a season", by_a_grower)

@@ -21,10 +21,16 @@ fn start() -> exec.Child {
 fn main() {
   url = settings.url("URL") else panic("URL isn't set")
   var api = web.Client { site: web.site(url) }
-  server = start()
+  var server = start()
   login = Login { name: "ann", password: "a long password" }
   token = api.post_json<Joined>("/join", json.encode(login)).token
   api.auth = web.bearer_from_secret(copy token, url)
-  _ = api.post_json<Hosted>("/seasons", `{"name":"Huila"}`)
+  hosted = api.post_json<Hosted>("/seasons", `{"name":"Huila"}`)
+
+  // The season is really on the disk.
+  _ = exec.stop(server, :kill, 0s)
+  server = start()
+  if api.get_json<Hosted>("/seasons/{hosted.id}") != hosted { panic("the season is lost") }
+
   if exec.stop(server, :term, 10s) is not :exited(0) { panic("the server didn't stop cleanly") }
 }

@@ -1,0 +1,26 @@
+// What the tests that call the server share.
+import server/scenarios { Reply, TestClient, anonymous, as_user }
+
+pub fn sign_up(name: Str) -> TestClient {
+  as_user(name).with_login(anonymous().post("/join", "name={name}&password={name}+password", :form))
+}
+
+pub fn log_in(name: Str) -> TestClient {
+  as_user(name)
+    .with_login(anonymous().post("/login", "name={name}&password={name}+password", :form))
+}
+
+// Has `host` make a season of hour-long days, which the guests join. Returns its path.
+pub fn gather(host: TestClient, guests: [TestClient]) -> Text {
+  id = host.post("/seasons", "\{\"name\":\"{host.name}'s\",\"day_minutes\":60}").text_at("id")
+  season = "/seasons/{id}"
+  invitation = host.get("{season}/invitation").body
+  for guest in guests {
+    expect guest.post("{season}/growers", invitation).status() == 201
+  }
+
+  season
+}
+
+// The status and the code of a refusal, as in "409 season_full".
+pub fn refusal(reply: Reply) -> Text { "{reply.status()} {reply.text_at("error")}" }
