@@ -35,14 +35,31 @@ fn caller_as_member(tx: Tx) -> Member {
   Member { id: tx.user_id, name: account.name }
 }
 
+// Makes a move for the caller, and returns the season as the move leaves it.
+pub fn State.play(edit self, tx: Tx, id: Str, move: fn(edit Season, Seat) fails Refusal) -> Seated {
+  var seated = @seated(tx.user_id, id)
+  seated.season.keep_time(tx.now)  // The job that does this may be running late.
+  move(edit seated.season, seated.seat) catch refusal { fail refusal.error() }
+  @seasons.put(id, seated.season)
+  seated
+}
+
 // The last grower to leave takes the season with them.
 pub fn State.leave(edit self, tx: Tx, id: Str) {
-  var seated = @seated(tx.user_id, id)
-  seated.season.leave(seated.seat)
-  if seated.season.host() is none { @seasons.remove(id) } else { @seasons.put(id, seated.season) }
+  left = @play(tx, id, (season, seat) => season.leave(seat, tx.now))
+  if left.season.host() is none { @seasons.remove(id) }
 }
 
 // The library calls this as the member whose account has been deleted.
 pub fn State.remove_member(edit self, edit tx: Tx, _member_id: Str) {
   for id in @season_ids(tx.user_id) { @leave(tx, id) }
+}
+
+// Ends each day whose time runs out, for as long as the server runs.
+pub fn run_clock() {
+  jobs.when_due(database, state => state.seasons.times(it => it.day_ends), keep_time)
+}
+
+fn keep_time(edit state: State, edit tx: Tx, id: Str) {
+  _ = state.seasons.update(id, season => season.keep_time(tx.now))
 }

@@ -24,3 +24,18 @@ pub fn gather(host: TestClient, guests: [TestClient]) -> Text {
 
 // The status and the code of a refusal, as in "409 season_full".
 pub fn refusal(reply: Reply) -> Text { "{reply.status()} {reply.text_at("error")}" }
+
+pub fn finish_day(season: Str, growers: [TestClient]) {
+  day = growers[0].get(season).int_at("day")
+  for grower in growers {
+    expect grower.post("{season}/days/{day}/finish", "").status() == 200
+  }
+}
+
+// Returns the path of a season on its first day of harvest, which the first grower manages.
+pub fn begin_harvest(growers: [TestClient]) -> Text {
+  season = gather(growers[0], growers[1..])
+  expect growers[0].post("{season}/start", "").status() == 200
+  finish_day(season, growers)
+  season
+}

@@ -16,6 +16,7 @@ import ./state { database }
 fn add_routes(edit router: http.Router<Text>) {
   accounts.add_routes(edit router)
   season_routes.add_routes(edit router)
+  router.background(() => state.run_clock())
   router.health("/healthz", () => true)
 }
 

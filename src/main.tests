@@ -1,8 +1,9 @@
 // These tests run the real server on a simulated network, disk and clock.
+import tasks
 import server/access_test { Customer }
 import server/request_search
 import server/scenarios { TestClient, anonymous, as_user, day, kill, start, wait }
-import ./clients { gather, log_in, refusal, sign_up }
+import ./clients { begin_harvest, finish_day, gather, log_in, refusal, sign_up }
 
 fn with_server(scenario: fn()) { scenarios.run(main, scenario) }
 
@@ -67,6 +68,51 @@ test "deleting an account takes its name out of its seasons" with scenarios {
   })
 }
 
+test "the growers elect a manager and choose a payment rule" with scenarios {
+  with_server(() => {
+    (ann, bo) = (sign_up("ann"), sign_up("bo"))
+    season = gather(ann, [bo])
+    expect refusal(bo.post("{season}/start", "")) == "403 not_host"
+    expect ann.post("{season}/start", "").text_at("stage") == "assembly"
+    expect ann.put("{season}/votes/manager", `{"seat":1}`).int_at("growers.0.manager_vote") == 1
+    expect bo.put("{season}/votes/payment-rule", `{"rule":"by_luck"}`).status() == 400
+    expect bo.put("{season}/votes/payment-rule", `{"rule":"by_quality"}`).status() == 200
+    finish_day(season, [ann, bo])
+
+    shown = ann.get(season)
+    expect shown.int_at("manager") == 1 and shown.text_at("payment_rule") == "by_quality"
+  })
+}
+
+test "days pass by the clock, and an outage costs only one of them" with scenarios {
+  with_server(() => {
+    (ann, bo) = (sign_up("ann"), sign_up("bo"))
+    season = begin_harvest([ann, bo])
+    wait(59m)
+    expect ann.get(season).int_at("day") == 1
+    wait(2m)
+    expect ann.get(season).int_at("day") == 2
+
+    kill()
+    wait(day)
+    start([])
+    wait(1m)
+    expect ann.get(season).int_at("day") == 3
+  })
+}
+
+test "when everyone finishes at once, and twice, just one day passes" with scenarios {
+  with_server(() => {
+    growers = [sign_up("ann"), sign_up("bo")]
+    season = begin_harvest(growers)
+    _ = simulate(
+      only: [],
+      () => tasks.map_index(4, i => growers[i % 2].post("{season}/days/1/finish", "")),
+    )
+    expect growers[0].get(season).int_at("day") == 2
+  })
+}
+
 test "an old session needs the password to delete the account" with scenarios {
   with_server(() => {
     ann = sign_up("ann")
@@ -80,7 +126,11 @@ test "an old session needs the password to delete the account" with scenarios {
 // each route by themselves.
 fn set_up_customer(name: Str) -> Customer {
   (host, guest, spare) = (sign_up(name), sign_up("{name}-guest"), log_in(name))
-  _ = gather(host, [guest])
+  season = gather(host, [guest])
+  _ = host.post("{season}/start", "")
+  _ = host.put("{season}/votes/manager", `{"seat":0}`)
+  _ = host.put("{season}/votes/payment-rule", `{"rule":"by_lot"}`)
+  finish_day(season, [host, guest])
   Customer { people: [host, guest], leavers: [(spare, spare.new_request("POST", "/logout", ""))] }
 }
 

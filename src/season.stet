@@ -1,27 +1,39 @@
-// One game: who plays in it, what they have voted for, and whose move it may be.
+// One game: who plays in it, what they have voted for, and when its days end.
 import server/store
+import ./harvest { Harvest }
 import ./refusal { Refusal }
+import ./settlement { PaymentRule }
+import ./units { Seat }
+import ./voting
 
-pub const max_growers = 12
+const min_growers = 2
+const max_growers = 12
 
 pub type SeasonName = Text where 1 <= it.char_count() <= 80
 
 // How long a day may last in real time, up to a week.
 pub type DayMinutes = Int where 1 <= it <= 10_080
 
-// A grower's position in the season's list of them.
-pub type Seat = Size
+pub type Stage = joining | assembly | harvest | settled
 
 // The account that plays a grower.
 pub data Member { id: Text, name: Text }
 
-pub data Grower { member: Member }
+pub data Grower {
+  member: Member?,  // It's none once they have left. Their seat stays, since the books refer to it.
+  manager_vote: Seat? = none,
+  rule_vote: PaymentRule? = none,
+  has_finished_day: Bool = false,
+}
 
 pub type Season {
   pub readonly name: SeasonName,
   pub readonly day_minutes: DayMinutes,
   pub readonly invitation: Text,  // The code that lets someone join.
   pub readonly growers: List<Grower>,
+  pub readonly day_ends: Moment? = none,  // It's set from the start until the settlement.
+  pub readonly manager: Seat? = none,
+  pub readonly harvest: Harvest? = none,
 }
 
 pub Season is store.Row
@@ -35,19 +47,124 @@ pub fn Season.new(
   Season { name, day_minutes, invitation, growers: [Grower { member: host }] }
 }
 
+pub fn Season.stage(self) -> Stage {
+  match @harvest {
+    none => if @day_ends is none { :joining } else { :assembly }
+    some(harvest) => if harvest.is_settled { :settled } else { :harvest }
+  }
+}
+
+pub fn Season.day(self) -> Int { @harvest?.day else 0 }
+
 pub fn Season.seat_of(self, member_id: Str) -> Seat? {
-  @growers.find_where(grower => grower.member.id == member_id)
+  @growers.find_where(grower => grower.member is some(member) and member.id == member_id)
+}
+
+// The seats of those who haven't left.
+fn Season.present(self) -> List<Seat> {
+  var seats = List<Seat>()
+  for seat, grower in @growers {
+    if grower.member is not none { seats.push(seat) }
+  }
+
+  seats
 }
 
 // The host is whoever has been in the season longest. There's none once everyone has left.
-pub fn Season.host(self) -> Seat? {
-  if @growers.is_empty() { none } else { 0 }
-}
+pub fn Season.host(self) -> Seat? { @present().first() }
 
 pub fn Season.join(edit self, take member: Member) {
   if @seat_of(member.id) is not none { fail Refusal.already_joined }
+  if @stage() is not :joining { fail Refusal.already_started }
   if @growers.size >= max_growers { fail Refusal.season_full }
   @growers.push(Grower { member })
 }
 
-pub fn Season.leave(edit self, seat: Seat) { _ = @growers.remove(seat) }
+pub fn Season.leave(edit self, seat: Seat, now: Moment) {
+  if @stage() is :joining {
+    _ = @growers.remove(seat)
+    return
+  }
+
+  @growers[seat] = Grower { member: none }
+  if @stage() is :settled { return }
+  if @manager == seat { @manager = @leading_candidate() }
+  @end_day_if_all_finished(now)
+}
+
+// Closes the season to newcomers, and opens the assembly.
+pub fn Season.start(edit self, by: Seat, now: Moment) {
+  if @host() != by { fail Refusal.not_host }
+  if @stage() is not :joining { fail Refusal.already_started }
+  if @growers.size < min_growers { fail Refusal.too_few_growers }
+  @start_clock(now)
+}
+
+fn Season.check_running(self) {
+  match @stage() {
+    :joining => fail Refusal.not_started
+    :assembly | :harvest => {}
+    :settled => fail Refusal.season_over
+  }
+}
+
+pub fn Season.vote_for_manager(edit self, voter: Seat, candidate: Seat) {
+  @check_running()
+  if not @present().has(candidate) { fail Refusal.no_such_grower }
+  @growers[voter].manager_vote = candidate
+}
+
+pub fn Season.vote_for_rule(edit self, voter: Seat, rule: PaymentRule) {
+  @check_running()
+  if @stage() is not :assembly { fail Refusal.rule_decided }
+  @growers[voter].rule_vote = rule
+}
+
+fn Season.manager_votes(self) -> List<Seat> { @growers.filter_map(grower => grower.manager_vote) }
+
+fn Season.leading_candidate(self) -> Seat? { voting.winner(@present(), @manager_votes()) }
+
+fn Season.leading_rule(self) -> PaymentRule {
+  votes = @growers.filter_map(grower => grower.rule_vote)
+  voting.winner(PaymentRule.all, votes) else panic("there are rules to choose from")
+}
+
+// The grower names the day, so that a late or repeated request can't finish the next one too.
+pub fn Season.finish_day(edit self, seat: Seat, day: Int, now: Moment) {
+  @check_running()
+  if day != @day() { fail Refusal.wrong_day }
+  @growers[seat].has_finished_day = true
+  @end_day_if_all_finished(now)
+}
+
+pub fn Season.is_day_overdue(self, now: Moment) -> Bool { @day_ends is some(ends) and ends <= now }
+
+// Ends the day if its time has run out.
+pub fn Season.keep_time(edit self, now: Moment) {
+  if @is_day_overdue(now) { @end_day(now) }
+}
+
+fn Season.end_day_if_all_finished(edit self, now: Moment) {
+  if @growers.all(grower => grower.has_finished_day or grower.member is none) { @end_day(now) }
+}
+
+fn Season.end_day(edit self, now: Moment) {
+  if edit @harvest is some(harvest) {
+    harvest.end_day()
+    @replace_outvoted_manager()
+  } else {
+    @manager = @leading_candidate()
+    @harvest = Harvest(@leading_rule())
+  }
+
+  for edit grower in @growers { grower.has_finished_day = false }
+  if @stage() is :settled { @day_ends = none } else { @start_clock(now) }
+}
+
+fn Season.replace_outvoted_manager(edit self) {
+  leader = @leading_candidate() else return
+  if voting.has_majority(leader, @manager_votes(), @present().size) { @manager = leader }
+}
+
+// A day runs from now, and not from the last one's end, so an outage can't use up the season.
+fn Season.start_clock(edit self, now: Moment) { @day_ends = now + 1m * @day_minutes }

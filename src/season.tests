@@ -12,3 +12,88 @@ test "a season takes twelve growers, each of them once" {
   for number in 2..=12 { season.join(member("grower {number}")) }
   expect season.join(member("late")) fails :season_full
 }
+
+const noon = Moment.epoch() + 12h
+
+fn in_assembly(names: [Str]) -> Season {
+  var season = season_of(names)
+  season.start(0, noon)
+  season
+}
+
+fn Season.pass_day(edit self) { @keep_time(@day_ends else panic("the season is running")) }
+
+test "the host starts a season that has two growers, and then nobody can join" {
+  var season = season_of(["ann"])
+  expect season.start(0, noon) fails :too_few_growers
+  expect season.finish_day(0, 0, noon) fails :not_started
+  season.join(member("bo"))
+  expect season.start(1, noon) fails :not_host
+  season.start(0, noon)
+  expect season.stage() == :assembly
+  expect season.start(0, noon) fails :already_started
+  expect season.join(member("cy")) fails :already_started
+}
+
+test "the assembly elects a manager, and fixes the payment rule" {
+  var season = in_assembly(["ann", "bo", "cy"])
+  expect season.vote_for_manager(0, 3) fails :no_such_grower
+  season.vote_for_manager(0, 0)
+  season.vote_for_manager(0, 2)
+  season.vote_for_rule(0, :by_quality)
+  for voter in [1, 2] { season.vote_for_rule(voter, :by_lot) }
+  season.pass_day()
+  expect season.manager == 2 and season.harvest?.rule == :by_lot
+  expect season.vote_for_rule(1, :by_quality) fails :rule_decided
+}
+
+test "with no votes, the host manages and coffee is paid for by weight" {
+  var season = in_assembly(["ann", "bo"])
+  season.pass_day()
+  expect season.manager == 0 and season.harvest?.rule == :by_weight
+}
+
+test "it takes more than half of the growers to replace the manager, overnight" {
+  var season = in_assembly(["ann", "bo", "cy", "di"])
+  season.pass_day()
+  for voter in [1, 2] { season.vote_for_manager(voter, 1) }
+  season.pass_day()
+  season.vote_for_manager(3, 1)
+  expect season.manager == 0
+  season.pass_day()
+  expect season.manager == 1
+}
+
+test "a day ends when everyone has finished it, or its time runs out" {
+  var season = in_assembly(["ann", "bo"])
+  for _ in 0..2 { season.finish_day(0, 0, noon) }
+  expect season.day() == 0
+  season.finish_day(1, 0, noon + 5m)
+  expect season.day() == 1
+  expect season.finish_day(1, 0, noon + 5m) fails :wrong_day
+
+  season.keep_time(noon + 65m - 1ms)
+  expect season.day() == 1
+  season.keep_time(noon + 65m)
+  expect season.day() == 2
+}
+
+test "someone who leaves gives up their office and their vote, and isn't waited for" {
+  var season = in_assembly(["ann", "bo", "cy"])
+  season.vote_for_manager(0, 0)
+  season.vote_for_manager(1, 2)
+  season.pass_day()
+  for seat in [1, 2] { season.finish_day(seat, 1, noon) }
+  season.leave(0, noon)
+  expect season.manager == 2 and season.day() == 2 and season.seat_of("cy") == 2
+  expect season.vote_for_manager(1, 0) fails :no_such_grower
+}
+
+test "the season is over after its 28th day" {
+  var season = in_assembly(["ann", "bo"])
+  for _ in 0..28 { season.pass_day() }
+  expect season.stage() == :harvest and season.day() == 28
+  season.pass_day()
+  expect season.stage() == :settled and season.day_ends is none
+  expect season.finish_day(0, 28, noon) fails :season_over
+}

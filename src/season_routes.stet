@@ -1,8 +1,10 @@
-// The routes for gathering a season's growers.
+// The routes for gathering a season's growers, voting and finishing days.
 import json { Json }
 import server/http { Created, Reply, Request, Response, SignedIn }
 import server/verbs { Verbs }
-import ./season { DayMinutes, SeasonName, Seat }
+import ./season { DayMinutes, Season, SeasonName, Stage }
+import ./settlement { PaymentRule }
+import ./units { Seat, last_day }
 import ./state { database, Seated }
 
 pub fn add_routes(edit router: http.Router<Text>) {
@@ -12,16 +14,35 @@ pub fn add_routes(edit router: http.Router<Text>) {
   router.read("GET /seasons/:id/invitation", show_invitation)
   router.write("POST /seasons/:id/growers", join)
   router.write("DELETE /seasons/:id/growers/me", leave)
+  router.write("POST /seasons/:id/start", start)
+  router.write("PUT /seasons/:id/votes/manager", vote_for_manager)
+  router.write("PUT /seasons/:id/votes/payment-rule", vote_for_rule)
+  router.write("POST /seasons/:id/days/:day/finish", finish_day)
 }
 
-data GrowerView { seat: Seat, name: Text }
+// Votes are by a show of hands, so every grower sees them.
+data GrowerView {
+  seat: Seat,
+  name: Text?,
+  manager_vote: Seat?,
+  rule_vote: PaymentRule?,
+  has_finished_day: Bool,
+}
+
+GrowerView is Json { writes_null = true }
 
 data SeasonView {
   id: Text,
   name: Text,
+  stage: Stage,
+  day: Int,
+  last_day: Int,
   day_minutes: Int,
+  day_ends: Moment?,
   your_seat: Seat,
   host: Seat?,
+  manager: Seat?,
+  payment_rule: PaymentRule?,
   growers: List<GrowerView>,
 }
 
@@ -30,14 +51,28 @@ SeasonView is Json { writes_null = true }
 fn season_view(id: Str, seated: Seated) -> SeasonView {
   season = seated.season
   var growers = List<GrowerView>()
-  for seat, grower in season.growers { growers.push(GrowerView { seat, name: grower.member.name }) }
+  for seat, grower in season.growers {
+    growers.push(GrowerView {
+      seat,
+      name: grower.member?.name,
+      manager_vote: grower.manager_vote,
+      rule_vote: grower.rule_vote,
+      has_finished_day: grower.has_finished_day,
+    })
+  }
 
   SeasonView {
     id,
     name: season.name,
+    stage: season.stage(),
+    day: season.day(),
+    last_day,
     day_minutes: season.day_minutes,
+    day_ends: season.day_ends,
     your_seat: seated.seat,
     host: season.host(),
+    manager: season.manager,
+    payment_rule: season.harvest?.rule,
     growers,
   }
 }
@@ -83,5 +118,42 @@ fn leave(caller: SignedIn<Text>, request: Request, id: Str) -> Response {
   database.write(request, caller, (state, tx) => {
     state.leave(tx, id)
     http.empty(204)
+  })
+}
+
+fn start(caller: SignedIn<Text>, request: Request, id: Str) -> Response {
+  database.write(request, caller, (state, tx) => {
+    seated = state.play(tx, id, (season, seat) => season.start(seat, tx.now))
+    http.json_of(200, season_view(id, seated))
+  })
+}
+
+data ManagerVote is Json { seat: Seat }
+
+fn vote_for_manager(
+  caller: SignedIn<Text>,
+  request: Request,
+  id: Str,
+  vote: ManagerVote,
+) -> Response {
+  database.write(request, caller, (state, tx) => {
+    seated = state.play(tx, id, (season, seat) => season.vote_for_manager(seat, vote.seat))
+    http.json_of(200, season_view(id, seated))
+  })
+}
+
+data RuleVote is Json { rule: PaymentRule }
+
+fn vote_for_rule(caller: SignedIn<Text>, request: Request, id: Str, vote: RuleVote) -> Response {
+  database.write(request, caller, (state, tx) => {
+    seated = state.play(tx, id, (season, seat) => season.vote_for_rule(seat, vote.rule))
+    http.json_of(200, season_view(id, seated))
+  })
+}
+
+fn finish_day(caller: SignedIn<Text>, request: Request, id: Str, day: Int) -> Response {
+  database.write(request, caller, (state, tx) => {
+    seated = state.play(tx, id, (season, seat) => season.finish_day(seat, day, tx.now))
+    http.json_of(200, season_view(id, seated))
   })
 }

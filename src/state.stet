@@ -5,17 +5,23 @@ part access
 import error
 import sha256
 import uuid
+import server/jobs
 import server/saved_state { Tx }
 import server/store
-import ./season { DayMinutes, Member, Season, SeasonName, Seat }
+import ./season { DayMinutes, Member, Season, SeasonName }
+import ./refusal { Refusal }
+import ./units { Seat }
 
 const max_seasons_each = 50
 
-data SeasonIndexes { member: store.Index<Text> }
+data SeasonIndexes { member: store.Index<Text>, day_ends: store.Due }
 
 SeasonIndexes is store.Indexes<Text, Season> {
   fn add_keys(edit self, _id: Text, season: Season) {
-    for grower in season.growers { @member.add(grower.member.id) }
+    @day_ends.add(season.day_ends)
+    for grower in season.growers {
+      if grower.member is some(member) { @member.add(member.id) }
+    }
   }
 }
 
@@ -36,9 +42,10 @@ pub State is saved_state.Stored {
 
     by_a_grower = seasons.all_changes(before.seasons, (_, was, now) => {
       [was, now].any(row => row is some(season) and season.seat_of(tx.user_id) is not none)
+        or (was is some(season) and season.is_day_overdue(tx.now))
     })
 
-    tx.guard_rule("only its growers can change a season", by_a_grower)
+    tx.guard_rule("only its growers can change a season, until its day runs out", by_a_grower)
 
     within_quota = seasons.count_by(it => it.member, tx.user_id) <= max_seasons_each
     tx.guard_rule(

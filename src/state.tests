@@ -22,6 +22,23 @@ test "only its growers can change a season" {
   expect not is_allowed("bo", state => add_season(edit state, "ann", 1))
 }
 
+test "anyone can end a day once its time has run out, and not before" {
+  var before = State {}
+  add_season(edit before, "ann", 0)
+  _ = before.seasons.update("0", season => {
+    season.join(Member { id: "bo", name: "bo" })
+    season.start(0, Moment.epoch())
+  })
+
+  var after = copy before
+  _ = after.seasons.update("0", season => season.keep_time(Moment.epoch() + 60m))
+
+  minutes = each(59, 60)
+  var tx = saved_state.fake_tx("", Moment.epoch() + 1m * minutes)
+  saved_state.run_rules(before, after, edit tx)
+  expect (tx.broken_rule is none) == (minutes == 60)
+}
+
 test "a member is in at most 50 seasons" {
   expect is_allowed("ann", state => for i in 1..50 { add_season(edit state, "ann", i) })
   expect not is_allowed("ann", state => for i in 1..51 { add_season(edit state, "ann", i) })

@@ -1,0 +1,9 @@
+// What the game counts in.
+
+pub const last_day = 28
+
+// A day of the harvest. The assembly meets on day 0, before it.
+pub type Day = Int where 1 <= it <= last_day
+
+// A grower's position in the season's list of them. It's fixed once the season has started.
+pub type Seat = Size
