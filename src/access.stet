@@ -5,6 +5,10 @@ part of state
 // A season, and the seat that the caller has in it.
 pub data Seated { season: Season, seat: Seat }
 
+pub fn Seated.harvest(self) -> read Harvest {
+  @season.harvest else fail Refusal.no_harvest_yet.error()
+}
+
 pub fn State.seated(self, member_id: Str, id: Str) -> Seated {
   season = error.found(@seasons.get(id))
   seat = error.found(season.seat_of(member_id))
@@ -19,7 +23,8 @@ pub fn State.season_ids(self, member_id: Str) -> List<Text> {
 pub fn State.host(edit self, edit tx: Tx, name: SeasonName, day_minutes: DayMinutes) -> Text {
   id = tx.new_id()
   invitation = "{uuid.v4(Random.bytes(16))}"
-  @seasons.insert(id, Season(name, day_minutes, invitation, caller_as_member(tx)))
+  seed = Random.bytes(8).load_le64(0)
+  @seasons.insert(id, Season(name, day_minutes, invitation, seed, caller_as_member(tx)))
   id
 }
 

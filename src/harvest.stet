@@ -1,18 +1,56 @@
 // The harvest itself. It knows growers only by their seats, and nothing of the real clock.
+import random
 import server/store
+import ./farm { Farm, Picking }
+import ./refusal { Refusal }
 import ./settlement { PaymentRule }
-import ./units { Day, last_day }
+import ./units { Day, Seat, last_day }
+import ./yard { Yard }
 
 pub type Harvest {
   pub readonly rule: PaymentRule,
   pub readonly day: Day = 1,
   pub readonly is_settled: Bool = false,
+  pub readonly farms: List<Farm>,  // by seat
+  pub readonly yard: Yard,
 }
 
 pub Harvest is store.Row
 
-pub fn Harvest.new(rule: PaymentRule) -> Harvest { Harvest { rule } }
+// Everything that's left to chance is drawn here, from the seed.
+pub fn Harvest.new(rule: PaymentRule, growers: Size, seed: u64) -> Harvest {
+  var rng = random.new(seed)
+  Harvest { rule, farms: List.filled_by(growers, _ => Farm(edit rng)), yard: Yard() }
+}
+
+// What a grower can do on their own farm.
+pub type FarmMove = schedule(Day, Picking?)
+
+pub fn Harvest.work(edit self, grower: Seat, move: FarmMove) {
+  match move {
+    :schedule(day, picking) => @schedule(grower, day, picking)
+  }
+}
+
+// Sets the picking for today or a later day, or calls it off.
+fn Harvest.schedule(edit self, grower: Seat, day: Day, picking: Picking?) {
+  if day < @day { fail Refusal.day_passed }
+  if day == last_day { fail Refusal.too_late_to_pick }
+
+  edit schedule = @farms[grower].schedule
+  if picking is some(work) { schedule[day] = work } else { _ = schedule.swap_remove(day) }
+}
 
 pub fn Harvest.end_day(edit self) {
-  if @day == last_day { @is_settled = true } else { @day += 1 }
+  for seat, edit farm in @farms {
+    if farm.pick(@day) is some(coffee) { @yard.add(seat, @day, coffee) }
+  }
+
+  if @day == last_day {
+    @is_settled = true
+    return
+  }
+
+  @day += 1
+  for edit farm in @farms { farm.ripen(@day) }
 }

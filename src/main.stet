@@ -10,12 +10,14 @@ import server/http
 import server/members
 import server/saved_state
 import ./accounts
+import ./farm_routes
 import ./season_routes
 import ./state { database }
 
 fn add_routes(edit router: http.Router<Text>) {
   accounts.add_routes(edit router)
   season_routes.add_routes(edit router)
+  farm_routes.add_routes(edit router)
   router.background(() => state.run_clock())
   router.health("/healthz", () => true)
 }

@@ -2,7 +2,7 @@
 import tasks
 import server/access_test { Customer }
 import server/request_search
-import server/scenarios { TestClient, anonymous, as_user, day, kill, start, wait }
+import server/scenarios { TestClient, anonymous, as_user, kill, start, wait }
 import ./clients { begin_harvest, finish_day, gather, log_in, refusal, sign_up }
 
 fn with_server(scenario: fn()) { scenarios.run(main, scenario) }
@@ -94,7 +94,7 @@ test "days pass by the clock, and an outage costs only one of them" with scenari
     expect ann.get(season).int_at("day") == 2
 
     kill()
-    wait(day)
+    wait(24h)
     start([])
     wait(1m)
     expect ann.get(season).int_at("day") == 3
@@ -113,10 +113,32 @@ test "when everyone finishes at once, and twice, just one day passes" with scena
   })
 }
 
+const crew = `{"plot":"low","method":"strip","pickers":2}`
+
+test "growers schedule picking on their own farms, once the harvest has begun" with scenarios {
+  with_server(() => {
+    (ann, bo) = (sign_up("ann"), sign_up("bo"))
+    expect refusal(ann.get("{gather(ann, [bo])}/farm")) == "409 no_harvest_yet"
+
+    season = begin_harvest([ann, bo])
+    for day in [3, 2, 1] {
+      expect ann.put("{season}/farm/picking/{day}", crew).status() == 200
+    }
+
+    expect ann.delete("{season}/farm/picking/2").int_at("picking.1.day") == 3
+    expect ann.put("{season}/farm/picking/29", crew).status() == 404
+    expect ann.put("{season}/farm/picking/2", crew.replace("2", "5")).status() == 400
+
+    finish_day(season, [ann, bo])
+    expect ann.get("{season}/farm").json_at("batches.0.coffee.moisture") == "55.00"
+    expect bo.get("{season}/farm").int_at("batches.size") == 0
+  })
+}
+
 test "an old session needs the password to delete the account" with scenarios {
   with_server(() => {
     ann = sign_up("ann")
-    wait(day)
+    wait(24h)
     expect ann.delete("/me").status() == 403
     expect ann.call("DELETE", "/me", `{"password":"ann password"}`).status() == 204
   })
@@ -130,6 +152,8 @@ fn set_up_customer(name: Str) -> Customer {
   _ = host.post("{season}/start", "")
   _ = host.put("{season}/votes/manager", `{"seat":0}`)
   _ = host.put("{season}/votes/payment-rule", `{"rule":"by_lot"}`)
+  finish_day(season, [host, guest])
+  for day in 1..=4 { _ = host.put("{season}/farm/picking/{day}", crew) }
   finish_day(season, [host, guest])
   Customer { people: [host, guest], leavers: [(spare, spare.new_request("POST", "/logout", ""))] }
 }

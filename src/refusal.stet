@@ -1,17 +1,20 @@
 // Every way in which the game can turn a move down. A case's name is the code that a client sees.
 import error
 
-pub table Refusal | status: u16 | reason: Literal {
-  already_joined  | 409         | "You are in this season already."
-  season_full     | 409         | "A season has at most 12 growers."
-  not_host        | 403         | "Only the host can start the season."
-  too_few_growers | 409         | "A season needs at least 2 growers."
-  already_started | 409         | "The season has started already."
-  not_started     | 409         | "The season hasn't started yet."
-  season_over     | 409         | "The season is over."
-  wrong_day       | 409         | "That day isn't today."
-  no_such_grower  | 404         | "Nobody is in that seat."
-  rule_decided    | 409         | "The payment rule can't change once the harvest has begun."
+pub table Refusal  | status: u16 | reason: Literal {
+  already_joined   | 409         | "You are in this season already."
+  season_full      | 409         | "A season has at most 12 growers."
+  not_host         | 403         | "Only the host can start the season."
+  too_few_growers  | 409         | "A season needs at least 2 growers."
+  already_started  | 409         | "The season has started already."
+  not_started      | 409         | "The season hasn't started yet."
+  season_over      | 409         | "The season is over."
+  wrong_day        | 409         | "That day isn't today."
+  no_such_grower   | 404         | "Nobody is in that seat."
+  rule_decided     | 409         | "The payment rule can't change once the harvest has begun."
+  no_harvest_yet   | 409         | "The harvest hasn't begun yet."
+  day_passed       | 409         | "That day has passed."
+  too_late_to_pick | 409         | "Nothing that's picked on the last day could be sold."
 }
 
 pub fn Refusal.error(self) -> error.Error { error.new(@status, "{@reason}", code: "{self}") }

@@ -1,6 +1,6 @@
 // One game: who plays in it, what they have voted for, and when its days end.
 import server/store
-import ./harvest { Harvest }
+import ./harvest { FarmMove, Harvest }
 import ./refusal { Refusal }
 import ./settlement { PaymentRule }
 import ./units { Seat }
@@ -34,6 +34,7 @@ pub type Season {
   pub readonly day_ends: Moment? = none,  // It's set from the start until the settlement.
   pub readonly manager: Seat? = none,
   pub readonly harvest: Harvest? = none,
+  seed: u64,  // It's private, since it foretells the harvest.
 }
 
 pub Season is store.Row
@@ -42,9 +43,10 @@ pub fn Season.new(
   name: SeasonName,
   day_minutes: DayMinutes,
   invitation: Str,
+  seed: u64,
   take host: Member,
 ) -> Season {
-  Season { name, day_minutes, invitation, growers: [Grower { member: host }] }
+  Season { name, day_minutes, invitation, seed, growers: [Grower { member: host }] }
 }
 
 pub fn Season.stage(self) -> Stage {
@@ -129,6 +131,12 @@ fn Season.leading_rule(self) -> PaymentRule {
   voting.winner(PaymentRule.all, votes) else panic("there are rules to choose from")
 }
 
+pub fn Season.work(edit self, grower: Seat, move: FarmMove) {
+  @check_running()
+  edit harvest = @harvest else fail Refusal.no_harvest_yet
+  harvest.work(grower, move)
+}
+
 // The grower names the day, so that a late or repeated request can't finish the next one too.
 pub fn Season.finish_day(edit self, seat: Seat, day: Int, now: Moment) {
   @check_running()
@@ -154,7 +162,7 @@ fn Season.end_day(edit self, now: Moment) {
     @replace_outvoted_manager()
   } else {
     @manager = @leading_candidate()
-    @harvest = Harvest(@leading_rule())
+    @harvest = Harvest(@leading_rule(), @growers.size, @seed)
   }
 
   for edit grower in @growers { grower.has_finished_day = false }

@@ -1,7 +1,7 @@
 fn member(name: Str) -> Member { Member { id: name, name } }
 
 fn season_of(names: [Str]) -> Season {
-  var season = Season("Huila", 60, "code", member(names[0]))
+  var season = Season("Huila", 60, "code", 1, member(names[0]))
   for name in names[1..] { season.join(member(name)) }
   season
 }

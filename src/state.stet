@@ -9,6 +9,7 @@ import server/jobs
 import server/saved_state { Tx }
 import server/store
 import ./season { DayMinutes, Member, Season, SeasonName }
+import ./harvest { Harvest }
 import ./refusal { Refusal }
 import ./units { Seat }
 

@@ -13,7 +13,7 @@ fn is_allowed(user_id: Str, make_edit: fn(edit State)) -> Bool {
 }
 
 fn add_season(edit state: State, host: Str, number: Int) {
-  state.seasons.put("{number}", Season("Huila", 60, "code", Member { id: host, name: host }))
+  state.seasons.put("{number}", Season("Huila", 60, "code", 1, Member { id: host, name: host }))
 }
 
 test "only its growers can change a season" {

@@ -7,3 +7,9 @@ pub type Day = Int where 1 <= it <= last_day
 
 // A grower's position in the season's list of them. It's fixed once the season has started.
 pub type Seat = Size
+
+pub type Grams = Int where it >= 0
+
+// Hundredths of a percent, so `whole` is all of something.
+pub const whole = 10_000
+pub type BasisPoints = Int where 0 <= it <= whole

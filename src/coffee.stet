@@ -1,0 +1,28 @@
+// Parchment coffee, from the pulper to the ship. It's kept as three weights and not as
+// percentages, so that a blend is an exact sum.
+import ./units { BasisPoints, Grams, whole }
+
+// `sound` and `defective` are the beans' dry weights.
+pub data Coffee { sound: Grams, defective: Grams, water: Grams }
+
+pub fn Coffee.dry_weight(self) -> Grams { @sound + @defective }
+
+pub fn Coffee.weight(self) -> Grams { @sound + @defective + @water }
+
+// Water as a part of the whole weight, rounded up.
+pub fn Coffee.moisture(self) -> BasisPoints { part_of(@water, @weight()) }
+
+// Defective beans as a part of the dry weight, rounded up.
+pub fn Coffee.defects(self) -> BasisPoints { part_of(@defective, @dry_weight()) }
+
+fn part_of(part: Grams, total: Grams) -> BasisPoints {
+  require part <= total
+
+  if total == 0 { 0 } else { (part * whole).ceil_div(total) }
+}
+
+test "moisture is a part of the whole weight, and defects of the dry weight" {
+  coffee = Coffee { sound: 855, defective: 45, water: 100 }
+  expect coffee.moisture() == 1000 and coffee.defects() == 500
+  expect Coffee { ..coffee, water: 101 }.moisture() == 1009
+}

@@ -1,0 +1,100 @@
+// The routes for working one's own farm. Each replies with the farm as it then is.
+import json { Json }
+import server/http { Request, Response, SignedIn }
+import server/verbs { Verbs }
+import ./farm { Picking }
+import ./harvest { FarmMove, Harvest }
+import ./plot { Altitude, Method, Pickers, Plot }
+import ./state { database }
+import ./units { Day, Seat }
+import ./views { CoffeeView, coffee_view }
+import ./yard { Batch }
+
+pub fn add_routes(edit router: http.Router<Text>) {
+  router.read("GET /seasons/:id/farm", show)
+  router.write("PUT /seasons/:id/farm/picking/:day", schedule)
+  router.write("DELETE /seasons/:id/farm/picking/:day", call_off)
+}
+
+data FlushView { day: Day, kg: Int }
+
+data PlotView {
+  plot: Altitude,
+  ripe_kg: Int,
+  overripe_kg: Int,
+  fallen_kg: Int,
+  ripening: List<FlushView>,
+}
+
+fn plot_view(altitude: Altitude, plot: Plot) -> PlotView {
+  PlotView {
+    plot: altitude,
+    ripe_kg: plot.ripe,
+    overripe_kg: plot.overripe,
+    fallen_kg: plot.fallen,
+    ripening: plot.green.map(flush => FlushView { day: flush.day, kg: flush.kilos }),
+  }
+}
+
+data PickingView { day: Day, plot: Altitude, method: Method, pickers: Int }
+
+fn picking_view(day: Day, picking: Picking) -> PickingView {
+  PickingView { day, plot: picking.plot, method: picking.method, pickers: picking.pickers }
+}
+
+data BatchView { batch: Day, coffee: CoffeeView }
+
+fn batch_view(batch: Batch) -> BatchView {
+  BatchView { batch: batch.picked_on, coffee: coffee_view(batch.coffee) }
+}
+
+data FarmView {
+  day: Day,
+  plots: List<PlotView>,
+  picking: List<PickingView>,
+  batches: List<BatchView>,
+}
+
+FarmView is Json { writes_null = true }
+
+fn farm_view(harvest: Harvest, seat: Seat) -> FarmView {
+  farm = harvest.farms[seat]
+
+  FarmView {
+    day: harvest.day,
+    plots: farm.plots.map((altitude, plot) => plot_view(altitude, plot)),
+    picking: farm.schedule.map((day, work) => picking_view(day, work)).sorted_by(work => work.day),
+    batches: harvest.yard.batches.filter(batch => batch.grower == seat).map(batch_view),
+  }
+}
+
+fn show(caller: SignedIn<Text>, request: Request, id: Str) -> FarmView {
+  database.read(request, state => {
+    seated = state.seated(caller.id, id)
+    farm_view(seated.harvest(), seated.seat)
+  })
+}
+
+fn work(caller: SignedIn<Text>, request: Request, id: Str, move: FarmMove) -> Response {
+  database.write(request, caller, (state, tx) => {
+    seated = state.play(tx, id, (season, seat) => season.work(seat, move))
+    http.json_of(200, farm_view(seated.harvest(), seated.seat))
+  })
+}
+
+data NewPicking is Json { plot: Altitude, method: Method, pickers: Pickers }
+
+fn schedule(
+  caller: SignedIn<Text>,
+  request: Request,
+  id: Str,
+  day: Day,
+  new: NewPicking,
+) -> Response {
+  picking = Picking { plot: new.plot, method: new.method, pickers: new.pickers }
+  work(caller, request, id, :schedule(day, picking))
+}
+
+fn call_off(caller: SignedIn<Text>, request: Request, id: Str, day: Day) -> Response {
+  work(caller, request, id, :schedule(day, none))
+}
