@@ -2,6 +2,8 @@
 import json { Json }
 import server/http { Request, Response, SignedIn }
 import server/verbs { Verbs }
+import ./almanac { Weather }
+import ./drying { Place }
 import ./farm { Picking }
 import ./harvest { FarmMove, Harvest }
 import ./plot { Altitude, Method, Pickers, Plot }
@@ -14,6 +16,7 @@ pub fn add_routes(edit router: http.Router<Text>) {
   router.read("GET /seasons/:id/farm", show)
   router.write("PUT /seasons/:id/farm/picking/:day", schedule)
   router.write("DELETE /seasons/:id/farm/picking/:day", call_off)
+  router.write("PUT /seasons/:id/farm/batches/:batch/place", move_batch)
 }
 
 data FlushView { day: Day, kg: Int }
@@ -42,14 +45,16 @@ fn picking_view(day: Day, picking: Picking) -> PickingView {
   PickingView { day, plot: picking.plot, method: picking.method, pickers: picking.pickers }
 }
 
-data BatchView { batch: Day, coffee: CoffeeView }
+data BatchView { batch: Day, place: Place, coffee: CoffeeView }
 
 fn batch_view(batch: Batch) -> BatchView {
-  BatchView { batch: batch.picked_on, coffee: coffee_view(batch.coffee) }
+  BatchView { batch: batch.picked_on, place: batch.place, coffee: coffee_view(batch.coffee) }
 }
 
 data FarmView {
   day: Day,
+  weather: Weather,
+  forecast: Weather?,
   plots: List<PlotView>,
   picking: List<PickingView>,
   batches: List<BatchView>,
@@ -62,6 +67,8 @@ fn farm_view(harvest: Harvest, seat: Seat) -> FarmView {
 
   FarmView {
     day: harvest.day,
+    weather: harvest.almanac.weather_on(harvest.day),
+    forecast: harvest.almanac.forecast(harvest.day),
     plots: farm.plots.map((altitude, plot) => plot_view(altitude, plot)),
     picking: farm.schedule.map((day, work) => picking_view(day, work)).sorted_by(work => work.day),
     batches: harvest.yard.batches.filter(batch => batch.grower == seat).map(batch_view),
@@ -97,4 +104,16 @@ fn schedule(
 
 fn call_off(caller: SignedIn<Text>, request: Request, id: Str, day: Day) -> Response {
   work(caller, request, id, :schedule(day, none))
+}
+
+data NewPlace is Json { place: Place }
+
+fn move_batch(
+  caller: SignedIn<Text>,
+  request: Request,
+  id: Str,
+  batch: Day,
+  to: NewPlace,
+) -> Response {
+  work(caller, request, id, :move_batch(batch, to.place))
 }

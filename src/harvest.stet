@@ -1,6 +1,8 @@
 // The harvest itself. It knows growers only by their seats, and nothing of the real clock.
 import random
 import server/store
+import ./almanac { Almanac }
+import ./drying { Place }
 import ./farm { Farm, Picking }
 import ./refusal { Refusal }
 import ./settlement { PaymentRule }
@@ -11,6 +13,7 @@ pub type Harvest {
   pub readonly rule: PaymentRule,
   pub readonly day: Day = 1,
   pub readonly is_settled: Bool = false,
+  pub readonly almanac: Almanac,
   pub readonly farms: List<Farm>,  // by seat
   pub readonly yard: Yard,
 }
@@ -20,15 +23,18 @@ pub Harvest is store.Row
 // Everything that's left to chance is drawn here, from the seed.
 pub fn Harvest.new(rule: PaymentRule, growers: Size, seed: u64) -> Harvest {
   var rng = random.new(seed)
-  Harvest { rule, farms: List.filled_by(growers, _ => Farm(edit rng)), yard: Yard() }
+  almanac = Almanac(edit rng)
+  farms = List.filled_by(growers, _ => Farm(edit rng))
+  Harvest { rule, almanac, farms, yard: Yard(growers) }
 }
 
-// What a grower can do on their own farm.
-pub type FarmMove = schedule(Day, Picking?)
+// What a grower can do on their own farm. A batch is named by the day that it was picked.
+pub type FarmMove = schedule(Day, Picking?) | move_batch(Day, Place)
 
 pub fn Harvest.work(edit self, grower: Seat, move: FarmMove) {
   match move {
     :schedule(day, picking) => @schedule(grower, day, picking)
+    :move_batch(batch, place) => @yard.move(grower, batch, place)
   }
 }
 
@@ -42,6 +48,7 @@ fn Harvest.schedule(edit self, grower: Seat, day: Day, picking: Picking?) {
 }
 
 pub fn Harvest.end_day(edit self) {
+  @yard.pass_night(@almanac.weather_on(@day))
   for seat, edit farm in @farms {
     if farm.pick(@day) is some(coffee) { @yard.add(seat, @day, coffee) }
   }

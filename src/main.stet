@@ -10,6 +10,7 @@ import server/http
 import server/members
 import server/saved_state
 import ./accounts
+import ./cooperative_routes
 import ./farm_routes
 import ./season_routes
 import ./state { database }
@@ -18,6 +19,7 @@ fn add_routes(edit router: http.Router<Text>) {
   accounts.add_routes(edit router)
   season_routes.add_routes(edit router)
   farm_routes.add_routes(edit router)
+  cooperative_routes.add_routes(edit router)
   router.background(() => state.run_clock())
   router.health("/healthz", () => true)
 }

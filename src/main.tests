@@ -135,6 +135,35 @@ test "growers schedule picking on their own farms, once the harvest has begun" w
   })
 }
 
+// Returns the path of a season on its second day, when each grower has batch 1 in sacks.
+fn with_first_batches(growers: [TestClient]) -> Text {
+  season = begin_harvest(growers)
+  for grower in growers {
+    expect grower.put("{season}/farm/picking/1", crew).status() == 200
+  }
+
+  finish_day(season, growers)
+  season
+}
+
+test "when two growers race for the only dryer, one gets it" with scenarios {
+  with_server(() => {
+    growers = [sign_up("ann"), sign_up("bo")]
+    season = with_first_batches(growers)
+    statuses = simulate(only: [], () => tasks.map_index(2, i => {
+      growers[i].put("{season}/farm/batches/1/place", `{"place":"dryer"}`).status()
+    }))
+
+    expect statuses.sorted() == [200, 409]
+    winner = statuses.find(200) else panic("one of them won")
+    expect growers[0].get("{season}/yard").json_at("places.2.taken_by") == "[{winner}]"
+
+    finish_day(season, growers)
+    expect growers[winner].get("{season}/farm").json_at("batches.0.coffee.moisture") == "22.17"
+    expect growers[1 - winner].get("{season}/farm").json_at("batches.0.coffee.moisture") == "55.00"
+  })
+}
+
 test "an old session needs the password to delete the account" with scenarios {
   with_server(() => {
     ann = sign_up("ann")
@@ -155,6 +184,7 @@ fn set_up_customer(name: Str) -> Customer {
   finish_day(season, [host, guest])
   for day in 1..=4 { _ = host.put("{season}/farm/picking/{day}", crew) }
   finish_day(season, [host, guest])
+  _ = host.put("{season}/farm/batches/1/place", `{"place":"dryer"}`)
   Customer { people: [host, guest], leavers: [(spare, spare.new_request("POST", "/logout", ""))] }
 }
 

@@ -15,6 +15,9 @@ pub table Refusal  | status: u16 | reason: Literal {
   no_harvest_yet   | 409         | "The harvest hasn't begun yet."
   day_passed       | 409         | "That day has passed."
   too_late_to_pick | 409         | "Nothing that's picked on the last day could be sold."
+  no_such_batch    | 404         | "You have no batch from that day."
+  no_free_bed      | 409         | "Every bed there is taken."
+  too_many_beds    | 409         | "A grower may hold at most 4 beds."
 }
 
 pub fn Refusal.error(self) -> error.Error { error.new(@status, "{@reason}", code: "{self}") }

@@ -1,17 +1,58 @@
 // The drying yard, which holds each batch from its picking until it's sold or delivered.
 import server/store
+import ./almanac { Weather }
 import ./coffee { Coffee }
+import ./drying { Place }
+import ./refusal { Refusal }
 import ./units { Day, Seat }
 
-// One day's picking on one farm, so its grower knows it by that day.
-pub data Batch { grower: Seat, picked_on: Day, coffee: Coffee }
+// So that the first growers to get up can't take every bed.
+const max_beds_each = 4
 
-pub type Yard { pub readonly batches: List<Batch> = [] }
+// One day's picking on one farm, so its grower knows it by that day.
+pub data Batch { grower: Seat, picked_on: Day, coffee: Coffee, place: Place = :sacks }
+
+pub type Yard { growers: Size, pub readonly batches: List<Batch> = [] }
 
 pub Yard is store.Row
 
-pub fn Yard.new() -> Yard { Yard {} }
+pub fn Yard.new(growers: Size) -> Yard { Yard { growers } }
+
+// A bed holds one batch. Sacks never run out, so they have no count.
+pub fn Yard.beds(self, place: Place) -> Int? {
+  match place {
+    :sacks => none
+    :patio => 2 * @growers
+    :covered => @growers
+    :dryer => @growers.ceil_div(4)
+  }
+}
 
 pub fn Yard.add(edit self, grower: Seat, picked_on: Day, coffee: Coffee) {
   @batches.push(Batch { grower, picked_on, coffee })
+}
+
+fn Yard.find(self, grower: Seat, picked_on: Day) -> Size {
+  @batches.find_where(batch => batch.grower == grower and batch.picked_on == picked_on)
+    else fail Refusal.no_such_batch
+}
+
+pub fn Yard.move(edit self, grower: Seat, picked_on: Day, to: Place) {
+  at = @find(grower, picked_on)
+  from = @batches[at].place
+  if from == to { return }
+
+  if @beds(to) is some(beds) and @batches.count(batch => batch.place == to) >= beds {
+    fail Refusal.no_free_bed
+  }
+
+  held = @batches.count(batch => batch.grower == grower and batch.place != :sacks)
+  if from == :sacks and held >= max_beds_each { fail Refusal.too_many_beds }
+  @batches[at].place = to
+}
+
+pub fn Yard.pass_night(edit self, weather: Weather) {
+  for edit batch in @batches {
+    batch.coffee = drying.overnight(batch.coffee, drying.climate(batch.place, weather))
+  }
 }
