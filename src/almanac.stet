@@ -1,18 +1,23 @@
 // What each day of the harvest will bring. It's drawn at the start, and shown a little at a time.
 import random { Rng }
 import server/store
-import ./units { Day, last_day }
+import ./buyer
+import ./units { Day, Pesos, last_day }
 
 pub type Weather = sun | cloud | rain
 
-pub type Almanac { weather: List<Weather> } where weather.size == last_day
+pub type Almanac { weather: List<Weather>, buyer_prices: List<Pesos?> }
+  where weather.size == last_day and buyer_prices.size == last_day
 
 pub Almanac is store.Row
 
 pub fn Almanac.new(edit rng: Rng) -> Almanac {
   var weather: List<Weather> = [:sun]
   for day in 1..last_day { weather.push(next_weather(weather[day - 1], rng.below(100))) }
-  Almanac { weather }
+  Almanac {
+    weather,
+    buyer_prices: List.filled_by(last_day, i => buyer.draw_price(i + 1, edit rng)),
+  }
 }
 
 // Weather comes in spells.
@@ -30,3 +35,5 @@ pub fn Almanac.weather_on(self, day: Day) -> Weather { @weather[day - 1] }
 
 // Tomorrow's weather, which is never wrong.
 pub fn Almanac.forecast(self, today: Day) -> Weather? { @weather.get(today) }
+
+pub fn Almanac.buyer_price_on(self, day: Day) -> Pesos? { @buyer_prices[day - 1] }

@@ -3,12 +3,13 @@ import json { Json }
 import server/http { Request, Response, SignedIn }
 import server/verbs { Verbs }
 import ./almanac { Weather }
+import ./buyer
 import ./drying { Place }
 import ./farm { Picking }
 import ./harvest { FarmMove, Harvest }
 import ./plot { Altitude, Method, Pickers, Plot }
 import ./state { database }
-import ./units { Day, Seat }
+import ./units { Day, Pesos, Seat }
 import ./views { CoffeeView, coffee_view }
 import ./yard { Batch }
 
@@ -17,6 +18,7 @@ pub fn add_routes(edit router: http.Router<Text>) {
   router.write("PUT /seasons/:id/farm/picking/:day", schedule)
   router.write("DELETE /seasons/:id/farm/picking/:day", call_off)
   router.write("PUT /seasons/:id/farm/batches/:batch/place", move_batch)
+  router.write("POST /seasons/:id/farm/batches/:batch/sell", sell)
 }
 
 data FlushView { day: Day, kg: Int }
@@ -45,16 +47,37 @@ fn picking_view(day: Day, picking: Picking) -> PickingView {
   PickingView { day, plot: picking.plot, method: picking.method, pickers: picking.pickers }
 }
 
-data BatchView { batch: Day, place: Place, coffee: CoffeeView }
+data BatchView { batch: Day, place: Place, coffee: CoffeeView, buyer_offer: Pesos? }
 
-fn batch_view(batch: Batch) -> BatchView {
-  BatchView { batch: batch.picked_on, place: batch.place, coffee: coffee_view(batch.coffee) }
+BatchView is Json { writes_null = true }
+
+fn batch_view(batch: Batch, buyer_price: Pesos?) -> BatchView {
+  BatchView {
+    batch: batch.picked_on,
+    place: batch.place,
+    coffee: coffee_view(batch.coffee),
+    buyer_offer: buyer_price.map(price => buyer.offer(batch.coffee, price)),
+  }
+}
+
+data MoneyView { cash: Pesos, buyer_sales: Pesos, wages: Pesos, interest: Pesos }
+
+fn money_view(harvest: Harvest, seat: Seat) -> MoneyView {
+  farm = harvest.farms[seat]
+  MoneyView {
+    cash: farm.cash(),
+    buyer_sales: farm.buyer_sales,
+    wages: farm.wages,
+    interest: farm.interest,
+  }
 }
 
 data FarmView {
   day: Day,
   weather: Weather,
   forecast: Weather?,
+  buyer_price: Pesos?,
+  money: MoneyView,
   plots: List<PlotView>,
   picking: List<PickingView>,
   batches: List<BatchView>,
@@ -64,14 +87,18 @@ FarmView is Json { writes_null = true }
 
 fn farm_view(harvest: Harvest, seat: Seat) -> FarmView {
   farm = harvest.farms[seat]
+  buyer_price = harvest.almanac.buyer_price_on(harvest.day)
+  batches = harvest.yard.batches.filter(batch => batch.grower == seat)
 
   FarmView {
     day: harvest.day,
     weather: harvest.almanac.weather_on(harvest.day),
     forecast: harvest.almanac.forecast(harvest.day),
+    buyer_price,
+    money: money_view(harvest, seat),
     plots: farm.plots.map((altitude, plot) => plot_view(altitude, plot)),
     picking: farm.schedule.map((day, work) => picking_view(day, work)).sorted_by(work => work.day),
-    batches: harvest.yard.batches.filter(batch => batch.grower == seat).map(batch_view),
+    batches: batches.map(batch => batch_view(batch, buyer_price)),
   }
 }
 
@@ -116,4 +143,10 @@ fn move_batch(
   to: NewPlace,
 ) -> Response {
   work(caller, request, id, :move_batch(batch, to.place))
+}
+
+data Sale is Json { day: Day }
+
+fn sell(caller: SignedIn<Text>, request: Request, id: Str, batch: Day, sale: Sale) -> Response {
+  work(caller, request, id, :sell(batch, sale.day))
 }

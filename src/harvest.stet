@@ -2,6 +2,7 @@
 import random
 import server/store
 import ./almanac { Almanac }
+import ./buyer
 import ./drying { Place }
 import ./farm { Farm, Picking }
 import ./refusal { Refusal }
@@ -29,12 +30,13 @@ pub fn Harvest.new(rule: PaymentRule, growers: Size, seed: u64) -> Harvest {
 }
 
 // What a grower can do on their own farm. A batch is named by the day that it was picked.
-pub type FarmMove = schedule(Day, Picking?) | move_batch(Day, Place)
+pub type FarmMove = schedule(Day, Picking?) | move_batch(Day, Place) | sell(batch: Day, on: Day)
 
 pub fn Harvest.work(edit self, grower: Seat, move: FarmMove) {
   match move {
     :schedule(day, picking) => @schedule(grower, day, picking)
     :move_batch(batch, place) => @yard.move(grower, batch, place)
+    :sell(batch, on) => @sell(grower, batch, on)
   }
 }
 
@@ -47,10 +49,18 @@ fn Harvest.schedule(edit self, grower: Seat, day: Day, picking: Picking?) {
   if picking is some(work) { schedule[day] = work } else { _ = schedule.swap_remove(day) }
 }
 
+// The grower names the day, so that a late request can't sell at a price that they haven't seen.
+fn Harvest.sell(edit self, grower: Seat, batch: Day, on: Day) {
+  if on != @day { fail Refusal.wrong_day }
+  price = @almanac.buyer_price_on(@day) else fail Refusal.no_buyer
+  @farms[grower].buyer_sales += buyer.offer(@yard.remove(grower, batch), price)
+}
+
 pub fn Harvest.end_day(edit self) {
   @yard.pass_night(@almanac.weather_on(@day))
   for seat, edit farm in @farms {
     if farm.pick(@day) is some(coffee) { @yard.add(seat, @day, coffee) }
+    farm.pay_interest()
   }
 
   if @day == last_day {

@@ -28,3 +28,32 @@ test "picking can't be scheduled in the past, or for the last day" {
   expect harvest.schedule(0, 1, crew) fails :day_passed
   expect harvest.schedule(0, 28, crew) fails :too_late_to_pick
 }
+
+test "the buyer pays at once for one's own batch, on a day that they have come" {
+  var harvest = Harvest(:by_weight, 2, 1)
+  harvest.schedule(0, 5, crew)
+  harvest.skip_to(6)
+  expect harvest.sell(0, 5, 6) fails :no_buyer
+
+  harvest.skip_to(28)
+  price = harvest.almanac.buyer_price_on(28) else panic("the buyer comes on the last day")
+  expect harvest.sell(0, 5, 27) fails :wrong_day
+  expect harvest.sell(1, 5, 28) fails :no_such_batch
+  harvest.sell(0, 5, 28)
+  expect harvest.farms[0].cash() == 300_000 - 70_000 + price * 8 / 10 * 108 / 10
+  expect harvest.sell(0, 5, 28) fails :no_such_batch
+}
+
+test "wages are paid even for nothing, and a debt grows by 2% a night" {
+  var harvest = Harvest(:by_weight, 2, 1)
+  for day in 1..=2 {
+    harvest.schedule(0, day, Picking { ..crew, plot: :high, pickers: 4 })
+  }
+
+  harvest.end_day()
+  expect harvest.farms[0].cash() == 20_000
+  harvest.end_day()
+  expect harvest.farms[0].cash() == -265_200
+  harvest.end_day()
+  expect harvest.farms[0].cash() == -270_504 and harvest.farms[1].cash() == 300_000
+}

@@ -164,6 +164,30 @@ test "when two growers race for the only dryer, one gets it" with scenarios {
   })
 }
 
+// Finishes days until the buyer comes, and returns the body of a sale on that day.
+fn wait_for_buyer(season: Str, growers: [TestClient]) -> Text {
+  loop {
+    farm = growers[0].get("{season}/farm")
+    if farm.json_at("buyer_price") != "null" { return "\{\"day\":{farm.int_at("day")}}" }
+    finish_day(season, growers)
+  }
+}
+
+test "a batch that's sold twice at once is paid for once, at the offer" with scenarios {
+  with_server(() => {
+    growers = [sign_up("ann"), sign_up("bo")]
+    season = with_first_batches(growers)
+    (ann, sale) = (growers[0], wait_for_buyer(season, growers))
+    offer = ann.get("{season}/farm").int_at("batches.0.buyer_offer")
+    statuses = simulate(only: [], () => tasks.map_index(2, _ => {
+      ann.post("{season}/farm/batches/1/sell", sale).status()
+    }))
+
+    expect statuses.sorted() == [200, 404]
+    expect ann.get("{season}/farm").int_at("money.cash") == 300_000 - 140_000 + offer
+  })
+}
+
 test "an old session needs the password to delete the account" with scenarios {
   with_server(() => {
     ann = sign_up("ann")
@@ -185,6 +209,8 @@ fn set_up_customer(name: Str) -> Customer {
   for day in 1..=4 { _ = host.put("{season}/farm/picking/{day}", crew) }
   finish_day(season, [host, guest])
   _ = host.put("{season}/farm/batches/1/place", `{"place":"dryer"}`)
+  finish_day(season, [host, guest])
+  _ = host.post("{season}/farm/batches/2/sell", wait_for_buyer(season, [host, guest]))
   Customer { people: [host, guest], leavers: [(spare, spare.new_request("POST", "/logout", ""))] }
 }
 

@@ -18,6 +18,7 @@ pub table Refusal  | status: u16 | reason: Literal {
   no_such_batch    | 404         | "You have no batch from that day."
   no_free_bed      | 409         | "Every bed there is taken."
   too_many_beds    | 409         | "A grower may hold at most 4 beds."
+  no_buyer         | 409         | "The buyer hasn't come today."
 }
 
 pub fn Refusal.error(self) -> error.Error { error.new(@status, "{@reason}", code: "{self}") }

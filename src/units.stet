@@ -13,3 +13,9 @@ pub type Grams = Int where it >= 0
 // Hundredths of a percent, so `whole` is all of something.
 pub const whole = 10_000
 pub type BasisPoints = Int where 0 <= it <= whole
+
+// Whole Colombian pesos.
+pub type Pesos = Int
+
+// What a weight is worth at a price for a kilo, rounded down.
+pub fn worth(grams: Grams, per_kilo: Pesos) -> Pesos { grams * per_kilo / 1000 }

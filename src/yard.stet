@@ -51,6 +51,11 @@ pub fn Yard.move(edit self, grower: Seat, picked_on: Day, to: Place) {
   @batches[at].place = to
 }
 
+// Takes a batch out of the yard for good, which frees its bed.
+pub fn Yard.remove(edit self, grower: Seat, picked_on: Day) -> Coffee {
+  @batches.remove(@find(grower, picked_on)).coffee
+}
+
 pub fn Yard.pass_night(edit self, weather: Weather) {
   for edit batch in @batches {
     batch.coffee = drying.overnight(batch.coffee, drying.climate(batch.place, weather))
