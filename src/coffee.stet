@@ -9,6 +9,14 @@ pub fn Coffee.dry_weight(self) -> Grams { @sound + @defective }
 
 pub fn Coffee.weight(self) -> Grams { @sound + @defective + @water }
 
+pub fn Coffee.plus(self, other: Coffee) -> Coffee {
+  Coffee {
+    sound: @sound + other.sound,
+    defective: @defective + other.defective,
+    water: @water + other.water,
+  }
+}
+
 // Water as a part of the whole weight, rounded up.
 pub fn Coffee.moisture(self) -> BasisPoints { part_of(@water, @weight()) }
 

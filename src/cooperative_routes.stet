@@ -1,14 +1,20 @@
 // The routes for what the growers share, which all of them may see.
 import json { Json }
-import server/http { Request, SignedIn }
+import server/http { Request, Response, SignedIn }
 import server/verbs { Verbs }
+import ./cooperative { Cooperative, Delivery, DeliveryId, LotId }
 import ./drying { Place }
+import ./harvest { ManagerMove }
 import ./state { database }
-import ./units { Seat }
+import ./units { Day, Pesos, Seat }
+import ./views { CoffeeView, coffee_view }
 import ./yard { Yard }
 
 pub fn add_routes(edit router: http.Router<Text>) {
   router.read("GET /seasons/:id/yard", show_yard)
+  router.read("GET /seasons/:id/warehouse", show_warehouse)
+  router.write("POST /seasons/:id/lots", mix_new_lot)
+  router.write("POST /seasons/:id/lots/:lot/deliveries", add_to_lot)
 }
 
 // `taken_by` has a seat for each bed that's in use.
@@ -26,4 +32,92 @@ fn show_yard(caller: SignedIn<Text>, request: Request, id: Str) -> YardView {
     yard = seated.harvest().yard
     YardView { places: Place.all.filter_map(place => beds_view(yard, place)) }
   })
+}
+
+data DeliveryView {
+  delivery: DeliveryId,
+  grower: Seat,
+  day: Day,
+  received: CoffeeView,
+  coffee: CoffeeView,
+  advance: Pesos,
+}
+
+fn delivery_view(id: DeliveryId, delivery: Delivery) -> DeliveryView {
+  DeliveryView {
+    delivery: id,
+    grower: delivery.grower,
+    day: delivery.day,
+    received: coffee_view(delivery.received),
+    coffee: coffee_view(delivery.coffee),
+    advance: delivery.advance,
+  }
+}
+
+// The deliveries in a lot, or those in none.
+fn delivery_views(cooperative: Cooperative, lot: LotId?) -> List<DeliveryView> {
+  var views = List<DeliveryView>()
+  for id, delivery in cooperative.deliveries {
+    if delivery.lot == lot { views.push(delivery_view(id, delivery)) }
+  }
+
+  views
+}
+
+data LotView { lot: LotId, mixed_on: Day, coffee: CoffeeView, deliveries: List<DeliveryView> }
+
+LotView is Json { writes_null = true }
+
+fn lot_view(cooperative: Cooperative, lot: LotId) -> LotView {
+  LotView {
+    lot,
+    mixed_on: cooperative.lots[lot].mixed_on,
+    coffee: coffee_view(cooperative.blend(lot)),
+    deliveries: delivery_views(cooperative, lot),
+  }
+}
+
+data WarehouseView is Json { unmixed: List<DeliveryView>, lots: List<LotView> }
+
+fn show_warehouse(caller: SignedIn<Text>, request: Request, id: Str) -> WarehouseView {
+  database.read(request, state => {
+    seated = state.seated(caller.id, id)
+    cooperative = seated.harvest().cooperative
+
+    WarehouseView {
+      unmixed: delivery_views(cooperative, none),
+      lots: List.filled_by(cooperative.lots.size, lot => lot_view(cooperative, lot)),
+    }
+  })
+}
+
+// Makes the manager's move, and replies with its lot.
+fn manage(
+  caller: SignedIn<Text>,
+  request: Request,
+  id: Str,
+  status: u16,
+  move: ManagerMove,
+) -> Response {
+  database.write(request, caller, (state, tx) => {
+    var lot = 0
+    seated = state.play(tx, id, (season, seat) => { lot = season.manage(seat, move) })
+    http.json_of(status, lot_view(seated.harvest().cooperative, lot))
+  })
+}
+
+data Chosen is Json { deliveries: List<DeliveryId> }
+
+fn mix_new_lot(caller: SignedIn<Text>, request: Request, id: Str, chosen: Chosen) -> Response {
+  manage(caller, request, id, 201, :mix(chosen.deliveries, none))
+}
+
+fn add_to_lot(
+  caller: SignedIn<Text>,
+  request: Request,
+  id: Str,
+  lot: LotId,
+  chosen: Chosen,
+) -> Response {
+  manage(caller, request, id, 200, :mix(chosen.deliveries, lot))
 }

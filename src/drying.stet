@@ -20,6 +20,12 @@ pub table climate(place: Place, weather: Weather) -> Climate {
   :dryer   | _      => Climate { settles_at: 600, percent: 67, mold: 0 }
 }
 
+pub table warehouse(weather: Weather) -> Climate {
+  :sun   => Climate { settles_at: 1050, percent: 5, mold: 25 }
+  :cloud => Climate { settles_at: 1200, percent: 5, mold: 25 }
+  :rain  => Climate { settles_at: 1500, percent: 5, mold: 25 }
+}
+
 const safe_moisture = 1200
 
 // Mold grows no faster once coffee is this wet.
@@ -31,7 +37,11 @@ const cracking = 100
 
 // Returns the coffee as it is the next morning.
 pub fn overnight(coffee: Coffee, climate: Climate) -> Coffee {
-  moisture = coffee.moisture()
+  overnight_at(coffee.moisture(), coffee, climate)
+}
+
+// The same, for coffee that takes on the moisture of a blend that it's in.
+pub fn overnight_at(moisture: BasisPoints, coffee: Coffee, climate: Climate) -> Coffee {
   next = moisture + (climate.settles_at - moisture) * climate.percent / 100
   spoiled = coffee.sound * spoilage(moisture, next, climate) / whole
 

@@ -38,9 +38,11 @@ pub fn Farm.ripen(edit self, day: Day) {
 }
 
 // A farm whose cash is negative has borrowed from the moneylender.
-pub fn Farm.cash(self) -> Pesos { savings + @buyer_sales - @wages - @interest }
+pub fn Farm.cash(self, from_cooperative: Pesos) -> Pesos {
+  savings + @buyer_sales + from_cooperative - @wages - @interest
+}
 
-pub fn Farm.pay_interest(edit self) {
-  debt = -@cash()
+pub fn Farm.pay_interest(edit self, from_cooperative: Pesos) {
+  debt = -@cash(from_cooperative)
   if debt > 0 { @interest += debt * nightly_interest_percent / 100 }
 }

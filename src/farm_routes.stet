@@ -19,6 +19,7 @@ pub fn add_routes(edit router: http.Router<Text>) {
   router.write("DELETE /seasons/:id/farm/picking/:day", call_off)
   router.write("PUT /seasons/:id/farm/batches/:batch/place", move_batch)
   router.write("POST /seasons/:id/farm/batches/:batch/sell", sell)
+  router.write("POST /seasons/:id/farm/batches/:batch/deliver", deliver)
 }
 
 data FlushView { day: Day, kg: Int }
@@ -60,13 +61,14 @@ fn batch_view(batch: Batch, buyer_price: Pesos?) -> BatchView {
   }
 }
 
-data MoneyView { cash: Pesos, buyer_sales: Pesos, wages: Pesos, interest: Pesos }
+data MoneyView { cash: Pesos, buyer_sales: Pesos, advances: Pesos, wages: Pesos, interest: Pesos }
 
 fn money_view(harvest: Harvest, seat: Seat) -> MoneyView {
   farm = harvest.farms[seat]
   MoneyView {
-    cash: farm.cash(),
+    cash: harvest.cash(seat),
     buyer_sales: farm.buyer_sales,
+    advances: harvest.cooperative.advances_to(seat),
     wages: farm.wages,
     interest: farm.interest,
   }
@@ -149,4 +151,8 @@ data Sale is Json { day: Day }
 
 fn sell(caller: SignedIn<Text>, request: Request, id: Str, batch: Day, sale: Sale) -> Response {
   work(caller, request, id, :sell(batch, sale.day))
+}
+
+fn deliver(caller: SignedIn<Text>, request: Request, id: Str, batch: Day) -> Response {
+  work(caller, request, id, :deliver(batch))
 }

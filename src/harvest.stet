@@ -3,11 +3,12 @@ import random
 import server/store
 import ./almanac { Almanac }
 import ./buyer
+import ./cooperative { Cooperative, DeliveryId, LotId }
 import ./drying { Place }
 import ./farm { Farm, Picking }
 import ./refusal { Refusal }
 import ./settlement { PaymentRule }
-import ./units { Day, Seat, last_day }
+import ./units { Day, Pesos, Seat, last_day }
 import ./yard { Yard }
 
 pub type Harvest {
@@ -17,6 +18,7 @@ pub type Harvest {
   pub readonly almanac: Almanac,
   pub readonly farms: List<Farm>,  // by seat
   pub readonly yard: Yard,
+  pub readonly cooperative: Cooperative,
 }
 
 pub Harvest is store.Row
@@ -26,17 +28,26 @@ pub fn Harvest.new(rule: PaymentRule, growers: Size, seed: u64) -> Harvest {
   var rng = random.new(seed)
   almanac = Almanac(edit rng)
   farms = List.filled_by(growers, _ => Farm(edit rng))
-  Harvest { rule, almanac, farms, yard: Yard(growers) }
+  Harvest { rule, almanac, farms, yard: Yard(growers), cooperative: Cooperative() }
+}
+
+pub fn Harvest.cash(self, grower: Seat) -> Pesos {
+  @farms[grower].cash(@cooperative.advances_to(grower))
 }
 
 // What a grower can do on their own farm. A batch is named by the day that it was picked.
-pub type FarmMove = schedule(Day, Picking?) | move_batch(Day, Place) | sell(batch: Day, on: Day)
+pub type FarmMove =
+  | schedule(Day, Picking?)
+  | move_batch(Day, Place)
+  | sell(batch: Day, on: Day)
+  | deliver(Day)
 
 pub fn Harvest.work(edit self, grower: Seat, move: FarmMove) {
   match move {
     :schedule(day, picking) => @schedule(grower, day, picking)
     :move_batch(batch, place) => @yard.move(grower, batch, place)
     :sell(batch, on) => @sell(grower, batch, on)
+    :deliver(batch) => @deliver(grower, batch)
   }
 }
 
@@ -56,11 +67,28 @@ fn Harvest.sell(edit self, grower: Seat, batch: Day, on: Day) {
   @farms[grower].buyer_sales += buyer.offer(@yard.remove(grower, batch), price)
 }
 
+fn Harvest.deliver(edit self, grower: Seat, batch: Day) {
+  cooperative.check_acceptable(@yard.coffee(grower, batch))
+  @cooperative.receive(grower, @day, @yard.remove(grower, batch))
+}
+
+// What only the manager can do.
+pub type ManagerMove = mix(deliveries: List<DeliveryId>, into: LotId?)
+
+// Returns the lot that the move was about.
+pub fn Harvest.manage(edit self, move: ManagerMove) -> LotId {
+  match move {
+    :mix(deliveries, into) => @cooperative.mix(deliveries, into, @day)
+  }
+}
+
 pub fn Harvest.end_day(edit self) {
-  @yard.pass_night(@almanac.weather_on(@day))
+  weather = @almanac.weather_on(@day)
+  @yard.pass_night(weather)
+  @cooperative.pass_night(weather)
   for seat, edit farm in @farms {
     if farm.pick(@day) is some(coffee) { @yard.add(seat, @day, coffee) }
-    farm.pay_interest()
+    farm.pay_interest(@cooperative.advances_to(seat))
   }
 
   if @day == last_day {

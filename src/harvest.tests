@@ -40,7 +40,7 @@ test "the buyer pays at once for one's own batch, on a day that they have come" 
   expect harvest.sell(0, 5, 27) fails :wrong_day
   expect harvest.sell(1, 5, 28) fails :no_such_batch
   harvest.sell(0, 5, 28)
-  expect harvest.farms[0].cash() == 300_000 - 70_000 + price * 8 / 10 * 108 / 10
+  expect harvest.cash(0) == 300_000 - 70_000 + price * 8 / 10 * 108 / 10
   expect harvest.sell(0, 5, 28) fails :no_such_batch
 }
 
@@ -51,9 +51,22 @@ test "wages are paid even for nothing, and a debt grows by 2% a night" {
   }
 
   harvest.end_day()
-  expect harvest.farms[0].cash() == 20_000
+  expect harvest.cash(0) == 20_000
   harvest.end_day()
-  expect harvest.farms[0].cash() == -265_200
+  expect harvest.cash(0) == -265_200
   harvest.end_day()
-  expect harvest.farms[0].cash() == -270_504 and harvest.farms[1].cash() == 300_000
+  expect harvest.cash(0) == -270_504 and harvest.cash(1) == 300_000
+}
+
+test "a batch can be delivered once it's dry, which frees its bed and brings an advance" {
+  var harvest = Harvest(:by_weight, 2, 1)
+  harvest.schedule(0, 5, crew)
+  harvest.skip_to(6)
+  harvest.work(0, :move_batch(5, :dryer))
+  harvest.end_day()
+  expect harvest.deliver(0, 5) fails :too_wet_to_deliver
+  harvest.end_day()
+  harvest.deliver(0, 5)
+  expect harvest.yard.batches.is_empty() and harvest.cash(0) == 300_000 - 70_000 + 75_600
+  expect harvest.deliver(0, 5) fails :no_such_batch
 }

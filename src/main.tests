@@ -188,6 +188,34 @@ test "a batch that's sold twice at once is paid for once, at the offer" with sce
   })
 }
 
+// Has a grower dry a batch in the dryer, which takes two days, and deliver it.
+fn dry_and_deliver(season: Str, growers: [TestClient], seat: Int, batch: Int) {
+  path = "{season}/farm/batches/{batch}"
+  expect growers[seat].put("{path}/place", `{"place":"dryer"}`).status() == 200
+  for _ in 0..2 { finish_day(season, growers) }
+  expect growers[seat].post("{path}/deliver", "").status() == 200
+}
+
+test "only the manager mixes lots, and a delivery goes into just one" with scenarios {
+  with_server(() => {
+    growers = [sign_up("ann"), sign_up("bo")]
+    (ann, bo, season) = (growers[0], growers[1], with_first_batches(growers))
+    for seat in 0..2 { dry_and_deliver(season, growers, seat, 1) }
+    expect refusal(bo.post("{season}/lots", `{"deliveries":[1]}`)) == "403 not_manager"
+
+    statuses = simulate(only: [], () => tasks.map_index(2, _ => {
+      ann.post("{season}/lots", `{"deliveries":[1]}`).status()
+    }))
+
+    expect statuses.sorted() == [201, 409]
+    shown = bo.get("{season}/warehouse")
+    expect shown.int_at("lots.size") == 1 and shown.int_at("unmixed.0.delivery") == 0
+    expect shown.json_at("lots.0.coffee") == shown.json_at("lots.0.deliveries.0.coffee")
+    expect ann.post("{season}/lots/0/deliveries", `{"deliveries":[0]}`).int_at("deliveries.size")
+      == 2
+  })
+}
+
 test "an old session needs the password to delete the account" with scenarios {
   with_server(() => {
     ann = sign_up("ann")
@@ -206,11 +234,12 @@ fn set_up_customer(name: Str) -> Customer {
   _ = host.put("{season}/votes/manager", `{"seat":0}`)
   _ = host.put("{season}/votes/payment-rule", `{"rule":"by_lot"}`)
   finish_day(season, [host, guest])
-  for day in 1..=4 { _ = host.put("{season}/farm/picking/{day}", crew) }
+  for day in 1..=5 { _ = host.put("{season}/farm/picking/{day}", crew) }
   finish_day(season, [host, guest])
-  _ = host.put("{season}/farm/batches/1/place", `{"place":"dryer"}`)
-  finish_day(season, [host, guest])
-  _ = host.post("{season}/farm/batches/2/sell", wait_for_buyer(season, [host, guest]))
+  for batch in 1..=3 { dry_and_deliver(season, [host, guest], 0, batch) }
+  _ = host.post("{season}/lots", `{"deliveries":[0]}`)
+  _ = host.post("{season}/lots/0/deliveries", `{"deliveries":[1]}`)
+  _ = host.post("{season}/farm/batches/4/sell", wait_for_buyer(season, [host, guest]))
   Customer { people: [host, guest], leavers: [(spare, spare.new_request("POST", "/logout", ""))] }
 }
 

@@ -1,6 +1,7 @@
 // One game: who plays in it, what they have voted for, and when its days end.
 import server/store
-import ./harvest { FarmMove, Harvest }
+import ./cooperative { LotId }
+import ./harvest { FarmMove, Harvest, ManagerMove }
 import ./refusal { Refusal }
 import ./settlement { PaymentRule }
 import ./units { Seat }
@@ -135,6 +136,13 @@ pub fn Season.work(edit self, grower: Seat, move: FarmMove) {
   @check_running()
   edit harvest = @harvest else fail Refusal.no_harvest_yet
   harvest.work(grower, move)
+}
+
+pub fn Season.manage(edit self, by: Seat, move: ManagerMove) -> LotId {
+  @check_running()
+  edit harvest = @harvest else fail Refusal.no_harvest_yet
+  if @manager != by { fail Refusal.not_manager }
+  harvest.manage(move)
 }
 
 // The grower names the day, so that a late or repeated request can't finish the next one too.

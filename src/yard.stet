@@ -37,6 +37,10 @@ fn Yard.find(self, grower: Seat, picked_on: Day) -> Size {
     else fail Refusal.no_such_batch
 }
 
+pub fn Yard.coffee(self, grower: Seat, picked_on: Day) -> Coffee {
+  @batches[@find(grower, picked_on)].coffee
+}
+
 pub fn Yard.move(edit self, grower: Seat, picked_on: Day, to: Place) {
   at = @find(grower, picked_on)
   from = @batches[at].place

@@ -1,0 +1,47 @@
+const clean = Coffee { sound: 90_000, defective: 0, water: 10_000 }
+const damp = Coffee { sound: 77_400, defective: 8600, water: 14_000 }
+
+fn holding(coffees: [Coffee]) -> Cooperative {
+  var cooperative = Cooperative()
+  for grower, coffee in coffees { cooperative.receive(grower, 1, coffee) }
+  cooperative
+}
+
+test "coffee of up to 14% moisture is accepted, for an advance on its dry weight" {
+  check_acceptable(damp)
+  expect check_acceptable(Coffee { ..damp, water: 14_001 }) fails :too_wet_to_deliver
+  expect holding([clean, damp]).advances_to(1) == 602_000
+}
+
+test "a lot is the deliveries that were mixed into it, and no others" {
+  var cooperative = holding([clean, damp, damp])
+  lot = cooperative.mix([0, 0], none, 1)
+  expect cooperative.blend(lot) == clean
+  expect cooperative.mix([2], lot, 1) == lot
+  blend = cooperative.blend(lot)
+  expect (blend.weight(), blend.moisture(), blend.defects()) == (200_000, 1200, 489)
+}
+
+test "a refused mix changes nothing" {
+  var cooperative = holding([clean, damp])
+  _ = cooperative.mix([0], none, 1)
+  before = copy cooperative
+  expect cooperative.mix([1, 0], none, 1) fails :already_mixed
+  expect cooperative.mix([1, 2], none, 1) fails :no_such_delivery
+  expect cooperative.mix([1], 1, 1) fails :no_such_lot
+  expect cooperative.mix([], none, 1) fails :nothing_to_mix
+  expect cooperative == before
+}
+
+test "blending saves damp coffee from mold, unless there's too much of it" {
+  var cooperative = holding([clean, damp, damp, clean, damp, damp, damp])
+  _ = cooperative.mix([0, 1], none, 1)
+  _ = cooperative.mix([3, 4, 5, 6], none, 1)
+  cooperative.pass_night(:cloud)
+
+  now = cooperative.deliveries.map(delivery => delivery.coffee)
+  expect (now[0].moisture(), now[1].moisture(), now[1].defects()) == (1200, 1200, 1000)
+  expect (now[2].moisture(), now[2].defects()) == (1390, 1045)
+  expect (now[3].moisture(), now[3].defects()) == (1295, 25)
+  expect cooperative.deliveries[3].received == clean
+}
