@@ -2,6 +2,7 @@
 import server/store
 import ./almanac { Weather }
 import ./coffee { Coffee }
+import ./contract { Contract }
 import ./drying
 import ./refusal { Refusal }
 import ./units { Day, Pesos, Seat, worth }
@@ -10,31 +11,48 @@ import ./units { Day, Pesos, Seat, worth }
 const wettest_accepted = 1400
 
 const advance_per_dry_kilo = 7000
+const handling_per_dry_kilo = 600
+const fuel_per_batch_night = 30_000
+
+// What the town pays for coffee that fills no contract. It only pays for sound beans.
+const local_price_per_dry_kilo = 15_000
 
 // Positions in the cooperative's lists, from which nothing is ever removed.
 pub type DeliveryId = Size
 pub type LotId = Size
+pub type ContractId = Size
 
 pub data Delivery {
   grower: Seat,
   day: Day,
   received: Coffee,  // as it was on the scale
-  coffee: Coffee,    // as it is now
+  coffee: Coffee,    // as it is now, or was when its lot was sold
   advance: Pesos,
   lot: LotId? = none,
 }
 
 // A lot has no coffee of its own to get out of step. It's the deliveries that name it.
-pub data Lot { mixed_on: Day }
+pub data Lot { mixed_on: Day, sale: Sale? = none }
+
+// A sale with no contract was made in town.
+pub data Sale { day: Day, contract: ContractId?, proceeds: Pesos }
+
+pub data Costs { fuel: Pesos = 0, handling: Pesos = 0, freight: Pesos = 0, penalties: Pesos = 0 }
+
+pub fn Costs.total(self) -> Pesos { @fuel + @handling + @freight + @penalties }
 
 pub type Cooperative {
+  pub readonly contracts: List<Contract>,
   pub readonly deliveries: List<Delivery> = [],
   pub readonly lots: List<Lot> = [],
+  pub readonly costs: Costs = Costs {},
 }
 
 pub Cooperative is store.Row
 
-pub fn Cooperative.new() -> Cooperative { Cooperative {} }
+pub fn Cooperative.new(take contracts: List<Contract>) -> Cooperative { Cooperative { contracts } }
+
+pub fn Cooperative.sales(self) -> Pesos { @lots.sum(lot => lot.sale?.proceeds else 0) }
 
 pub fn check_acceptable(coffee: Coffee) {
   if coffee.moisture() > wettest_accepted { fail Refusal.too_wet_to_deliver }
@@ -43,6 +61,7 @@ pub fn check_acceptable(coffee: Coffee) {
 pub fn Cooperative.receive(edit self, grower: Seat, day: Day, coffee: Coffee) {
   advance = worth(coffee.dry_weight(), advance_per_dry_kilo)
   @deliveries.push(Delivery { grower, day, received: coffee, coffee, advance })
+  @costs.handling += worth(coffee.dry_weight(), handling_per_dry_kilo)
 }
 
 pub fn Cooperative.advances_to(self, grower: Seat) -> Pesos {
@@ -59,9 +78,14 @@ pub fn Cooperative.blend(self, lot: LotId) -> Coffee {
   blend
 }
 
+fn Cooperative.check_unsold(self, lot: LotId) {
+  if lot >= @lots.size { fail Refusal.no_such_lot }
+  if @lots[lot].sale is not none { fail Refusal.lot_sold }
+}
+
 // Pours deliveries into a lot, or into a new one, and returns that lot. They can't be taken out.
 pub fn Cooperative.mix(edit self, chosen: [DeliveryId], into: LotId?, today: Day) -> LotId {
-  if into is some(lot) and lot >= @lots.size { fail Refusal.no_such_lot }
+  if into is some(lot) { @check_unsold(lot) }
   if chosen.is_empty() { fail Refusal.nothing_to_mix }
   if chosen.any(id => id >= @deliveries.size) { fail Refusal.no_such_delivery }
   if chosen.any(id => @deliveries[id].lot is not none) { fail Refusal.already_mixed }
@@ -72,10 +96,39 @@ pub fn Cooperative.mix(edit self, chosen: [DeliveryId], into: LotId?, today: Day
   lot
 }
 
+pub fn Cooperative.filled_by(self, contract: ContractId) -> LotId? {
+  @lots.find_where(lot => lot.sale is some(sale) and sale.contract == contract)
+}
+
+// The whole lot goes. What it weighs beyond the contract fetches only the local price.
+pub fn Cooperative.ship(edit self, lot: LotId, id: ContractId, today: Day) {
+  @check_unsold(lot)
+  contract = @contracts.get(id) else fail Refusal.no_such_contract
+  if @filled_by(id) is not none { fail Refusal.already_filled }
+  coffee = @blend(lot)
+  if contract.shortfall(coffee, today) is some(refusal) { fail refusal }
+
+  surplus = local_worth(coffee) * (coffee.weight() - contract.weight) / coffee.weight()
+  @lots[lot].sale = Sale { day: today, contract: id, proceeds: contract.value() + surplus }
+  @costs.freight += contract.freight()
+}
+
+fn local_worth(coffee: Coffee) -> Pesos { worth(coffee.sound, local_price_per_dry_kilo) }
+
+pub fn Cooperative.pass_night(edit self, today: Day, weather: Weather, batches_in_dryer: Size) {
+  @costs.fuel += fuel_per_batch_night * batches_in_dryer
+  for id, contract in @contracts {
+    if contract.due == today and @filled_by(id) is none { @costs.penalties += contract.penalty() }
+  }
+
+  @age_stock(weather)
+}
+
 // Moisture evens out through a lot, so each of its deliveries ages as the whole blend does.
-pub fn Cooperative.pass_night(edit self, weather: Weather) {
+fn Cooperative.age_stock(edit self, weather: Weather) {
   moistures = List.filled_by(@lots.size, lot => @blend(lot).moisture())
   for edit delivery in @deliveries {
+    if delivery.lot is some(lot) and @lots[lot].sale is not none { continue }
     moisture = if delivery.lot is some(lot) { moistures[lot] } else { delivery.coffee.moisture() }
     delivery.coffee = drying.overnight_at(moisture, delivery.coffee, drying.warehouse(weather))
   }

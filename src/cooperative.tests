@@ -1,8 +1,10 @@
 const clean = Coffee { sound: 90_000, defective: 0, water: 10_000 }
 const damp = Coffee { sound: 77_400, defective: 8600, water: 14_000 }
 
+const order = Contract { grade: :excelso, weight: 150_000, price: 25_000, due: 12 }
+
 fn holding(coffees: [Coffee]) -> Cooperative {
-  var cooperative = Cooperative()
+  var cooperative = Cooperative([order, order])
   for grower, coffee in coffees { cooperative.receive(grower, 1, coffee) }
   cooperative
 }
@@ -37,11 +39,46 @@ test "blending saves damp coffee from mold, unless there's too much of it" {
   var cooperative = holding([clean, damp, damp, clean, damp, damp, damp])
   _ = cooperative.mix([0, 1], none, 1)
   _ = cooperative.mix([3, 4, 5, 6], none, 1)
-  cooperative.pass_night(:cloud)
+  cooperative.pass_night(1, :cloud, 0)
 
   now = cooperative.deliveries.map(delivery => delivery.coffee)
   expect (now[0].moisture(), now[1].moisture(), now[1].defects()) == (1200, 1200, 1000)
   expect (now[2].moisture(), now[2].defects()) == (1390, 1045)
   expect (now[3].moisture(), now[3].defects()) == (1295, 25)
   expect cooperative.deliveries[3].received == clean
+}
+
+test "a blend fills a contract that neither of its deliveries could" {
+  var cooperative = holding([clean, damp, damp, damp])
+  expect cooperative.ship(cooperative.mix([2, 3], none, 1), 0, 1) fails :lot_too_wet
+  lot = cooperative.mix([0], none, 1)
+  expect cooperative.ship(lot, 0, 1) fails :lot_too_light
+  _ = cooperative.mix([1], lot, 1)
+  expect cooperative.ship(lot, 0, 13) fails :past_due
+  expect cooperative.ship(lot, 2, 12) fails :no_such_contract
+  cooperative.ship(lot, 0, 12)
+
+  // A quarter of its 167.4 sound kilos are surplus.
+  expect cooperative.sales() == 150 * 25_000 + 627_750
+  expect cooperative.filled_by(0) == lot and cooperative.filled_by(1) is none
+}
+
+test "a lot is sold once, a contract is filled once, and what has shipped stays as it was" {
+  var cooperative = holding([clean, damp, clean, clean, damp])
+  cooperative.ship(cooperative.mix([0, 1], none, 1), 0, 1)
+  expect cooperative.ship(0, 1, 1) fails :lot_sold
+  expect cooperative.mix([4], 0, 1) fails :lot_sold
+  expect cooperative.ship(cooperative.mix([2, 3], none, 1), 0, 1) fails :already_filled
+  cooperative.pass_night(1, :rain, 0)
+  expect cooperative.blend(0) == clean.plus(damp)
+}
+
+test "the cooperative pays for fuel, handling, freight and each contract that it misses" {
+  var cooperative = holding([clean, clean])
+  cooperative.ship(cooperative.mix([0, 1], none, 1), 1, 1)
+  cooperative.pass_night(11, :sun, 2)
+  expect cooperative.costs.penalties == 0
+  for day in 12..=13 { cooperative.pass_night(day, :sun, 0) }
+  expect cooperative.costs
+    == Costs { fuel: 60_000, handling: 108_000, freight: 120_000, penalties: 300_000 }
 }

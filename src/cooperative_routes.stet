@@ -2,12 +2,13 @@
 import json { Json }
 import server/http { Request, Response, SignedIn }
 import server/verbs { Verbs }
-import ./cooperative { Cooperative, Delivery, DeliveryId, LotId }
+import ./contract { Grade, max_moisture, min_moisture }
+import ./cooperative { ContractId, Cooperative, Delivery, DeliveryId, LotId }
 import ./drying { Place }
-import ./harvest { ManagerMove }
+import ./harvest { Harvest, ManagerMove }
 import ./state { database }
 import ./units { Day, Pesos, Seat }
-import ./views { CoffeeView, coffee_view }
+import ./views { CoffeeView, Kg, Percent, coffee_view, kg, percent }
 import ./yard { Yard }
 
 pub fn add_routes(edit router: http.Router<Text>) {
@@ -15,6 +16,8 @@ pub fn add_routes(edit router: http.Router<Text>) {
   router.read("GET /seasons/:id/warehouse", show_warehouse)
   router.write("POST /seasons/:id/lots", mix_new_lot)
   router.write("POST /seasons/:id/lots/:lot/deliveries", add_to_lot)
+  router.write("POST /seasons/:id/lots/:lot/ship", ship)
+  router.read("GET /seasons/:id/contracts", show_contracts)
 }
 
 // `taken_by` has a seat for each bed that's in use.
@@ -64,7 +67,17 @@ fn delivery_views(cooperative: Cooperative, lot: LotId?) -> List<DeliveryView> {
   views
 }
 
-data LotView { lot: LotId, mixed_on: Day, coffee: CoffeeView, deliveries: List<DeliveryView> }
+data SaleView { day: Day, contract: ContractId?, proceeds: Pesos }
+
+SaleView is Json { writes_null = true }
+
+data LotView {
+  lot: LotId,
+  mixed_on: Day,
+  coffee: CoffeeView,
+  sale: SaleView?,
+  deliveries: List<DeliveryView>,
+}
 
 LotView is Json { writes_null = true }
 
@@ -73,6 +86,11 @@ fn lot_view(cooperative: Cooperative, lot: LotId) -> LotView {
     lot,
     mixed_on: cooperative.lots[lot].mixed_on,
     coffee: coffee_view(cooperative.blend(lot)),
+    sale: cooperative.lots[lot].sale.map(sale => SaleView {
+      day: sale.day,
+      contract: sale.contract,
+      proceeds: sale.proceeds,
+    }),
     deliveries: delivery_views(cooperative, lot),
   }
 }
@@ -120,4 +138,65 @@ fn add_to_lot(
   chosen: Chosen,
 ) -> Response {
   manage(caller, request, id, 200, :mix(chosen.deliveries, lot))
+}
+
+data Shipment is Json { contract: ContractId }
+
+fn ship(
+  caller: SignedIn<Text>,
+  request: Request,
+  id: Str,
+  lot: LotId,
+  shipment: Shipment,
+) -> Response {
+  manage(caller, request, id, 200, :ship(lot, shipment.contract))
+}
+
+type ContractStatus = open | filled | missed
+
+data ContractView {
+  contract: ContractId,
+  status: ContractStatus,
+  grade: Grade,
+  kg: Kg,
+  min_moisture: Percent,
+  max_moisture: Percent,
+  max_defects: Percent,
+  due: Day,
+  price: Pesos,
+  penalty: Pesos,
+  lot: LotId?,
+}
+
+ContractView is Json { writes_null = true }
+
+fn contract_view(harvest: Harvest, id: ContractId) -> ContractView {
+  terms = harvest.cooperative.contracts[id]
+  lot = harvest.cooperative.filled_by(id)
+  is_late = harvest.day > terms.due or harvest.is_settled
+
+  ContractView {
+    contract: id,
+    status: if lot is not none { :filled } else if is_late { :missed } else { :open },
+    grade: terms.grade,
+    kg: kg(terms.weight),
+    min_moisture: percent(min_moisture),
+    max_moisture: percent(max_moisture),
+    max_defects: percent(terms.grade.max_defects),
+    due: terms.due,
+    price: terms.price,
+    penalty: terms.penalty(),
+    lot,
+  }
+}
+
+data ContractsView is Json { contracts: List<ContractView> }
+
+fn show_contracts(caller: SignedIn<Text>, request: Request, id: Str) -> ContractsView {
+  database.read(request, state => {
+    seated = state.seated(caller.id, id)
+    harvest = seated.harvest()
+    count = harvest.cooperative.contracts.size
+    ContractsView { contracts: List.filled_by(count, i => contract_view(harvest, i)) }
+  })
 }

@@ -3,7 +3,8 @@ import random
 import server/store
 import ./almanac { Almanac }
 import ./buyer
-import ./cooperative { Cooperative, DeliveryId, LotId }
+import ./contract
+import ./cooperative { ContractId, Cooperative, DeliveryId, LotId }
 import ./drying { Place }
 import ./farm { Farm, Picking }
 import ./refusal { Refusal }
@@ -28,7 +29,8 @@ pub fn Harvest.new(rule: PaymentRule, growers: Size, seed: u64) -> Harvest {
   var rng = random.new(seed)
   almanac = Almanac(edit rng)
   farms = List.filled_by(growers, _ => Farm(edit rng))
-  Harvest { rule, almanac, farms, yard: Yard(growers), cooperative: Cooperative() }
+  contracts = contract.draw(growers, edit rng)
+  Harvest { rule, almanac, farms, yard: Yard(growers), cooperative: Cooperative(contracts) }
 }
 
 pub fn Harvest.cash(self, grower: Seat) -> Pesos {
@@ -73,19 +75,23 @@ fn Harvest.deliver(edit self, grower: Seat, batch: Day) {
 }
 
 // What only the manager can do.
-pub type ManagerMove = mix(deliveries: List<DeliveryId>, into: LotId?)
+pub type ManagerMove = mix(deliveries: List<DeliveryId>, into: LotId?) | ship(LotId, ContractId)
 
 // Returns the lot that the move was about.
 pub fn Harvest.manage(edit self, move: ManagerMove) -> LotId {
   match move {
     :mix(deliveries, into) => @cooperative.mix(deliveries, into, @day)
+    :ship(lot, wanted) => {
+      @cooperative.ship(lot, wanted, @day)
+      lot
+    }
   }
 }
 
 pub fn Harvest.end_day(edit self) {
   weather = @almanac.weather_on(@day)
   @yard.pass_night(weather)
-  @cooperative.pass_night(weather)
+  @cooperative.pass_night(@day, weather, @yard.batches_in(:dryer))
   for seat, edit farm in @farms {
     if farm.pick(@day) is some(coffee) { @yard.add(seat, @day, coffee) }
     farm.pay_interest(@cooperative.advances_to(seat))

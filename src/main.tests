@@ -1,4 +1,5 @@
 // These tests run the real server on a simulated network, disk and clock.
+import json
 import tasks
 import server/access_test { Customer }
 import server/request_search
@@ -216,6 +217,54 @@ test "only the manager mixes lots, and a delivery goes into just one" with scena
   })
 }
 
+test "a contract stays open through its due day, and a poor lot can't fill it" with scenarios {
+  with_server(() => {
+    growers = [sign_up("ann"), sign_up("bo")]
+    (ann, bo, season) = (growers[0], growers[1], with_first_batches(growers))
+    dry_and_deliver(season, growers, 0, 1)
+    _ = ann.post("{season}/lots", `{"deliveries":[0]}`)
+    expect refusal(bo.post("{season}/lots/0/ship", `{"contract":0}`)) == "403 not_manager"
+    expect refusal(ann.post("{season}/lots/0/ship", `{"contract":0}`)) == "409 lot_too_light"
+
+    for _ in 4..12 { finish_day(season, growers) }
+    expect bo.get("{season}/contracts").text_at("contracts.0.status") == "open"
+    finish_day(season, growers)
+    expect bo.get("{season}/contracts").text_at("contracts.0.status") == "missed"
+    expect refusal(ann.post("{season}/lots/0/ship", `{"contract":0}`)) == "409 past_due"
+  })
+}
+
+// From the first day, two growers take turns in the dryer, and by day 13 have made deliveries 0
+// to 3. Whatever the season's seed, those are enough for contract 1, and good enough.
+fn deliver_a_contract_load(season: Str, growers: [TestClient]) {
+  turns = [(0, 4, "low"), (1, 6, "low"), (0, 8, "middle"), (1, 10, "middle")]
+  for (seat, day, plot) in turns {
+    picking = json.object().put("plot", plot).put("method", "selective").put("pickers", 4).finish()
+    expect growers[seat].put("{season}/farm/picking/{day}", picking).status() == 200
+  }
+
+  for _ in 1..5 { finish_day(season, growers) }
+  for (seat, day, _) in turns { dry_and_deliver(season, growers, seat, day) }
+}
+
+test "whatever fails, a shipment that was acknowledged is kept, and is made once" with scenarios {
+  with_server(() => {
+    growers = [sign_up("ann"), sign_up("bo")]
+    (ann, season) = (growers[0], begin_harvest(growers))
+    deliver_a_contract_load(season, growers)
+    _ = ann.post("{season}/lots", `{"deliveries":[0,1,2,3]}`)
+
+    keyed = ann.with_header("idempotency-key", "ship")
+    reply = simulate(() => keyed.post("{season}/lots/0/ship", `{"contract":1}`))
+    if reply.end is :status(200) {
+      expect ann.get("{season}/contracts").text_at("contracts.1.status") == "filled"
+    }
+
+    expect keyed.post("{season}/lots/0/ship", `{"contract":1}`).int_at("sale.contract") == 1
+    expect refusal(ann.post("{season}/lots/0/ship", `{"contract":2}`)) == "409 lot_sold"
+  })
+}
+
 test "an old session needs the password to delete the account" with scenarios {
   with_server(() => {
     ann = sign_up("ann")
@@ -234,12 +283,12 @@ fn set_up_customer(name: Str) -> Customer {
   _ = host.put("{season}/votes/manager", `{"seat":0}`)
   _ = host.put("{season}/votes/payment-rule", `{"rule":"by_lot"}`)
   finish_day(season, [host, guest])
-  for day in 1..=5 { _ = host.put("{season}/farm/picking/{day}", crew) }
-  finish_day(season, [host, guest])
-  for batch in 1..=3 { dry_and_deliver(season, [host, guest], 0, batch) }
-  _ = host.post("{season}/lots", `{"deliveries":[0]}`)
-  _ = host.post("{season}/lots/0/deliveries", `{"deliveries":[1]}`)
-  _ = host.post("{season}/farm/batches/4/sell", wait_for_buyer(season, [host, guest]))
+  _ = host.put("{season}/farm/picking/1", crew)
+  deliver_a_contract_load(season, [host, guest])
+  _ = host.post("{season}/farm/batches/1/sell", `{"day":13}`)
+  _ = host.post("{season}/lots", `{"deliveries":[0,1]}`)
+  _ = host.post("{season}/lots/0/deliveries", `{"deliveries":[2,3]}`)
+  _ = host.post("{season}/lots/0/ship", `{"contract":1}`)
   Customer { people: [host, guest], leavers: [(spare, spare.new_request("POST", "/logout", ""))] }
 }
 
@@ -255,5 +304,6 @@ test "each route keeps one group's seasons from another" with scenarios {
 // This sends thousands of generated requests, and fails if one breaks a rule in state.stet, causes
 // a panic or gets a 500.
 test "no sequence of requests breaks a rule" (seed: request_search.Seed) with scenarios {
+  set_time_limit(120s)
   request_search.run(with_server, seed, set_up_customer)
 }

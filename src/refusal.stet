@@ -25,6 +25,14 @@ pub table Refusal    | status: u16 | reason: Literal {
   no_such_delivery   | 404         | "There is no such delivery."
   no_such_lot        | 404         | "There is no such lot."
   already_mixed      | 409         | "One of those deliveries is in a lot already."
+  lot_sold           | 409         | "That lot has been sold."
+  no_such_contract   | 404         | "There is no such contract."
+  already_filled     | 409         | "That contract has been filled."
+  past_due           | 409         | "That contract's due day has passed."
+  lot_too_light      | 409         | "The lot weighs less than the contract asks for."
+  lot_too_wet        | 409         | "The lot has more than 12% moisture."
+  lot_too_dry        | 409         | "The lot has less than 10% moisture."
+  too_many_defects   | 409         | "The lot has more defects than the contract's grade allows."
 }
 
 pub fn Refusal.error(self) -> error.Error { error.new(@status, "{@reason}", code: "{self}") }

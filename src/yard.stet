@@ -28,6 +28,8 @@ pub fn Yard.beds(self, place: Place) -> Int? {
   }
 }
 
+pub fn Yard.batches_in(self, place: Place) -> Size { @batches.count(batch => batch.place == place) }
+
 pub fn Yard.add(edit self, grower: Seat, picked_on: Day, coffee: Coffee) {
   @batches.push(Batch { grower, picked_on, coffee })
 }
@@ -46,9 +48,7 @@ pub fn Yard.move(edit self, grower: Seat, picked_on: Day, to: Place) {
   from = @batches[at].place
   if from == to { return }
 
-  if @beds(to) is some(beds) and @batches.count(batch => batch.place == to) >= beds {
-    fail Refusal.no_free_bed
-  }
+  if @beds(to) is some(beds) and @batches_in(to) >= beds { fail Refusal.no_free_bed }
 
   held = @batches.count(batch => batch.grower == grower and batch.place != :sacks)
   if from == :sacks and held >= max_beds_each { fail Refusal.too_many_beds }

@@ -1,0 +1,57 @@
+// Export contracts, and what a lot has to be to fill one.
+import random { Rng }
+import ./coffee { Coffee }
+import ./refusal { Refusal }
+import ./units { BasisPoints, Day, Grams, Pesos, whole, worth }
+
+pub table Grade | max_defects: BasisPoints | usual_price: Pesos {
+  standard      | 1000                     | 21_000
+  excelso       | 600                      | 25_000
+  specialty     | 300                      | 30_000
+}
+
+// Every grade has to be within these.
+pub const min_moisture = 1000
+pub const max_moisture = 1200
+
+const freight_per_kilo = 800
+const penalty_per_kilo = 2000
+
+// `price` is for a kilo. A lot can be shipped until the end of the day that's `due`.
+pub data Contract { grade: Grade, weight: Grams, price: Pesos, due: Day }
+
+const due_days: [Day] = [12, 16, 20, 24, 28]
+
+// A season's contracts are sized to take about half of what its growers' trees bear.
+pub fn draw(growers: Size, edit rng: Rng) -> List<Contract> {
+  var grades: List<Grade> = [:standard, :excelso, :excelso, :specialty, :specialty]
+  rng.shuffle(edit grades)
+
+  List.filled_by(due_days.size, i => Contract {
+    grade: grades[i],
+    weight: 1000 * growers * rng.between(60, 85),
+    price: grades[i].usual_price + 100 * rng.between(-15, 15),
+    due: due_days[i],
+  })
+}
+
+// Returns why this coffee can't fill the contract today, or none if it can. The tests are on exact
+// weights, and not on the rounded percentages that players see.
+pub fn Contract.shortfall(self, coffee: Coffee, today: Day) -> Refusal? {
+  if today > @due { return :past_due }
+  if coffee.weight() < @weight { return :lot_too_light }
+  if coffee.water * whole > max_moisture * coffee.weight() { return :lot_too_wet }
+  if coffee.water * whole < min_moisture * coffee.weight() { return :lot_too_dry }
+  if coffee.defective * whole > @grade.max_defects * coffee.dry_weight() {
+    return :too_many_defects
+  }
+
+  none
+}
+
+pub fn Contract.value(self) -> Pesos { worth(@weight, @price) }
+
+pub fn Contract.freight(self) -> Pesos { worth(@weight, freight_per_kilo) }
+
+// What the cooperative pays if the contract isn't filled.
+pub fn Contract.penalty(self) -> Pesos { worth(@weight, penalty_per_kilo) }
