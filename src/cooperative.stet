@@ -5,7 +5,8 @@ import ./coffee { Coffee }
 import ./contract { Contract }
 import ./drying
 import ./refusal { Refusal }
-import ./units { Day, Pesos, Seat, worth }
+import ./settlement { Contribution, PaymentRule, Payout }
+import ./units { Day, Pesos, Seat, last_day, worth }
 
 // Wetter coffee is turned away. This is wetter than a contract allows, so the manager has to blend.
 const wettest_accepted = 1400
@@ -46,6 +47,7 @@ pub type Cooperative {
   pub readonly deliveries: List<Delivery> = [],
   pub readonly lots: List<Lot> = [],
   pub readonly costs: Costs = Costs {},
+  pub readonly payouts: List<Payout>? = none,  // by seat, once the season is settled
 }
 
 pub Cooperative is store.Row
@@ -53,6 +55,10 @@ pub Cooperative is store.Row
 pub fn Cooperative.new(take contracts: List<Contract>) -> Cooperative { Cooperative { contracts } }
 
 pub fn Cooperative.sales(self) -> Pesos { @lots.sum(lot => lot.sale?.proceeds else 0) }
+
+pub fn Cooperative.advances(self) -> Pesos { @deliveries.sum(delivery => delivery.advance) }
+
+pub fn Cooperative.is_settled(self) -> Bool { @payouts is not none }
 
 pub fn check_acceptable(coffee: Coffee) {
   if coffee.moisture() > wettest_accepted { fail Refusal.too_wet_to_deliver }
@@ -66,6 +72,11 @@ pub fn Cooperative.receive(edit self, grower: Seat, day: Day, coffee: Coffee) {
 
 pub fn Cooperative.advances_to(self, grower: Seat) -> Pesos {
   @deliveries.sum(delivery => if delivery.grower == grower { delivery.advance } else { 0 })
+}
+
+pub fn Cooperative.paid_to(self, grower: Seat) -> Pesos {
+  final_payment = if @payouts is some(payouts) { payouts[grower].final_payment } else { 0 }
+  @advances_to(grower) + final_payment
 }
 
 // The coffee in a lot.
@@ -89,7 +100,10 @@ pub fn Cooperative.mix(edit self, chosen: [DeliveryId], into: LotId?, today: Day
   if chosen.is_empty() { fail Refusal.nothing_to_mix }
   if chosen.any(id => id >= @deliveries.size) { fail Refusal.no_such_delivery }
   if chosen.any(id => @deliveries[id].lot is not none) { fail Refusal.already_mixed }
+  @pour(chosen, into, today)
+}
 
+fn Cooperative.pour(edit self, chosen: [DeliveryId], into: LotId?, today: Day) -> LotId {
   lot = into else @lots.size
   if into is none { @lots.push(Lot { mixed_on: today }) }
   for id in chosen { @deliveries[id].lot = lot }
@@ -132,4 +146,39 @@ fn Cooperative.age_stock(edit self, weather: Weather) {
     moisture = if delivery.lot is some(lot) { moistures[lot] } else { delivery.coffee.moisture() }
     delivery.coffee = drying.overnight_at(moisture, delivery.coffee, drying.warehouse(weather))
   }
+}
+
+pub fn Cooperative.settle(edit self, rule: PaymentRule, growers: Size) {
+  @sell_leftovers()
+  @payouts = settlement.settle(rule, growers, @sales() - @costs.total(), @contributions())
+}
+
+// Pours the unmixed deliveries into one last lot, and sells every lot that's left in town.
+fn Cooperative.sell_leftovers(edit self) {
+  var unmixed = List<DeliveryId>()
+  for id, delivery in @deliveries {
+    if delivery.lot is none { unmixed.push(id) }
+  }
+
+  if not unmixed.is_empty() { _ = @pour(unmixed, none, last_day) }
+  for lot in 0..@lots.size {
+    if @lots[lot].sale is not none { continue }
+    @lots[lot].sale = Sale { day: last_day, contract: none, proceeds: local_worth(@blend(lot)) }
+  }
+}
+
+fn Cooperative.contributions(self) -> List<Contribution> {
+  @deliveries.map(delivery => Contribution {
+    grower: delivery.grower,
+    received: delivery.received,
+    advance: delivery.advance,
+    fetched: @fetched_by(delivery),
+  })
+}
+
+// A delivery's part of what its lot was sold for, by dry weight.
+fn Cooperative.fetched_by(self, delivery: Delivery) -> Pesos {
+  lot = delivery.lot else panic("every delivery is in a lot by now")
+  sale = @lots[lot].sale else panic("every lot is sold by now")
+  sale.proceeds * delivery.coffee.dry_weight() / @blend(lot).dry_weight()
 }

@@ -82,3 +82,15 @@ test "the cooperative pays for fuel, handling, freight and each contract that it
   expect cooperative.costs
     == Costs { fuel: 60_000, handling: 108_000, freight: 120_000, penalties: 300_000 }
 }
+
+test "at the end, what's left is sold in town, and the by-lot rule follows each delivery's lot" {
+  var cooperative = holding([clean, clean, damp, clean])
+  cooperative.ship(cooperative.mix([0, 1], none, 1), 0, 1)
+  _ = cooperative.mix([2], none, 1)
+  cooperative.settle(:by_lot, 4)
+
+  expect cooperative.lots.map(lot => lot.sale?.proceeds else 0) == [4_425_000, 1_161_000, 1_350_000]
+  payouts = cooperative.payouts else panic("it's settled")
+  expect payouts.map(payout => payout.points) == [2_212_500, 2_212_500, 1_161_000, 1_350_000]
+  expect [0, 1, 2, 3].sum(seat => cooperative.paid_to(seat)) == 6_936_000 - 213_600 - 120_000
+}

@@ -3,9 +3,10 @@ import json { Json }
 import server/http { Request, Response, SignedIn }
 import server/verbs { Verbs }
 import ./contract { Grade, max_moisture, min_moisture }
-import ./cooperative { ContractId, Cooperative, Delivery, DeliveryId, LotId }
+import ./cooperative { ContractId, Cooperative, Costs, Delivery, DeliveryId, LotId }
 import ./drying { Place }
 import ./harvest { Harvest, ManagerMove }
+import ./settlement { PaymentRule, Payout }
 import ./state { database }
 import ./units { Day, Pesos, Seat }
 import ./views { CoffeeView, Kg, Percent, coffee_view, kg, percent }
@@ -18,6 +19,7 @@ pub fn add_routes(edit router: http.Router<Text>) {
   router.write("POST /seasons/:id/lots/:lot/deliveries", add_to_lot)
   router.write("POST /seasons/:id/lots/:lot/ship", ship)
   router.read("GET /seasons/:id/contracts", show_contracts)
+  router.read("GET /seasons/:id/books", show_books)
 }
 
 // `taken_by` has a seat for each bed that's in use.
@@ -173,7 +175,7 @@ ContractView is Json { writes_null = true }
 fn contract_view(harvest: Harvest, id: ContractId) -> ContractView {
   terms = harvest.cooperative.contracts[id]
   lot = harvest.cooperative.filled_by(id)
-  is_late = harvest.day > terms.due or harvest.is_settled
+  is_late = harvest.day > terms.due or harvest.is_settled()
 
   ContractView {
     contract: id,
@@ -199,4 +201,50 @@ fn show_contracts(caller: SignedIn<Text>, request: Request, id: Str) -> Contract
     count = harvest.cooperative.contracts.size
     ContractsView { contracts: List.filled_by(count, i => contract_view(harvest, i)) }
   })
+}
+
+data CostsView { fuel: Pesos, handling: Pesos, freight: Pesos, penalties: Pesos, total: Pesos }
+
+// `closing_cash` is the grower's score. The others only see it once the season is settled.
+data PayoutView {
+  seat: Seat,
+  points: Int,
+  share: Pesos,
+  advances: Pesos,
+  final_payment: Pesos,
+  closing_cash: Pesos,
+}
+
+data BooksView {
+  payment_rule: PaymentRule,
+  sales: Pesos,
+  costs: CostsView,
+  advances: Pesos,
+  payouts: List<PayoutView>?,
+}
+
+BooksView is Json { writes_null = true }
+
+fn payout_view(harvest: Harvest, seat: Seat, payout: Payout) -> PayoutView {
+  Payout { points, share, advances, final_payment } = payout
+  PayoutView { seat, points, share, advances, final_payment, closing_cash: harvest.cash(seat) }
+}
+
+fn books_view(harvest: Harvest) -> BooksView {
+  cooperative = harvest.cooperative
+  Costs { fuel, handling, freight, penalties } = cooperative.costs
+
+  BooksView {
+    payment_rule: harvest.rule,
+    sales: cooperative.sales(),
+    costs: CostsView { fuel, handling, freight, penalties, total: cooperative.costs.total() },
+    advances: cooperative.advances(),
+    payouts: cooperative.payouts.map(payouts => {
+      List.filled_by(payouts.size, seat => payout_view(harvest, seat, payouts[seat]))
+    }),
+  }
+}
+
+fn show_books(caller: SignedIn<Text>, request: Request, id: Str) -> BooksView {
+  database.read(request, state => books_view(state.seated(caller.id, id).harvest()))
 }

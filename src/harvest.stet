@@ -15,7 +15,6 @@ import ./yard { Yard }
 pub type Harvest {
   pub readonly rule: PaymentRule,
   pub readonly day: Day = 1,
-  pub readonly is_settled: Bool = false,
   pub readonly almanac: Almanac,
   pub readonly farms: List<Farm>,  // by seat
   pub readonly yard: Yard,
@@ -33,8 +32,10 @@ pub fn Harvest.new(rule: PaymentRule, growers: Size, seed: u64) -> Harvest {
   Harvest { rule, almanac, farms, yard: Yard(growers), cooperative: Cooperative(contracts) }
 }
 
+pub fn Harvest.is_settled(self) -> Bool { @cooperative.is_settled() }
+
 pub fn Harvest.cash(self, grower: Seat) -> Pesos {
-  @farms[grower].cash(@cooperative.advances_to(grower))
+  @farms[grower].cash(@cooperative.paid_to(grower))
 }
 
 // What a grower can do on their own farm. A batch is named by the day that it was picked.
@@ -94,11 +95,11 @@ pub fn Harvest.end_day(edit self) {
   @cooperative.pass_night(@day, weather, @yard.batches_in(:dryer))
   for seat, edit farm in @farms {
     if farm.pick(@day) is some(coffee) { @yard.add(seat, @day, coffee) }
-    farm.pay_interest(@cooperative.advances_to(seat))
+    farm.pay_interest(@cooperative.paid_to(seat))
   }
 
   if @day == last_day {
-    @is_settled = true
+    @cooperative.settle(@rule, @farms.size)
     return
   }
 

@@ -3,7 +3,7 @@ import json
 import tasks
 import server/access_test { Customer }
 import server/request_search
-import server/scenarios { TestClient, anonymous, as_user, kill, start, wait }
+import server/scenarios { TestClient, anonymous, as_user, kill, power_loss, start, wait }
 import ./clients { begin_harvest, finish_day, gather, log_in, refusal, sign_up }
 
 fn with_server(scenario: fn()) { scenarios.run(main, scenario) }
@@ -262,6 +262,35 @@ test "whatever fails, a shipment that was acknowledged is kept, and is made once
 
     expect keyed.post("{season}/lots/0/ship", `{"contract":1}`).int_at("sale.contract") == 1
     expect refusal(ann.post("{season}/lots/0/ship", `{"contract":2}`)) == "409 lot_sold"
+  })
+}
+
+test "a season that's left to the clock is settled, and its books add up" with scenarios {
+  with_server(() => {
+    growers = [sign_up("ann"), sign_up("bo")]
+    (ann, bo, season) = (growers[0], growers[1], begin_harvest(growers))
+    deliver_a_contract_load(season, growers)
+    _ = ann.post("{season}/lots", `{"deliveries":[0,1,2,3]}`)
+    _ = ann.post("{season}/lots/0/ship", `{"contract":1}`)
+    expect ann.get("{season}/books").json_at("payouts") == "null"
+
+    wait(17h)
+    books = ann.get("{season}/books")
+    paid = [0, 1].sum(seat => books.int_at("payouts.{seat}.final_payment"))
+    expect paid + books.int_at("advances") == books.int_at("sales") - books.int_at("costs.total")
+    expect books.int_at("payouts.1.closing_cash") == bo.get("{season}/farm").int_at("money.cash")
+    expect refusal(bo.put("{season}/farm/picking/27", crew)) == "409 season_over"
+
+    expect bo.delete("{season}/growers/me").status() == 204
+    power_loss()
+    start([])
+    expect ann.get("{season}/books").body == books.body
+
+    stranger = sign_up("cy")
+    for page in ["farm", "yard", "warehouse", "contracts", "books"] {
+      expect stranger.get("{season}/{page}").status() == 404
+        and bo.get("{season}/{page}").status() == 404
+    }
   })
 }
 

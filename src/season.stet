@@ -53,7 +53,7 @@ pub fn Season.new(
 pub fn Season.stage(self) -> Stage {
   match @harvest {
     none => if @day_ends is none { :joining } else { :assembly }
-    some(harvest) => if harvest.is_settled { :settled } else { :harvest }
+    some(harvest) => if harvest.is_settled() { :settled } else { :harvest }
   }
 }
 

@@ -48,6 +48,15 @@ pub State is saved_state.Stored {
 
     tx.guard_rule("only its growers can change a season, until its day runs out", by_a_grower)
 
+    // The harvest holds the payment rule and the books.
+    results_stand = seasons.all_changes(before.seasons, (_, was, now) => {
+      earlier = was?.harvest else return true
+      later = (now else return true).harvest else return false
+      later.rule == earlier.rule and (not earlier.is_settled() or later == earlier)
+    })
+
+    tx.guard_rule("the payment rule and the settlement never change", results_stand)
+
     within_quota = seasons.count_by(it => it.member, tx.user_id) <= max_seasons_each
     tx.guard_rule(
       "a member is in at most 50 seasons",

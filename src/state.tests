@@ -1,5 +1,6 @@
 // These tests break each rule in `State.rules` on purpose. The routes never do, so nothing else
 // would notice if a rule were weakened or removed.
+import ./settlement { PaymentRule }
 
 // Returns whether the rules let `user_id` make this edit, starting from a State in which Ann hosts
 // season "0".
@@ -42,4 +43,37 @@ test "anyone can end a day once its time has run out, and not before" {
 test "a member is in at most 50 seasons" {
   expect is_allowed("ann", state => for i in 1..50 { add_season(edit state, "ann", i) })
   expect not is_allowed("ann", state => for i in 1..51 { add_season(edit state, "ann", i) })
+}
+
+// Returns a season in which Ann voted for `rule`, after that many days.
+fn played(rule: PaymentRule, seed: u64, days: Int) -> Season {
+  var season = Season("Huila", 60, "code", seed, Member { id: "ann", name: "ann" })
+  season.join(Member { id: "bo", name: "bo" })
+  season.start(0, Moment.epoch())
+  season.vote_for_rule(0, rule)
+  for _ in 0..days {
+    season.keep_time(season.day_ends else panic("the season is running"))
+  }
+
+  season
+}
+
+fn may_become(was: Season, now: Season) -> Bool {
+  var before = State {}, after = State {}, tx = saved_state.fake_tx("ann", Moment.epoch())
+  before.seasons.put("0", was)
+  after = copy before
+  after.seasons.put("0", now)
+  saved_state.run_rules(before, after, edit tx)
+  tx.broken_rule is none
+}
+
+test "the payment rule and the settlement never change" {
+  expect may_become(played(:by_lot, 1, 1), played(:by_lot, 1, 29))
+  expect not may_become(played(:by_lot, 1, 1), played(:by_weight, 1, 2))
+  expect not may_become(played(:by_lot, 1, 1), played(:by_lot, 1, 0))
+  expect not may_become(played(:by_lot, 1, 29), played(:by_lot, 2, 29))
+
+  var left = played(:by_lot, 1, 29)
+  left.leave(0, Moment.epoch())
+  expect may_become(played(:by_lot, 1, 29), left)
 }
