@@ -49,6 +49,15 @@ pub type Cooperative {
   pub readonly costs: Costs = Costs {},
   pub readonly payouts: List<Payout>? = none,  // by seat, once the season is settled
 }
+  // Final payments and advances add up exactly to sales minus costs.
+  claim if @payouts is some(payouts) {
+    payouts.sum(payout => payout.final_payment) + @deliveries.sum(delivery => delivery.advance)
+      == @lots.sum(lot => lot.sale?.proceeds else 0)
+        - @costs.fuel
+        - @costs.handling
+        - @costs.freight
+        - @costs.penalties
+  }
 
 pub Cooperative is store.Row
 
@@ -65,6 +74,8 @@ pub fn check_acceptable(coffee: Coffee) {
 }
 
 pub fn Cooperative.receive(edit self, grower: Seat, day: Day, coffee: Coffee) {
+  require not @is_settled()
+
   advance = worth(coffee.dry_weight(), advance_per_dry_kilo)
   @deliveries.push(Delivery { grower, day, received: coffee, coffee, advance })
   @costs.handling += worth(coffee.dry_weight(), handling_per_dry_kilo)
@@ -96,6 +107,8 @@ fn Cooperative.check_unsold(self, lot: LotId) {
 
 // Pours deliveries into a lot, or into a new one, and returns that lot. They can't be taken out.
 pub fn Cooperative.mix(edit self, chosen: [DeliveryId], into: LotId?, today: Day) -> LotId {
+  require not @is_settled()
+
   if into is some(lot) { @check_unsold(lot) }
   if chosen.is_empty() { fail Refusal.nothing_to_mix }
   if chosen.any(id => id >= @deliveries.size) { fail Refusal.no_such_delivery }
@@ -104,6 +117,8 @@ pub fn Cooperative.mix(edit self, chosen: [DeliveryId], into: LotId?, today: Day
 }
 
 fn Cooperative.pour(edit self, chosen: [DeliveryId], into: LotId?, today: Day) -> LotId {
+  require not @is_settled()
+
   lot = into else @lots.size
   if into is none { @lots.push(Lot { mixed_on: today }) }
   for id in chosen { @deliveries[id].lot = lot }
@@ -116,6 +131,8 @@ pub fn Cooperative.filled_by(self, contract: ContractId) -> LotId? {
 
 // The whole lot goes. What it weighs beyond the contract fetches only the local price.
 pub fn Cooperative.ship(edit self, lot: LotId, id: ContractId, today: Day) {
+  require not @is_settled()
+
   @check_unsold(lot)
   contract = @contracts.get(id) else fail Refusal.no_such_contract
   if @filled_by(id) is not none { fail Refusal.already_filled }
@@ -130,6 +147,8 @@ pub fn Cooperative.ship(edit self, lot: LotId, id: ContractId, today: Day) {
 fn local_worth(coffee: Coffee) -> Pesos { worth(coffee.sound, local_price_per_dry_kilo) }
 
 pub fn Cooperative.pass_night(edit self, today: Day, weather: Weather, batches_in_dryer: Size) {
+  require not @is_settled()
+
   @costs.fuel += fuel_per_batch_night * batches_in_dryer
   for id, contract in @contracts {
     if contract.due == today and @filled_by(id) is none { @costs.penalties += contract.penalty() }
@@ -140,6 +159,8 @@ pub fn Cooperative.pass_night(edit self, today: Day, weather: Weather, batches_i
 
 // Moisture evens out through a lot, so each of its deliveries ages as the whole blend does.
 fn Cooperative.age_stock(edit self, weather: Weather) {
+  require not @is_settled()
+
   moistures = List.filled_by(@lots.size, lot => @blend(lot).moisture())
   for edit delivery in @deliveries {
     if delivery.lot is some(lot) and @lots[lot].sale is not none { continue }
@@ -149,12 +170,20 @@ fn Cooperative.age_stock(edit self, weather: Weather) {
 }
 
 pub fn Cooperative.settle(edit self, rule: PaymentRule, growers: Size) {
+  require not @is_settled()
+  claim @payouts is some(payouts) and payouts.size == growers and every seat, payout in payouts {
+    payout.advances == @deliveries.sum(each => if each.grower == seat { each.advance } else { 0 })
+      and payout.points == settlement.points_of(seat, rule, @contributions())
+  }
+
   @sell_leftovers()
   @payouts = settlement.settle(rule, growers, @sales() - @costs.total(), @contributions())
 }
 
 // Pours the unmixed deliveries into one last lot, and sells every lot that's left in town.
 fn Cooperative.sell_leftovers(edit self) {
+  require not @is_settled()
+
   var unmixed = List<DeliveryId>()
   for id, delivery in @deliveries {
     if delivery.lot is none { unmixed.push(id) }

@@ -8,12 +8,15 @@ pub type PaymentRule = by_weight | by_quality | by_lot
 
 // What the rules need to know of a delivery. `fetched` is its part of what its lot was sold for.
 pub data Contribution { grower: Seat, received: Coffee, advance: Pesos, fetched: Pesos }
+  where fetched >= 0
 
 // A grower's `share` is in proportion to their `points`. They have had `advances` of it already, so
 // `final_payment` is negative if those were more.
 pub data Payout { points: Int, share: Pesos, advances: Pesos, final_payment: Pesos }
 
 pub fn points(rule: PaymentRule, contribution: Contribution) -> Int {
+  claim result >= 0
+
   match rule {
     :by_weight => contribution.received.dry_weight()
     :by_quality => graded_weight(contribution.received)
@@ -37,9 +40,43 @@ pub fn settle(
   contributions: [Contribution],
 ) -> List<Payout> {
   require growers > 0
+  claim result.size == growers
+  claim result.sum(payout => payout.final_payment) + contributions.sum(each => each.advance) == net
+  claim every seat, payout in result {
+    payout.points == points_of(seat, rule, contributions)
+      and payout.advances == advances_of(seat, contributions)
+      and payout.final_payment + payout.advances == payout.share
+  }
+
+  claim every payout in result {
+    if net >= 0 and result.sum(each => each.points) > 0 {
+      is_fair_share(payout.share, net, payout.points, result.sum(each => each.points))
+    } else {
+      is_fair_share(payout.share, net, 1, growers)
+    }
+  }
+
+  // Unless there's a loss, nobody is asked for more than they were advanced, and nothing goes to
+  // someone who earned no points.
+  claim if net >= 0 and result.sum(each => each.points) > 0 {
+    every payout in result {
+      payout.final_payment >= -payout.advances and (payout.points > 0 or payout.share == 0)
+    }
+  }
 
   var earned = List.filled(growers, 0), advances = List.filled(growers, 0)
-  for contribution in contributions {
+  for done, contribution in contributions {
+    invariant earned.size == growers and advances.size == growers
+    invariant every total in earned { total >= 0 }
+    invariant advances.sum() == contributions[..done].sum(each => each.advance)
+    invariant every seat in 0..growers {
+      earned[seat] == points_of(seat, rule, contributions[..done])
+    }
+
+    invariant every seat in 0..growers {
+      advances[seat] == advances_of(seat, contributions[..done])
+    }
+
     earned[contribution.grower] += points(rule, contribution)
     advances[contribution.grower] += contribution.advance
   }
@@ -56,14 +93,33 @@ pub fn settle(
   })
 }
 
+pub spec fn points_of(grower: Int, rule: PaymentRule, contributions: [Contribution]) -> Int {
+  contributions.sum(each => if each.grower == grower { points(rule, each) } else { 0 })
+}
+
+pub spec fn advances_of(grower: Int, contributions: [Contribution]) -> Int {
+  contributions.sum(each => if each.grower == grower { each.advance } else { 0 })
+}
+
+// Whether `share` is less than a peso from the exact `part / total` of `amount`.
+pub spec fn is_fair_share(share: Int, amount: Int, part: Int, total: Int) -> Bool {
+  -total < share * total - amount * part < total
+}
+
 // Splits an amount in proportion to the weights. What one share loses to rounding is carried to the
 // next, so they add up exactly.
 fn split(amount: Pesos, weights: [Int]) -> List<Pesos> {
   require weights.sum() > 0
+  claim result.size == weights.size and result.sum() == amount
+  claim every i, share in result { is_fair_share(share, amount, weights[i], weights.sum()) }
 
   total = weights.sum()
   var shares = List<Pesos>(), carry = 0
-  for weight in weights {
+  for done, weight in weights {
+    invariant shares.size == done and 0 <= carry < total
+    invariant shares.sum() * total + carry == amount * weights[..done].sum()
+    invariant every i, share in shares { is_fair_share(share, amount, weights[i], total) }
+
     due = amount * weight + carry
     shares.push(due.floor_div(total))
     carry = due.floor_mod(total)
