@@ -35,9 +35,26 @@ pub fn draw(growers: Size, edit rng: Rng) -> List<Contract> {
   })
 }
 
+// Whether coffee of these weights has the contract's weight and its quality.
+pub spec fn Contract.is_met_by(self, sound: Int, defective: Int, water: Int) -> Bool {
+  weight = sound + defective + water
+  percent_allowed = match @grade {
+    :standard => 10
+    :excelso => 6
+    :specialty => 3
+  }
+
+  weight >= @weight
+    and 10 * weight <= 100 * water <= 12 * weight
+    and 100 * defective <= percent_allowed * (sound + defective)
+}
+
 // Returns why this coffee can't fill the contract today, or none if it can. The tests are on exact
 // weights, and not on the rounded percentages that players see.
 pub fn Contract.shortfall(self, coffee: Coffee, today: Day) -> Refusal? {
+  claim (result is none)
+    == (today <= @due and @is_met_by(coffee.sound, coffee.defective, coffee.water))
+
   if today > @due { return :past_due }
   if coffee.weight() < @weight { return :lot_too_light }
   if coffee.water * whole > max_moisture * coffee.weight() { return :lot_too_wet }

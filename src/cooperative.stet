@@ -42,6 +42,8 @@ pub data Costs { fuel: Pesos = 0, handling: Pesos = 0, freight: Pesos = 0, penal
 
 pub fn Costs.total(self) -> Pesos { @fuel + @handling + @freight + @penalties }
 
+// Its claims are also tested on each season that's read from disk, so tightening a grade's limits
+// needs a migration.
 pub type Cooperative {
   pub readonly contracts: List<Contract>,
   pub readonly deliveries: List<Delivery> = [],
@@ -49,6 +51,31 @@ pub type Cooperative {
   pub readonly costs: Costs = Costs {},
   pub readonly payouts: List<Payout>? = none,  // by seat, once the season is settled
 }
+  // A delivery has the beans that were weighed in, and is in at most one lot, which exists.
+  claim every delivery in @deliveries {
+    delivery.coffee.sound + delivery.coffee.defective
+        == delivery.received.sound + delivery.received.defective
+      and delivery.coffee.defective >= delivery.received.defective
+      and if delivery.lot is some(lot) { lot < @lots.size }
+  }
+  // A lot that filled a contract did so in time, and its deliveries have the weight and quality.
+  // allow(slow-guard): a season has five contracts, and at most 324 deliveries.
+  claim every id, lot in @lots {
+    if lot.sale is some(sale) and sale.contract is some(filled) {
+      filled < @contracts.size
+        and sale.day <= @contracts[filled].due
+        and @contracts[filled].is_met_by(
+          sound_in(@deliveries, id),
+          defective_in(@deliveries, id),
+          water_in(@deliveries, id),
+        )
+    }
+  }
+  // No contract is filled twice.
+  // allow(slow-guard): as above.
+  claim every id in 0..@contracts.size {
+    @lots.count(lot => lot.sale is some(sale) and sale.contract == id) <= 1
+  }
   // Final payments and advances add up exactly to sales minus costs.
   claim if @payouts is some(payouts) {
     payouts.sum(payout => payout.final_payment) + @deliveries.sum(delivery => delivery.advance)
@@ -60,6 +87,18 @@ pub type Cooperative {
   }
 
 pub Cooperative is store.Row
+
+spec fn sound_in(deliveries: [Delivery], lot: Int) -> Int {
+  deliveries.sum(each => if each.lot == lot { each.coffee.sound } else { 0 })
+}
+
+spec fn defective_in(deliveries: [Delivery], lot: Int) -> Int {
+  deliveries.sum(each => if each.lot == lot { each.coffee.defective } else { 0 })
+}
+
+spec fn water_in(deliveries: [Delivery], lot: Int) -> Int {
+  deliveries.sum(each => if each.lot == lot { each.coffee.water } else { 0 })
+}
 
 pub fn Cooperative.new(take contracts: List<Contract>) -> Cooperative { Cooperative { contracts } }
 
@@ -92,6 +131,10 @@ pub fn Cooperative.paid_to(self, grower: Seat) -> Pesos {
 
 // The coffee in a lot.
 pub fn Cooperative.blend(self, lot: LotId) -> Coffee {
+  claim result.sound == sound_in(@deliveries, lot)
+  claim result.defective == defective_in(@deliveries, lot)
+  claim result.water == water_in(@deliveries, lot)
+
   var blend = Coffee { sound: 0, defective: 0, water: 0 }
   for delivery in @deliveries {
     if delivery.lot == lot { blend = blend.plus(delivery.coffee) }
@@ -108,6 +151,16 @@ fn Cooperative.check_unsold(self, lot: LotId) {
 // Pours deliveries into a lot, or into a new one, and returns that lot. They can't be taken out.
 pub fn Cooperative.mix(edit self, chosen: [DeliveryId], into: LotId?, today: Day) -> LotId {
   require not @is_settled()
+  claim if fails { identical(self, old self) }
+  claim if succeeds {
+    @deliveries.size == (old @deliveries).size and every id, was in old @deliveries {
+      if chosen.has(id) {
+        was.lot is none and @deliveries[id] == Delivery { ..was, lot: result }
+      } else {
+        @deliveries[id] == was
+      }
+    }
+  }
 
   if into is some(lot) { @check_unsold(lot) }
   if chosen.is_empty() { fail Refusal.nothing_to_mix }
@@ -118,20 +171,63 @@ pub fn Cooperative.mix(edit self, chosen: [DeliveryId], into: LotId?, today: Day
 
 fn Cooperative.pour(edit self, chosen: [DeliveryId], into: LotId?, today: Day) -> LotId {
   require not @is_settled()
+  proved require every id in chosen { id < @deliveries.size and @deliveries[id].lot is none }
+  proved require if into is some(lot) { lot < @lots.size and @lots[lot].sale is none }
 
   lot = into else @lots.size
   if into is none { @lots.push(Lot { mixed_on: today }) }
-  for id in chosen { @deliveries[id].lot = lot }
+  spec before = @deliveries
+  for id in chosen {
+    invariant @deliveries.size == before.size
+    invariant every i, each in @deliveries {
+      each.lot == before[i].lot or (before[i].lot is none and each.lot == lot)
+    }
+
+    invariant every other in 0..@lots.size {
+      other == lot
+        or (sound_in(@deliveries, other) == sound_in(before, other)
+          and defective_in(@deliveries, other) == defective_in(before, other)
+          and water_in(@deliveries, other) == water_in(before, other))
+    }
+
+    @deliveries[id].lot = lot
+  }
+
   lot
 }
 
 pub fn Cooperative.filled_by(self, contract: ContractId) -> LotId? {
+  claim match result {
+    some(id) => @lots[id].sale is some(sale) and sale.contract == contract
+    none => every lot in @lots {
+      if lot.sale is some(sale) { sale.contract != contract }
+    }
+  }
+
   @lots.find_where(lot => lot.sale is some(sale) and sale.contract == contract)
 }
 
 // The whole lot goes. What it weighs beyond the contract fetches only the local price.
 pub fn Cooperative.ship(edit self, lot: LotId, id: ContractId, today: Day) {
   require not @is_settled()
+
+  // A lot is never turned away from an open contract that it meets, and never sold twice.
+  claim succeeds
+    == old (lot < @lots.size
+      and @lots[lot].sale is none
+      and id < @contracts.size
+      and @filled_by(id) is none
+      and today <= @contracts[id].due
+      and @contracts[id].is_met_by(
+        sound_in(@deliveries, lot),
+        defective_in(@deliveries, lot),
+        water_in(@deliveries, lot),
+      ))
+  claim if succeeds {
+    @lots[lot].sale is some(sale) and sale.day == today and sale.contract == id
+  }
+
+  claim if fails { identical(self, old self) }
 
   @check_unsold(lot)
   contract = @contracts.get(id) else fail Refusal.no_such_contract

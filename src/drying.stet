@@ -42,6 +42,10 @@ pub fn overnight(coffee: Coffee, climate: Climate) -> Coffee {
 
 // The same, for coffee that takes on the moisture of a blend that it's in.
 pub fn overnight_at(moisture: BasisPoints, coffee: Coffee, climate: Climate) -> Coffee {
+  // No bean is made, lost or mended.
+  claim result.sound + result.defective == coffee.sound + coffee.defective
+  claim result.defective >= coffee.defective
+
   next = moisture + (climate.settles_at - moisture) * climate.percent / 100
   spoiled = coffee.sound * spoilage(moisture, next, climate) / whole
 
