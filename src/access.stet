@@ -10,6 +10,10 @@ pub fn Seated.harvest(self) -> read Harvest {
 }
 
 pub fn State.seated(self, member_id: Str, id: Str) -> Seated {
+  claim if succeeds {
+    result.season.growers[result.seat].member is some(member) and member.id == member_id
+  }
+
   season = error.found(@seasons.get(id))
   seat = error.found(season.seat_of(member_id))
   Seated { season, seat }

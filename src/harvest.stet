@@ -20,11 +20,14 @@ pub type Harvest {
   pub readonly yard: Yard,
   pub readonly cooperative: Cooperative,
 }
+  claim every method { @rule == old @rule }
 
 pub Harvest is store.Row
 
 // Everything that's left to chance is drawn here, from the seed.
 pub fn Harvest.new(rule: PaymentRule, growers: Size, seed: u64) -> Harvest {
+  claim result.rule == rule
+
   var rng = random.new(seed)
   almanac = Almanac(edit rng)
   farms = List.filled_by(growers, _ => Farm(edit rng))
@@ -46,6 +49,11 @@ pub type FarmMove =
   | deliver(Day)
 
 pub fn Harvest.work(edit self, grower: Seat, move: FarmMove) {
+  // Nobody else's farm or batches are touched.
+  claim every seat, farm in old @farms { seat == grower or identical(@farms[seat], farm) }
+  claim @yard.batches.filter(batch => batch.grower != grower)
+    == (old @yard.batches).filter(batch => batch.grower != grower)
+
   match move {
     :schedule(day, picking) => @schedule(grower, day, picking)
     :move_batch(batch, place) => @yard.move(grower, batch, place)
@@ -90,6 +98,8 @@ pub fn Harvest.manage(edit self, move: ManagerMove) -> LotId {
 }
 
 pub fn Harvest.end_day(edit self) {
+  claim before Cooperative.settle(_, used, _) { used == old @rule }
+
   weather = @almanac.weather_on(@day)
   @yard.pass_night(weather)
   @cooperative.pass_night(@day, weather, @yard.batches_in(:dryer))

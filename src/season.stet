@@ -128,8 +128,24 @@ fn Season.manager_votes(self) -> List<Seat> { @growers.filter_map(grower => grow
 fn Season.leading_candidate(self) -> Seat? { voting.winner(@present(), @manager_votes()) }
 
 fn Season.leading_rule(self) -> PaymentRule {
+  claim every other: PaymentRule {
+    @growers.count(grower => grower.rule_vote == other)
+      <= @growers.count(grower => grower.rule_vote == result)
+  }
+
   votes = @growers.filter_map(grower => grower.rule_vote)
+  prove every rule: PaymentRule {
+    votes.count_of(rule) == @growers.count(grower => grower.rule_vote == rule)
+  } by {
+    each_vote_counts(@growers, rule)
+  }
+
   voting.winner(PaymentRule.all, votes) else panic("there are rules to choose from")
+}
+
+proof fn each_vote_counts(growers: [Grower], rule: PaymentRule) {
+  claim growers.filter_map(grower => grower.rule_vote).count_of(rule)
+    == growers.count(grower => grower.rule_vote == rule)
 }
 
 pub fn Season.work(edit self, grower: Seat, move: FarmMove) {
@@ -139,6 +155,8 @@ pub fn Season.work(edit self, grower: Seat, move: FarmMove) {
 }
 
 pub fn Season.manage(edit self, by: Seat, move: ManagerMove) -> LotId {
+  claim if old @manager != by { fails and identical(self, old self) }
+
   @check_running()
   edit harvest = @harvest else fail Refusal.no_harvest_yet
   if @manager != by { fail Refusal.not_manager }
@@ -165,6 +183,14 @@ fn Season.end_day_if_all_finished(edit self, now: Moment) {
 }
 
 fn Season.end_day(edit self, now: Moment) {
+  // The harvest begins under a rule that no other beat in the vote.
+  claim if old @harvest is none {
+    @harvest is some(begun) and every other: PaymentRule {
+      (old @growers).count(grower => grower.rule_vote == other)
+        <= (old @growers).count(grower => grower.rule_vote == begun.rule)
+    }
+  }
+
   if edit @harvest is some(harvest) {
     harvest.end_day()
     @replace_outvoted_manager()

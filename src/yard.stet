@@ -13,6 +13,10 @@ const max_beds_each = 4
 pub data Batch { grower: Seat, picked_on: Day, coffee: Coffee, place: Place = :sacks }
 
 pub type Yard { growers: Size, pub readonly batches: List<Batch> = [] }
+  // No place has more batches than beds.
+  claim @batches.count(batch => batch.place == :patio) <= 2 * @growers
+  claim @batches.count(batch => batch.place == :covered) <= @growers
+  claim @batches.count(batch => batch.place == :dryer) <= (@growers + 3) / 4
 
 pub Yard is store.Row
 
