@@ -84,13 +84,20 @@ pub fn settle(
   // A loss falls on everyone alike, and not just on those who delivered.
   is_by_points = net >= 0 and earned.sum() > 0
   shares = split(net, if is_by_points { earned } else { List.filled(growers, 1) })
+  prove List.filled(growers, 1).sum() == growers
+  prove if not is_by_points {
+    every share in shares { is_fair_share(share, net, 1, growers) }
+  }
 
-  List.filled_by(growers, seat => Payout {
+  payouts = List.filled_by(growers, seat => Payout {
     points: earned[seat],
     share: shares[seat],
     advances: advances[seat],
     final_payment: shares[seat] - advances[seat],
   })
+
+  prove payouts.sum(payout => payout.points) == earned.sum()
+  payouts
 }
 
 pub spec fn points_of(grower: Int, rule: PaymentRule, contributions: [Contribution]) -> Int {
