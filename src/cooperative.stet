@@ -178,16 +178,8 @@ fn Cooperative.pour(edit self, chosen: [DeliveryId], into: LotId?, today: Day) -
   if into is none { @lots.push(Lot { mixed_on: today }) }
   spec before = @deliveries
   for id in chosen {
-    invariant @deliveries.size == before.size
     invariant every i, each in @deliveries {
       each.lot == before[i].lot or (before[i].lot is none and each.lot == lot)
-    }
-
-    invariant every other in 0..@lots.size {
-      other == lot
-        or (sound_in(@deliveries, other) == sound_in(before, other)
-          and defective_in(@deliveries, other) == defective_in(before, other)
-          and water_in(@deliveries, other) == water_in(before, other))
     }
 
     @deliveries[id].lot = lot

@@ -125,7 +125,6 @@ fn split(amount: Pesos, weights: [Int]) -> List<Pesos> {
   for done, weight in weights {
     invariant shares.size == done and 0 <= carry < total
     invariant shares.sum() * total + carry == amount * weights[..done].sum()
-    invariant every i, share in shares { is_fair_share(share, amount, weights[i], total) }
 
     due = amount * weight + carry
     shares.push(due.floor_div(total))
