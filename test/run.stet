@@ -1,13 +1,13 @@
-// A check of the built server, with real sockets and files. It runs in an empty folder, with the
-// program's path in PROGRAM, a free port in PORT, and its address in URL.
+// Plays the largest season on the built server, with real sockets and files: twelve growers who
+// all act at once, and a lot for every delivery. It runs in an empty folder, with the program's
+// path in PROGRAM, a free port in PORT, and its address in URL.
 import exec
-import json { Json }
+import json
 import settings
+import tasks
 import web
 
-data Login is Json { name: Text, password: Text }
-data Joined is Json { token: Text }
-data Hosted is Json { id: Text }
+const growers = 12
 
 // Starts the server, and waits until it says that it's ready.
 fn start() -> exec.Child {
@@ -18,19 +18,93 @@ fn start() -> exec.Child {
   server
 }
 
-fn main() {
+fn sign_up(name: Str) -> web.Client {
   url = settings.url("URL") else panic("URL isn't set")
-  var api = web.Client { site: web.site(url) }
+  login = json.object().put("name", name).put("password", "a long password").finish()
+  joined = json.parse(web.Client { site: web.site(url) }.post("/join", :json(login)).body)
+  web.Client { site: web.site(url), auth: web.bearer_from_secret(joined.at("token").text(), url) }
+}
+
+fn get(player: web.Client, path: Url) -> json.Doc { json.parse(player.get(path).body) }
+
+fn post(player: web.Client, path: Url, body: Text = "\{}") -> json.Doc {
+  json.parse(player.post(path, :json(body)).body)
+}
+
+// Makes a move that the game may refuse, and returns whether it was accepted.
+fn attempt(player: web.Client, method: Literal, path: Url, body: Text) -> Bool {
+  status = player.send(path, web.Request { method, body: :json(body) }).status()
+  if status != some(200) and status != some(409) { panic("a move was neither made nor refused") }
+  status == some(200)
+}
+
+fn work_farm(player: web.Client, id: Str, day: Int) {
+  farm = get(player, "/seasons/{id}/farm")
+  for item in farm.at("batches").items() {
+    batch = item.at("batch").int()
+    if attempt(player, "POST", "/seasons/{id}/farm/batches/{batch}/deliver", "\{}") { continue }
+    for place in ["covered", "patio", "dryer"] {
+      body = json.object().put("place", place).finish()
+      if attempt(player, "PUT", "/seasons/{id}/farm/batches/{batch}/place", body) { break }
+    }
+  }
+
+  plot = ["low", "middle", "high"][(day - 1) / 4 % 3]
+  picking = json.object().put("plot", plot).put("method", "quick").put("pickers", 1).finish()
+  _ = attempt(player, "PUT", "/seasons/{id}/farm/picking/{day}", picking)
+}
+
+// Names each delivery as many times as fit in a request.
+fn mix_lots(manager: web.Client, id: Str) {
+  warehouse = get(manager, "/seasons/{id}/warehouse")
+  for item in warehouse.at("unmixed").items() {
+    chosen = List.filled(16_000, item.at("delivery").int())
+    _ = post(manager, "/seasons/{id}/lots", json.object().put("deliveries", chosen).finish())
+  }
+}
+
+fn finish_day(players: [web.Client], id: Str, day: Int) {
+  _ = tasks.map_index(growers, seat => post(players[seat], "/seasons/{id}/days/{day}/finish"))
+}
+
+fn check_books(player: web.Client, id: Str) {
+  books = get(player, "/seasons/{id}/books")
+  var paid = books.at("advances").int()
+  for payout in books.at("payouts").items() { paid += payout.at("final_payment").int() }
+  sales = books.at("sales").int()
+  if sales == 0 { panic("nothing was sold") }
+  if paid != sales - books.at("costs").at("total").int() { panic("the books don't add up") }
+}
+
+fn main() {
   var server = start()
-  login = Login { name: "ann", password: "a long password" }
-  token = api.post_json<Joined>("/join", json.encode(login)).token
-  api.auth = web.bearer_from_secret(copy token, url)
-  hosted = api.post_json<Hosted>("/seasons", `{"name":"Huila"}`)
+  players = List.filled_by(growers, seat => sign_up("grower{seat}"))
+  host = players[0]
+  new_season = json.object().put("name", "🌱".repeat(80)).finish()
+  id = post(host, "/seasons", new_season).at("id").text()
+  code = get(host, "/seasons/{id}/invitation").at("invitation").text()
+  for guest in players[1..] {
+    _ = post(guest, "/seasons/{id}/growers", json.object().put("invitation", code).finish())
+  }
+
+  _ = post(host, "/seasons/{id}/start")
+  finish_day(players, id, 0)
+  for day in 1..=28 {
+    _ = tasks.map_index(growers, seat => work_farm(players[seat], id, day))
+    mix_lots(host, id)
+    finish_day(players, id, day)
+  }
 
   // The season is really on the disk.
+  warehouse = host.get("/seasons/{id}/warehouse").body
   _ = exec.stop(server, :kill, 0s)
   server = start()
-  if api.get_json<Hosted>("/seasons/{hosted.id}") != hosted { panic("the season is lost") }
+  if host.get("/seasons/{id}/warehouse").body != warehouse { panic("the lots have changed") }
+  check_books(host, id)
+
+  for _ in 1..50 { _ = post(host, "/seasons", new_season) }
+  if attempt(host, "POST", "/seasons", new_season) { panic("a 51st season was allowed") }
+  _ = get(host, "/seasons").at("seasons").item(49).at("id").text()
 
   if exec.stop(server, :term, 10s) is not :exited(0) { panic("the server didn't stop cleanly") }
 }
