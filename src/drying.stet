@@ -32,7 +32,7 @@ const safe_moisture = 1200
 const soaked_moisture = 1600
 
 // Beans that are dried further than this crack, at `cracking` a night.
-const brittle_moisture = 900
+pub const brittle_moisture = 900
 const cracking = 100
 
 // Returns the coffee as it is the next morning.

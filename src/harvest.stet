@@ -83,6 +83,12 @@ fn Harvest.deliver(edit self, grower: Seat, batch: Day) {
   @cooperative.receive(grower, @day, @yard.remove(grower, batch))
 }
 
+// Stops the work on a farm whose grower has left. Their deliveries stay in the books.
+pub fn Harvest.abandon_farm(edit self, grower: Seat) {
+  @farms[grower].schedule = Map()
+  @yard.free_beds_of(grower)
+}
+
 // What only the manager can do.
 pub type ManagerMove = mix(deliveries: List<DeliveryId>, into: LotId?) | ship(LotId, ContractId)
 
@@ -101,8 +107,8 @@ pub fn Harvest.end_day(edit self) {
   claim before Cooperative.settle(_, used, _) { used == old @rule }
 
   weather = @almanac.weather_on(@day)
-  @yard.pass_night(weather)
   @cooperative.pass_night(@day, weather, @yard.batches_in(:dryer))
+  @yard.pass_night(weather)
   for seat, edit farm in @farms {
     if farm.pick(@day) is some(coffee) { @yard.add(seat, @day, coffee) }
     farm.pay_interest(@cooperative.paid_to(seat))

@@ -70,3 +70,12 @@ test "a batch can be delivered once it's dry, which frees its bed and brings an 
   expect harvest.yard.batches.is_empty() and harvest.cash(0) == 300_000 - 70_000 + 75_600
   expect harvest.deliver(0, 5) fails :no_such_batch
 }
+
+test "a forgotten batch is taken out of the dryer once it has cracked" {
+  var harvest = Harvest(:by_weight, 2, 1)
+  harvest.schedule(0, 5, crew)
+  harvest.skip_to(6)
+  harvest.work(0, :move_batch(5, :dryer))
+  harvest.skip_to(12)
+  expect harvest.yard.batches[0].place == :sacks and harvest.cooperative.costs.fuel == 3 * 30_000
+}

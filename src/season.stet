@@ -91,6 +91,7 @@ pub fn Season.leave(edit self, seat: Seat, now: Moment) {
 
   @growers[seat] = Grower { member: none }
   if @stage() is :settled { return }
+  if edit @harvest is some(harvest) { harvest.abandon_farm(seat) }
   if @manager == seat { @manager = @leading_candidate() }
   @end_day_if_all_finished(now)
 }

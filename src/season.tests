@@ -1,3 +1,5 @@
+import ./farm { Picking }
+
 fn member(name: Str) -> Member { Member { id: name, name } }
 
 fn season_of(names: [Str]) -> Season {
@@ -96,4 +98,16 @@ test "the season is over after its 28th day" {
   season.pass_day()
   expect season.stage() == :settled and season.day_ends is none
   expect season.finish_day(0, 28, noon) fails :season_over
+}
+
+test "someone who leaves gives up their beds, and their farm stops picking" {
+  var season = in_assembly(["ann", "bo"])
+  crew = Picking { plot: :low, method: :strip, pickers: 1 }
+  season.pass_day()
+  for day in 1..=2 { season.work(0, :schedule(day, crew)) }
+  season.pass_day()
+  season.work(0, :move_batch(1, :dryer))
+  season.leave(0, noon)
+  season.pass_day()
+  expect season.harvest?.yard.batches is some([batch]) and batch.place == :sacks
 }

@@ -67,5 +67,16 @@ pub fn Yard.remove(edit self, grower: Seat, picked_on: Day) -> Coffee {
 pub fn Yard.pass_night(edit self, weather: Weather) {
   for edit batch in @batches {
     batch.coffee = drying.overnight(batch.coffee, drying.climate(batch.place, weather))
+
+    // Otherwise one forgotten batch would hold the dryer, and burn fuel, all season.
+    if batch.place == :dryer and batch.coffee.moisture() < drying.brittle_moisture {
+      batch.place = :sacks
+    }
+  }
+}
+
+pub fn Yard.free_beds_of(edit self, grower: Seat) {
+  for edit batch in @batches {
+    if batch.grower == grower { batch.place = :sacks }
   }
 }
