@@ -69,6 +69,25 @@ test "deleting an account takes its name out of its seasons" with scenarios {
   })
 }
 
+test "someone who deletes their account as they join isn't left in the season" with scenarios {
+  with_server(() => {
+    (ann, bo) = (sign_up("ann"), sign_up("bo"))
+    season = gather(ann, [])
+    invitation = ann.get("{season}/invitation").body
+    statuses = simulate(only: [], () => tasks.map_index(2, i => {
+      if i == 0 {
+        bo.delete("/me").status()
+      } else {
+        bo.post("{season}/growers", invitation).status()
+      }
+    }))
+
+    expect statuses[0] == 204 and statuses[1] is 201 | 401 | 403
+    wait(1m)
+    expect ann.get(season).int_at("growers.size") == 1
+  })
+}
+
 test "the growers elect a manager and choose a payment rule" with scenarios {
   with_server(() => {
     (ann, bo) = (sign_up("ann"), sign_up("bo"))

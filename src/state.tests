@@ -77,3 +77,16 @@ test "the payment rule and the settlement never change" {
   left.leave(0, Moment.epoch())
   expect may_become(played(:by_lot, 1, 29), left)
 }
+
+test "a move that comes after the day's time is made on the next day, even if the clock's job is late" {
+  var state = State {}
+  state.seasons.put("0", played(:by_lot, 1, 12))
+  tx = saved_state.fake_tx("ann", Moment.epoch() + 13h)
+  expect state.play(
+    tx,
+    "0",
+    (season, seat) => season.finish_day(seat, 12, tx.now),
+  ) fails error.Error { status: 409, .. }
+  expect state.play(tx, "0", (season, seat) => season.finish_day(seat, 13, tx.now)).season.day()
+    == 13
+}
