@@ -16,3 +16,21 @@ SPEC.md is a short brief, so these were decided here.
 5. Only the elected manager mixes and ships lots.
 6. No bed holds two batches, and each batch is sold or delivered only once.
 7. Only a season's growers can see it or play in it, and each works only their own farm.
+
+## Other rules
+- A tied vote goes to the earliest seat, or to the first of `by_weight`, `by_quality` and `by_lot`. So does one in which nobody voted. Votes are open, and can be changed.
+- During the harvest, a grower who has the votes of more than half of those still playing becomes the manager overnight. If the manager leaves, whoever has the most votes takes over at once.
+- The host is whoever has been in the season longest. Any grower can pass the invitation on, and it works until the season starts.
+- Someone who leaves after the start can't come back. Their name and votes are removed, their picking is called off and their batches go into sacks. Their seat keeps its deliveries and its payout.
+- Deleting an account leaves all of its seasons. A season is deleted when its last grower leaves.
+- A member can be in 50 seasons, counting settled ones.
+- A grower who has finished a day can still make moves until it ends.
+- Each day's time runs from the end of the last, so an outage ends at most one day.
+- Every farm bears the same crop. Only the days of its waves differ. Each night a fifth of the ripe cherries turn overripe, and a third of the overripe fall.
+- Pickers are paid even if they find nothing. Picking can't be scheduled for day 28, and a batch that's still in the yard when that day ends is lost.
+- Beds go to whoever asks first. A batch that cracks in the dryer is put back in sacks.
+- The cooperative pays for the dryer's fuel even if the batch is then sold to the buyer.
+- In the warehouse, moisture drifts slowly toward 10.5% in sun, 12% in cloud and 15% in rain. A lot stops changing once it's sold.
+- The manager has to ship a lot for a contract to be filled. At the end, unmixed deliveries become one last lot, and every unsold lot is sold in town.
+- Percentages are shown rounded up, and contracts are judged on exact grams. So a lot that shows 10.00% moisture can still be a shade too dry.
+- Growers see each other's deliveries and beds, but not each other's farms, or their cash until the settlement.

@@ -1,6 +1,103 @@
 # The Coffee Cooperative Season
 
-An HTTP service for a harvest game, in which growers choose between quick cash and pooled lots.
+A harvest game for 2 to 12 players, as an HTTP service. Each grows coffee on a small Colombian farm for 28 days, and chooses between a passing buyer's cash and the cooperative's pooled lots, whose price depends on how everyone picks and dries. Whoever ends with the most cash wins.
 
     stet build
-    tmp/main    # serves http://127.0.0.1:8080, and keeps its data in data/
+    tmp/main
+
+It listens on `HOST` and `PORT` (127.0.0.1:8080), and keeps its data in the folder `DATA` (data/).
+
+## A first game
+With the server running, this takes two players as far as their first batch:
+
+```sh
+api() { curl -s -X "$2" "127.0.0.1:8080$3" -H "Authorization: Bearer $1" ${4:+--json "$4"}; echo; }
+field() { python3 -c "import json, sys; print(json.load(sys.stdin)['$1'])"; }
+ANN=$(curl -s 127.0.0.1:8080/join --json '{"name": "ann", "password": "a long password"}' | field token)
+BO=$(curl -s 127.0.0.1:8080/join --json '{"name": "bo", "password": "another long one"}' | field token)
+
+S=/seasons/$(api $ANN POST /seasons '{"name": "Huila", "day_minutes": 10}' | field id)
+api $BO POST $S/growers "$(api $ANN GET $S/invitation)"
+api $ANN POST $S/start
+
+api $ANN PUT $S/votes/manager '{"seat": 1}'
+api $BO PUT $S/votes/payment-rule '{"rule": "by_quality"}'
+for who in $ANN $BO; do api $who POST $S/days/0/finish; done
+
+api $ANN PUT $S/farm/picking/4 '{"plot": "low", "method": "selective", "pickers": 3}'
+for day in 1 2 3 4; do for who in $ANN $BO; do api $who POST $S/days/$day/finish; done; done
+api $ANN PUT $S/farm/batches/4/place '{"place": "patio"}'
+api $ANN GET $S/contracts
+```
+
+## How to play
+**The assembly** is day 0. Growers vote for a manager and a payment rule, and the most votes win. Each day ends when everyone has finished it, or after `day_minutes`.
+
+**Picking.** A farm's `low`, `middle` and `high` plots each ripen in two waves. Ripe cherries turn overripe, and then fall. Each day, 1 to 4 pickers can work one plot, for 70,000 pesos each. The next morning their work is a batch in sacks, at 55% moisture, which is named by the day that it was picked.
+
+| Method | Kilos a picker | Takes | Defects |
+|-|-|-|-|
+| `selective` | 60 | Ripe cherries | 2% |
+| `quick` | 85 | Overripe ones too | More: 20% of those are defective |
+| `strip` | 120 | Green ones too | Most: half of those are defective |
+
+**Drying.** Wet coffee spoils in `sacks`, and coffee that's dried below 9% cracks. A bed holds one batch, and a grower may hold four. The farm shows today's weather and tomorrow's.
+
+| Place | Beds | Dries a batch in |
+|-|-|-|
+| `patio` | 2 for each grower | 4 nights of sun. Rain wets it again |
+| `covered` | 1 for each grower | 5 nights of sun, or more in other weather |
+| `dryer` | 1 for every 4 growers | 2 nights, on the cooperative's fuel |
+
+**Quick cash.** The buyer comes on days 1, 4, 7 and so on, and pays 15,000 to 21,000 a dry kilo, whatever the defects, or a fifth less above 14% moisture. Growers start with 300,000, and a debt grows by 2% a night.
+
+**The cooperative** takes batches of up to 14% moisture, and advances 7,000 a dry kilo. The manager mixes whole deliveries into lots, which can't be unmixed. Moisture evens out through a lot overnight, and all of it molds while it's over 12%.
+
+**Contracts.** Five fall due, on days 12, 16, 20, 24 and 28. Each needs a weight, 10% to 12% moisture, and at most 10% defects for `standard`, 6% for `excelso` or 3% for `specialty`. They pay about 21,000, 25,000 and 30,000 a kilo. All other coffee, including a lot's surplus, fetches 15,000 a dry kilo of sound beans in town.
+
+**The settlement** follows day 28. Costs are fuel (30,000 a night for a batch), handling (600 a dry kilo), freight (800 a kilo) and missed contracts (2,000 a kilo). Sales minus costs are shared in proportion to points, and a final payment is a share less its advances.
+
+| Rule | A delivery's points |
+|-|-|
+| `by_weight` | Its dry weight |
+| `by_quality` | Its dry weight, times its score on arrival. That's 100%, less 5 for each 1% of defects, less 10 outside 10% to 12% moisture, and at least 20% |
+| `by_lot` | Its part, by dry weight, of what its lot was sold for |
+
+## Routes
+`POST /join` and `POST /login` take a `name` and a `password`, and return the bearer `token` that the rest need. `POST /logout` ends a session, and `DELETE /me` an account. `POST /seasons` takes a `name` and `day_minutes` (1 to 10,080, or a day if it's left out), and `GET /seasons` lists yours. These are under `/seasons/:id`:
+
+| Route | Body | What it does |
+|-|-|-|
+| `GET` | | Shows the stage, the day, the growers and their votes |
+| `GET /invitation` | | Shows the code that lets someone join |
+| `POST /growers` | `invitation` | Joins |
+| `DELETE /growers/me` | | Leaves |
+| `POST /start` | | The host opens the assembly |
+| `PUT /votes/manager` | `seat` | Votes for a manager |
+| `PUT /votes/payment-rule` | `rule` | Votes for a payment rule |
+| `POST /days/:day/finish` | | Says that you're done for the day |
+| `GET /farm` | | Shows your plots, batches and money, the weather and the buyer's price |
+| `PUT /farm/picking/:day` | `plot`, `method`, `pickers` | Schedules picking, which `DELETE` calls off |
+| `PUT /farm/batches/:batch/place` | `place` | Moves a batch |
+| `POST /farm/batches/:batch/sell` | `day`, which is today | Sells it to the buyer |
+| `POST /farm/batches/:batch/deliver` | | Delivers it to the cooperative |
+| `GET /yard`, `/warehouse`, `/contracts`, `/books` | | Shows the beds, the deliveries and lots, the contracts, or the accounts and payouts |
+| `POST /lots` | `deliveries` | The manager mixes a new lot |
+| `POST /lots/:lot/deliveries` | `deliveries` | The manager adds to a lot |
+| `POST /lots/:lot/ship` | `contract` | The manager fills a contract |
+
+Money is in whole pesos, and moisture and defects are percentages. A refusal looks like `{"error": "lot_too_wet", "message": "…"}`, and src/refusal.stet lists the game's. A write that repeats an `Idempotency-Key` header isn't made twice.
+
+## What's proved
+- A lot's sound beans, defective beans and water are the sums of those in the deliveries mixed into it. Mixing adds just the deliveries that were named, and none that's in a lot already. In the warehouse, a delivery never gains or loses a bean, and its defects never fall below what was weighed in.
+- In every settled season, final payments and advances add up exactly to the recorded sales minus the recorded costs.
+- Each share is within a peso of its exact proportion of the points, or of an equal part if there's a loss or nobody has points. Without a loss, nobody who earned points owes more than they were advanced.
+- Every filled contract has a lot with its weight and its quality, shipped by the due day, and no contract is filled twice. The warehouse never refuses an unsold lot for an open contract that it meets.
+- The harvest begins under a payment rule that no other beat in the vote, keeps it, and is settled under it.
+- A request to mix or ship from any seat but the manager's is refused.
+- No place has more batches than beds, and a grower's move leaves other growers' farms and batches alone.
+- Looking up a member's seat never gives someone else's.
+
+**Checked at every save:** only its growers change a season until its day runs out, and its payment rule and settlement never change.
+
+**Only tested:** ripening, drying and mold rates; prices, costs and a delivery's points; who is elected; that a batch is sold or delivered once; that each move is made with the caller's seat and today's date; the passing of days; that replies show the right figures to the right people; and surviving crashes and simultaneous requests. Bots also play whole seasons, to check that care pays and that the vote matters.
