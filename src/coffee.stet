@@ -18,10 +18,23 @@ pub fn Coffee.plus(self, other: Coffee) -> Coffee {
 }
 
 // Water as a part of the whole weight, rounded up.
-pub fn Coffee.moisture(self) -> BasisPoints { part_of(@water, @weight()) }
+pub fn Coffee.moisture(self) -> BasisPoints {
+  claim result == rounded_up(@water, @sound + @defective + @water)
+
+  part_of(@water, @weight())
+}
 
 // Defective beans as a part of the dry weight, rounded up.
-pub fn Coffee.defects(self) -> BasisPoints { part_of(@defective, @dry_weight()) }
+pub fn Coffee.defects(self) -> BasisPoints {
+  claim result == rounded_up(@defective, @sound + @defective)
+
+  part_of(@defective, @dry_weight())
+}
+
+// `part / total` in hundredths of a percent.
+pub spec fn rounded_up(part: Int, total: Int) -> Int {
+  if total <= 0 { 0 } else { (10_000 * part + total - 1) / total }
+}
 
 fn part_of(part: Grams, total: Grams) -> BasisPoints {
   require part <= total

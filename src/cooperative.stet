@@ -5,7 +5,7 @@ import ./coffee { Coffee }
 import ./contract { Contract }
 import ./drying
 import ./refusal { Refusal }
-import ./settlement { Contribution, PaymentRule, Payout }
+import ./settlement { Contribution, PaymentRule, Payout, is_fair_share, points_due }
 import ./units { Day, Pesos, Seat, last_day, worth }
 
 // Wetter coffee is turned away. This is wetter than a contract allows, so the manager has to blend.
@@ -257,12 +257,55 @@ fn Cooperative.age_stock(edit self, weather: Weather) {
   }
 }
 
+// A grower's deliveries are scored as they were weighed in, and not as they have aged.
+spec fn Cooperative.points_due_to(self, grower: Int, rule: PaymentRule) -> Int {
+  @deliveries.sum(each => if each.grower == grower {
+    points_due(rule, each.received, part_of_proceeds(each, @deliveries, @lots))
+  } else {
+    0
+  })
+}
+
+// A lot's proceeds go to its deliveries by dry weight.
+spec fn part_of_proceeds(delivery: Delivery, deliveries: [Delivery], lots: [Lot]) -> Int {
+  lot = delivery.lot else return 0
+  proceeds = lots.get(lot)?.sale?.proceeds else 0
+  lot_dry = sound_in(deliveries, lot) + defective_in(deliveries, lot)
+  if lot_dry == 0 { return 0 }
+  proceeds * (delivery.received.sound + delivery.received.defective) / lot_dry
+}
+
+spec fn Cooperative.sales_less_costs(self) -> Int {
+  @lots.sum(lot => lot.sale?.proceeds else 0)
+    - (@costs.fuel + @costs.handling + @costs.freight + @costs.penalties)
+}
+
 pub fn Cooperative.settle(edit self, rule: PaymentRule, growers: Size) {
   require not @is_settled()
   claim @payouts is some(payouts) and payouts.size == growers and every seat, payout in payouts {
     payout.advances == @deliveries.sum(each => if each.grower == seat { each.advance } else { 0 })
-      and payout.points == settlement.points_of(seat, rule, @contributions())
+      and payout.points == @points_due_to(seat, rule)
+      and payout.final_payment + payout.advances == payout.share
   }
+
+  // Each share is in proportion to its points, or equal if there's a loss or nobody has any.
+  claim @payouts is some(payouts) and every payout in payouts {
+    (net, points) = (@sales_less_costs(), payouts.sum(each => each.points))
+    if net >= 0 and points > 0 {
+      is_fair_share(payout.share, net, payout.points, points)
+    } else {
+      is_fair_share(payout.share, net, 1, growers)
+    }
+  }
+
+  // Unless there's a loss, nobody is asked for more than they were advanced.
+  claim @payouts is some(payouts)
+    and if @sales_less_costs() >= 0 {
+      every payout in payouts { payout.final_payment >= -payout.advances }
+    }
+
+  // Nobody's coffee is left unsold.
+  claim every delivery in @deliveries { delivery.lot is some(lot) and @lots[lot].sale is not none }
 
   @sell_leftovers()
   @payouts = settlement.settle(rule, growers, @sales() - @costs.total(), @contributions())
@@ -285,6 +328,13 @@ fn Cooperative.sell_leftovers(edit self) {
 }
 
 fn Cooperative.contributions(self) -> List<Contribution> {
+  claim result.size == @deliveries.size and every id, delivery in @deliveries {
+    result[id].grower == delivery.grower
+      and result[id].received == delivery.received
+      and result[id].advance == delivery.advance
+      and result[id].fetched == part_of_proceeds(delivery, @deliveries, @lots)
+  }
+
   @deliveries.map(delivery => Contribution {
     grower: delivery.grower,
     received: delivery.received,
@@ -295,6 +345,11 @@ fn Cooperative.contributions(self) -> List<Contribution> {
 
 // A delivery's part of what its lot was sold for, by dry weight.
 fn Cooperative.fetched_by(self, delivery: Delivery) -> Pesos {
+  claim if delivery.coffee.sound + delivery.coffee.defective
+      == delivery.received.sound + delivery.received.defective {
+    result == part_of_proceeds(delivery, @deliveries, @lots)
+  }
+
   lot = delivery.lot else panic("every delivery is in a lot by now")
   sale = @lots[lot].sale else panic("every lot is sold by now")
   sale.proceeds * delivery.coffee.dry_weight() / @blend(lot).dry_weight()

@@ -94,3 +94,25 @@ test "at the end, what's left is sold in town, and the by-lot rule follows each 
   expect payouts.map(payout => payout.points) == [2_212_500, 2_212_500, 1_161_000, 1_350_000]
   expect [0, 1, 2, 3].sum(seat => cooperative.paid_to(seat)) == 6_936_000 - 213_600 - 120_000
 }
+
+fn points_under(rule: PaymentRule, take cooperative: Cooperative) -> List<Int> {
+  cooperative.settle(rule, 2)
+  (cooperative.payouts else panic("it's settled")).map(payout => payout.points)
+}
+
+test "quality is scored on arrival, whatever the warehouse does to the coffee" {
+  var cooperative = holding([clean, damp])
+  _ = cooperative.mix([0, 1], none, 1)
+  for day in 1..=10 { cooperative.pass_night(day, :rain, 0) }
+  expect cooperative.deliveries[0].coffee.defects() > 100
+
+  // The damp coffee loses 50 for its 10% of defects, and 10 for its moisture.
+  expect points_under(:by_quality, cooperative) == [90_000, 86_000 * 40 / 100]
+}
+
+test "a lot's proceeds are split by dry weight, so water earns nothing" {
+  // Each weighs 100 kilos, but 90 and 86 dry. The town pays for 167.4 sound kilos.
+  expect points_under(:by_lot, holding([clean, damp]))
+    == [2_511_000 * 90 / 176, 2_511_000 * 86 / 176]
+  expect points_under(:by_weight, holding([clean, damp])) == [90_000, 86_000]
+}

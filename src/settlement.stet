@@ -1,5 +1,5 @@
 // Sharing out what the cooperative made.
-import ./coffee { Coffee }
+import ./coffee { Coffee, rounded_up }
 import ./contract { max_moisture, min_moisture }
 import ./units { Grams, Pesos, Seat }
 
@@ -14,8 +14,30 @@ pub data Contribution { grower: Seat, received: Coffee, advance: Pesos, fetched:
 // `final_payment` is negative if those were more.
 pub data Payout { points: Int, share: Pesos, advances: Pesos, final_payment: Pesos }
 
+// README.md's table of points. It shares nothing with the code, so that a slip can't change both.
+pub spec fn points_due(rule: PaymentRule, received: Coffee, fetched: Int) -> Int {
+  match rule {
+    :by_weight => received.sound + received.defective
+    :by_quality => (received.sound + received.defective) * score_of(received) / 100
+    :by_lot => fetched
+  }
+}
+
+spec fn score_of(received: Coffee) -> Int {
+  dry = received.sound + received.defective
+  for_defects = 5 * rounded_up(received.defective, dry) / 100
+  for_moisture = if 1000 <= rounded_up(received.water, dry + received.water) <= 1200 {
+    0
+  } else {
+    10
+  }
+
+  max(100 - for_defects - for_moisture, 20)
+}
+
 pub fn points(rule: PaymentRule, contribution: Contribution) -> Int {
   claim result >= 0
+  claim result == points_due(rule, contribution.received, contribution.fetched)
 
   match rule {
     :by_weight => contribution.received.dry_weight()
@@ -101,7 +123,11 @@ pub fn settle(
 }
 
 pub spec fn points_of(grower: Int, rule: PaymentRule, contributions: [Contribution]) -> Int {
-  contributions.sum(each => if each.grower == grower { points(rule, each) } else { 0 })
+  contributions.sum(each => if each.grower == grower {
+    points_due(rule, each.received, each.fetched)
+  } else {
+    0
+  })
 }
 
 pub spec fn advances_of(grower: Int, contributions: [Contribution]) -> Int {

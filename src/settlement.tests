@@ -30,3 +30,8 @@ test "everyone bears a loss alike" {
 }
 
 expect graded_weight(Coffee { sound: 50_000, defective: 50_000, water: 12_000 }) == 20_000
+
+test "the score loses 10 for moisture that's shown as under 10.00% or over 12.00%" {
+  (water, expected) = each((9988, 81_000), (9989, 90_000), (12_272, 90_000), (12_273, 81_000))
+  expect graded_weight(Coffee { sound: 90_000, defective: 0, water }) == expected
+}
