@@ -37,8 +37,32 @@ pub type Season {
   pub readonly harvest: Harvest? = none,
   seed: u64,  // It's private, since it foretells the harvest.
 }
+  // Whoever becomes the manager is still playing, and nobody who is has more votes.
+  claim every method {
+    @manager == old @manager or if @manager is some(elected) { leads_vote(@growers, elected) }
+  }
 
 pub Season is store.Row
+
+spec fn is_playing(growers: [Grower], seat: Int) -> Bool {
+  0 <= seat < growers.size and growers[seat].member is not none
+}
+
+spec fn votes_for(growers: [Grower], seat: Int) -> Int {
+  growers.count(grower => grower.manager_vote == seat)
+}
+
+spec fn leads_vote(growers: [Grower], seat: Int) -> Bool {
+  is_playing(growers, seat) and every other in 0..growers.size {
+    if is_playing(growers, other) { votes_for(growers, other) <= votes_for(growers, seat) }
+  }
+}
+
+// Whether they have the votes of more than half of those still playing.
+spec fn wins_majority(growers: [Grower], seat: Int) -> Bool {
+  is_playing(growers, seat)
+    and 2 * votes_for(growers, seat) > growers.count(grower => grower.member is not none)
+}
 
 pub fn Season.new(
   name: SeasonName,
@@ -65,8 +89,20 @@ pub fn Season.seat_of(self, member_id: Str) -> Seat? {
 
 // The seats of those who haven't left.
 fn Season.present(self) -> List<Seat> {
+  claim result.size == @growers.count(grower => grower.member is not none)
+  claim every seat in result { is_playing(@growers, seat) }
+  claim every seat in 0..@growers.size {
+    if is_playing(@growers, seat) { result.has(seat) }
+  }
+
   var seats = List<Seat>()
   for seat, grower in @growers {
+    invariant seats.size == @growers[..seat].count(each => each.member is not none)
+    invariant every each in seats { is_playing(@growers, each) }
+    invariant every each in 0..seat {
+      if is_playing(@growers, each) { seats.has(each) }
+    }
+
     if grower.member is not none { seats.push(seat) }
   }
 
@@ -84,6 +120,12 @@ pub fn Season.join(edit self, take member: Member) {
 }
 
 pub fn Season.leave(edit self, seat: Seat, now: Moment) {
+  // Once the season has started, their seat stays, without their name or their votes.
+  claim if old @stage() is not :joining { @growers[seat] == Grower { member: none } }
+
+  // A manager who leaves during the harvest is out of office at once.
+  claim if old @stage() is :harvest { @manager != seat }
+
   if @stage() is :joining {
     _ = @growers.remove(seat)
     return
@@ -124,9 +166,26 @@ pub fn Season.vote_for_rule(edit self, voter: Seat, rule: PaymentRule) {
   @growers[voter].rule_vote = rule
 }
 
-fn Season.manager_votes(self) -> List<Seat> { @growers.filter_map(grower => grower.manager_vote) }
+fn Season.manager_votes(self) -> List<Seat> {
+  claim every seat: Seat { result.count_of(seat) == votes_for(@growers, seat) } by {
+    each_manager_vote_counts(@growers, seat)
+  }
 
-fn Season.leading_candidate(self) -> Seat? { voting.winner(@present(), @manager_votes()) }
+  @growers.filter_map(grower => grower.manager_vote)
+}
+
+proof fn each_manager_vote_counts(growers: [Grower], seat: Seat) {
+  claim growers.filter_map(grower => grower.manager_vote).count_of(seat) == votes_for(growers, seat)
+}
+
+fn Season.leading_candidate(self) -> Seat? {
+  claim match result {
+    some(leader) => leads_vote(@growers, leader)
+    none => every grower in @growers { grower.member is none }
+  }
+
+  voting.winner(@present(), @manager_votes())
+}
 
 fn Season.leading_rule(self) -> PaymentRule {
   claim every other: PaymentRule {
@@ -184,6 +243,25 @@ fn Season.end_day_if_all_finished(edit self, now: Moment) {
 }
 
 fn Season.end_day(edit self, now: Moment) {
+  // No day ends on someone who still has time and hasn't finished it.
+  proved require (@day_ends is some(ends) and ends <= now)
+    or every grower in @growers { grower.has_finished_day or grower.member is none }
+
+  // Everyone keeps their seat and their votes, and has the new day still to finish.
+  claim @growers.size == (old @growers).size and every seat, was in old @growers {
+    @growers[seat] == Grower { ..was, has_finished_day: false }
+  }
+
+  // The assembly elects a manager. After that, a majority replaces them, and nothing less does.
+  claim if old @harvest is none {
+    match @manager {
+      some(elected) => leads_vote(old @growers, elected)
+      none => every grower in old @growers { grower.member is none }
+    }
+  } else {
+    follows_majority(old @growers, old @manager, @manager)
+  }
+
   // The harvest begins under a rule that no other beat in the vote.
   claim if old @harvest is none {
     @harvest is some(begun) and every other: PaymentRule {
@@ -204,7 +282,17 @@ fn Season.end_day(edit self, now: Moment) {
   if @stage() is :settled { @day_ends = none } else { @start_clock(now) }
 }
 
+spec fn follows_majority(growers: [Grower], was: Seat?, now: Seat?) -> Bool {
+  if any seat in 0..growers.size { wins_majority(growers, seat) } {
+    now is some(elected) and wins_majority(growers, elected)
+  } else {
+    now == was
+  }
+}
+
 fn Season.replace_outvoted_manager(edit self) {
+  claim follows_majority(@growers, old @manager, @manager)
+
   leader = @leading_candidate() else return
   if voting.has_majority(leader, @manager_votes(), @present().size) { @manager = leader }
 }

@@ -111,3 +111,38 @@ test "someone who leaves gives up their beds, and their farm stops picking" {
   season.pass_day()
   expect season.harvest?.yard.batches is some([batch]) and batch.place == :sacks
 }
+
+test "a majority is of those still playing, and a leaver's vote isn't part of it" {
+  var season = in_assembly(["ann", "bo", "cy", "di", "ed"])
+  season.pass_day()
+  for voter in [1, 4] { season.vote_for_manager(voter, 1) }
+  for seat in [3, 4] { season.leave(seat, noon) }
+  season.pass_day()
+  expect season.manager == 0
+
+  // That's two of the three who play, though there are five seats.
+  season.vote_for_manager(2, 1)
+  season.pass_day()
+  expect season.manager == 1
+}
+
+test "a tie goes to the earliest seat and the first rule, and a leaver's votes don't win" {
+  var season = in_assembly(["ann", "bo", "cy", "di", "ed"])
+  for voter, candidate in [2, 1, 4, 4] { season.vote_for_manager(voter, candidate) }
+  season.vote_for_rule(0, :by_lot)
+  season.vote_for_rule(1, :by_quality)
+  season.vote_for_rule(4, :by_lot)
+  season.leave(4, noon)
+  season.pass_day()
+  expect season.manager == 1 and season.harvest?.rule == :by_quality
+}
+
+test "a grower who has finished the day can still move, and has to finish the next one too" {
+  var season = in_assembly(["ann", "bo"])
+  season.pass_day()
+  season.finish_day(0, 1, noon)
+  season.work(0, :schedule(1, Picking { plot: :low, method: :strip, pickers: 1 }))
+  season.finish_day(1, 1, noon)
+  season.finish_day(1, 2, noon)
+  expect season.day() == 2 and season.harvest?.yard.batches.size == 1
+}
