@@ -34,6 +34,10 @@ table next_weather(today: Weather, roll: Int) -> Weather {
 pub fn Almanac.weather_on(self, day: Day) -> Weather { @weather[day - 1] }
 
 // Tomorrow's weather, which is never wrong.
-pub fn Almanac.forecast(self, today: Day) -> Weather? { @weather.get(today) }
+pub fn Almanac.forecast(self, today: Day) -> Weather? {
+  claim if today == last_day { result is none } else { result == @weather_on(today + 1) }
+
+  @weather.get(today)
+}
 
 pub fn Almanac.buyer_price_on(self, day: Day) -> Pesos? { @buyer_prices[day - 1] }

@@ -9,7 +9,7 @@ import ./farm { Picking }
 import ./harvest { FarmMove, Harvest }
 import ./plot { Altitude, Method, Pickers, Plot }
 import ./state { database }
-import ./units { Day, Pesos, Seat }
+import ./units { Day, Pesos, Seat, last_day }
 import ./views { CoffeeView, coffee_view }
 import ./yard { Batch }
 
@@ -88,6 +88,11 @@ data FarmView {
 FarmView is Json { writes_null = true }
 
 fn farm_view(harvest: Harvest, seat: Seat) -> FarmView {
+  claim result.day == harvest.day and result.weather == harvest.almanac.weather_on(harvest.day)
+  claim if harvest.day < last_day {
+    result.forecast == harvest.almanac.weather_on(harvest.day + 1)
+  }
+
   farm = harvest.farms[seat]
   buyer_price = harvest.almanac.buyer_price_on(harvest.day)
   batches = harvest.yard.batches.filter(batch => batch.grower == seat)

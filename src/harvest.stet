@@ -20,7 +20,7 @@ pub type Harvest {
   pub readonly yard: Yard,
   pub readonly cooperative: Cooperative,
 }
-  claim every method { @rule == old @rule }
+  claim every method { @rule == old @rule and @almanac == old @almanac }
 
 pub Harvest is store.Row
 
@@ -105,6 +105,14 @@ pub fn Harvest.manage(edit self, move: ManagerMove) -> LotId {
 
 pub fn Harvest.end_day(edit self) {
   claim before Cooperative.settle(_, used, _) { used == old @rule }
+
+  // The night has the weather that the day showed, so it gives no later weather away.
+  claim before Yard.pass_night(_, tonight) { tonight == old @almanac.weather_on(@day) }
+  claim before Cooperative.pass_night(_, today, tonight, _) {
+    today == old @day and tonight == old @almanac.weather_on(@day)
+  }
+
+  claim @day == min(old @day + 1, last_day) and @is_settled() == (old @day == last_day)
 
   weather = @almanac.weather_on(@day)
   @cooperative.pass_night(@day, weather, @yard.batches_in(:dryer))
