@@ -31,12 +31,12 @@ fn beds_view(yard: Yard, place: Place) -> BedsView? {
   BedsView { place, beds: try yard.beds(place), taken_by }
 }
 
+fn yard_view(yard: Yard) -> YardView {
+  YardView { places: Place.all.filter_map(place => beds_view(yard, place)) }
+}
+
 fn show_yard(caller: SignedIn<Text>, request: Request, id: Str) -> YardView {
-  database.read(request, state => {
-    seated = state.seated(caller.id, id)
-    yard = seated.harvest().yard
-    YardView { places: Place.all.filter_map(place => beds_view(yard, place)) }
-  })
+  database.read(request, state => yard_view(state.seated(caller.id, id).harvest().yard))
 }
 
 data DeliveryView {
@@ -49,6 +49,9 @@ data DeliveryView {
 }
 
 fn delivery_view(id: DeliveryId, delivery: Delivery) -> DeliveryView {
+  claim result.received == coffee_view(delivery.received)
+  claim result.coffee == coffee_view(delivery.coffee)
+
   DeliveryView {
     delivery: id,
     grower: delivery.grower,
@@ -84,6 +87,8 @@ data LotView {
 LotView is Json { writes_null = true }
 
 fn lot_view(cooperative: Cooperative, lot: LotId) -> LotView {
+  claim result.coffee == coffee_view(cooperative.blend(lot))
+
   LotView {
     lot,
     mixed_on: cooperative.lots[lot].mixed_on,
@@ -99,16 +104,15 @@ fn lot_view(cooperative: Cooperative, lot: LotId) -> LotView {
 
 data WarehouseView is Json { unmixed: List<DeliveryView>, lots: List<LotView> }
 
-fn show_warehouse(caller: SignedIn<Text>, request: Request, id: Str) -> WarehouseView {
-  database.read(request, state => {
-    seated = state.seated(caller.id, id)
-    cooperative = seated.harvest().cooperative
+fn warehouse_view(cooperative: Cooperative) -> WarehouseView {
+  WarehouseView {
+    unmixed: delivery_views(cooperative, none),
+    lots: List.filled_by(cooperative.lots.size, lot => lot_view(cooperative, lot)),
+  }
+}
 
-    WarehouseView {
-      unmixed: delivery_views(cooperative, none),
-      lots: List.filled_by(cooperative.lots.size, lot => lot_view(cooperative, lot)),
-    }
-  })
+fn show_warehouse(caller: SignedIn<Text>, request: Request, id: Str) -> WarehouseView {
+  database.read(request, state => warehouse_view(state.seated(caller.id, id).harvest().cooperative))
 }
 
 // Makes the manager's move, and replies with its lot.
@@ -173,6 +177,10 @@ data ContractView {
 ContractView is Json { writes_null = true }
 
 fn contract_view(harvest: Harvest, id: ContractId) -> ContractView {
+  // It's shown as filled only if a lot was shipped for it, and Cooperative says when that can be.
+  claim (result.status is :filled)
+    == any lot in harvest.cooperative.lots { lot.sale is some(sale) and sale.contract == id }
+
   terms = harvest.cooperative.contracts[id]
   lot = harvest.cooperative.filled_by(id)
   is_late = harvest.day > terms.due or harvest.is_settled()
@@ -194,13 +202,13 @@ fn contract_view(harvest: Harvest, id: ContractId) -> ContractView {
 
 data ContractsView is Json { contracts: List<ContractView> }
 
+fn contracts_view(harvest: Harvest) -> ContractsView {
+  count = harvest.cooperative.contracts.size
+  ContractsView { contracts: List.filled_by(count, i => contract_view(harvest, i)) }
+}
+
 fn show_contracts(caller: SignedIn<Text>, request: Request, id: Str) -> ContractsView {
-  database.read(request, state => {
-    seated = state.seated(caller.id, id)
-    harvest = seated.harvest()
-    count = harvest.cooperative.contracts.size
-    ContractsView { contracts: List.filled_by(count, i => contract_view(harvest, i)) }
-  })
+  database.read(request, state => contracts_view(state.seated(caller.id, id).harvest()))
 }
 
 data CostsView { fuel: Pesos, handling: Pesos, freight: Pesos, penalties: Pesos, total: Pesos }
@@ -231,6 +239,16 @@ fn payout_view(harvest: Harvest, seat: Seat, payout: Payout) -> PayoutView {
 }
 
 fn books_view(harvest: Harvest) -> BooksView {
+  // The books add up as the growers see them, and not just as they're stored.
+  claim (result.payouts is not none) == harvest.is_settled()
+  claim if result.payouts is some(payouts) {
+    payouts.sum(payout => payout.final_payment) + result.advances
+      == result.sales - result.costs.total
+  }
+
+  claim result.costs.total
+    == result.costs.fuel + result.costs.handling + result.costs.freight + result.costs.penalties
+
   cooperative = harvest.cooperative
   Costs { fuel, handling, freight, penalties } = cooperative.costs
 

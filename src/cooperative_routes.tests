@@ -1,0 +1,84 @@
+import ./bots
+import ./coffee { Coffee }
+import ./contract { Contract }
+
+const clean = Coffee { sound: 90_000, defective: 0, water: 10_000 }
+const damp = Coffee { sound: 77_400, defective: 8600, water: 14_000 }
+
+fn figures(view: CoffeeView) -> Text {
+  "{view.kg} kg, {view.dry_kg} dry, {view.moisture}% moisture, {view.defects}% defects"
+}
+
+test "the warehouse shows each delivery as it was received, and as it is now" {
+  var cooperative =
+    Cooperative([Contract { grade: :excelso, weight: 150_000, price: 25_000, due: 12 }])
+  cooperative.receive(2, 3, clean)
+  cooperative.receive(0, 4, damp)
+  cooperative.receive(1, 5, damp)
+  lot = cooperative.mix([0, 2], none, 6)
+  cooperative.pass_night(6, :sun, 0)
+  cooperative.ship(lot, 0, 7)
+
+  // The damp delivery that was left out has molded, and the two in the lot have evened out.
+  view = warehouse_view(cooperative)
+  [unmixed] = view.unmixed else panic("one delivery was left out")
+  expect (unmixed.delivery, unmixed.grower, unmixed.day, unmixed.advance) == (1, 0, 4, 602_000)
+  expect figures(unmixed.received) == "100.000 kg, 86.000 dry, 14.00% moisture, 10.00% defects"
+  expect figures(unmixed.coffee) == "99.802 kg, 86.000 dry, 13.83% moisture, 10.45% defects"
+
+  [shown] = view.lots else panic("there is one lot")
+  expect (shown.lot, shown.mixed_on) == (0, 6)
+  expect figures(shown.coffee) == "199.840 kg, 176.000 dry, 11.93% moisture, 4.89% defects"
+  expect shown.sale
+    == SaleView { day: 7, contract: 0, proceeds: 3_750_000 + 2_511_000 * 49_840 / 199_840 }
+  expect shown.deliveries.map(each => (each.delivery, each.grower, each.day))
+    == [(0, 2, 3), (2, 1, 5)]
+  expect shown.deliveries.map(each => "{each.received.moisture} to {each.coffee.moisture}")
+    == ["10.00 to 11.93", "14.00 to 11.93"]
+}
+
+test "the yard shows how many beds there are, and who is on them" {
+  var yard = Yard(5)
+  for grower, place in [Place.patio, :sacks, :dryer, :patio] {
+    yard.add(grower, 1, damp)
+    yard.move(grower, 1, place)
+  }
+
+  expect yard_view(yard).places == [
+    BedsView { place: :patio, beds: 10, taken_by: [0, 3] },
+    BedsView { place: :covered, beds: 5, taken_by: [] },
+    BedsView { place: :dryer, beds: 2, taken_by: [2] },
+  ]
+}
+
+test "the contracts and the books show a settled season as it's stored" (
+  seed: u32,
+  rule: PaymentRule,
+) {
+  harvest = bots.play_season(rule, [:careful, :sloppy, :careful], seed)
+  cooperative = harvest.cooperative
+  contracts = contracts_view(harvest).contracts
+  expect contracts.map(shown => shown.due) == [12, 16, 20, 24, 28]
+  for id, shown in contracts {
+    terms = cooperative.contracts[id]
+    lot = cooperative.lots.find_where(each => each.sale?.contract == id)
+    expect (shown.contract, shown.grade, shown.price) == (id, terms.grade, terms.price)
+    expect "{shown.kg}" == "{terms.weight / 1000}.000" and shown.penalty == 2 * terms.weight
+    expect shown.lot == lot and shown.status == if lot is none { :missed } else { :filled }
+    expect "{shown.min_moisture} to {shown.max_moisture}" == "10.00 to 12.00"
+    expect "{shown.max_defects}" == ["10.00", "6.00", "3.00"][Int(terms.grade)]
+  }
+
+  books = books_view(harvest)
+  CostsView { fuel, handling, freight, penalties, .. } = books.costs
+  expect books.payment_rule == rule
+    and Costs { fuel, handling, freight, penalties } == cooperative.costs
+
+  stored = cooperative.payouts else panic("it's settled")
+  for seat, shown in books.payouts else [] {
+    PayoutView { points, share, advances, final_payment, .. } = shown
+    expect shown.seat == seat and Payout { points, share, advances, final_payment } == stored[seat]
+    farm = harvest.farms[seat]
+    expect shown.closing_cash == 300_000 + farm.buyer_sales + share - farm.wages - farm.interest
+  }
+}
