@@ -33,4 +33,4 @@ SPEC.md is a short brief, so these were decided here.
 - In the warehouse, moisture drifts slowly toward 10.5% in sun, 12% in cloud and 15% in rain. A lot stops changing once it's sold.
 - The manager has to ship a lot for a contract to be filled. At the end, unmixed deliveries become one last lot, and every unsold lot is sold in town.
 - Percentages are shown rounded up, and contracts are judged on exact grams. So a lot that shows 10.00% moisture can still be a shade too dry.
-- Growers see each other's deliveries and beds, but not each other's farms, or their cash until the settlement.
+- Growers see each other's deliveries and beds, but not each other's farms, or their cash until the settlement. The beds are listed by seat, so that their order doesn't tell who picked first.

@@ -6,6 +6,7 @@ import ./contract { Grade, max_moisture, min_moisture }
 import ./cooperative { ContractId, Cooperative, Costs, Delivery, DeliveryId, LotId }
 import ./drying { Place }
 import ./harvest { Harvest, ManagerMove }
+import ./privacy { harvests_look_alike, holders, yards_look_alike }
 import ./settlement { PaymentRule, Payout }
 import ./state { database }
 import ./units { Day, Pesos, Seat }
@@ -22,17 +23,50 @@ pub fn add_routes(edit router: http.Router<Text>) {
   router.read("GET /seasons/:id/books", show_books)
 }
 
-// `taken_by` has a seat for each bed that's in use.
+// `taken_by` has a seat for each bed that's in use. It's sorted, since the yard's own order would
+// tell whose batch was picked first.
 data BedsView { place: Place, beds: Int, taken_by: List<Seat> }
 data YardView is Json { places: List<BedsView> }
 
 fn beds_view(yard: Yard, place: Place) -> BedsView? {
+  claim (result is none) == (place is :sacks)
+  claim if result is some(view) {
+    view.place == place
+      and view.beds == yard.beds(place)
+      and view.taken_by.is_sorted()
+      and is_permutation(view.taken_by, holders(yard.batches, place))
+  }
+
   taken_by = yard.batches.filter(batch => batch.place == place).map(batch => batch.grower)
-  BedsView { place, beds: try yard.beds(place), taken_by }
+  BedsView { place, beds: try yard.beds(place), taken_by: taken_by.sorted() }
 }
 
 fn yard_view(yard: Yard) -> YardView {
   YardView { places: Place.all.filter_map(place => beds_view(yard, place)) }
+}
+
+pub proof fn yard_keeps_secrets(a: Yard, b: Yard, viewer: Seat) {
+  require yards_look_alike(a, b, viewer)
+  claim yard_view(a) == yard_view(b)
+
+  beds_keep_secrets(a, b, viewer, :sacks)
+  beds_keep_secrets(a, b, viewer, :patio)
+  beds_keep_secrets(a, b, viewer, :covered)
+  beds_keep_secrets(a, b, viewer, :dryer)
+}
+
+proof fn beds_keep_secrets(a: Yard, b: Yard, viewer: Seat, place: Place) {
+  require yards_look_alike(a, b, viewer)
+  claim beds_view(a, place) == beds_view(b, place)
+
+  if beds_view(a, place) is some(one) and beds_view(b, place) is some(other) {
+    prove is_permutation(holders(a.batches, place), holders(b.batches, place))
+    permutation_transitive(one.taken_by, holders(a.batches, place), holders(b.batches, place))
+    permutation_transitive(one.taken_by, holders(b.batches, place), other.taken_by)
+    prove is_permutation(one.taken_by, other.taken_by)
+    permutation_sorted(one.taken_by, other.taken_by, (x, y) => x < y)
+    prove one.taken_by == other.taken_by
+  }
 }
 
 fn show_yard(caller: SignedIn<Text>, request: Request, id: Str) -> YardView {
@@ -207,6 +241,11 @@ fn contracts_view(harvest: Harvest) -> ContractsView {
   ContractsView { contracts: List.filled_by(count, i => contract_view(harvest, i)) }
 }
 
+pub proof fn contracts_keep_secrets(a: Harvest, b: Harvest, viewer: Seat) {
+  require harvests_look_alike(a, b, viewer)
+  claim contracts_view(a) == contracts_view(b)
+}
+
 fn show_contracts(caller: SignedIn<Text>, request: Request, id: Str) -> ContractsView {
   database.read(request, state => contracts_view(state.seated(caller.id, id).harvest()))
 }
@@ -261,6 +300,11 @@ fn books_view(harvest: Harvest) -> BooksView {
       List.filled_by(payouts.size, seat => payout_view(harvest, seat, payouts[seat]))
     }),
   }
+}
+
+pub proof fn books_keep_secrets(a: Harvest, b: Harvest, viewer: Seat) {
+  require harvests_look_alike(a, b, viewer)
+  claim if books_view(a) returns one and books_view(b) returns other { one == other }
 }
 
 fn show_books(caller: SignedIn<Text>, request: Request, id: Str) -> BooksView {

@@ -39,7 +39,7 @@ test "the warehouse shows each delivery as it was received, and as it is now" {
 
 test "the yard shows how many beds there are, and who is on them" {
   var yard = Yard(5)
-  for grower, place in [Place.patio, :sacks, :dryer, :patio] {
+  for grower, place in reverse [Place.patio, :sacks, :dryer, :patio] {
     yard.add(grower, 1, damp)
     yard.move(grower, 1, place)
   }

@@ -8,6 +8,7 @@ import ./drying { Place }
 import ./farm { Picking }
 import ./harvest { FarmMove, Harvest }
 import ./plot { Altitude, Method, Pickers, Plot }
+import ./privacy { harvests_look_alike }
 import ./state { database }
 import ./units { Day, Pesos, Seat, last_day }
 import ./views { CoffeeView, coffee_view }
@@ -107,6 +108,11 @@ fn farm_view(harvest: Harvest, seat: Seat) -> FarmView {
     picking: farm.schedule.map((day, work) => picking_view(day, work)).sorted_by(work => work.day),
     batches: batches.map(batch => batch_view(batch, buyer_price)),
   }
+}
+
+pub proof fn farm_keeps_secrets(a: Harvest, b: Harvest, viewer: Seat) {
+  require harvests_look_alike(a, b, viewer)
+  claim if farm_view(a, viewer) returns one and farm_view(b, viewer) returns other { one == other }
 }
 
 fn show(caller: SignedIn<Text>, request: Request, id: Str) -> FarmView {

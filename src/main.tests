@@ -4,6 +4,7 @@ import tasks
 import server/access_test { Customer }
 import server/request_search
 import server/scenarios { TestClient, anonymous, as_user, kill, power_loss, start, wait }
+import server/two_worlds
 import ./clients { begin_harvest, finish_day, gather, log_in, refusal, sign_up }
 
 fn with_server(scenario: fn()) { scenarios.run(main, scenario) }
@@ -310,6 +311,46 @@ test "a season that's left to the clock is settled, and its books add up" with s
       expect stranger.get("{season}/{page}").status() == 404
         and bo.get("{season}/{page}").status() == 404
     }
+  })
+}
+
+// In one world, Ann picks twice, and starts before Bo does. In the other she starts after him, and
+// goes on until she is in debt. Bo can only see that she holds one bed. Her later writes have to
+// succeed in both worlds, since saving one takes time, which a new season's id would show.
+test "a grower can't tell what another has scheduled, picked, sold or owes" with scenarios {
+  set_time_limit(5m)
+  two_worlds.run(with_server, worlds => {
+    growers = [sign_up("ann"), sign_up("bo")]
+    (ann, bo, season) = (growers[0], growers[1], begin_harvest(growers))
+    for day in [2, 4] { _ = bo.put("{season}/farm/picking/{day}", crew) }
+    _ = worlds.secretly_either(
+      owner: ann,
+      outsiders: [bo],
+      () => {
+        _ = ann.put("{season}/farm/picking/5", crew.replace("2", "1"))
+        ann.put("{season}/farm/picking/1", crew)
+      },
+      () => {
+        for day in 4..=8 { _ = ann.put("{season}/farm/picking/{day}", crew) }
+        ann.put("{season}/farm/picking/3", crew)
+      },
+    )
+
+    for _ in 1..5 { finish_day(season, growers) }
+    for grower in growers {
+      batch = grower.get("{season}/farm").int_at("batches.0.batch")
+      expect grower.put("{season}/farm/batches/{batch}/place", `{"place":"patio"}`).status() == 200
+    }
+
+    dry_and_deliver(season, growers, 1, 4)
+    expect ann.post("{season}/farm/batches/5/sell", `{"day":7}`).status() == 200
+
+    // Only Ann may have a batch 6. Bo also tries the writes that the test can't make up.
+    _ = bo.put("{season}/farm/batches/6/place", `{"place":"covered"}`)
+    _ = bo.post("{season}/farm/batches/6/deliver", "")
+    _ = bo.post("{season}/farm/batches/6/sell", `{"day":7}`)
+    _ = bo.put("{season}/votes/payment-rule", `{"rule":"by_lot"}`)
+    _ = bo.post("{season}/lots/0/ship", `{"contract":0}`)
   })
 }
 

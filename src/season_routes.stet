@@ -2,6 +2,7 @@
 import json { Json }
 import server/http { Created, Reply, Request, Response, SignedIn }
 import server/verbs { Verbs }
+import ./privacy { seasons_look_alike }
 import ./season { DayMinutes, Season, SeasonName, Stage }
 import ./settlement { PaymentRule }
 import ./units { Seat, last_day }
@@ -75,6 +76,11 @@ fn season_view(id: Str, seated: Seated) -> SeasonView {
     payment_rule: season.harvest?.rule,
     growers,
   }
+}
+
+pub proof fn season_keeps_secrets(id: Str, a: Seated, b: Seated) {
+  require a.seat == b.seat and seasons_look_alike(a.season, b.season, a.seat)
+  claim season_view(id, a) == season_view(id, b)
 }
 
 data NewSeason is Json { name: SeasonName, day_minutes: DayMinutes = 1440 }

@@ -20,6 +20,16 @@ pub type Yard { growers: Size, pub readonly batches: List<Batch> = [] }
 
 pub Yard is store.Row
 
+// One grower's batches, oldest first.
+pub spec fn batches_of(batches: [Batch], grower: Int) -> [Batch] {
+  batches.filter(batch => batch.grower == grower)
+}
+
+// Where the batch from that day is among its grower's.
+pub spec fn position_of(batches: [Batch], grower: Int, picked_on: Int) -> Int? {
+  batches_of(batches, grower).find_where(batch => batch.picked_on == picked_on)
+}
+
 pub fn Yard.new(growers: Size) -> Yard { Yard { growers } }
 
 // A bed holds one batch. Sacks never run out, so they have no count.
@@ -39,6 +49,15 @@ pub fn Yard.add(edit self, grower: Seat, picked_on: Day, coffee: Coffee) {
 }
 
 fn Yard.find(self, grower: Seat, picked_on: Day) -> Size {
+  claim fails == (position_of(@batches, grower, picked_on) is none)
+  claim if fails { fails Refusal.no_such_batch }
+  claim if succeeds {
+    result < @batches.size
+      and @batches[result].grower == grower
+      and position_of(@batches, grower, picked_on) == batches_of(@batches[..result], grower).size
+  }
+
+  proof finds_own(@batches, grower, picked_on)
   @batches.find_where(batch => batch.grower == grower and batch.picked_on == picked_on)
     else fail Refusal.no_such_batch
 }
@@ -61,7 +80,16 @@ pub fn Yard.move(edit self, grower: Seat, picked_on: Day, to: Place) {
 
 // Takes a batch out of the yard for good, which frees its bed.
 pub fn Yard.remove(edit self, grower: Seat, picked_on: Day) -> Coffee {
-  @batches.remove(@find(grower, picked_on)).coffee
+  claim match position_of(old @batches, grower, picked_on) {
+    some(at) => succeeds
+      and result == batches_of(old @batches, grower)[at].coffee
+      and batches_of(@batches, grower) == batches_of(old @batches, grower).without(at)
+    none => fails Refusal.no_such_batch and self == old self
+  }
+
+  at = @find(grower, picked_on)
+  proof splits_at(@batches, at)
+  @batches.remove(at).coffee
 }
 
 pub fn Yard.pass_night(edit self, weather: Weather) {
@@ -78,5 +106,27 @@ pub fn Yard.pass_night(edit self, weather: Weather) {
 pub fn Yard.free_beds_of(edit self, grower: Seat) {
   for edit batch in @batches {
     if batch.grower == grower { batch.place = :sacks }
+  }
+}
+
+proof fn finds_own(batches: [Batch], grower: Int, picked_on: Int) {
+  claim match batches.find_where(batch => batch.grower == grower and batch.picked_on == picked_on) {
+    some(at) => position_of(batches, grower, picked_on) == batches_of(batches[..at], grower).size
+    none => position_of(batches, grower, picked_on) is none
+  }
+}
+
+proof fn splits_at(batches: [Batch], at: Int) {
+  require 0 <= at < batches.size
+
+  spec grower = batches[at].grower
+  spec own = batches_of(batches, grower)
+  spec k = batches_of(batches[..at], grower).size
+  claim k < own.size and own[k] == batches[at]
+  claim batches_of(batches.without(at), grower) == own.without(k)
+  claim every moved: Batch {
+    if moved.grower == grower {
+      batches_of(batches.with_item_at(at, moved), grower) == own.with_item_at(k, moved)
+    }
   }
 }
