@@ -85,6 +85,22 @@ pub type Cooperative {
         - @costs.freight
         - @costs.penalties
   }
+  // The record is never rewritten. No delivery is lost, given to someone else or put in a second
+  // lot.
+  claim every method {
+    @deliveries.size >= (old @deliveries).size and every id, was in old @deliveries {
+      now = @deliveries[id]
+      (now.grower, now.day, now.received, now.advance)
+          == (was.grower, was.day, was.received, was.advance)
+        and (was.lot is none or now.lot == was.lot)
+    }
+  }
+  // No lot is sold twice, and a contract's terms never change.
+  claim every method {
+    @contracts == old @contracts
+      and @lots.size >= (old @lots).size
+      and every id, was in old @lots { was.sale is none or @lots[id] == was }
+  }
 
 pub Cooperative is store.Row
 
@@ -112,8 +128,24 @@ pub fn check_acceptable(coffee: Coffee) {
   if coffee.moisture() > wettest_accepted { fail Refusal.too_wet_to_deliver }
 }
 
+// Whether it has one more delivery than it had, of this coffee, for 7,000 pesos a dry kilo.
+pub spec fn Cooperative.has_received(
+  self,
+  was: Cooperative,
+  grower: Seat,
+  day: Day,
+  coffee: Coffee,
+) -> Bool {
+  @deliveries.size == was.deliveries.size + 1
+    and @deliveries.last() is some(new)
+    and (new.grower, new.day, new.received, new.coffee) == (grower, day, coffee, coffee)
+    and new.advance == 7 * (coffee.sound + coffee.defective)
+    and new.lot is none
+}
+
 pub fn Cooperative.receive(edit self, grower: Seat, day: Day, coffee: Coffee) {
   require not @is_settled()
+  claim @has_received(old self, grower, day, coffee)
 
   advance = worth(coffee.dry_weight(), advance_per_dry_kilo)
   @deliveries.push(Delivery { grower, day, received: coffee, coffee, advance })

@@ -3,6 +3,7 @@ import random
 import server/store
 import ./almanac { Almanac }
 import ./buyer
+import ./coffee { Coffee }
 import ./contract
 import ./cooperative { ContractId, Cooperative, DeliveryId, LotId }
 import ./drying { Place }
@@ -10,7 +11,7 @@ import ./farm { Farm, Picking }
 import ./refusal { Refusal }
 import ./settlement { PaymentRule }
 import ./units { Day, Pesos, Seat, last_day }
-import ./yard { Yard }
+import ./yard { Yard, batches_of, position_of }
 
 pub type Harvest {
   pub readonly rule: PaymentRule,
@@ -48,11 +49,40 @@ pub type FarmMove =
   | sell(batch: Day, on: Day)
   | deliver(Day)
 
+// The coffee of that batch, if it's the one thing that has gone from the grower's part of the yard.
+spec fn taken_from_yard(was: Harvest, now: Harvest, grower: Seat, batch: Day) -> Coffee? {
+  own = batches_of(was.yard.batches, grower)
+  at = try position_of(was.yard.batches, grower, batch)
+  if batches_of(now.yard.batches, grower) == own.without(at) { own[at].coffee } else { none }
+}
+
 pub fn Harvest.work(edit self, grower: Seat, move: FarmMove) {
   // Nobody else's farm or batches are touched.
   claim every seat, farm in old @farms { seat == grower or identical(@farms[seat], farm) }
   claim @yard.batches.filter(batch => batch.grower != grower)
     == (old @yard.batches).filter(batch => batch.grower != grower)
+
+  claim if fails { identical(self, old self) }
+
+  // Money comes only for a batch that was in the yard, which then leaves it. So none is paid twice.
+  claim if succeeds {
+    (was, now) = (old self, self)
+    match move {
+      :sell(batch, on) => on == was.day
+        and taken_from_yard(was, now, grower, batch) is some(coffee)
+        and was.almanac.buyer_price_on(on) is some(price)
+        and now.farms[grower].buyer_sales
+          == was.farms[grower].buyer_sales + buyer.offer(coffee, price)
+        and now.cooperative == was.cooperative
+      :deliver(batch) => taken_from_yard(was, now, grower, batch) is some(coffee)
+        and now.cooperative.has_received(was.cooperative, grower, was.day, coffee)
+        and identical(now.farms, was.farms)
+      :schedule(_, _) | :move_batch(_, _) => now.yard.batches.map(batch => batch.coffee)
+          == was.yard.batches.map(batch => batch.coffee)
+        and now.farms.map(farm => farm.buyer_sales) == was.farms.map(farm => farm.buyer_sales)
+        and now.cooperative == was.cooperative
+    }
+  }
 
   match move {
     :schedule(day, picking) => @schedule(grower, day, picking)
@@ -73,12 +103,23 @@ fn Harvest.schedule(edit self, grower: Seat, day: Day, picking: Picking?) {
 
 // The grower names the day, so that a late request can't sell at a price that they haven't seen.
 fn Harvest.sell(edit self, grower: Seat, batch: Day, on: Day) {
+  // The buyer never turns down a batch that its grower has.
+  claim succeeds
+    == old (on == @day
+      and @almanac.buyer_price_on(on) is not none
+      and position_of(@yard.batches, grower, batch) is not none)
+
   if on != @day { fail Refusal.wrong_day }
   price = @almanac.buyer_price_on(@day) else fail Refusal.no_buyer
   @farms[grower].buyer_sales += buyer.offer(@yard.remove(grower, batch), price)
 }
 
 fn Harvest.deliver(edit self, grower: Seat, batch: Day) {
+  // A grower's batch is taken exactly when it has at most 14% moisture.
+  claim succeeds
+    == old (position_of(@yard.batches, grower, batch) is some(at)
+      and batches_of(@yard.batches, grower)[at].coffee.moisture() <= 1400)
+
   cooperative.check_acceptable(@yard.coffee(grower, batch))
   @cooperative.receive(grower, @day, @yard.remove(grower, batch))
 }

@@ -209,6 +209,8 @@ proof fn each_vote_counts(growers: [Grower], rule: PaymentRule) {
 }
 
 pub fn Season.work(edit self, grower: Seat, move: FarmMove) {
+  claim before Harvest.work(_, worker, _) { worker == grower }
+
   @check_running()
   edit harvest = @harvest else fail Refusal.no_harvest_yet
   harvest.work(grower, move)

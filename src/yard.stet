@@ -63,10 +63,20 @@ fn Yard.find(self, grower: Seat, picked_on: Day) -> Size {
 }
 
 pub fn Yard.coffee(self, grower: Seat, picked_on: Day) -> Coffee {
-  @batches[@find(grower, picked_on)].coffee
+  claim match position_of(@batches, grower, picked_on) {
+    some(at) => succeeds and result == batches_of(@batches, grower)[at].coffee
+    none => fails Refusal.no_such_batch
+  }
+
+  at = @find(grower, picked_on)
+  proof splits_at(@batches, at)
+  @batches[at].coffee
 }
 
 pub fn Yard.move(edit self, grower: Seat, picked_on: Day, to: Place) {
+  claim @batches.filter(batch => batch.grower != grower)
+    == (old @batches).filter(batch => batch.grower != grower)
+
   at = @find(grower, picked_on)
   from = @batches[at].place
   if from == to { return }
@@ -80,6 +90,8 @@ pub fn Yard.move(edit self, grower: Seat, picked_on: Day, to: Place) {
 
 // Takes a batch out of the yard for good, which frees its bed.
 pub fn Yard.remove(edit self, grower: Seat, picked_on: Day) -> Coffee {
+  claim @batches.filter(batch => batch.grower != grower)
+    == (old @batches).filter(batch => batch.grower != grower)
   claim match position_of(old @batches, grower, picked_on) {
     some(at) => succeeds
       and result == batches_of(old @batches, grower)[at].coffee
