@@ -2,10 +2,12 @@
 // look alike to the caller, so it can't depend on anything else. None of this runs.
 import ./almanac { Almanac }
 import ./drying { Place }
-import ./harvest { Harvest }
+import ./harvest { FarmMove, Harvest, ManagerMove }
+import ./refusal { Refusal }
 import ./season { Season }
+import ./settlement { PaymentRule }
 import ./units { Day, Seat, last_day }
-import ./yard { Batch, Yard }
+import ./yard { Batch, Yard, batches_not_of, batches_of }
 
 // The two may differ in their seeds, in other growers' farms and batches, in their cash until the
 // settlement, in the weather after tomorrow, and in the buyer's later prices.
@@ -49,16 +51,126 @@ spec fn almanacs_look_alike(a: Almanac, b: Almanac, today: Day) -> Bool {
 
 // Of other growers' batches, only the number of beds that each holds in each place is known.
 pub spec fn yards_look_alike(a: Yard, b: Yard, viewer: Seat) -> Bool {
-  a.batches.filter(batch => batch.grower == viewer)
-      == b.batches.filter(batch => batch.grower == viewer)
-    and every place: Place {
-      a.beds(place) == b.beds(place)
-        and if place is not :sacks {
-          is_permutation(holders(a.batches, place), holders(b.batches, place))
-        }
-    }
+  batches_of(a.batches, viewer) == batches_of(b.batches, viewer)
+    and beds_look_alike(a, b, viewer, :patio)
+    and beds_look_alike(a, b, viewer, :covered)
+    and beds_look_alike(a, b, viewer, :dryer)
+}
+
+spec fn beds_look_alike(a: Yard, b: Yard, viewer: Seat, place: Place) -> Bool {
+  a.beds(place) == b.beds(place)
+    and is_permutation(
+      holders(batches_not_of(a.batches, viewer), place),
+      holders(batches_not_of(b.batches, viewer), place),
+    )
 }
 
 pub spec fn holders(batches: [Batch], place: Place) -> [Seat] {
   batches.filter(batch => batch.place == place).map(batch => batch.grower)
+}
+
+// Counting the viewer's own batches too, the same growers hold a place's beds in both yards.
+pub proof fn same_holders(a: Yard, b: Yard, viewer: Seat, place: Place) {
+  require yards_look_alike(a, b, viewer) and place is not :sacks
+  claim is_permutation(holders(a.batches, place), holders(b.batches, place))
+  claim a.batches.count(batch => batch.place == place)
+    == b.batches.count(batch => batch.place == place)
+
+  prove every seat: Seat {
+    holders(a.batches, place).count_of(seat) == holders(b.batches, place).count_of(seat)
+  } by {
+    holders_split(a.batches, viewer, place, seat)
+    holders_split(b.batches, viewer, place, seat)
+    permutation_count_of(
+      holders(batches_not_of(a.batches, viewer), place),
+      holders(batches_not_of(b.batches, viewer), place),
+      seat,
+    )
+  }
+
+  permutation_size(holders(a.batches, place), holders(b.batches, place))
+}
+
+proof fn holders_split(batches: [Batch], viewer: Seat, place: Place, seat: Seat) {
+  claim holders(batches, place).count_of(seat)
+    == holders(batches_of(batches, viewer), place).count_of(seat)
+      + holders(batches_not_of(batches, viewer), place).count_of(seat)
+}
+
+fn refusal_of(attempt: fn() fails Refusal) -> Refusal? {
+  attempt() catch refusal { return refusal }
+  none
+}
+
+// A grower's move is refused in both seasons for the same reason, or made in both. They then still
+// look alike, so its reply tells nothing either, and nor does any run of moves within a day.
+pub fn farm_moves_keep_secrets(
+  edit a: Season,
+  edit b: Season,
+  viewer: Seat,
+  move: FarmMove,
+) -> ProofOnly<Bool> fails nothing {
+  claim result
+
+  spec were_alike = seasons_look_alike(a, b, viewer)
+  if move is :move_batch(_, to) and a.harvest is some(first) and b.harvest is some(second) {
+    prove if were_alike and to is not :sacks {
+      first.yard.batches.count(batch => batch.place == to)
+        == second.yard.batches.count(batch => batch.place == to)
+    } by {
+      same_holders(first.yard, second.yard, viewer, to)
+    }
+  }
+
+  one = refusal_of(() => a.work(viewer, move))
+  other = refusal_of(() => b.work(viewer, move))
+  prove if were_alike and move is :schedule(_, _) { one == other }
+  prove if were_alike and move is :move_batch(_, _) { one == other }
+  prove if were_alike and move is :sell(_, _) { one == other }
+  prove if were_alike and move is :deliver(_) { one == other }
+  prove if were_alike and move is :schedule(_, _) { seasons_look_alike(a, b, viewer) }
+  prove if were_alike and move is :move_batch(_, _) { seasons_look_alike(a, b, viewer) }
+  prove if were_alike and move is :sell(_, _) { seasons_look_alike(a, b, viewer) }
+  prove if were_alike and move is :deliver(_) { seasons_look_alike(a, b, viewer) }
+  proof_only(if were_alike { one == other and seasons_look_alike(a, b, viewer) })
+}
+
+pub fn manager_moves_keep_secrets(
+  edit a: Season,
+  edit b: Season,
+  viewer: Seat,
+  move: ManagerMove,
+) -> ProofOnly<Bool> fails nothing {
+  claim result
+
+  spec were_alike = seasons_look_alike(a, b, viewer)
+  var one_lot = 0, other_lot = 0
+  one = refusal_of(() => { one_lot = a.manage(viewer, move) })
+  other = refusal_of(() => { other_lot = b.manage(viewer, move) })
+  proof_only(
+    if were_alike {
+      one == other and one_lot == other_lot and seasons_look_alike(a, b, viewer)
+    }
+  )
+}
+
+pub fn votes_keep_secrets(
+  edit a: Season,
+  edit b: Season,
+  viewer: Seat,
+  candidate: Seat,
+  rule: PaymentRule,
+) -> ProofOnly<Bool> fails nothing {
+  claim result
+
+  spec were_alike = seasons_look_alike(a, b, viewer)
+  one = (
+    refusal_of(() => a.vote_for_manager(viewer, candidate)),
+    refusal_of(() => a.vote_for_rule(viewer, rule)),
+  )
+  other = (
+    refusal_of(() => b.vote_for_manager(viewer, candidate)),
+    refusal_of(() => b.vote_for_rule(viewer, rule)),
+  )
+  proof_only(if were_alike { one == other and seasons_look_alike(a, b, viewer) })
 }

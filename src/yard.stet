@@ -30,6 +30,10 @@ pub spec fn position_of(batches: [Batch], grower: Int, picked_on: Int) -> Int? {
   batches_of(batches, grower).find_where(batch => batch.picked_on == picked_on)
 }
 
+pub spec fn batches_not_of(batches: [Batch], grower: Int) -> [Batch] {
+  batches.filter(batch => batch.grower != grower)
+}
+
 pub fn Yard.new(growers: Size) -> Yard { Yard { growers } }
 
 // A bed holds one batch. Sacks never run out, so they have no count.
@@ -73,11 +77,36 @@ pub fn Yard.coffee(self, grower: Seat, picked_on: Day) -> Coffee {
   @batches[at].coffee
 }
 
+spec fn Yard.is_full(self, place: Place) -> Bool {
+  @beds(place) is some(beds) and @batches.count(batch => batch.place == place) >= beds
+}
+
 pub fn Yard.move(edit self, grower: Seat, picked_on: Day, to: Place) {
-  claim @batches.filter(batch => batch.grower != grower)
-    == (old @batches).filter(batch => batch.grower != grower)
+  claim batches_not_of(@batches, grower) == batches_not_of(old @batches, grower)
+
+  claim if fails { self == old self }
+
+  // A free bed is refused only to someone who holds four.
+  claim match position_of(old @batches, grower, picked_on) {
+    none => fails Refusal.no_such_batch
+    some(at) => {
+      own = batches_of(old @batches, grower)
+      if own[at].place != to and (old self).is_full(to) {
+        fails Refusal.no_free_bed
+      } else if own[at].place is :sacks
+          and to is not :sacks
+          and own.count(batch => batch.place != :sacks) >= 4 {
+        fails Refusal.too_many_beds
+      } else {
+        succeeds
+          and batches_of(@batches, grower) == own.with_item_at(at, Batch { ..own[at], place: to })
+      }
+    }
+  }
 
   at = @find(grower, picked_on)
+  proof splits_at(@batches, at)
+  proof counts_own_beds(@batches, grower)
   from = @batches[at].place
   if from == to { return }
 
@@ -90,8 +119,7 @@ pub fn Yard.move(edit self, grower: Seat, picked_on: Day, to: Place) {
 
 // Takes a batch out of the yard for good, which frees its bed.
 pub fn Yard.remove(edit self, grower: Seat, picked_on: Day) -> Coffee {
-  claim @batches.filter(batch => batch.grower != grower)
-    == (old @batches).filter(batch => batch.grower != grower)
+  claim batches_not_of(@batches, grower) == batches_not_of(old @batches, grower)
   claim match position_of(old @batches, grower, picked_on) {
     some(at) => succeeds
       and result == batches_of(old @batches, grower)[at].coffee
@@ -141,4 +169,9 @@ proof fn splits_at(batches: [Batch], at: Int) {
       batches_of(batches.with_item_at(at, moved), grower) == own.with_item_at(k, moved)
     }
   }
+}
+
+proof fn counts_own_beds(batches: [Batch], grower: Int) {
+  claim batches.count(batch => batch.grower == grower and batch.place != :sacks)
+    == batches_of(batches, grower).count(batch => batch.place != :sacks)
 }
