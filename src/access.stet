@@ -55,13 +55,30 @@ pub fn State.play(edit self, tx: Tx, id: Str, move: fn(edit Season, Seat) fails 
 
 // The last grower to leave takes the season with them.
 pub fn State.leave(edit self, tx: Tx, id: Str) {
+  claim @seasons.differs_only_at(old @seasons, id)
+  claim if succeeds {
+    (old @seasons).row(id) is some(was)
+      and was.seat_of(tx.user_id) is not none
+      and if @seasons.row(id) is some(now) { keeps_results(was.harvest, now.harvest) }
+  }
+
   left = @play(tx, id, (season, seat) => season.leave(seat, tx.now))
   if left.season.host() is none { @seasons.remove(id) }
 }
 
 // The library calls this as the member whose account has been deleted.
 pub fn State.remove_member(edit self, edit tx: Tx, _member_id: Str) {
-  for id in @season_ids(tx.user_id) { @leave(tx, id) }
+  spec before = @seasons
+  for id in @season_ids(tx.user_id) {
+    invariant every key: Text {
+      identical(@seasons.row(key), before.row(key))
+        or (before.row(key) is some(was)
+          and was.seat_of(tx.user_id) is not none
+          and if @seasons.row(key) is some(now) { keeps_results(was.harvest, now.harvest) })
+    }
+
+    @leave(tx, id)
+  }
 }
 
 // Ends each day whose time runs out, for as long as the server runs.

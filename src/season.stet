@@ -41,8 +41,15 @@ pub type Season {
   claim every method {
     @manager == old @manager or if @manager is some(elected) { leads_vote(@growers, elected) }
   }
+  claim every method { keeps_results(old @harvest, @harvest) }
 
 pub Season is store.Row
+
+// A harvest keeps its payment rule, and once it's settled, nothing in it changes.
+pub spec fn keeps_results(before: Harvest?, after: Harvest?) -> Bool {
+  was = before else return true
+  after is some(now) and now.rule == was.rule and (not was.is_settled() or identical(now, was))
+}
 
 spec fn is_playing(growers: [Grower], seat: Int) -> Bool {
   0 <= seat < growers.size and growers[seat].member is not none
@@ -237,6 +244,8 @@ pub fn Season.is_day_overdue(self, now: Moment) -> Bool { @day_ends is some(ends
 
 // Ends the day if its time has run out.
 pub fn Season.keep_time(edit self, now: Moment) {
+  claim if not old @is_day_overdue(now) { identical(self, old self) }
+
   if @is_day_overdue(now) { @end_day(now) }
 }
 

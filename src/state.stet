@@ -8,7 +8,7 @@ import uuid
 import server/jobs
 import server/saved_state { Tx }
 import server/store
-import ./season { DayMinutes, Member, Season, SeasonName }
+import ./season { DayMinutes, Member, Season, SeasonName, keeps_results }
 import ./harvest { Harvest }
 import ./refusal { Refusal }
 import ./units { Seat }
@@ -46,7 +46,9 @@ pub State is saved_state.Stored {
         or (was is some(season) and season.is_day_overdue(tx.now))
     })
 
-    tx.guard_rule("only its growers can change a season, until its day runs out", by_a_grower)
+    kept_by_a_grower =
+      tx.keeps_rule("only its growers can change a season, until its day runs out", by_a_grower)
+    proved require kept_by_a_grower
 
     // The harvest holds the payment rule and the books.
     results_stand = seasons.all_changes(before.seasons, (_, was, now) => {
@@ -55,7 +57,9 @@ pub State is saved_state.Stored {
       later.rule == earlier.rule and (not earlier.is_settled() or later == earlier)
     })
 
-    tx.guard_rule("the payment rule and the settlement never change", results_stand)
+    kept_results_stand =
+      tx.keeps_rule("the payment rule and the settlement never change", results_stand)
+    proved require kept_results_stand
 
     within_quota = seasons.count_by(it => it.member, tx.user_id) <= max_seasons_each
     tx.guard_rule(
