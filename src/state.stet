@@ -9,6 +9,7 @@ import server/jobs
 import server/saved_state { Tx }
 import server/store
 import ./season { DayMinutes, Member, Season, SeasonName, keeps_results }
+import ./cooperative { Cooperative }
 import ./harvest { Harvest }
 import ./refusal { Refusal }
 import ./units { Seat }
@@ -61,6 +62,12 @@ pub State is saved_state.Stored {
       tx.keeps_rule("the payment rule and the settlement never change", results_stand)
     proved require kept_results_stand
 
+    own_work = seasons.all_changes(before.seasons, (_, was, now) => {
+      is_own_work(was else return true, now else return true, tx.user_id)
+    })
+
+    tx.guard_rule("a grower works only their own farm, and only the manager the lots", own_work)
+
     within_quota = seasons.count_by(it => it.member, tx.user_id) <= max_seasons_each
     tx.guard_rule(
       "a member is in at most 50 seasons",
@@ -68,4 +75,28 @@ pub State is saved_state.Stored {
       message: "You are in too many seasons. Leave one first.",
     )
   }
+}
+
+// Whether a member kept to what's theirs. A night changes everything, so a change in which one
+// passes isn't judged.
+fn is_own_work(was: Season, now: Season, member_id: Str) -> Bool {
+  earlier = was.harvest else return true
+  later = now.harvest else return true
+  if later.day != earlier.day or later.is_settled() { return true }
+
+  own = was.seat_of(member_id)
+  for seat, farm in earlier.farms {
+    if seat != own and later.farms[seat] != farm { return false }
+  }
+
+  later.yard.batches.filter(batch => batch.grower != own)
+      == earlier.yard.batches.filter(batch => batch.grower != own)
+    and (own == was.manager or has_same_lots(earlier.cooperative, later.cooperative))
+}
+
+// A delivery never leaves its lot, so it's enough to count those that are in one.
+fn has_same_lots(earlier: Cooperative, later: Cooperative) -> Bool {
+  later.lots == earlier.lots
+    and later.deliveries.count(each => each.lot is not none)
+      == earlier.deliveries.count(each => each.lot is not none)
 }

@@ -1,5 +1,7 @@
 // These tests break each rule in `State.rules` on purpose. The routes never do, so nothing else
 // would notice if a rule were weakened or removed.
+import ./farm { Picking }
+import ./harvest { FarmMove, ManagerMove }
 import ./settlement { PaymentRule }
 
 // Returns whether the rules let `user_id` make this edit, starting from a State in which Ann hosts
@@ -58,8 +60,8 @@ fn played(rule: PaymentRule, seed: u64, days: Int) -> Season {
   season
 }
 
-fn may_become(was: Season, now: Season) -> Bool {
-  var before = State {}, after = State {}, tx = saved_state.fake_tx("ann", Moment.epoch())
+fn may_become(was: Season, now: Season, by: Str = "ann") -> Bool {
+  var before = State {}, after = State {}, tx = saved_state.fake_tx(by, Moment.epoch())
   before.seasons.put("0", was)
   after = copy before
   after.seasons.put("0", now)
@@ -76,6 +78,47 @@ test "the payment rule and the settlement never change" {
   var left = played(:by_lot, 1, 29)
   left.leave(0, Moment.epoch())
   expect may_become(played(:by_lot, 1, 29), left)
+}
+
+// Returns a season on day 9, which Ann manages. Bo has made deliveries 0 and 1, of which the first
+// is in a lot, and has batch 5 in sacks.
+fn under_way() -> Season {
+  var season = played(:by_lot, 1, 1)
+  for day in 3..=5 {
+    season.work(1, :schedule(day, Picking { plot: :low, method: :strip, pickers: 1 }))
+  }
+
+  moves: List<(Int, FarmMove)> = [
+    (4, :move_batch(3, :dryer)),
+    (6, :deliver(3)),
+    (6, :move_batch(4, :dryer)),
+    (8, :deliver(4)),
+  ]
+  while season.day() < 9 {
+    for (day, move) in moves {
+      if day == season.day() { season.work(1, move) }
+    }
+
+    season.keep_time(season.day_ends else panic("the season is running"))
+  }
+
+  _ = season.manage(0, :mix([0], none))
+  season
+}
+
+test "nobody else can save a move on a grower's farm" {
+  crew = Picking { plot: :high, method: :quick, pickers: 1 }
+  var season = under_way()
+  season.work(1, each(FarmMove.schedule(9, crew), FarmMove.move_batch(5, :patio)))
+  expect may_become(under_way(), season, by: "bo")
+    and not may_become(under_way(), season, by: "ann")
+}
+
+test "nobody else can save the manager's move" {
+  var season = under_way()
+  _ = season.manage(0, each(ManagerMove.mix([1], none), ManagerMove.mix([1], 0)))
+  expect may_become(under_way(), season, by: "ann")
+    and not may_become(under_way(), season, by: "bo")
 }
 
 test "a move that comes after the day's time is made on the next day, even if the clock's job is late" {
