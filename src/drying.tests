@@ -38,3 +38,9 @@ test "a night never makes or loses a bean, or mends one" (nights: List<(Place, W
     coffee = next
   }
 }
+
+test "in the warehouse, moisture drifts toward 10.5% in sun, 12% in cloud and 15% in rain" {
+  (weather, toward) = each((Weather.sun, 1050), (Weather.cloud, 1200), (Weather.rain, 1500))
+  coffee = Coffee { sound: 8700, defective: 0, water: 1300 }
+  expect overnight(coffee, warehouse(weather)).moisture() == 1300 + (toward - 1300) / 20
+}

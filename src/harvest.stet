@@ -11,7 +11,7 @@ import ./farm { Farm, Picking }
 import ./refusal { Refusal }
 import ./settlement { PaymentRule }
 import ./units { Day, Pesos, Seat, last_day }
-import ./yard { Yard, batches_of, position_of }
+import ./yard { Batch, Yard, batches_of, position_of }
 
 pub type Harvest {
   pub readonly rule: PaymentRule,
@@ -126,6 +126,12 @@ fn Harvest.deliver(edit self, grower: Seat, batch: Day) {
 
 // Stops the work on a farm whose grower has left. Their deliveries stay in the books.
 pub fn Harvest.abandon_farm(edit self, grower: Seat) {
+  claim @farms[grower].schedule.is_empty() and @cooperative == old @cooperative
+  claim every seat, farm in old @farms { seat == grower or identical(@farms[seat], farm) }
+  claim @yard.batches.size == old @yard.batches.size and every at, was in old @yard.batches {
+    @yard.batches[at] == if was.grower == grower { Batch { ..was, place: :sacks } } else { was }
+  }
+
   @farms[grower].schedule = Map()
   @yard.free_beds_of(grower)
 }
@@ -135,6 +141,10 @@ pub type ManagerMove = mix(deliveries: List<DeliveryId>, into: LotId?) | ship(Lo
 
 // Returns the lot that the move was about.
 pub fn Harvest.manage(edit self, move: ManagerMove) -> LotId {
+  // A shipment can't be dated back to beat a contract's due day.
+  claim before Cooperative.ship(_, _, _, today) { today == old @day }
+  claim before Cooperative.mix(_, _, _, today) { today == old @day }
+
   match move {
     :mix(deliveries, into) => @cooperative.mix(deliveries, into, @day)
     :ship(lot, wanted) => {
@@ -145,7 +155,9 @@ pub fn Harvest.manage(edit self, move: ManagerMove) -> LotId {
 }
 
 pub fn Harvest.end_day(edit self) {
-  claim before Cooperative.settle(_, used, _) { used == old @rule }
+  claim before Cooperative.settle(_, used, growers) {
+    used == old @rule and growers == old @farms.size
+  }
 
   // The night has the weather that the day showed, so it gives no later weather away.
   claim before Yard.pass_night(_, tonight) { tonight == old @almanac.weather_on(@day) }

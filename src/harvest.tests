@@ -79,3 +79,38 @@ test "a forgotten batch is taken out of the dryer once it has cracked" {
   harvest.skip_to(12)
   expect harvest.yard.batches[0].place == :sacks and harvest.cooperative.costs.fuel == 3 * 30_000
 }
+
+test "five growers have two dryers, and the cooperative pays the fuel of each" {
+  var harvest = Harvest(:by_weight, 5, 1)
+  for seat in 0..3 { harvest.schedule(seat, 5, crew) }
+  harvest.skip_to(6)
+  for seat in 0..2 { harvest.work(seat, :move_batch(5, :dryer)) }
+  expect harvest.work(2, :move_batch(5, :dryer)) fails :no_free_bed
+  harvest.end_day()
+  expect harvest.cooperative.costs.fuel == 2 * 30_000
+}
+
+test "an advance counts against a debt before its interest is charged" {
+  var harvest = Harvest(:by_weight, 2, 1)
+  for day in 5..=6 { harvest.schedule(0, day, Picking { ..crew, pickers: 4 }) }
+  harvest.skip_to(6)
+  harvest.work(0, :move_batch(5, :dryer))
+  harvest.skip_to(8)
+  harvest.deliver(0, 5)
+  cash = harvest.cash(0)
+  harvest.end_day()
+  expect cash > 0 and harvest.cash(0) == cash
+}
+
+test "a season's contracts have the usual grades and prices, and grow with its growers" (
+  seed: u64,
+) {
+  growers = each(2, 12)
+  contracts = Harvest(:by_weight, growers, seed).cooperative.contracts
+  expect contracts.map(terms => terms.grade.name).sorted()
+    == ["excelso", "excelso", "specialty", "specialty", "standard"]
+  for terms in contracts {
+    expect (terms.price - [21_000, 25_000, 30_000][Int(terms.grade)]).abs() <= 1500
+    expect 60_000 * growers <= terms.weight <= 85_000 * growers
+  }
+}

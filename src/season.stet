@@ -225,6 +225,7 @@ pub fn Season.work(edit self, grower: Seat, move: FarmMove) {
 
 pub fn Season.manage(edit self, by: Seat, move: ManagerMove) -> LotId {
   claim if old @manager != by { fails and identical(self, old self) }
+  claim if old (@manager == by and @stage() is :harvest) { Harvest.manage called }
 
   @check_running()
   edit harvest = @harvest else fail Refusal.no_harvest_yet

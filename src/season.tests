@@ -42,7 +42,7 @@ test "the assembly elects a manager, and fixes the payment rule" {
   expect season.vote_for_manager(0, 3) fails :no_such_grower
   season.vote_for_manager(0, 0)
   season.vote_for_manager(0, 2)
-  season.vote_for_rule(0, :by_quality)
+  for voter in [0, 1] { season.vote_for_rule(voter, :by_quality) }
   for voter in [1, 2] { season.vote_for_rule(voter, :by_lot) }
   season.pass_day()
   expect season.manager == 2 and season.harvest?.rule == :by_lot
@@ -145,4 +145,12 @@ test "a grower who has finished the day can still move, and has to finish the ne
   season.finish_day(1, 1, noon)
   season.finish_day(1, 2, noon)
   expect season.day() == 2 and season.harvest?.yard.batches.size == 1
+}
+
+test "the manager stays when someone else leaves, even if another now leads the vote" {
+  var season = in_assembly(["ann", "bo", "cy", "di"])
+  season.pass_day()
+  season.vote_for_manager(1, 1)
+  season.leave(3, noon)
+  expect season.manager == 0
 }
