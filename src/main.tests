@@ -45,6 +45,53 @@ test "only someone with the invitation can join a season, or see it" with scenar
   })
 }
 
+test "only the whole of this season's own invitation will do" with scenarios {
+  with_server(() => {
+    (ann, bo) = (sign_up("ann"), sign_up("bo"))
+    (season, other) = (gather(ann, []), gather(ann, []))
+    code = ann.get("{season}/invitation").text_at("invitation")
+    for guess in [
+      "",
+      code.first_bytes(code.size - 1),
+      "{code}0",
+      ann.get("{other}/invitation").text_at("invitation"),
+    ] {
+      expect bo.post("{season}/growers", json.object().put("invitation", guess).finish()).status()
+        == 404
+    }
+  })
+}
+
+test "each season draws its own harvest, so an earlier one doesn't foretell it" with scenarios {
+  with_server(() => {
+    growers = [sign_up("ann"), sign_up("bo")]
+    (first, second) = (begin_harvest(growers), begin_harvest(growers))
+    expect growers[0].get("{first}/contracts").body != growers[0].get("{second}/contracts").body
+  })
+}
+
+test "the season's page shows each grower's votes, who has finished, and when the day ends"
+    with scenarios {
+  with_server(() => {
+    (ann, bo, cy) = (sign_up("ann"), sign_up("bo"), sign_up("cy"))
+    expect ann.post("/seasons", `{"name":"Huila"}`).int_at("day_minutes") == 1440
+
+    season = gather(ann, [bo, cy])
+    expect ann.post("{season}/start", "").is_time_near("day_ends", 1h)
+    _ = ann.put("{season}/votes/manager", `{"seat":0}`)
+    _ = ann.delete("{season}/growers/me")
+    _ = bo.put("{season}/votes/manager", `{"seat":2}`)
+    _ = cy.put("{season}/votes/payment-rule", `{"rule":"by_lot"}`)
+    shown = cy.post("{season}/days/0/finish", "")
+    expect (shown.int_at("your_seat"), shown.int_at("host"), shown.int_at("last_day")) == (2, 1, 28)
+    expect [0, 1, 2].map(seat => shown.json_at("growers.{seat}")) == [
+      `{"seat":0,"name":null,"manager_vote":null,"rule_vote":null,"has_finished_day":false}`,
+      `{"seat":1,"name":"bo","manager_vote":2,"rule_vote":null,"has_finished_day":false}`,
+      `{"seat":2,"name":"cy","manager_vote":null,"rule_vote":"by_lot","has_finished_day":true}`,
+    ]
+  })
+}
+
 test "the next grower hosts when the host leaves, and the last one takes the season away"
     with scenarios {
   with_server(() => {
