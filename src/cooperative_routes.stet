@@ -61,11 +61,7 @@ proof fn beds_keep_secrets(a: Yard, b: Yard, viewer: Seat, place: Place) {
 
   if beds_view(a, place) is some(one) and beds_view(b, place) is some(other) {
     privacy.same_holders(a, b, viewer, place)
-    permutation_transitive(one.taken_by, holders(a.batches, place), holders(b.batches, place))
-    permutation_transitive(one.taken_by, holders(b.batches, place), other.taken_by)
-    prove is_permutation(one.taken_by, other.taken_by)
     permutation_sorted(one.taken_by, other.taken_by, (x, y) => x < y)
-    prove one.taken_by == other.taken_by
   }
 }
 

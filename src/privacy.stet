@@ -87,8 +87,6 @@ pub proof fn same_holders(a: Yard, b: Yard, viewer: Seat, place: Place) {
       seat,
     )
   }
-
-  permutation_size(holders(a.batches, place), holders(b.batches, place))
 }
 
 proof fn holders_split(batches: [Batch], viewer: Seat, place: Place, seat: Seat) {

@@ -104,12 +104,6 @@ fn Season.present(self) -> List<Seat> {
 
   var seats = List<Seat>()
   for seat, grower in @growers {
-    invariant seats.size == @growers[..seat].count(each => each.member is not none)
-    invariant every each in seats { is_playing(@growers, each) }
-    invariant every each in 0..seat {
-      if is_playing(@growers, each) { seats.has(each) }
-    }
-
     if grower.member is not none { seats.push(seat) }
   }
 

@@ -88,6 +88,7 @@ pub fn settle(
 
   var earned = List.filled(growers, 0), advances = List.filled(growers, 0)
   for done, contribution in contributions {
+    // Each seat's totals are those of the contributions so far.
     invariant earned.size == growers and advances.size == growers
     invariant every total in earned { total >= 0 }
     invariant advances.sum() == contributions[..done].sum(each => each.advance)
@@ -107,6 +108,8 @@ pub fn settle(
   is_by_points = net >= 0 and earned.sum() > 0
   shares = split(net, if is_by_points { earned } else { List.filled(growers, 1) })
   prove List.filled(growers, 1).sum() == growers
+
+  // With equal weights, each share is an equal part.
   prove if not is_by_points {
     every share in shares { is_fair_share(share, net, 1, growers) }
   }

@@ -73,7 +73,6 @@ pub fn Yard.coffee(self, grower: Seat, picked_on: Day) -> Coffee {
   }
 
   at = @find(grower, picked_on)
-  proof splits_at(@batches, at)
   @batches[at].coffee
 }
 
@@ -115,6 +114,12 @@ pub fn Yard.move(edit self, grower: Seat, picked_on: Day, to: Place) {
   held = @batches.count(batch => batch.grower == grower and batch.place != :sacks)
   if from == :sacks and held >= max_beds_each { fail Refusal.too_many_beds }
   @batches[at].place = to
+
+  // Only the place that it moved to has gained a batch.
+  prove every place: Place {
+    @batches.count(batch => batch.place == place)
+      <= (old @batches).count(batch => batch.place == place) + if place == to { 1 } else { 0 }
+  }
 }
 
 // Takes a batch out of the yard for good, which frees its bed.
