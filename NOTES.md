@@ -16,6 +16,7 @@ SPEC.md is a short brief, so these were decided here.
 5. Only the elected manager mixes and ships lots.
 6. No bed holds two batches, and each batch is sold or delivered only once.
 7. Only a season's growers can see it or play in it, and each works only their own farm.
+8. Growers see each other's deliveries and beds, but no reply tells them of each other's farms, or their cash until the settlement. Nor does one tell the weather after tomorrow, or the buyer's later prices.
 
 ## Other rules
 - A tied vote goes to the earliest seat, or to the first of `by_weight`, `by_quality` and `by_lot`. So does one in which nobody voted. Votes are open, and can be changed.
@@ -33,4 +34,5 @@ SPEC.md is a short brief, so these were decided here.
 - In the warehouse, moisture drifts slowly toward 10.5% in sun, 12% in cloud and 15% in rain. A lot stops changing once it's sold.
 - The manager has to ship a lot for a contract to be filled. At the end, unmixed deliveries become one last lot, and every unsold lot is sold in town.
 - Percentages are shown rounded up, and contracts are judged on exact grams. So a lot that shows 10.00% moisture can still be a shade too dry.
-- Growers see each other's deliveries and beds, but not each other's farms, or their cash until the settlement. The beds are listed by seat, so that their order doesn't tell who picked first.
+- A delivery's score goes by the percentages that are shown, and loses a point for each whole 0.2% of defects. Points are rounded down for each delivery.
+- The beds are listed by seat, so that their order doesn't tell who picked first.

@@ -89,15 +89,37 @@ api $ANN GET $S/contracts
 Money is in whole pesos, and moisture and defects are percentages. A refusal looks like `{"error": "lot_too_wet", "message": "…"}`, and src/refusal.stet lists the game's. A write that repeats an `Idempotency-Key` header isn't made twice.
 
 ## What's proved
-- A lot's sound beans, defective beans and water are the sums of those in the deliveries mixed into it. Mixing adds just the deliveries that were named, and none that's in a lot already. In the warehouse, a delivery never gains or loses a bean, and its defects never fall below what was weighed in.
-- In every settled season, final payments and advances add up exactly to the recorded sales minus the recorded costs.
-- Each share is within a peso of its exact proportion of the points, or of an equal part if there's a loss or nobody has points. Without a loss, nobody who earned points owes more than they were advanced.
-- Every filled contract has a lot with its weight and its quality, shipped by the due day, and no contract is filled twice. The warehouse never refuses an unsold lot for an open contract that it meets.
-- The harvest begins under a payment rule that no other beat in the vote, keeps it, and is settled under it.
+**Lots and contracts**
+- A lot's sound beans, defective beans and water are the sums of those in the deliveries mixed into it, and its page shows those sums. Mixing adds just the deliveries that were named, and none that's in a lot already.
+- A delivery's grower, day, advance and weighing never change, and it never leaves its lot. It never gains or loses a bean, and its defects never fall below what was weighed in. The warehouse shows both that weighing and the coffee as it is now.
+- Every filled contract has a lot with its weight and its quality, shipped by the due day, and only such a contract is shown as filled. No contract is filled twice, and no lot is sold twice. The warehouse never refuses an unsold lot for an open contract that it meets.
+
+**The settlement**
+- In every settled season, final payments and advances add up exactly to the recorded sales minus the recorded costs, both as they're stored and as the books show them. No delivery is left unsold.
+- The points that are stored for each grower are those of the table above, so quality is scored on arrival, and a lot's proceeds are split by dry weight.
+- Each stored share is within a peso of its exact proportion of the points, or of an equal part if there's a loss or nobody has points. Without a loss, nobody owes more than they were advanced.
+- The harvest begins under a payment rule that no other beat in the vote, and is settled under it. No route or job changes that rule, or anything in a settled harvest.
+
+**Who may do what**
+- No route or job changes a season for someone who isn't one of its growers, until its day has run out. Looking up a member's seat never gives someone else's.
+- Whoever becomes the manager is still playing, and nobody who is has more votes. After the assembly, a night replaces the manager when someone has the votes of more than half of those still playing, and not otherwise.
 - A request to mix or ship from any seat but the manager's is refused.
-- No place has more batches than beds, and a grower's move leaves other growers' farms and batches alone.
-- Looking up a member's seat never gives someone else's.
+- No day ends before its deadline while someone who is still playing hasn't finished it.
 
-**Checked at every save:** only its growers change a season until its day runs out, and its payment rule and settlement never change.
+**Farms**
+- A sale or a delivery takes just that batch out of the yard, and a farm's other moves bring in no money. A delivery records that batch's coffee, for an advance of 7,000 a dry kilo.
+- A grower's move leaves other growers' farms and batches alone, and a refused one changes nothing.
+- No place has more batches than beds, and a free bed is refused only to someone who holds four.
+- The farm's forecast is the next day's weather, and each night has the weather that its day showed.
 
-**Only tested:** ripening, drying and mold rates; prices, costs and a delivery's points; who is elected; that a batch is sold or delivered once; that each move is made with the caller's seat and today's date; the passing of days; that replies show the right figures to the right people; and surviving crashes and simultaneous requests. Bots also play whole seasons, to check that care pays and that the vote matters.
+**Secrets.** These are other growers' farms and batches, apart from how many beds each holds in each place; their cash, until the settlement; the weather after tomorrow; the buyer's later prices; and the season's seed. src/privacy.stet has the exact list.
+- The season's page, the farm, the yard, the contracts and the books don't depend on any of them. The warehouse is shown from the cooperative's records alone.
+- Nor does the refusal or the visible result of a grower's own farm move, manager's move or vote.
+
+These proofs stop at the functions that make a move or build a reply. They trust each route to pass the caller's seat, and to send what was built. They don't cover a route that's added later, timing, or whether the seed could be worked out from the draws that have been shown, since the generator isn't a cryptographic one. That joining, starting, leaving, finishing a day and the night tell nothing of another's farm is only tested, by playing one scene on the server in two worlds.
+
+All the proofs are about calls that don't panic, and take the store's own code on trust.
+
+**Checked at every save, and not proved:** within a day, a grower changes only their own farm and batches, and only the manager changes the lots; and a member is in at most 50 seasons.
+
+**Only tested:** ripening, drying and mold rates; the buyer's offer, what a lot is sold for, costs, wages and interest; that a picking gives just one batch; that votes are recorded as they were cast, and who wins a tie; when a day's deadline falls, and that the day then ends; the replies' other figures; invitations, and that strangers can't see a season; and surviving crashes and simultaneous requests. Bots also play whole seasons, to check that care pays and that the vote matters.
