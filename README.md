@@ -98,7 +98,7 @@ Money is in whole pesos, and moisture and defects are percentages. A refusal loo
 - In every settled season, final payments and advances add up exactly to the recorded sales minus the recorded costs, both as they're stored and as the books show them. No delivery is left unsold.
 - The points that are stored for each grower are those of the table above, so quality is scored on arrival, and a lot's proceeds are split by dry weight.
 - Each stored share is within a peso of its exact proportion of the points, or of an equal part if there's a loss or nobody has points. Without a loss, nobody owes more than they were advanced.
-- The harvest begins under a payment rule that no other beat in the vote, and is settled under it. No route or job changes that rule, or anything in a settled harvest.
+- The harvest begins under a payment rule that no other beat in the vote, and is settled under it. No route or job changes that rule, or anything in a settled harvest, other than by deleting the season.
 
 **Who may do what**
 - No route or job changes a season for someone who isn't one of its growers, until its day has run out. Looking up a member's seat never gives someone else's.
@@ -107,7 +107,7 @@ Money is in whole pesos, and moisture and defects are percentages. A refusal loo
 - No day ends before its deadline while someone who is still playing hasn't finished it.
 
 **Farms**
-- A sale or a delivery takes just that batch out of the yard, and a farm's other moves bring in no money. A delivery records that batch's coffee, for an advance of 7,000 a dry kilo.
+- A sale or a delivery takes just that batch out of the yard, and a farm's other moves sell and deliver nothing. A delivery records that batch's coffee, for an advance of 7,000 a dry kilo.
 - A grower's move leaves other growers' farms and batches alone, and a refused one changes nothing.
 - No place has more batches than beds, and a free bed is refused only to someone who holds four.
 - The farm's forecast is the next day's weather, and each night has the weather that its day showed.
