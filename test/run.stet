@@ -31,6 +31,18 @@ fn post(player: web.Client, path: Url, body: Text = "\{}") -> json.Doc {
   json.parse(player.post(path, :json(body)).body)
 }
 
+// Starts a season, and returns its id.
+fn gather(host: web.Client, guests: [web.Client], new_season: Text) -> Text {
+  id = post(host, "/seasons", new_season).at("id").text()
+  code = get(host, "/seasons/{id}/invitation").at("invitation").text()
+  for guest in guests {
+    _ = post(guest, "/seasons/{id}/growers", json.object().put("invitation", code).finish())
+  }
+
+  _ = post(host, "/seasons/{id}/start")
+  id
+}
+
 // Makes a move that the game may refuse, and returns whether it was accepted.
 fn attempt(player: web.Client, method: Literal, path: Url, body: Text) -> Bool {
   status = player.send(path, web.Request { method, body: :json(body) }).status()
@@ -76,18 +88,44 @@ fn check_books(player: web.Client, id: Str) {
   if paid != sales - books.at("costs").at("total").int() { panic("the books don't add up") }
 }
 
+fn vote_with_key(player: web.Client, id: Str, key: Int) -> u16? {
+  sent = player.send("/seasons/{id}/votes/manager", web.Request {
+    method: "PUT",
+    body: :json(`{"seat":0}`),
+    headers: [("idempotency-key", "{key}")],
+  })
+
+  sent.status()
+}
+
+// Each idempotency key keeps its reply in memory for a day, and a vote can be repeated without end.
+fn check_key_limit() {
+  players = [sign_up("ann"), sign_up("bo")]
+  (ann, bo) = (players[0], players[1])
+  id = gather(ann, players[1..], `{"name":"Huila"}`)
+  _ = tasks.map_index(
+    20,
+    task => for i in 0..500 {
+      if vote_with_key(ann, id, 500 * task + i) != some(200) {
+        panic("10,000 keys weren't allowed")
+      }
+    },
+  )
+
+  if vote_with_key(ann, id, 10_000) != some(429) { panic("a 10,001st key was allowed") }
+  if vote_with_key(ann, id, 0) != some(200) { panic("a retry was refused at the limit") }
+  if vote_with_key(bo, id, 10_000) != some(200) { panic("one member used up another's keys") }
+  if not attempt(ann, "PUT", "/seasons/{id}/votes/manager", `{"seat":1}`) {
+    panic("a move with no key was refused at the limit")
+  }
+}
+
 fn main() {
   var server = start()
   players = List.filled_by(growers, seat => sign_up("grower{seat}"))
   host = players[0]
   new_season = json.object().put("name", "🌱".repeat(80)).finish()
-  id = post(host, "/seasons", new_season).at("id").text()
-  code = get(host, "/seasons/{id}/invitation").at("invitation").text()
-  for guest in players[1..] {
-    _ = post(guest, "/seasons/{id}/growers", json.object().put("invitation", code).finish())
-  }
-
-  _ = post(host, "/seasons/{id}/start")
+  id = gather(host, players[1..], new_season)
   finish_day(players, id, 0)
   for day in 1..=28 {
     _ = tasks.map_index(growers, seat => work_farm(players[seat], id, day))
@@ -105,6 +143,7 @@ fn main() {
   for _ in 1..50 { _ = post(host, "/seasons", new_season) }
   if attempt(host, "POST", "/seasons", new_season) { panic("a 51st season was allowed") }
   _ = get(host, "/seasons").at("seasons").item(49).at("id").text()
+  check_key_limit()
 
   if exec.stop(server, :term, 10s) is not :exited(0) { panic("the server didn't stop cleanly") }
 }
