@@ -86,7 +86,7 @@ api $ANN GET $S/contracts
 | `POST /lots/:lot/deliveries` | `deliveries` | The manager adds to a lot |
 | `POST /lots/:lot/ship` | `contract` | The manager fills a contract |
 
-Money is in whole pesos, and moisture and defects are percentages. A refusal looks like `{"error": "lot_too_wet", "message": "…"}`, and src/refusal.stet lists the game's. A write that repeats an `Idempotency-Key` header isn't made twice.
+Money is in whole pesos, and moisture and defects are percentages. A refusal looks like `{"error": "lot_too_wet", "message": "…"}`, and src/refusal.stet lists the game's. A write that repeats an `Idempotency-Key` header within a day isn't made twice. A member may use 10,000 keys in that time, and then gets 429 for a new one.
 
 ## What's proved
 **Lots and contracts**

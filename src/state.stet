@@ -34,6 +34,12 @@ pub State is store.Tables
 
 pub const database = saved_state.Database<State>.new()
 
+// Each idempotency key keeps its reply in memory for a day. This allows 200 writes, which is about
+// a whole season's, in each of a member's seasons.
+pub const store_options = saved_state.Options {
+  max_idempotency_keys_per_caller: 200 * max_seasons_each,
+}
+
 pub State is saved_state.Stored {
   keeps_members = true
 
