@@ -101,7 +101,7 @@ Money is in whole pesos, and moisture and defects are percentages. A refusal loo
 - The harvest begins under a payment rule that no other beat in the vote, and is settled under it. No route or job changes that rule, or anything in a settled harvest, other than by deleting the season.
 
 **Who may do what**
-- No route or job changes a season for someone who isn't one of its growers, until its day has run out. Looking up a member's seat never gives someone else's.
+- No route or job changes a season for someone who isn't one of its growers, unless they join it before the start, or its day has run out. Even then, a stranger can't delete it, or get a seat after the start. Looking up a member's seat never gives someone else's.
 - Whoever becomes the manager is still playing, and nobody who is has more votes. After the assembly, a night replaces the manager when someone has the votes of more than half of those still playing, and not otherwise.
 - A request to mix or ship from any seat but the manager's is refused.
 - No day ends before its deadline while someone who is still playing hasn't finished it.

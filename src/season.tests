@@ -37,6 +37,13 @@ test "the host starts a season that has two growers, and then nobody can join" {
   expect season.join(member("cy")) fails :already_started
 }
 
+test "a seat that's left after the start stays empty, even for whoever had it" {
+  var season = in_assembly(["ann", "bo", "cy"])
+  for _ in 0..each(0, 1, 29) { season.pass_day() }
+  season.leave(2, noon)
+  expect season.join(member(each("cy", "di"))) fails :already_started
+}
+
 test "the assembly elects a manager, and fixes the payment rule" {
   var season = in_assembly(["ann", "bo", "cy"])
   expect season.vote_for_manager(0, 3) fails :no_such_grower

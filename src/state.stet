@@ -49,12 +49,13 @@ pub State is saved_state.Stored {
     State { seasons } = after
 
     by_a_grower = seasons.all_changes(before.seasons, (_, was, now) => {
-      [was, now].any(row => row is some(season) and season.seat_of(tx.user_id) is not none)
-        or (was is some(season) and season.is_day_overdue(tx.now))
+      may_change(was, now, tx.user_id, tx.now)
     })
 
-    kept_by_a_grower =
-      tx.keeps_rule("only its growers can change a season, until its day runs out", by_a_grower)
+    kept_by_a_grower = tx.keeps_rule(
+      "a stranger can only join a season before its start, or end a day that has run out",
+      by_a_grower,
+    )
     proved require kept_by_a_grower
 
     // The harvest holds the payment rule and the books.
@@ -81,6 +82,15 @@ pub State is saved_state.Stored {
       message: "You are in too many seasons. Leave one first.",
     )
   }
+}
+
+fn may_change(was: Season?, now: Season?, member_id: Str, time: Moment) -> Bool {
+  earlier = was else return now is some(new) and new.seat_of(member_id) is not none
+  if earlier.seat_of(member_id) is not none { return true }
+
+  later = now else return false
+  if later.seat_of(member_id) is not none { return earlier.stage() is :joining }
+  earlier.is_day_overdue(time)
 }
 
 // Whether a member kept to what's theirs. A night changes everything, so a change in which one

@@ -60,13 +60,41 @@ fn played(rule: PaymentRule, seed: u64, days: Int) -> Season {
   season
 }
 
-fn may_become(was: Season, now: Season, by: Str = "ann") -> Bool {
-  var before = State {}, after = State {}, tx = saved_state.fake_tx(by, Moment.epoch())
+// `now` is none for a season that's deleted.
+fn may_become(was: Season, now: Season?, by: Str = "ann", at: Moment = Moment.epoch()) -> Bool {
+  var before = State {}, after = State {}, tx = saved_state.fake_tx(by, at)
   before.seasons.put("0", was)
   after = copy before
-  after.seasons.put("0", now)
+  if now is some(season) { after.seasons.put("0", season) } else { after.seasons.remove("0") }
   saved_state.run_rules(before, after, edit tx)
   tx.broken_rule is none
+}
+
+fn gathered(names: [Str]) -> Season {
+  var season = Season("Huila", 60, "code", 1, Member { id: names[0], name: names[0] })
+  for name in names[1..] { season.join(Member { id: name, name }) }
+  season
+}
+
+fn in_assembly(names: [Str]) -> Season {
+  var season = gathered(names)
+  season.start(0, Moment.epoch())
+  season
+}
+
+const overdue = Moment.epoch() + 1000h
+
+test "a stranger can take a seat only before the start" {
+  expect may_become(gathered(["ann", "bo"]), gathered(["ann", "bo", "cy"]), by: "cy")
+
+  var vacant = in_assembly(["ann", "bo", "cy"])
+  vacant.leave(2, Moment.epoch())
+  at = each(Moment.epoch(), overdue)
+  expect not may_become(vacant, in_assembly(["ann", "bo", "cy"]), by: "cy", at: at)
+}
+
+test "a stranger can't delete a season whose day has run out" {
+  expect not may_become(in_assembly(["ann", "bo"]), none, by: "cy", at: overdue)
 }
 
 test "the payment rule and the settlement never change" {
