@@ -90,6 +90,11 @@ pub fn Season.stage(self) -> Stage {
 
 pub fn Season.day(self) -> Int { @harvest?.day else 0 }
 
+// This counts the assembly's day too.
+pub fn Season.days_ended(self) -> Int {
+  @day() + if @stage() is :settled { 1 } else { 0 }
+}
+
 pub fn Season.seat_of(self, member_id: Str) -> Seat? {
   @growers.find_where(grower => grower.member is some(member) and member.id == member_id)
 }
@@ -229,10 +234,24 @@ pub fn Season.manage(edit self, by: Seat, move: ManagerMove) -> LotId {
 
 // The grower names the day, so that a late or repeated request can't finish the next one too.
 pub fn Season.finish_day(edit self, seat: Seat, day: Int, now: Moment) {
+  // While someone else is still at work, it only marks this grower as finished.
+  claim if succeeds and old is_waiting_for_others(@growers, seat) {
+    @growers == (old @growers).with_item_at(seat, Grower {
+      ..old @growers[seat],
+      has_finished_day: true,
+    }) and identical(@harvest, old @harvest)
+  }
+
   @check_running()
   if day != @day() { fail Refusal.wrong_day }
   @growers[seat].has_finished_day = true
   @end_day_if_all_finished(now)
+}
+
+spec fn is_waiting_for_others(growers: [Grower], seat: Int) -> Bool {
+  any other in 0..growers.size {
+    other != seat and is_playing(growers, other) and not growers[other].has_finished_day
+  }
 }
 
 pub fn Season.is_day_overdue(self, now: Moment) -> Bool { @day_ends is some(ends) and ends <= now }
@@ -252,6 +271,9 @@ fn Season.end_day(edit self, now: Moment) {
   // No day ends on someone who still has time and hasn't finished it.
   proved require (@day_ends is some(ends) and ends <= now)
     or every grower in @growers { grower.has_finished_day or grower.member is none }
+
+  // No day is skipped.
+  claim if old @stage() is not :settled { @days_ended() == old @days_ended() + 1 }
 
   // Everyone keeps their seat and their votes, and has the new day still to finish.
   claim @growers.size == (old @growers).size and every seat, was in old @growers {

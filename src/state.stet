@@ -8,7 +8,7 @@ import uuid
 import server/jobs
 import server/saved_state { Tx }
 import server/store
-import ./season { DayMinutes, Member, Season, SeasonName, keeps_results }
+import ./season { DayMinutes, Grower, Member, Season, SeasonName, keeps_results }
 import ./cooperative { Cooperative }
 import ./harvest { Harvest }
 import ./refusal { Refusal }
@@ -69,6 +69,14 @@ pub State is saved_state.Stored {
       tx.keeps_rule("the payment rule and the settlement never change", results_stand)
     proved require kept_results_stand
 
+    days_in_turn = seasons.all_changes(before.seasons, (_, was, now) => {
+      (earlier, later) = (was else return true, now else return true)
+      ended = later.days_ended() - earlier.days_ended()
+      0 <= ended <= days_that_may_end(earlier, tx.user_id, tx.now)
+    })
+
+    tx.guard_rule("nobody can cut another grower's day short", days_in_turn)
+
     own_work = seasons.all_changes(before.seasons, (_, was, now) => {
       is_own_work(was else return true, now else return true, tx.user_id)
     })
@@ -91,6 +99,22 @@ fn may_change(was: Season?, now: Season?, member_id: Str, time: Moment) -> Bool 
   later = now else return false
   if later.seat_of(member_id) is not none { return earlier.stage() is :joining }
   earlier.is_day_overdue(time)
+}
+
+// The growers who are still playing, apart from this member.
+fn others(season: Season, member_id: Str) -> List<Grower> {
+  season.growers.filter(grower => grower.member is some(member) and member.id != member_id)
+}
+
+// A day ends when its time runs out, or when the others have finished it. Someone who plays alone
+// can also finish the day after one that has run out.
+fn days_that_may_end(season: Season, member_id: Str, time: Moment) -> Int {
+  rest = others(season, member_id)
+  if season.is_day_overdue(time) {
+    return if rest.is_empty() { 2 } else { 1 }
+  }
+
+  if rest.all(grower => grower.has_finished_day) { 1 } else { 0 }
 }
 
 // Whether a member kept to what's theirs. A night changes everything, so a change in which one

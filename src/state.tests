@@ -62,12 +62,16 @@ fn played(rule: PaymentRule, seed: u64, days: Int) -> Season {
 
 // `now` is none for a season that's deleted.
 fn may_become(was: Season, now: Season?, by: Str = "ann", at: Moment = Moment.epoch()) -> Bool {
+  broken_rule(was, now, by, at) is none
+}
+
+fn broken_rule(was: Season, now: Season?, by: Str, at: Moment) -> Text? {
   var before = State {}, after = State {}, tx = saved_state.fake_tx(by, at)
   before.seasons.put("0", was)
   after = copy before
   if now is some(season) { after.seasons.put("0", season) } else { after.seasons.remove("0") }
   saved_state.run_rules(before, after, edit tx)
-  tx.broken_rule is none
+  tx.broken_rule.map(rule => "{rule}")
 }
 
 fn gathered(names: [Str]) -> Season {
@@ -98,14 +102,42 @@ test "a stranger can't delete a season whose day has run out" {
 }
 
 test "the payment rule and the settlement never change" {
-  expect may_become(played(:by_lot, 1, 1), played(:by_lot, 1, 29))
-  expect not may_become(played(:by_lot, 1, 1), played(:by_weight, 1, 2))
-  expect not may_become(played(:by_lot, 1, 1), played(:by_lot, 1, 0))
-  expect not may_become(played(:by_lot, 1, 29), played(:by_lot, 2, 29))
+  for days in 1..29 {
+    expect may_become(played(:by_lot, 1, days), played(:by_lot, 1, days + 1), at: overdue)
+  }
+
+  for (was, now) in [
+    (played(:by_lot, 1, 1), played(:by_weight, 1, 2)),
+    (played(:by_lot, 1, 1), played(:by_lot, 1, 0)),
+    (played(:by_lot, 1, 29), played(:by_lot, 2, 29)),
+  ] {
+    expect broken_rule(was, now, "ann", overdue)
+      == "the payment rule and the settlement never change"
+  }
 
   var left = played(:by_lot, 1, 29)
   left.leave(0, Moment.epoch())
   expect may_become(played(:by_lot, 1, 29), left)
+}
+
+test "a day ends early only once the others have finished it, and none is skipped or repeated" {
+  day = each(0, 1, 28)
+  var season = played(:by_lot, 1, day)
+  next = played(:by_lot, 1, day + 1)
+  expect not may_become(season, next)
+  season.finish_day(1, day, Moment.epoch())
+  expect may_become(season, next) and not may_become(season, next, by: "bo")
+
+  expect not may_become(played(:by_lot, 1, 5), played(:by_lot, 1, each(4, 7)), at: overdue)
+}
+
+test "someone who plays alone can finish the day after one that has run out" {
+  var season = played(:by_lot, 1, 5)
+  season.leave(1, Moment.epoch())
+  var later = copy season
+  later.keep_time(overdue)
+  later.finish_day(0, 6, overdue)
+  expect later.day() == 7 and may_become(season, later, at: overdue)
 }
 
 // Returns a season on day 9, which Ann manages. Bo has made deliveries 0 and 1, of which the first
