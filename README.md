@@ -102,6 +102,7 @@ Money is in whole pesos, and moisture and defects are percentages. A refusal loo
 
 **Who may do what**
 - No route or job changes a season for someone who isn't one of its growers, unless they join it before the start, or its day has run out. Even then, a stranger can't delete it, or get a seat after the start. Looking up a member's seat never gives someone else's.
+- A vote that's accepted is recorded as it was cast, for that seat alone. No vote for a payment rule is refused during the assembly.
 - Whoever becomes the manager is still playing, and nobody who is has more votes. After the assembly, a night replaces the manager when someone has the votes of more than half of those still playing, and not otherwise.
 - A request to mix or ship from any seat but the manager's is refused.
 - A season's own step for ending a day moves on just one day, and is never taken before the deadline while someone who is still playing hasn't finished. Until the others have, finishing a day marks only that grower.
@@ -120,6 +121,6 @@ These proofs stop at the functions that make a move or build a reply. They trust
 
 All the proofs are about calls that don't panic, and take the store's own code on trust.
 
-**Checked at every save, and not proved:** no route or job ends a day that another grower still has time to finish, or skips one; within a day, a grower changes only their own farm and batches, and only the manager changes the lots; and a member is in at most 50 seasons.
+**Checked at every save, and not proved:** no route or job ends a day that another grower still has time to finish, or skips one; nobody changes the votes of another grower, finishes a day for them or takes them out of a season; within a day, a grower changes only their own farm and batches, and only the manager changes the lots; and a member is in at most 50 seasons.
 
-**Only tested:** ripening, drying and mold rates; the buyer's offer, what a lot is sold for, costs, wages and interest; that a picking gives just one batch; that votes are recorded as they were cast, and who wins a tie; when a day's deadline falls, and that the day then ends; the replies' other figures; invitations, and that strangers can't see a season; and surviving crashes and simultaneous requests. Bots also play whole seasons, to check that care pays and that the vote matters.
+**Only tested:** ripening, drying and mold rates; the buyer's offer, what a lot is sold for, costs, wages and interest; that a picking gives just one batch; who wins a tie; when a day's deadline falls, and that the day then ends; the replies' other figures; invitations, and that strangers can't see a season; and surviving crashes and simultaneous requests. Bots also play whole seasons, to check that care pays and that the vote matters.

@@ -161,12 +161,25 @@ fn Season.check_running(self) {
 }
 
 pub fn Season.vote_for_manager(edit self, voter: Seat, candidate: Seat) {
+  claim if succeeds {
+    @growers == (old @growers).with_item_at(voter, Grower {
+      ..old @growers[voter],
+      manager_vote: candidate,
+    })
+  }
+
   @check_running()
   if not @present().has(candidate) { fail Refusal.no_such_grower }
   @growers[voter].manager_vote = candidate
 }
 
 pub fn Season.vote_for_rule(edit self, voter: Seat, rule: PaymentRule) {
+  claim succeeds == (old @stage() is :assembly)
+  claim if succeeds {
+    @growers
+      == (old @growers).with_item_at(voter, Grower { ..old @growers[voter], rule_vote: rule })
+  }
+
   @check_running()
   if @stage() is not :assembly { fail Refusal.rule_decided }
   @growers[voter].rule_vote = rule

@@ -77,6 +77,12 @@ pub State is saved_state.Stored {
 
     tx.guard_rule("nobody can cut another grower's day short", days_in_turn)
 
+    own_seat = seasons.all_changes(before.seasons, (_, was, now) => {
+      leaves_others_alone(was else return true, now, tx.user_id)
+    })
+
+    tx.guard_rule("a grower changes only their own seat and votes", own_seat)
+
     own_work = seasons.all_changes(before.seasons, (_, was, now) => {
       is_own_work(was else return true, now else return true, tx.user_id)
     })
@@ -115,6 +121,17 @@ fn days_that_may_end(season: Season, member_id: Str, time: Moment) -> Int {
   }
 
   if rest.all(grower => grower.has_finished_day) { 1 } else { 0 }
+}
+
+// Whether the others keep their places and their votes. Only a night changes who has finished.
+fn leaves_others_alone(was: Season, now: Season?, member_id: Str) -> Bool {
+  var expected = others(was, member_id)
+  later = now else return expected.is_empty()
+  if later.days_ended() != was.days_ended() {
+    for edit grower in expected { grower.has_finished_day = false }
+  }
+
+  others(later, member_id) == expected
 }
 
 // Whether a member kept to what's theirs. A night changes everything, so a change in which one

@@ -140,6 +140,24 @@ test "someone who plays alone can finish the day after one that has run out" {
   expect later.day() == 7 and may_become(season, later, at: overdue)
 }
 
+test "nobody else can save a grower's vote, their finishing a day or their leaving" {
+  before = in_assembly(["ann", "bo", "cy"])
+  var season = copy before
+  match each(0..4) {
+    0 => season.vote_for_manager(1, 0)
+    1 => season.vote_for_rule(1, :by_lot)
+    2 => season.finish_day(1, 0, Moment.epoch())
+    else => season.leave(1, Moment.epoch())
+  }
+
+  expect may_become(before, season, by: "bo") and not may_become(before, season, by: "ann")
+  expect not may_become(before, season, by: "", at: overdue)
+}
+
+test "a grower can't delete a season that someone else is in" {
+  expect not may_become(gathered(["ann", "bo"]), none)
+}
+
 // Returns a season on day 9, which Ann manages. Bo has made deliveries 0 and 1, of which the first
 // is in a lot, and has batch 5 in sacks.
 fn under_way() -> Season {
