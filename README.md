@@ -90,7 +90,8 @@ Money is in whole pesos, and moisture and defects are percentages. A refusal loo
 
 ## What's proved
 **Lots and contracts**
-- A lot's sound beans, defective beans and water are the sums of those in the deliveries mixed into it, and its page shows those sums. Mixing adds just the deliveries that were named, and none that's in a lot already.
+- A lot's sound beans, defective beans and water are the sums of those in the deliveries mixed into it, and its page shows those sums. Mixing adds just the deliveries that were named, to the lot that was named or else a new one. Unmixed deliveries are never refused for a new or an unsold lot, and no others are taken.
+- Each night, a delivery ages by the moisture of its own lot, or by its own if it's in none, and doesn't change once its lot is sold. What that ageing does is only tested.
 - A delivery's grower, day, advance and weighing never change, and it never leaves its lot. It never gains or loses a bean, and its defects never fall below what was weighed in. The warehouse shows both that weighing and the coffee as it is now.
 - Every filled contract has a lot with its weight and its quality, shipped by the due day, and only such a contract is shown as filled. No contract is filled twice, and no lot is sold twice. The warehouse never refuses an unsold lot for an open contract that it meets.
 

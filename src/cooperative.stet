@@ -184,6 +184,13 @@ fn Cooperative.check_unsold(self, lot: LotId) {
 pub fn Cooperative.mix(edit self, chosen: [DeliveryId], into: LotId?, today: Day) -> LotId {
   require not @is_settled()
   claim if fails { identical(self, old self) }
+
+  // Unmixed deliveries are always taken, and go into the lot that was named, or else a new one.
+  claim succeeds
+    == old (not chosen.is_empty()
+      and (every id in chosen { id < @deliveries.size and @deliveries[id].lot is none })
+      and if into is some(lot) { lot < @lots.size and @lots[lot].sale is none })
+  claim if succeeds { result == (into else old @lots.size) }
   claim if succeeds {
     @deliveries.size == (old @deliveries).size and every id, was in old @deliveries {
       if chosen.has(id) {
@@ -268,6 +275,19 @@ fn local_worth(coffee: Coffee) -> Pesos { worth(coffee.sound, local_price_per_dr
 
 pub fn Cooperative.pass_night(edit self, today: Day, weather: Weather, batches_in_dryer: Size) {
   require not @is_settled()
+
+  // Coffee ages by the moisture of its own lot, and stops changing once that's sold.
+  claim every id, was in old @deliveries {
+    (now, climate) = (@deliveries[id].coffee, drying.warehouse(weather))
+    match was.lot {
+      none => now == drying.overnight(was.coffee, climate)
+      some(lot) => if @lots[lot].sale is none {
+        now == drying.overnight_at((old self).blend(lot).moisture(), was.coffee, climate)
+      } else {
+        now == was.coffee
+      }
+    }
+  }
 
   @costs.fuel += fuel_per_batch_night * batches_in_dryer
   for id, contract in @contracts {

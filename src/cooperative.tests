@@ -48,6 +48,39 @@ test "blending saves damp coffee from mold, unless there's too much of it" {
   expect cooperative.deliveries[3].received == clean
 }
 
+// A batch that the cooperative would take, of 1 to 480 kilos of cherries.
+data Accepted { cherries: Int, defects: Int, moisture: Int, is_in_second_lot: Bool }
+  where 1 <= cherries <= 480 and 0 <= defects <= 5000 and 600 <= moisture <= 1400
+
+fn Accepted.coffee(self) -> Coffee {
+  dry = 180 * @cherries
+  defective = dry * @defects / 10_000
+  Coffee { sound: dry - defective, defective, water: dry * @moisture / (10_000 - @moisture) }
+}
+
+test "a lot ages as one heap of its coffee would, to within a gram a delivery" (
+  batches: List<Accepted>,
+  weather: Weather,
+) {
+  var cooperative = holding(batches.map(batch => batch.coffee()))
+  for is_second in [false, true] {
+    var chosen = List<DeliveryId>()
+    for id, batch in batches {
+      if batch.is_in_second_lot == is_second { chosen.push(id) }
+    }
+
+    if not chosen.is_empty() { _ = cooperative.mix(chosen, none, 1) }
+  }
+
+  heaps = List.filled_by(cooperative.lots.size, lot => cooperative.blend(lot))
+  cooperative.pass_night(1, weather, 0)
+  for lot, heap in heaps {
+    (blend, whole) = (cooperative.blend(lot), drying.overnight(heap, drying.warehouse(weather)))
+    parts = cooperative.deliveries.count(delivery => delivery.lot == lot)
+    expect 0 <= whole.water - blend.water < parts and 0 <= whole.defective - blend.defective < parts
+  }
+}
+
 test "a blend fills a contract that neither of its deliveries could" {
   var cooperative = holding([clean, damp, damp, damp])
   expect cooperative.ship(cooperative.mix([2, 3], none, 1), 0, 1) fails :lot_too_wet
