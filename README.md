@@ -118,7 +118,7 @@ Money is in whole pesos, and moisture and defects are percentages. A refusal loo
 - The season's page, the farm, the yard, the contracts and the books don't depend on any of them. The warehouse is shown from the cooperative's records alone.
 - Nor does the refusal or the visible result of a grower's own farm move, manager's move or vote.
 
-These proofs stop at the functions that make a move or build a reply. They trust each route to pass the caller's seat, and to send what was built. They don't cover a route that's added later, timing, or whether the seed could be worked out from the draws that have been shown, since the generator isn't a cryptographic one. That joining, starting, leaving, finishing a day and the night tell nothing of another's farm is only tested, by playing one scene on the server in two worlds.
+These proofs stop at the functions that make a move or build a reply. They trust each route to pass the caller's seat, and to send what was built. They don't cover a route that's added later, timing, or whether the seed could be worked out from the draws that have been shown, since the generator isn't a cryptographic one. A night tells one thing about another's batch: if it cracks in the dryer, its bed is freed. That joining, starting, leaving, finishing a day and the night tell nothing else before the settlement is only tested, on generated pairs of seasons and by playing one scene on the server in two worlds.
 
 All the proofs are about calls that don't panic, and take the store's own code on trust.
 

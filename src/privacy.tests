@@ -1,0 +1,86 @@
+// The proofs stop at the end of a day. These follow two seasons through their nights, in which Ann
+// has worked her farm differently.
+import ./farm { Picking }
+import ./season { Member }
+
+const ann = 0
+const bo = 1
+
+fn begun(seed: u64) -> Season {
+  var season = Season("Huila", 60, "code", seed, Member { id: "ann", name: "ann" })
+  season.join(Member { id: "bo", name: "bo" })
+  season.start(ann, Moment.epoch())
+  finish_day(edit season)
+  season
+}
+
+fn finish_day(edit season: Season) {
+  day = season.day()
+  for seat in [ann, bo] { season.finish_day(seat, day, Moment.epoch()) }
+}
+
+fn batches(season: Season) -> List<Batch> { season.harvest?.yard.batches else [] }
+
+// What Ann does on a day, in one season. She sells only from sacks, since Bo can see her beds.
+data Secret { picking: Picking?, sells: Bool }
+
+fn work_in_secret(edit season: Season, secret: Secret) {
+  today = season.day()
+  season.work(ann, :schedule(today, secret.picking))
+  if secret.sells and in_sacks(season) is some(batch) {
+    season.work(ann, :sell(batch, today)) catch :no_buyer {}
+  }
+}
+
+fn in_sacks(season: Season) -> Day? {
+  batches(season).first_where(batch => batch.grower == ann and batch.place is :sacks)?.picked_on
+}
+
+type OpenAir = Place where it is :patio | :covered
+
+// On each day, Ann may also take a bed in both seasons, though for different batches.
+data Plan { one: Secret, other: Secret, bed: OpenAir?, bo_picks: Picking? }
+
+test "a night tells nothing of another's farm, and nor does their leaving" (
+  seed: u64,
+  plans: [Plan; 27],
+  leaves_on: Day,
+) {
+  var a = begun(seed), b = begun(seed)
+  for plan in plans[..leaves_on - 1] {
+    work_in_secret(edit a, plan.one)
+    work_in_secret(edit b, plan.other)
+    if plan.bed is some(place) and in_sacks(a) is some(one) and in_sacks(b) is some(other) {
+      expect refusal_of(() => a.work(ann, :move_batch(one, place)))
+        == refusal_of(() => b.work(ann, :move_batch(other, place)))
+    }
+
+    a.work(bo, :schedule(a.day(), plan.bo_picks))
+    b.work(bo, :schedule(b.day(), plan.bo_picks))
+    finish_day(edit a)
+    finish_day(edit b)
+    claim seasons_look_alike(a, b, bo)
+  }
+
+  a.leave(ann, Moment.epoch())
+  b.leave(ann, Moment.epoch())
+  claim seasons_look_alike(a, b, bo)
+}
+
+test "a night does tell when another's batch has cracked in the dryer, since its bed is freed" {
+  var dry = begun(1)
+  for day in 1..=3 {
+    dry.work(ann, :schedule(day, Picking { plot: :low, method: :strip, pickers: 1 }))
+    if day == 2 { dry.work(ann, :move_batch(1, :dryer)) }
+    finish_day(edit dry)
+  }
+
+  var fresh = copy dry
+  fresh.work(ann, :move_batch(1, :sacks))
+  fresh.work(ann, :move_batch(3, :dryer))
+  claim seasons_look_alike(dry, fresh, bo)
+
+  finish_day(edit dry)
+  finish_day(edit fresh)
+  claim holders(batches(dry), :dryer).is_empty() and holders(batches(fresh), :dryer) == [ann]
+}
