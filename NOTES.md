@@ -7,6 +7,11 @@ SPEC.md is a short brief, so these were decided here.
 - **Who bears a loss?** If costs are more than sales, every grower bears an equal part, whatever the payment rule. Sharing it by deliveries would charge only those who stood by the cooperative.
 - **Can the vote be changed?** The payment rule can't once the harvest has begun, since growers pick with it in mind. The manager can be replaced by a majority, so that an idle one can't ruin the season.
 - **When does a day pass?** When every grower has finished it, or when its time runs out.
+- **May anyone sign up?** Yes, 600 an hour from one address, and only each member's storage is limited. So about 50 accounts can fill a server of 256 MB with idempotency keys in three minutes, and sign-ups then fail. The alternatives are to admit only the federation's members, or to keep the data on disk, which is experimental and hard to undo.
+- **Does someone who leaves during the assembly still count?** Yes, for the contracts' weights, the beds and a loss. If ten of twelve leave, the other two face contracts for three times their crop, and nearly 9,000,000 pesos in penalties. The alternative is to count only those who begin the harvest.
+- **Can the host turn someone away?** No. Anyone who has had the invitation can take a seat until the start, even after leaving. The alternative is to let the host remove a grower and change the code.
+- **Must the draws stand up to a determined cheat?** No. The contracts and a grower's own first day are about enough to fix the 64-bit seed, and so the weather, but trying every seed would take some 40,000 core-years. If there's to be a prize, draw from a cryptographic source instead.
+- **Is quality judged on exact grams, or on the percentages that are shown?** Contracts go by grams, and a delivery's score by the percentages, which are rounded up. So a newly mixed lot that shows 10.00% moisture can be refused as too dry, and rounding can cost a delivery one point in 100. The alternative is to use one measure for both.
 
 ## What must always hold
 1. A lot's weight, moisture and defects come from the deliveries that were mixed into it, and no delivery is in two lots.
@@ -15,7 +20,7 @@ SPEC.md is a short brief, so these were decided here.
 4. The season is settled under the payment rule that the members voted for, and the settlement never changes.
 5. Only the elected manager mixes and ships lots.
 6. No bed holds two batches, and each batch is sold or delivered only once.
-7. Only a season's growers can see it or play in it, and each works only their own farm.
+7. Only a season's growers can see it or play in it, and each works only their own farm and casts only their own votes. Nobody can cut another's day short, or take a seat after the start.
 8. Growers see each other's deliveries and beds, but no reply tells them of each other's farms, or their cash until the settlement. Nor does one tell the weather after tomorrow, or the buyer's later prices.
 
 ## Other rules
@@ -33,6 +38,7 @@ SPEC.md is a short brief, so these were decided here.
 - The cooperative pays for the dryer's fuel even if the batch is then sold to the buyer.
 - In the warehouse, moisture drifts slowly toward 10.5% in sun, 12% in cloud and 15% in rain. A lot stops changing once it's sold.
 - The manager has to ship a lot for a contract to be filled. At the end, unmixed deliveries become one last lot, and every unsold lot is sold in town.
-- Percentages are shown rounded up, and contracts are judged on exact grams. So a lot that shows 10.00% moisture can still be a shade too dry.
-- A delivery's score goes by the percentages that are shown, and loses a point for each whole 0.2% of defects. Points are rounded down for each delivery.
+- A delivery's score loses a point for each whole 0.2% of defects. Points are rounded down for each delivery.
 - The beds are listed by seat, so that their order doesn't tell who picked first.
+- After the settlement, the farm and the yard still show the batches that were lost, with the buyer's last offer. The farm's cash then includes the final payment, which only the books list.
+- A repeated write gets its first reply for a day, even if its sender or someone that it names has since left.
