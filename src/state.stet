@@ -53,7 +53,7 @@ pub State is saved_state.Stored {
     })
 
     kept_by_a_grower = tx.keeps_rule(
-      "a stranger can only join a season before its start, or end a day that has run out",
+      "a stranger changes a season only by joining before its start, or once its day has run out",
       by_a_grower,
     )
     proved require kept_by_a_grower
