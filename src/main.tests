@@ -3,7 +3,9 @@ import json
 import tasks
 import server/access_test { Customer }
 import server/request_search
-import server/scenarios { TestClient, anonymous, as_user, kill, power_loss, start, wait }
+import server/scenarios {
+  TestClient, anonymous, as_user, kill, power_loss, start, stored_rows, wait,
+}
 import server/two_worlds
 import ./clients { begin_harvest, finish_day, gather, log_in, refusal, sign_up }
 
@@ -442,4 +444,99 @@ test "each route keeps one group's seasons from another" with scenarios {
 test "no sequence of requests breaks a rule" (seed: request_search.Seed) with scenarios {
   set_time_limit(120s)
   request_search.run(with_server, seed, set_up_customer)
+}
+
+fn sign_up_growers(count: Size) -> List<TestClient> {
+  List.filled_by(count, seat => sign_up("grower{seat}"))
+}
+
+// Returns the path of a season whose assembly has just opened.
+fn open_assembly(growers: [TestClient]) -> Text {
+  season = gather(growers[0], growers[1..])
+  expect growers[0].post("{season}/start", "").status() == 200
+  season
+}
+
+fn leave(season: Str, grower: TestClient) {
+  expect grower.delete("{season}/growers/me").status() == 204
+}
+
+// The patio's beds, the covered ones and the dryers.
+fn beds(season: Str, grower: TestClient) -> List<Int> {
+  yard = grower.get("{season}/yard")
+  List.filled_by(3, place => yard.int_at("places.{place}.beds"))
+}
+
+fn contract_kilos(season: Str, grower: TestClient) -> List<Int> {
+  shown = grower.get("{season}/contracts")
+  List.filled_by(5, i => {
+    shown.json_at("contracts.{i}.kg").trim_suffix(".000").to_int() else panic("it's whole kilos")
+  })
+}
+
+// Lets a season run out with nobody working, and expects just the `bearers` to share its penalties.
+fn expect_idle_loss(season: Str, grower: TestClient, seats: Size, bearers: [Int]) {
+  wait(29h)
+  books = grower.get("{season}/books")
+  penalties = 2000 * contract_kilos(season, grower).sum()
+  expect books.int_at("costs.penalties") == penalties and books.int_at("payouts.size") == seats
+  for seat in 0..seats {
+    due = if bearers.has(seat) { -penalties / bearers.size } else { 0 }
+    expect ["seat", "points", "share", "advances", "final_payment"].map(
+      field => books.int_at("payouts.{seat}.{field}")
+    ) == [seat, 0, due, 0, due]
+  }
+}
+
+test "when ten of twelve leave the assembly, the harvest is for the other two" with scenarios {
+  with_server(() => {
+    growers = sign_up_growers(12)
+    season = open_assembly(growers)
+    for seat, grower in growers {
+      if seat is not 3 | 11 { leave(season, grower) }
+    }
+
+    finish_day(season, [growers[3], growers[11]])
+    expect [3, 11].map(seat => growers[seat].get(season).int_at("your_seat")) == [3, 11]
+    expect contract_kilos(season, growers[3]).all(kilos => 120 <= kilos <= 170)
+    expect beds(season, growers[3]) == [4, 2, 1]
+    expect_idle_loss(season, growers[11], 12, [3, 11])
+  })
+}
+
+test "someone whose leaving ends the assembly doesn't count, and someone who leaves later does"
+    with scenarios {
+  with_server(() => {
+    growers = sign_up_growers(5)
+    season = open_assembly(growers)
+    finish_day(season, [growers[0], growers[1], growers[3], growers[4]])
+    leave(season, growers[2])
+    expect growers[0].get(season).int_at("day") == 1
+
+    leave(season, growers[4])
+    expect contract_kilos(season, growers[0]).all(kilos => 240 <= kilos <= 340)
+    expect beds(season, growers[0]) == [8, 4, 1]
+    expect_idle_loss(season, growers[0], 5, [0, 1, 3, 4])
+  })
+}
+
+test "one grower can begin a harvest alone, and bears the whole of its loss" with scenarios {
+  with_server(() => {
+    (ann, bo) = (sign_up("ann"), sign_up("bo"))
+    season = open_assembly([ann, bo])
+    leave(season, ann)
+    expect bo.post("{season}/days/0/finish", "").int_at("manager") == 1
+    expect contract_kilos(season, bo).all(kilos => 60 <= kilos <= 85)
+    expect beds(season, bo) == [2, 1, 1]
+    expect_idle_loss(season, bo, 2, [1])
+  })
+}
+
+test "the last grower to leave the assembly takes the season away" with scenarios {
+  with_server(() => {
+    growers = sign_up_growers(2)
+    season = open_assembly(growers)
+    for grower in growers { leave(season, grower) }
+    expect stored_rows("seasons").is_empty()
+  })
 }
