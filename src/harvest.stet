@@ -25,6 +25,16 @@ pub type Harvest {
 
 pub Harvest is store.Row
 
+// Whether its contracts and its beds are those of this many growers.
+pub spec fn Harvest.is_sized_for(self, growers: Int) -> Bool {
+  @yard.beds(:patio) == 2 * growers
+    and @yard.beds(:covered) == growers
+    and @yard.beds(:dryer) == (growers + 3) / 4
+    and every terms in @cooperative.contracts {
+      60_000 * growers <= terms.weight <= 85_000 * growers
+    }
+}
+
 // Everything that's left to chance is drawn here, from the seed.
 pub fn Harvest.new(rule: PaymentRule, growers: Size, seed: u64) -> Harvest {
   claim result.rule == rule

@@ -311,6 +311,12 @@ fn Season.end_day(edit self, now: Moment) {
     }
   }
 
+  // Its contracts and its beds are for those who begin it, however many seats there are.
+  claim if old @harvest is none {
+    @harvest is some(begun)
+      and begun.is_sized_for((old @growers).count(grower => grower.member is not none))
+  }
+
   if edit @harvest is some(harvest) {
     harvest.end_day()
     @replace_outvoted_manager()
