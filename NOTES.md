@@ -4,11 +4,10 @@
 SPEC.md is a short brief, so these were decided here.
 
 - **Is an advance ever paid back?** Yes. The books have to add up exactly, so a grower whose share is less than their advances gets a negative final payment.
-- **Who bears a loss?** If costs are more than sales, every grower bears an equal part, whatever the payment rule. Sharing it by deliveries would charge only those who stood by the cooperative.
+- **Who bears a loss?** If costs are more than sales, every grower who began the harvest bears an equal part, whatever the payment rule. Sharing it by deliveries would charge only those who stood by the cooperative.
 - **Can the vote be changed?** The payment rule can't once the harvest has begun, since growers pick with it in mind. The manager can be replaced by a majority, so that an idle one can't ruin the season.
 - **When does a day pass?** When every grower has finished it, or when its time runs out.
 - **May anyone sign up?** Yes, 600 an hour from one address, and only each member's storage is limited. So about 50 accounts can fill a server of 256 MB with idempotency keys in three minutes, and sign-ups then fail. The alternatives are to admit only the federation's members, or to keep the data on disk, which is experimental and hard to undo.
-- **Does someone who leaves during the assembly still count?** Yes, for the contracts' weights, the beds and a loss. If ten of twelve leave, the other two face contracts for three times their crop, and nearly 9,000,000 pesos in penalties. The alternative is to count only those who begin the harvest.
 - **Can the host turn someone away?** No. Anyone who has had the invitation can take a seat until the start, even after leaving. The alternative is to let the host remove a grower and change the code.
 - **Must the draws stand up to a determined cheat?** No. The contracts and a grower's own first day are about enough to fix the 64-bit seed, and so the weather, but trying every seed would take some 40,000 core-years. If there's to be a prize, draw from a cryptographic source instead.
 - **Is quality judged on exact grams, or on the percentages that are shown?** Contracts go by grams, and a delivery's score by the percentages, which are rounded up. So a newly mixed lot that shows 10.00% moisture can be refused as too dry, and rounding can cost a delivery one point in 100. The alternative is to use one measure for both.
@@ -22,12 +21,16 @@ SPEC.md is a short brief, so these were decided here.
 6. No bed holds two batches, and each batch is sold or delivered only once.
 7. Only a season's growers can see it or play in it, and each works only their own farm and casts only their own votes. Nobody can cut another's day short, or take a seat after the start.
 8. Growers see each other's deliveries and beds, but no reply tells them of each other's farms, or their cash until the settlement. Nor does one tell the weather after tomorrow, or the buyer's later prices.
+9. Someone who leaves before the harvest begins adds nothing to its contracts or beds, and neither pays nor is paid.
 
 ## Other rules
 - A tied vote goes to the earliest seat, or to the first of `by_weight`, `by_quality` and `by_lot`. So does one in which nobody voted. Votes are open, and can be changed.
 - During the harvest, a grower who has the votes of more than half of those still playing becomes the manager overnight. If the manager leaves, whoever has the most votes takes over at once.
 - The host is whoever has been in the season longest. Any grower can pass the invitation on, and it works until the season starts.
 - Someone who leaves after the start can't come back. Their name and votes are removed, their picking is called off and their batches go into sacks. Their seat keeps its deliveries and its payout.
+- Someone whose leaving ends the assembly doesn't begin the harvest, and someone who leaves after that still counts. One grower is enough to begin it.
+- A seat that was left in the assembly keeps its number, and is listed in the payouts with no points, share, advances or final payment. Its closing cash is the 300,000 that it started with.
+- A harvest that was saved by a release in which every seat counted keeps its contracts and beds, and all of its seats share a loss.
 - Deleting an account leaves all of its seasons. A season is deleted when its last grower leaves.
 - A member can be in 50 seasons, counting settled ones.
 - A grower who has finished a day can still make moves until it ends.

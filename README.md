@@ -31,7 +31,7 @@ api $ANN GET $S/contracts
 ```
 
 ## How to play
-**The assembly** is day 0. Growers vote for a manager and a payment rule, and the most votes win. Each day ends when everyone has finished it, or after `day_minutes`.
+**The assembly** is day 0. Growers vote for a manager and a payment rule, and the most votes win. Each day ends when everyone has finished it, or after `day_minutes`. The harvest is for those who are still there when the assembly ends: their number sets the beds and the contracts' weights, and they alone share a loss.
 
 **Picking.** A farm's `low`, `middle` and `high` plots each ripen in two waves. Ripe cherries turn overripe, and then fall. Each day, 1 to 4 pickers can work one plot, for 70,000 pesos each. The next morning their work is a batch in sacks, at 55% moisture, which is named by the day that it was picked.
 
@@ -53,7 +53,7 @@ api $ANN GET $S/contracts
 
 **The cooperative** takes batches of up to 14% moisture, and advances 7,000 a dry kilo. The manager mixes whole deliveries into lots, which can't be unmixed. Moisture evens out through a lot overnight, and all of it molds while it's over 12%.
 
-**Contracts.** Five fall due, on days 12, 16, 20, 24 and 28. Each needs a weight, 10% to 12% moisture, and at most 10% defects for `standard`, 6% for `excelso` or 3% for `specialty`. They pay about 21,000, 25,000 and 30,000 a kilo. All other coffee, including a lot's surplus, fetches 15,000 a dry kilo of sound beans in town.
+**Contracts.** Five fall due, on days 12, 16, 20, 24 and 28. Each needs a weight of 60 to 85 kilos for each grower, 10% to 12% moisture, and at most 10% defects for `standard`, 6% for `excelso` or 3% for `specialty`. They pay about 21,000, 25,000 and 30,000 a kilo. All other coffee, including a lot's surplus, fetches 15,000 a dry kilo of sound beans in town.
 
 **The settlement** follows day 28. Costs are fuel (30,000 a night for a batch), handling (600 a dry kilo), freight (800 a kilo) and missed contracts (2,000 a kilo). Sales minus costs are shared in proportion to points, and a final payment is a share less its advances.
 
@@ -98,7 +98,8 @@ Money is in whole pesos, and moisture and defects are percentages. A refusal loo
 **The settlement**
 - In every settled season, final payments and advances add up exactly to the recorded sales minus the recorded costs, both as they're stored and as the books show them. No delivery is left unsold.
 - The points that are stored for each grower are those of the table above, so quality is scored on arrival, and a lot's proceeds are split by dry weight.
-- Each stored share is within a peso of its exact proportion of the points, or of an equal part if there's a loss or nobody has points. Without a loss, nobody owes more than they were advanced.
+- Each stored share is within a peso of its exact proportion of the points, or of an equal part among those who began the harvest if there's a loss or nobody has points. Without a loss, nobody owes more than they were advanced.
+- A harvest begins with contracts and beds for just the growers who are still playing, and records every other seat as empty for good. An empty seat's payout has no points, share, advances or final payment. That it makes no delivery is checked on every call.
 - The harvest begins under a payment rule that no other beat in the vote, and is settled under it. No route or job changes that rule, or anything in a settled harvest, other than by deleting the season.
 
 **Who may do what**

@@ -5,7 +5,7 @@ import ./coffee { Coffee }
 import ./contract { Contract }
 import ./drying
 import ./refusal { Refusal }
-import ./settlement { Contribution, PaymentRule, Payout, is_fair_share, points_due }
+import ./settlement { Contribution, PaymentRule, Payout, growers_in, is_fair_share, points_due }
 import ./units { Day, Pesos, Seat, last_day, worth }
 
 // Wetter coffee is turned away. This is wetter than a contract allows, so the manager has to blend.
@@ -332,21 +332,24 @@ spec fn Cooperative.sales_less_costs(self) -> Int {
     - (@costs.fuel + @costs.handling + @costs.freight + @costs.penalties)
 }
 
-pub fn Cooperative.settle(edit self, rule: PaymentRule, growers: Size) {
+pub fn Cooperative.settle(edit self, rule: PaymentRule, seats: Size, empty_seats: [Seat]) {
   require not @is_settled()
-  claim @payouts is some(payouts) and payouts.size == growers and every seat, payout in payouts {
+  claim @payouts is some(payouts) and payouts.size == seats and every seat, payout in payouts {
     payout.advances == @deliveries.sum(each => if each.grower == seat { each.advance } else { 0 })
       and payout.points == @points_due_to(seat, rule)
       and payout.final_payment + payout.advances == payout.share
   }
 
-  // Each share is in proportion to its points, or equal if there's a loss or nobody has any.
-  claim @payouts is some(payouts) and every payout in payouts {
+  // Each share is in proportion to its points. If there's a loss or nobody has any, those who began
+  // the harvest have equal shares.
+  claim @payouts is some(payouts) and every seat, payout in payouts {
     (net, points) = (@sales_less_costs(), payouts.sum(each => each.points))
     if net >= 0 and points > 0 {
       is_fair_share(payout.share, net, payout.points, points)
+    } else if empty_seats.has(seat) {
+      payout.share == 0
     } else {
-      is_fair_share(payout.share, net, 1, growers)
+      is_fair_share(payout.share, net, 1, growers_in(seats, empty_seats))
     }
   }
 
@@ -360,7 +363,8 @@ pub fn Cooperative.settle(edit self, rule: PaymentRule, growers: Size) {
   claim every delivery in @deliveries { delivery.lot is some(lot) and @lots[lot].sale is not none }
 
   @sell_leftovers()
-  @payouts = settlement.settle(rule, growers, @sales() - @costs.total(), @contributions())
+  @payouts =
+    settlement.settle(rule, seats, empty_seats, @sales() - @costs.total(), @contributions())
 }
 
 // Pours the unmixed deliveries into one last lot, and sells every lot that's left in town.

@@ -120,7 +120,7 @@ test "at the end, what's left is sold in town, and the by-lot rule follows each 
   var cooperative = holding([clean, clean, damp, clean])
   cooperative.ship(cooperative.mix([0, 1], none, 1), 0, 1)
   _ = cooperative.mix([2], none, 1)
-  cooperative.settle(:by_lot, 4)
+  cooperative.settle(:by_lot, 4, [])
 
   expect cooperative.lots.map(lot => lot.sale?.proceeds else 0) == [4_425_000, 1_161_000, 1_350_000]
   payouts = cooperative.payouts else panic("it's settled")
@@ -129,7 +129,7 @@ test "at the end, what's left is sold in town, and the by-lot rule follows each 
 }
 
 fn points_under(rule: PaymentRule, take cooperative: Cooperative) -> List<Int> {
-  cooperative.settle(rule, 2)
+  cooperative.settle(rule, 2, [])
   (cooperative.payouts else panic("it's settled")).map(payout => payout.points)
 }
 

@@ -9,7 +9,7 @@ import ./cooperative { ContractId, Cooperative, DeliveryId, LotId }
 import ./drying { Place }
 import ./farm { Farm, Picking }
 import ./refusal { Refusal }
-import ./settlement { PaymentRule }
+import ./settlement { PaymentRule, growers_in }
 import ./units { Day, Pesos, Seat, last_day }
 import ./yard { Batch, Yard, batches_of, position_of }
 
@@ -20,8 +20,22 @@ pub type Harvest {
   pub readonly farms: List<Farm>,  // by seat
   pub readonly yard: Yard,
   pub readonly cooperative: Cooperative,
+
+  // The seats that were left in the assembly, whose farms lie idle. A harvest that was saved
+  // without this field was sized for every seat, so it has none.
+  pub readonly empty_seats: List<Seat> = [],
 }
-  claim every method { @rule == old @rule and @almanac == old @almanac }
+  claim every method {
+    @rule == old @rule and @almanac == old @almanac and @empty_seats == old @empty_seats
+  }
+  // An empty seat delivers nothing, and neither pays nor is paid.
+  // allow(slow-guard): a season has at most 12 seats, and 324 deliveries.
+  claim every delivery in @cooperative.deliveries { not @empty_seats.has(delivery.grower) }
+  claim if @cooperative.payouts is some(payouts) {
+    every seat, payout in payouts {
+      if @empty_seats.has(seat) { payout.is_nothing() }
+    }
+  }
 
 pub Harvest is store.Row
 
@@ -36,14 +50,23 @@ pub spec fn Harvest.is_sized_for(self, growers: Int) -> Bool {
 }
 
 // Everything that's left to chance is drawn here, from the seed.
-pub fn Harvest.new(rule: PaymentRule, growers: Size, seed: u64) -> Harvest {
-  claim result.rule == rule
+pub fn Harvest.new(rule: PaymentRule, seats: Size, seed: u64, empty_seats: [Seat] = []) -> Harvest {
+  claim result.rule == rule and result.farms.size == seats and result.empty_seats == empty_seats
+  claim result.is_sized_for(growers_in(seats, empty_seats))
 
+  growers = settlement.equal_parts(seats, empty_seats).sum()
   var rng = random.new(seed)
   almanac = Almanac(edit rng)
-  farms = List.filled_by(growers, _ => Farm(edit rng))
+  farms = List.filled_by(seats, _ => Farm(edit rng))
   contracts = contract.draw(growers, edit rng)
-  Harvest { rule, almanac, farms, yard: Yard(growers), cooperative: Cooperative(contracts) }
+  Harvest {
+    rule,
+    almanac,
+    farms,
+    yard: Yard(growers),
+    cooperative: Cooperative(contracts),
+    empty_seats,
+  }
 }
 
 pub fn Harvest.is_settled(self) -> Bool { @cooperative.is_settled() }
@@ -125,6 +148,8 @@ fn Harvest.sell(edit self, grower: Seat, batch: Day, on: Day) {
 }
 
 fn Harvest.deliver(edit self, grower: Seat, batch: Day) {
+  require not @empty_seats.has(grower)
+
   // A grower's batch is taken exactly when it has at most 14% moisture.
   claim succeeds
     == old (position_of(@yard.batches, grower, batch) is some(at)
@@ -165,8 +190,8 @@ pub fn Harvest.manage(edit self, move: ManagerMove) -> LotId {
 }
 
 pub fn Harvest.end_day(edit self) {
-  claim before Cooperative.settle(_, used, growers) {
-    used == old @rule and growers == old @farms.size
+  claim before Cooperative.settle(_, used, seats, empty_seats) {
+    used == old @rule and seats == old @farms.size and empty_seats == old @empty_seats
   }
 
   // The night has the weather that the day showed, so it gives no later weather away.
@@ -186,7 +211,7 @@ pub fn Harvest.end_day(edit self) {
   }
 
   if @day == last_day {
-    @cooperative.settle(@rule, @farms.size)
+    @cooperative.settle(@rule, @farms.size, @empty_seats)
     return
   }
 

@@ -476,7 +476,8 @@ fn contract_kilos(season: Str, grower: TestClient) -> List<Int> {
 
 // Lets a season run out with nobody working, and expects just the `bearers` to share its penalties.
 fn expect_idle_loss(season: Str, grower: TestClient, seats: Size, bearers: [Int]) {
-  wait(29h)
+  for _ in 1..=28 { wait(61m, jumps: 1) }
+  expect grower.get(season).text_at("stage") == "settled"
   books = grower.get("{season}/books")
   penalties = 2000 * contract_kilos(season, grower).sum()
   expect books.int_at("costs.penalties") == penalties and books.int_at("payouts.size") == seats

@@ -115,6 +115,19 @@ fn Season.present(self) -> List<Seat> {
   seats
 }
 
+fn Season.empty_seats(self) -> List<Seat> {
+  claim every seat: Seat {
+    result.has(seat) == (seat < @growers.size and not is_playing(@growers, seat))
+  }
+
+  var seats = List<Seat>()
+  for seat, grower in @growers {
+    if grower.member is none { seats.push(seat) }
+  }
+
+  seats
+}
+
 // The host is whoever has been in the season longest. There's none once everyone has left.
 pub fn Season.host(self) -> Seat? { @present().first() }
 
@@ -317,12 +330,21 @@ fn Season.end_day(edit self, now: Moment) {
       and begun.is_sized_for((old @growers).count(grower => grower.member is not none))
   }
 
+  // Just those who have left by then are out of its settlement.
+  claim if old @harvest is none {
+    @harvest is some(begun)
+      and begun.farms.size == @growers.size
+      and every seat, grower in old @growers {
+        begun.empty_seats.has(seat) == (grower.member is none)
+      }
+  }
+
   if edit @harvest is some(harvest) {
     harvest.end_day()
     @replace_outvoted_manager()
   } else {
     @manager = @leading_candidate()
-    @harvest = Harvest(@leading_rule(), @growers.size, @seed)
+    @harvest = Harvest(@leading_rule(), @growers.size, @seed, @empty_seats())
   }
 
   for edit grower in @growers { grower.has_finished_day = false }

@@ -1,3 +1,4 @@
+import bytes
 import ./farm { Picking }
 import ./units { Day }
 
@@ -237,4 +238,21 @@ test "whoever leaves, and whenever, a harvest and its books are for just those w
       expect (payout.share * began - net).abs() < began
     }
   }
+}
+
+// The store's row for a season of five on day 1, whose seat 2 was left in the assembly. It was
+// written by a release from before `Harvest.empty_seats`, so it can't be made again.
+const saved_with_five: [u8] = embed "fixtures/five_seats_day_1.row"
+
+test "a harvest that was saved when every seat counted keeps its contracts, beds and shares" {
+  var season = bytes.read_row<Season>(saved_with_five) else panic("the row can't be read")
+  expect season.day() == 1 and season.present() == [0, 1, 3, 4]
+  for _ in 1..=28 { season.pass_day() }
+
+  harvest = season.harvest else panic("it has begun")
+  expect harvest.cooperative.contracts.map(terms => terms.weight / 1000)
+    == [380, 330, 405, 425, 370]
+  expect (harvest.yard.beds(:patio), harvest.yard.beds(:covered), harvest.yard.beds(:dryer))
+    == (10, 5, 2)
+  expect (harvest.cooperative.payouts else []).map(payout => payout.final_payment) == [-764_000; 5]
 }

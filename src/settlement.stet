@@ -14,6 +14,10 @@ pub data Contribution { grower: Seat, received: Coffee, advance: Pesos, fetched:
 // `final_payment` is negative if those were more.
 pub data Payout { points: Int, share: Pesos, advances: Pesos, final_payment: Pesos }
 
+pub spec fn Payout.is_nothing(self) -> Bool {
+  @points == 0 and @share == 0 and @advances == 0 and @final_payment == 0
+}
+
 // README.md's table of points. It shares nothing with the code, so that a slip can't change both.
 pub spec fn points_due(rule: PaymentRule, received: Coffee, fetched: Int) -> Int {
   match rule {
@@ -54,15 +58,30 @@ fn graded_weight(coffee: Coffee) -> Grams {
   coffee.dry_weight() * score / 100
 }
 
+// How many growers began the harvest.
+pub spec fn growers_in(seats: Int, empty_seats: [Seat]) -> Int {
+  range_list(0, seats).count(seat => not empty_seats.has(seat))
+}
+
+// By seat, one part for each grower who began the harvest.
+pub fn equal_parts(seats: Size, empty_seats: [Seat]) -> List<Int> {
+  claim result.size == seats and result.sum() == growers_in(seats, empty_seats)
+  claim every seat, part in result {
+    part == if empty_seats.has(seat) { 0 } else { 1 }
+  }
+
+  List.filled_by(seats, seat => if empty_seats.has(seat) { 0 } else { 1 })
+}
+
 // Shares out `net`, which is sales minus costs, and returns a payout for each seat.
 pub fn settle(
   rule: PaymentRule,
-  growers: Size,
+  seats: Size,
+  empty_seats: [Seat],
   net: Pesos,
   contributions: [Contribution],
 ) -> List<Payout> {
-  require growers > 0
-  claim result.size == growers
+  claim result.size == seats
   claim result.sum(payout => payout.final_payment) + contributions.sum(each => each.advance) == net
   claim every seat, payout in result {
     payout.points == points_of(seat, rule, contributions)
@@ -70,11 +89,13 @@ pub fn settle(
       and payout.final_payment + payout.advances == payout.share
   }
 
-  claim every payout in result {
+  claim every seat, payout in result {
     if net >= 0 and result.sum(each => each.points) > 0 {
       is_fair_share(payout.share, net, payout.points, result.sum(each => each.points))
+    } else if empty_seats.has(seat) {
+      payout.share == 0
     } else {
-      is_fair_share(payout.share, net, 1, growers)
+      is_fair_share(payout.share, net, 1, growers_in(seats, empty_seats))
     }
   }
 
@@ -86,35 +107,38 @@ pub fn settle(
     }
   }
 
-  var earned = List.filled(growers, 0), advances = List.filled(growers, 0)
+  var earned = List.filled(seats, 0), advances = List.filled(seats, 0)
   for done, contribution in contributions {
     // Each seat's totals are those of the contributions so far.
-    invariant earned.size == growers and advances.size == growers
+    invariant earned.size == seats and advances.size == seats
     invariant every total in earned { total >= 0 }
     invariant advances.sum() == contributions[..done].sum(each => each.advance)
-    invariant every seat in 0..growers {
+    invariant every seat in 0..seats {
       earned[seat] == points_of(seat, rule, contributions[..done])
     }
 
-    invariant every seat in 0..growers {
-      advances[seat] == advances_of(seat, contributions[..done])
-    }
+    invariant every seat in 0..seats { advances[seat] == advances_of(seat, contributions[..done]) }
 
     earned[contribution.grower] += points(rule, contribution)
     advances[contribution.grower] += contribution.advance
   }
 
-  // A loss falls on everyone alike, and not just on those who delivered.
+  // A loss falls alike on everyone who began the harvest, and not just on those who delivered.
   is_by_points = net >= 0 and earned.sum() > 0
-  shares = split(net, if is_by_points { earned } else { List.filled(growers, 1) })
-  prove List.filled(growers, 1).sum() == growers
+  shares = split(net, if is_by_points { earned } else { equal_parts(seats, empty_seats) })
 
   // With equal weights, each share is an equal part.
   prove if not is_by_points {
-    every share in shares { is_fair_share(share, net, 1, growers) }
+    every seat, share in shares {
+      if empty_seats.has(seat) {
+        share == 0
+      } else {
+        is_fair_share(share, net, 1, growers_in(seats, empty_seats))
+      }
+    }
   }
 
-  payouts = List.filled_by(growers, seat => Payout {
+  payouts = List.filled_by(seats, seat => Payout {
     points: earned[seat],
     share: shares[seat],
     advances: advances[seat],

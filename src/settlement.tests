@@ -9,7 +9,7 @@ const delivered = [
 ]
 
 fn final_payments(rule: PaymentRule, net: Pesos, contributions: [Contribution]) -> List<Pesos> {
-  settle(rule, 3, net, contributions).map(payout => payout.final_payment)
+  settle(rule, 3, [], net, contributions).map(payout => payout.final_payment)
 }
 
 test "each rule rewards something different" {
@@ -27,6 +27,11 @@ test "everyone bears a loss alike" {
   expect final_payments(rule, -100, delivered) == [-734, -733, -33]
   expect final_payments(rule, -300, []) == [-100, -100, -100]
   expect final_payments(rule, 0, []) == [0, 0, 0]
+}
+
+test "an empty seat gets no odd peso of what's shared equally, wherever it is" {
+  (net, shares) = each((-101, [0, -51, 0, -50, 0]), (101, [0, 50, 0, 51, 0]))
+  expect settle(:by_lot, 5, [0, 2, 4], net, []).map(payout => payout.share) == shares
 }
 
 expect graded_weight(Coffee { sound: 50_000, defective: 50_000, water: 12_000 }) == 20_000
