@@ -541,3 +541,33 @@ test "the last grower to leave the assembly takes the season away" with scenario
     expect stored_rows("seasons").is_empty()
   })
 }
+
+test "an account that's deleted in the assembly doesn't count, however soon the harvest begins"
+    with scenarios {
+  with_server(() => {
+    (ann, bo) = (sign_up("ann"), sign_up("bo"))
+    season = open_assembly([ann, bo])
+    finish_day(season, [bo])
+    simulate(only: [], () => {
+      expect bo.delete("/me").status() == 204
+      expect ann.post("{season}/days/0/finish", "").int_at("day") == 1
+    })
+
+    expect beds(season, ann) == [2, 1, 1]
+  })
+}
+
+test "an account that's deleted just before an outage doesn't count, though the assembly runs out"
+    with scenarios {
+  with_server(() => {
+    (ann, bo) = (sign_up("ann"), sign_up("bo"))
+    season = open_assembly([ann, bo])
+    expect bo.delete("/me").status() == 204
+    power_loss()
+    wait(2h)
+    start([])
+    wait(1m)
+    expect beds(season, ann) == [2, 1, 1]
+    expect_idle_loss(season, ann, 2, [0])
+  })
+}
