@@ -571,3 +571,19 @@ test "an account that's deleted just before an outage doesn't count, though the 
     expect_idle_loss(season, ann, 2, [0])
   })
 }
+
+test "whatever fails, an account has left all of its seasons as soon as it's gone" with scenarios {
+  with_server(() => {
+    (ann, bo) = (sign_up("ann"), sign_up("bo"))
+    _ = (gather(ann, [bo]), open_assembly([ann, bo]), begin_harvest([ann, bo]))
+    simulate(() => {
+      if bo.delete("/me").end is :status(204) {
+        shown = ann.get("/seasons")
+        if shown.end is :status(200) { expect not shown.contains(`"name":"bo"`) }
+      }
+    })
+
+    seats = ann.get("/seasons").body.count(`"name":"bo"`)
+    expect (bo.get("/seasons").status(), seats) is (200, 3) | (401, 0)
+  })
+}
