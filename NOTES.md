@@ -31,7 +31,7 @@ SPEC.md is a short brief, so these were decided here.
 - Someone whose leaving ends the assembly doesn't begin the harvest, and someone who leaves after that still counts. One grower is enough to begin it.
 - A seat that was left in the assembly keeps its number, and is listed in the payouts with no points, share, advances or final payment. Its closing cash is the 300,000 that it started with.
 - A harvest that was saved by a release in which every seat counted keeps its contracts and beds, and all of its seats share a loss.
-- Deleting an account leaves all of its seasons. A season is deleted when its last grower leaves.
+- Deleting an account leaves all of its seasons at once. A season is deleted when its last grower leaves.
 - A member can be in 50 seasons, counting settled ones.
 - A grower who has finished a day can still make moves until it ends.
 - Each day's time runs from the end of the last, so an outage ends at most one day.

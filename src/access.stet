@@ -66,7 +66,7 @@ pub fn State.leave(edit self, tx: Tx, id: Str) {
   if left.season.host() is none { @seasons.remove(id) }
 }
 
-// The library calls this as the member whose account has been deleted.
+// Takes the member whom the change is for out of all of their seasons.
 pub fn State.remove_member(edit self, edit tx: Tx, _member_id: Str) {
   spec before = @seasons
   for id in @season_ids(tx.user_id) {
