@@ -4,7 +4,7 @@ import tasks
 import server/access_test { Customer }
 import server/request_search
 import server/scenarios {
-  TestClient, anonymous, as_user, kill, power_loss, start, stored_rows, wait,
+  Reply, TestClient, anonymous, as_user, kill, power_loss, start, stored_rows, wait,
 }
 import server/two_worlds
 import ./clients { begin_harvest, finish_day, gather, log_in, refusal, sign_up }
@@ -585,5 +585,37 @@ test "whatever fails, an account has left all of its seasons as soon as it's gon
 
     seats = ann.get("/seasons").body.count(`"name":"bo"`)
     expect (bo.get("/seasons").status(), seats) is (200, 3) | (401, 0)
+  })
+}
+
+const huila = "cafeteros-del-huila"
+
+fn with_code(code: Str, scenario: fn()) {
+  scenarios.run(main, settings: ["FEDERATION_CODE={code}"], scenario)
+}
+
+fn join(name: Str, code: Str?) -> Reply {
+  var body = json.object().put("name", name).put("password", "{name} password")
+  if code is some(text) { body = body.put("federation_code", text) }
+  anonymous().post("/join", body.finish())
+}
+
+fn can_log_in(name: Str) -> Bool {
+  anonymous().post("/login", "name={name}&password={name}+password", :form).status() == 200
+}
+
+const turned_away = "403 not_in_federation"
+
+test "signing up needs exactly the federation's code, whether or not the name is taken"
+    with scenarios {
+  with_code(huila, () => {
+    guesses: List<Str?> = [none, "", "cafeteros-del-huil", "Cafeteros-del-huila"]
+    for guess in guesses { expect refusal(join("ann", guess)) == turned_away }
+    expect not can_log_in("ann")
+
+    ann = anonymous().with_login(join("ann", huila))
+    expect ann.get("/seasons").status() == 200
+    expect refusal(join("ann", "cafeteros-del-cauca")) == turned_away
+    expect refusal(join("ann", huila)) == "409 taken"
   })
 }
