@@ -4,7 +4,7 @@ import tasks
 import server/access_test { Customer }
 import server/request_search
 import server/scenarios {
-  Reply, TestClient, anonymous, as_user, kill, power_loss, start, stored_rows, wait,
+  Reply, TestClient, anonymous, as_user, kill, power_loss, served_routes, start, stored_rows, wait,
 }
 import server/two_worlds
 import ./clients { begin_harvest, finish_day, gather, log_in, refusal, sign_up }
@@ -617,5 +617,55 @@ test "signing up needs exactly the federation's code, whether or not the name is
     expect ann.get("/seasons").status() == 200
     expect refusal(join("ann", "cafeteros-del-cauca")) == turned_away
     expect refusal(join("ann", huila)) == "409 taken"
+  })
+}
+
+// Ways to get the code nearly right.
+type Guess = cut(u8) | changed(at: u8, to: Char) | before(Text) | after(Text) | other(Text)
+
+fn Guess.text(self, code: Str) -> Text {
+  var letters = code.char_list()
+  match self {
+    :cut(at) => letters.truncate(Int(at) % letters.size)
+    :changed(at, to) => letters[Int(at) % letters.size] = to
+    :before(text) => return text + code
+    :after(text) => return code + text
+    :other(text) => return text
+  }
+
+  letters.map(letter => "{letter}").join("")
+}
+
+test "whatever is guessed, an account is made for the federation's code and for nothing else" (
+  guesses: List<Guess>,
+  is_plain: Bool,
+) with scenarios {
+  code = if is_plain { huila } else { ` Café & "Compañía" 100%+ ` }
+  with_code(code, () => {
+    for guess in guesses.map(guess => guess.text(code)) + [code.trim() + "\n", code.upper_ascii()] {
+      if guess != code { expect refusal(join("ann", guess)) == turned_away }
+    }
+
+    expect stored_rows().is_empty()
+    expect join("ann", code).status() == 200 and can_log_in("ann")
+  })
+}
+
+test "no route saves anything for someone with neither an account nor the code" with scenarios {
+  with_code(huila, () => {
+    for (method, path) in served_routes() {
+      _ = anonymous().call(method, path, `{"name":"ann","password":"ann password"}`)
+    }
+
+    for code in ["null", "true", "7", "[]", "\{}", `"\u0000"`, `["cafeteros-del-huila"]`] {
+      body = "\{\"name\":\"ann\",\"password\":\"ann password\",\"federation_code\":{code}}"
+      expect refusal(anonymous().post("/join", body)) == turned_away
+    }
+
+    for body in ["", "\{", "\{}", `{"name":"","password":"short"}`] {
+      expect refusal(anonymous().post("/join", body)) == turned_away
+    }
+
+    expect stored_rows().is_empty()
   })
 }
