@@ -7,7 +7,6 @@ SPEC.md is a short brief, so these were decided here.
 - **Who bears a loss?** If costs are more than sales, every grower who began the harvest bears an equal part, whatever the payment rule. Sharing it by deliveries would charge only those who stood by the cooperative.
 - **Can the vote be changed?** The payment rule can't once the harvest has begun, since growers pick with it in mind. The manager can be replaced by a majority, so that an idle one can't ruin the season.
 - **When does a day pass?** When every grower has finished it, or when its time runs out.
-- **May anyone sign up?** Yes, 600 an hour from one address, and only each member's storage is limited. So about 50 accounts can fill a server of 256 MB with idempotency keys in three minutes, and sign-ups then fail. The alternatives are to admit only the federation's members, or to keep the data on disk, which is experimental and hard to undo.
 - **Can the host turn someone away?** No. Anyone who has had the invitation can take a seat until the start, even after leaving. The alternative is to let the host remove a grower and change the code.
 - **Must the draws stand up to a determined cheat?** No. The contracts and a grower's own first day are about enough to fix the 64-bit seed, and so the weather, but trying every seed would take some 40,000 core-years. If there's to be a prize, draw from a cryptographic source instead.
 - **Is quality judged on exact grams, or on the percentages that are shown?** Contracts go by grams, and a delivery's score by the percentages, which are rounded up. So a newly mixed lot that shows 10.00% moisture can be refused as too dry, and rounding can cost a delivery one point in 100. The alternative is to use one measure for both.
@@ -22,8 +21,11 @@ SPEC.md is a short brief, so these were decided here.
 7. Only a season's growers can see it or play in it, and each works only their own farm and casts only their own votes. Nobody can cut another's day short, or take a seat after the start.
 8. Growers see each other's deliveries and beds, but no reply tells them of each other's farms, or their cash until the settlement. Nor does one tell the weather after tomorrow, or the buyer's later prices.
 9. Someone who leaves before the harvest begins adds nothing to its contracts or beds, and neither pays nor is paid.
+10. While a federation code is set, nobody gets an account without it. The code is in no reply, log or saved data.
 
 ## Other rules
+- A `FEDERATION_CODE` that's set but empty is too short, so the server doesn't start. Its length is in characters, and not bytes.
+- While a code is set, a sign-up without it gets 403 whatever else is wrong with it, even if its body can't be read. Wrong codes aren't limited, and don't count toward the 600 sign-ups an hour that one address may make.
 - A tied vote goes to the earliest seat, or to the first of `by_weight`, `by_quality` and `by_lot`. So does one in which nobody voted. Votes are open, and can be changed.
 - During the harvest, a grower who has the votes of more than half of those still playing becomes the manager overnight. If the manager leaves, whoever has the most votes takes over at once.
 - The host is whoever has been in the season longest. Any grower can pass the invitation on, and it works until the season starts.

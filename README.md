@@ -7,6 +7,10 @@ A harvest game for 2 to 12 players, as an HTTP service. Each grows coffee on a s
 
 It listens on `HOST` and `PORT` (127.0.0.1:8080), and keeps its data in the folder `DATA` (data/).
 
+**On a public server, set `FEDERATION_CODE`** to a text that's hard to guess, and give it only to the federation's members. Signing up then needs it. It must have at least 16 characters, or the server doesn't start. Accounts that already exist never need it, even after it changes. Without the setting, anyone can sign up.
+
+People who have the code can still fill a small server, since only each account's storage is limited. One can hold about 40 MB for a day under its 10,000 idempotency keys. With 256 MB, a dozen accounts filled the memory in under 20 seconds, and sign-ups then got 503.
+
 ## A first game
 With the server running, this takes two players as far as their first batch:
 
@@ -64,7 +68,7 @@ api $ANN GET $S/contracts
 | `by_lot` | Its part, by dry weight, of what its lot was sold for |
 
 ## Routes
-`POST /join` and `POST /login` take a `name` and a `password`, and return the bearer `token` that the rest need. `POST /logout` ends a session, and `DELETE /me` an account. `POST /seasons` takes a `name` and `day_minutes` (1 to 10,080, or a day if it's left out), and `GET /seasons` lists yours. These are under `/seasons/:id`:
+`POST /join` and `POST /login` take a `name` and a `password`, and return the bearer `token` that the rest need. If the server has a code, `POST /join` also needs exactly that as `federation_code`, or it gets 403 `not_in_federation`. `POST /logout` ends a session, and `DELETE /me` an account. `POST /seasons` takes a `name` and `day_minutes` (1 to 10,080, or a day if it's left out), and `GET /seasons` lists yours. These are under `/seasons/:id`:
 
 | Route | Body | What it does |
 |-|-|-|
@@ -103,6 +107,7 @@ Money is in whole pesos, and moisture and defects are percentages. A refusal loo
 - The harvest begins under a payment rule that no other beat in the vote, and is settled under it. No route or job changes that rule, or anything in a settled harvest, other than by deleting the season.
 
 **Who may do what**
+- `POST /join` is the only route that signs anyone up. It does so only once the federation has admitted the code that it was handed, and a federation with a code admits exactly that text. Reading the code from the setting and from the request is only tested.
 - No route or job changes a season for someone who isn't one of its growers, unless they join it before the start, or its day has run out. Even then, a stranger can't delete it, or get a seat after the start. Looking up a member's seat never gives someone else's.
 - A vote that's accepted is recorded as it was cast, for that seat alone. No vote for a payment rule is refused during the assembly.
 - Whoever becomes the manager is still playing, and nobody who is has more votes. After the assembly, a night replaces the manager when someone has the votes of more than half of those still playing, and not otherwise.
@@ -125,4 +130,4 @@ All the proofs are about calls that don't panic, and take the store's own code o
 
 **Checked at every save, and not proved:** no route or job ends a day that another grower still has time to finish, or skips one; nobody changes the votes of another grower, finishes a day for them or takes them out of a season; within a day, a grower changes only their own farm and batches, and only the manager changes the lots; and a member is in at most 50 seasons.
 
-**Only tested:** ripening, drying and mold rates; the buyer's offer, what a lot is sold for, costs, wages and interest; that a picking gives just one batch; who wins a tie; when a day's deadline falls, and that the day then ends; the replies' other figures; the limit on idempotency keys; invitations, and that strangers can't see a season; and surviving crashes and simultaneous requests. Bots also play whole seasons, to check that care pays and that the vote matters.
+**Only tested:** ripening, drying and mold rates; the buyer's offer, what a lot is sold for, costs, wages and interest; that a picking gives just one batch; who wins a tie; when a day's deadline falls, and that the day then ends; the replies' other figures; the limit on idempotency keys; that the federation's code is in no reply, log or saved data; that a deleted account leaves its seasons at once; that a harvest from an earlier release is settled as before; invitations, and that strangers can't see a season; and surviving crashes and simultaneous requests. Bots also play whole seasons, to check that care pays and that the vote matters.

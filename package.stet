@@ -6,4 +6,8 @@ limits src/main.stet
   may read $BACKUP_SENT
   // `including` lets an operator link a subfolder to another disk, which they name in MORE_DATA.
   may edit ($DATA or data) including $MORE_DATA
+  only src/federation may use settings.Secret.expose
   nobody may use saved_state.Tx.skip_proof
+  // These would make an account without the federation's code.
+  nobody may use members.add_account, members.add_admin_from_env, members.add_admin_from_env_with
+  nobody may use members.sign_up_as_guest, members.sign_up_with_identity

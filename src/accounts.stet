@@ -1,8 +1,11 @@
 // Signing up, logging in and leaving.
+import error
+import settings
 import server/account
 import server/http { Anyone, NoLimit, Request, Response, SignedIn }
 import server/members
 import server/verbs { Verbs }
+import ./federation { Federation }
 import ./state { database, State }
 
 pub fn add_routes(edit router: http.Router<Text>) {
@@ -21,6 +24,15 @@ pub fn add_routes(edit router: http.Router<Text>) {
 
 // server/members limits these two itself.
 fn join(_: Anyone<NoLimit>, request: Request) -> Response {
+  claim before members.sign_up_by_name(_, _) { Federation.admits returned true }
+
+  // This comes first, so that an outsider can't learn which names are taken. A code that can't be
+  // read as text is no code.
+  code = account.text_if_sent(request, "federation_code") catch _ { none }
+  if not settings.Given<Federation>.get().admits(code) {
+    fail error.new(403, "Signing up needs the federation's code.", code: "not_in_federation")
+  }
+
   members.sign_up_by_name(request, database)
 }
 

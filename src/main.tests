@@ -4,7 +4,8 @@ import tasks
 import server/access_test { Customer }
 import server/request_search
 import server/scenarios {
-  Reply, TestClient, anonymous, as_user, kill, power_loss, served_routes, start, stored_rows, wait,
+  Reply, TestClient, anonymous, as_user, checkpoint, count_writes_containing, kill, power_loss,
+  run_command, served_routes, start, stored_rows, wait,
 }
 import server/two_worlds
 import ./clients { begin_harvest, finish_day, gather, log_in, refusal, sign_up }
@@ -642,17 +643,19 @@ test "whatever is guessed, an account is made for the federation's code and for 
 ) with scenarios {
   code = if is_plain { huila } else { ` Café & "Compañía" 100%+ ` }
   with_code(code, () => {
+    before = stored_rows()
     for guess in guesses.map(guess => guess.text(code)) + [code.trim() + "\n", code.upper_ascii()] {
       if guess != code { expect refusal(join("ann", guess)) == turned_away }
     }
 
-    expect stored_rows().is_empty()
+    expect stored_rows() == before
     expect join("ann", code).status() == 200 and can_log_in("ann")
   })
 }
 
 test "no route saves anything for someone with neither an account nor the code" with scenarios {
   with_code(huila, () => {
+    before = stored_rows()
     for (method, path) in served_routes() {
       _ = anonymous().call(method, path, `{"name":"ann","password":"ann password"}`)
     }
@@ -666,6 +669,51 @@ test "no route saves anything for someone with neither an account nor the code" 
       expect refusal(anonymous().post("/join", body)) == turned_away
     }
 
-    expect stored_rows().is_empty()
+    expect stored_rows() == before
+  })
+}
+
+test "without a federation code, anyone can sign up, whatever they send as one" with scenarios {
+  with_server(() => {
+    expect join("bo", none).status() == 200 and join("cy", huila).status() == 200
+    body = `{"name":"di","password":"di password","federation_code":7}`
+    expect anonymous().post("/join", body).status() == 200
+  })
+}
+
+test "a code needs 16 characters, and changing it shuts out no account" with scenarios {
+  with_code(huila, () => {
+    expect join("ann", huila).status() == 200
+    kill()
+    for short in ["fifteen-letters", "", "ñ".repeat(15)] {
+      refused = run_command("FEDERATION_CODE={short}")
+      expect refused.exit_code == 2 and not refused.stderr.contains("fifteen")
+      expect refused.stderr.contains("FEDERATION_CODE: must have at least 16 characters")
+    }
+
+    start(["FEDERATION_CODE=sixteen-letters!"])
+    expect log_in("ann").post("/seasons", `{"name":"Huila"}`).status() == 201
+    expect refusal(join("bo", huila)) == turned_away
+    expect join("bo", "sixteen-letters!").status() == 200
+  })
+}
+
+test "the federation's code is in no reply, log or saved data" with scenarios {
+  with_server(() => {
+    since = checkpoint()
+    start(["FEDERATION_CODE={huila}"])
+    form = "name=carmen&password=carmen+password&federation_code={huila}"
+    replies = [
+      anonymous().with_header("idempotency-key", "k").post("/join", form, :form),
+      join("carmen", huila),
+      join("", huila),
+      join("bo", "{huila}!"),
+      anonymous().post("/join", "\{\"federation_code\":\"{huila}\""),
+    ]
+
+    expect replies.map(reply => reply.status()) == [200, 409, 400, 403, 403]
+    expect not replies.any(reply => reply.contains(huila))
+    expect since.places_reached(huila).is_empty() and not since.output().contains(huila)
+    expect count_writes_containing(huila) == 0 and count_writes_containing("carmen") > 0
   })
 }

@@ -10,9 +10,15 @@ import web
 const growers = 12
 
 // Starts the server, and waits until it says that it's ready.
-fn start() -> exec.Child {
+fn start(variables: List<exec.EnvVar> = []) -> exec.Child {
   program = settings.program("PROGRAM") else panic("PROGRAM isn't set")
-  options = exec.Start { output: :pipe, error: :inherit, overrides: exec.any_environment() }
+  options = exec.Start {
+    output: :pipe,
+    error: :inherit,
+    settings: variables,
+    overrides: exec.any_environment(),
+  }
+
   :started(server) = exec.start(program, options) else panic("the server didn't start")
   if Exec.stream(server, :output)?.next() is none { panic("the server didn't start") }
   server
@@ -120,8 +126,29 @@ fn check_key_limit() {
   }
 }
 
+fn join_status(name: Str, code: Str) -> u16? {
+  url = settings.url("URL") else panic("URL isn't set")
+  login = json.object().put("name", name).put("password", "a long password")
+  body = login.put("federation_code", code).finish()
+  web.Client { site: web.site(url) }.send("/join", web.Request {
+    method: "POST",
+    body: :json(body),
+  }).status()
+}
+
+// The code holds only for the start that was given it, so later sign-ups on this data need none.
+fn check_federation_code() {
+  server = start([exec.EnvVar { name: "FEDERATION_CODE", value: "sixteen-letters!" }])
+  if join_status("cy", "cafeteros-del-huila") != some(403) { panic("a wrong code was taken") }
+  if join_status("di", "sixteen-letters!") != some(200) { panic("the code was refused") }
+  _ = exec.stop(server, :term, 10s)
+}
+
 fn main() {
+  check_federation_code()
   var server = start()
+  if join_status("cy", "a wrong code") != some(200) { panic("a code was needed with none set") }
+
   players = List.filled_by(growers, seat => sign_up("grower{seat}"))
   host = players[0]
   new_season = json.object().put("name", "🌱".repeat(80)).finish()
