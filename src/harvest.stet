@@ -121,6 +121,7 @@ pub fn Harvest.work(edit self, grower: Seat, move: FarmMove) {
     :schedule(day, picking) => @schedule(grower, day, picking)
     :move_batch(batch, place) => @yard.move(grower, batch, place)
     :sell(batch, on) => @sell(grower, batch, on)
+    // allow(slow-guard): a season has at most 12 seats.
     :deliver(batch) => @deliver(grower, batch)
   }
 }
