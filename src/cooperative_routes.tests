@@ -82,3 +82,26 @@ test "the contracts and the books show a settled season as it's stored" (
     expect shown.closing_cash == 300_000 + farm.buyer_sales + share - farm.wages - farm.interest
   }
 }
+
+test "a lot fills a contract when its page shows 10.00% to 12.00% moisture, and not otherwise" {
+  (water, shown) = each(
+    (17_041, "9.99"),
+    (17_042, "10.00"),
+    (17_049, "10.00"),
+    (20_937, "12.00"),
+    (20_938, "12.01"),
+  )
+  var cooperative =
+    Cooperative([Contract { grade: :standard, weight: 170_000, price: 21_000, due: 12 }])
+  cooperative.receive(0, 3, Coffee { sound: 150_000, defective: 3540, water })
+  lot = cooperative.mix([0], none, 3)
+  expect "{lot_view(cooperative, lot).coffee.moisture}" == shown
+  match shown {
+    "9.99" => expect cooperative.ship(lot, 0, 3) fails :lot_too_dry
+    "12.01" => expect cooperative.ship(lot, 0, 3) fails :lot_too_wet
+    else => {
+      cooperative.ship(lot, 0, 3)
+      expect cooperative.filled_by(0) == lot
+    }
+  }
+}
