@@ -7,6 +7,7 @@ import ./cooperative { ContractId, Cooperative, Costs, Delivery, DeliveryId, Lot
 import ./drying { Place }
 import ./harvest { Harvest, ManagerMove }
 import ./privacy { harvests_look_alike, holders, yards_look_alike }
+import ./refusal { Refusal }
 import ./settlement { PaymentRule, Payout }
 import ./state { database }
 import ./units { Day, Pesos, Seat }
@@ -227,6 +228,30 @@ fn contract_view(harvest: Harvest, id: ContractId) -> ContractView {
     price: terms.price,
     penalty: terms.penalty(),
     lot,
+  }
+}
+
+// A lot is refused exactly when a figure on its page is outside the contract's, and for that
+// reason.
+pub proof fn lots_are_judged_as_shown(harvest: Harvest, lot: LotId, id: ContractId) {
+  require lot < harvest.cooperative.lots.size and id < harvest.cooperative.contracts.size
+  claim if lot_view(harvest.cooperative, lot) returns page
+      and contract_view(harvest, id) returns terms {
+    shown = page.coffee
+    harvest.cooperative.contracts[id].shortfall(harvest.cooperative.blend(lot), harvest.day)
+      == if harvest.day > terms.due {
+        some(Refusal.past_due)
+      } else if shown.kg < terms.kg {
+        some(Refusal.lot_too_light)
+      } else if shown.moisture > terms.max_moisture {
+        some(Refusal.lot_too_wet)
+      } else if shown.moisture < terms.min_moisture {
+        some(Refusal.lot_too_dry)
+      } else if shown.defects > terms.max_defects {
+        some(Refusal.too_many_defects)
+      } else {
+        none
+      }
   }
 }
 
