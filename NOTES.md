@@ -9,7 +9,6 @@ SPEC.md is a short brief, so these were decided here.
 - **When does a day pass?** When every grower has finished it, or when its time runs out.
 - **Can the host turn someone away?** No. Anyone who has had the invitation can take a seat until the start, even after leaving. The alternative is to let the host remove a grower and change the code.
 - **Must the draws stand up to a determined cheat?** No. The contracts and a grower's own first day are about enough to fix the 64-bit seed, and so the weather, but trying every seed would take some 40,000 core-years. If there's to be a prize, draw from a cryptographic source instead.
-- **Is quality judged on exact grams, or on the percentages that are shown?** Contracts go by grams, and a delivery's score by the percentages, which are rounded up. So a newly mixed lot that shows 10.00% moisture can be refused as too dry, and rounding can cost a delivery one point in 100. The alternative is to use one measure for both.
 
 ## What must always hold
 1. A lot's weight, moisture and defects come from the deliveries that were mixed into it, and no delivery is in two lots.
@@ -22,6 +21,7 @@ SPEC.md is a short brief, so these were decided here.
 8. Growers see each other's deliveries and beds, but no reply tells them of each other's farms, or their cash until the settlement. Nor does one tell the weather after tomorrow, or the buyer's later prices.
 9. Someone who leaves before the harvest begins adds nothing to its contracts or beds, and neither pays nor is paid.
 10. While a federation code is set, nobody gets an account without it. The code is in no reply, log or saved data.
+11. A lot is refused for its quality exactly when the figures on its page are outside the contract's.
 
 ## Other rules
 - A `FEDERATION_CODE` that's set but empty is too short, so the server doesn't start. Its length is in characters, and not bytes.

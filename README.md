@@ -57,7 +57,7 @@ api $ANN GET $S/contracts
 
 **The cooperative** takes batches of up to 14% moisture, and advances 7,000 a dry kilo. The manager mixes whole deliveries into lots, which can't be unmixed. Moisture evens out through a lot overnight, and all of it molds while it's over 12%.
 
-**Contracts.** Five fall due, on days 12, 16, 20, 24 and 28. Each needs a weight of 60 to 85 kilos for each grower, 10% to 12% moisture, and at most 10% defects for `standard`, 6% for `excelso` or 3% for `specialty`. They pay about 21,000, 25,000 and 30,000 a kilo. All other coffee, including a lot's surplus, fetches 15,000 a dry kilo of sound beans in town.
+**Contracts.** Five fall due, on days 12, 16, 20, 24 and 28. Each needs a weight of 60 to 85 kilos for each grower, 10% to 12% moisture, and at most 10% defects for `standard`, 6% for `excelso` or 3% for `specialty`. Weight goes by the gram, and the rest by the percentages on the lot's page. They pay about 21,000, 25,000 and 30,000 a kilo. All other coffee, including a lot's surplus, fetches 15,000 a dry kilo of sound beans in town.
 
 **The settlement** follows day 28. Costs are fuel (30,000 a night for a batch), handling (600 a dry kilo), freight (800 a kilo) and missed contracts (2,000 a kilo). Sales minus costs are shared in proportion to points, and a final payment is a share less its advances.
 
@@ -90,7 +90,7 @@ api $ANN GET $S/contracts
 | `POST /lots/:lot/deliveries` | `deliveries` | The manager adds to a lot |
 | `POST /lots/:lot/ship` | `contract` | The manager fills a contract |
 
-Money is in whole pesos, and moisture and defects are percentages. A refusal looks like `{"error": "lot_too_wet", "message": "…"}`, and src/refusal.stet lists the game's. A write that repeats an `Idempotency-Key` header within a day isn't made twice. A member may use 10,000 keys in that time, and then gets 429 for a new one.
+Money is in whole pesos, and moisture and defects are percentages, rounded up to hundredths. A refusal looks like `{"error": "lot_too_wet", "message": "…"}`, and src/refusal.stet lists the game's. A write that repeats an `Idempotency-Key` header within a day isn't made twice. A member may use 10,000 keys in that time, and then gets 429 for a new one.
 
 ## What's proved
 **Lots and contracts**
@@ -98,6 +98,7 @@ Money is in whole pesos, and moisture and defects are percentages. A refusal loo
 - Each night, a delivery ages by the moisture of its own lot, or by its own if it's in none, and doesn't change once its lot is sold. What that ageing does is only tested.
 - A delivery's grower, day, advance and weighing never change, and it never leaves its lot. It never gains or loses a bean, and its defects never fall below what was weighed in. The warehouse shows both that weighing and the coffee as it is now.
 - Every filled contract has a lot with its weight and its quality, shipped by the due day, and only such a contract is shown as filled. No contract is filled twice, and no lot is sold twice. The warehouse never refuses an unsold lot for an open contract that it meets.
+- A lot that's heavy enough and on time is refused for its quality exactly when the moisture or the defects on its page are outside those on the contract's.
 
 **The settlement**
 - In every settled season, final payments and advances add up exactly to the recorded sales minus the recorded costs, both as they're stored and as the books show them. No delivery is left unsold.

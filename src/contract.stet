@@ -1,8 +1,8 @@
 // Export contracts, and what a lot has to be to fill one.
 import random { Rng }
-import ./coffee { Coffee }
+import ./coffee { Coffee, rounded_up }
 import ./refusal { Refusal }
-import ./units { BasisPoints, Day, Grams, Pesos, whole, worth }
+import ./units { BasisPoints, Day, Grams, Pesos, worth }
 
 pub table Grade | max_defects: BasisPoints | usual_price: Pesos {
   standard      | 1000                     | 21_000
@@ -45,23 +45,21 @@ pub spec fn Contract.is_met_by(self, sound: Int, defective: Int, water: Int) -> 
   }
 
   weight >= @weight
-    and 10 * weight <= 100 * water <= 12 * weight
-    and 100 * defective <= percent_allowed * (sound + defective)
+    and 1000 <= rounded_up(water, weight) <= 1200
+    and rounded_up(defective, sound + defective) <= 100 * percent_allowed
 }
 
-// Returns why this coffee can't fill the contract today, or none if it can. The tests are on exact
-// weights, and not on the rounded percentages that players see.
+// Returns why this coffee can't fill the contract today, or none if it can. Its weight goes by the
+// gram, and its quality by the rounded percentages that players see.
 pub fn Contract.shortfall(self, coffee: Coffee, today: Day) -> Refusal? {
   claim (result is none)
     == (today <= @due and @is_met_by(coffee.sound, coffee.defective, coffee.water))
 
   if today > @due { return :past_due }
   if coffee.weight() < @weight { return :lot_too_light }
-  if coffee.water * whole > max_moisture * coffee.weight() { return :lot_too_wet }
-  if coffee.water * whole < min_moisture * coffee.weight() { return :lot_too_dry }
-  if coffee.defective * whole > @grade.max_defects * coffee.dry_weight() {
-    return :too_many_defects
-  }
+  if coffee.moisture() > max_moisture { return :lot_too_wet }
+  if coffee.moisture() < min_moisture { return :lot_too_dry }
+  if coffee.defects() > @grade.max_defects { return :too_many_defects }
 
   none
 }

@@ -11,6 +11,9 @@ test "one that's a day or a gram past a limit doesn't" {
   expect excelso.shortfall(Coffee { ..limit, water: 11_999 }, 12) == :lot_too_light
   expect excelso.shortfall(Coffee { ..limit, water: 12_001 }, 12) == :lot_too_wet
   expect excelso.shortfall(Coffee { ..limit, defective: 5281 }, 12) == :too_many_defects
-  expect excelso.shortfall(Coffee { sound: 90_001, defective: 0, water: 10_000 }, 12)
+
+  // These show 10.00% and 9.99%.
+  expect excelso.shortfall(Coffee { sound: 90_100, defective: 0, water: 10_000 }, 12) is none
+  expect excelso.shortfall(Coffee { sound: 90_101, defective: 0, water: 10_000 }, 12)
     == :lot_too_dry
 }

@@ -83,7 +83,9 @@ fn audit_lot(cooperative: Cooperative, lot: Size) {
   }
 
   expect sale.day <= contract.due and dry + water >= contract.weight
-  expect 10 * (dry + water) <= 100 * water <= 12 * (dry + water)
+
+  // Anything over 9.99% is shown as 10.00%.
+  expect 999 * (dry + water) < 10_000 * water <= 1200 * (dry + water)
   expect 100 * defective <= allowed_percent * dry
 }
 
