@@ -1,14 +1,8 @@
 # Notes
 
 ## Open questions
-SPEC.md is a short brief, so these were decided here.
-
-- **Is an advance ever paid back?** Yes. The books have to add up exactly, so a grower whose share is less than their advances gets a negative final payment.
-- **Who bears a loss?** If costs are more than sales, every grower who began the harvest bears an equal part, whatever the payment rule. Sharing it by deliveries would charge only those who stood by the cooperative.
-- **Can the vote be changed?** The payment rule can't once the harvest has begun, since growers pick with it in mind. The manager can be replaced by a majority, so that an idle one can't ruin the season.
-- **When does a day pass?** When every grower has finished it, or when its time runs out.
-- **Can the host turn someone away?** No. Anyone who has had the invitation can take a seat until the start, even after leaving. The alternative is to let the host remove a grower and change the code.
-- **Must the draws stand up to a determined cheat?** No. The contracts and a grower's own first day are about enough to fix the 64-bit seed, and so the weather, but trying every seed would take some 40,000 core-years. If there's to be a prize, draw from a cryptographic source instead.
+- **Can an empty seat win?** The books show a seat that was left in the assembly with a closing cash of 300,000, which it started with. That's the most of anyone's if all the growers lose money. The service names no winner, so a client should leave such a seat out. The alternative is to show no closing cash for it.
+- **Should wrong federation codes be limited?** They aren't, so the code has to be hard to guess. The alternative is a limit for each address, which an outsider could use up for members who share theirs.
 
 ## What must always hold
 1. A lot's weight, moisture and defects come from the deliveries that were mixed into it, and no delivery is in two lots.
@@ -24,14 +18,19 @@ SPEC.md is a short brief, so these were decided here.
 11. A lot is refused for its quality exactly when the figures on its page are outside the contract's.
 
 ## Other rules
+- A final payment is negative if the grower's share is less than their advances.
+- A loss is shared equally among those who began the harvest, whatever the payment rule.
+- The payment rule is fixed once the harvest has begun, while a majority can replace the manager.
+- The host can't turn anyone away. Anyone who has had the invitation can take a seat until the start, even after leaving.
+- There's no prize, so the draws needn't be cryptographic.
 - A `FEDERATION_CODE` that's set but empty is too short, so the server doesn't start. Its length is in characters, and not bytes.
-- While a code is set, a sign-up without it gets 403 whatever else is wrong with it, even if its body can't be read. Wrong codes aren't limited, and don't count toward the 600 sign-ups an hour that one address may make.
+- While a code is set, a sign-up without it gets 403 whatever else is wrong with it, even if its body can't be read. Wrong codes don't count toward the 600 sign-ups an hour that one address may make.
 - A tied vote goes to the earliest seat, or to the first of `by_weight`, `by_quality` and `by_lot`. So does one in which nobody voted. Votes are open, and can be changed.
 - During the harvest, a grower who has the votes of more than half of those still playing becomes the manager overnight. If the manager leaves, whoever has the most votes takes over at once.
 - The host is whoever has been in the season longest. Any grower can pass the invitation on, and it works until the season starts.
 - Someone who leaves after the start can't come back. Their name and votes are removed, their picking is called off and their batches go into sacks. Their seat keeps its deliveries and its payout.
 - Someone whose leaving ends the assembly doesn't begin the harvest, and someone who leaves after that still counts. One grower is enough to begin it.
-- A seat that was left in the assembly keeps its number, and is listed in the payouts with no points, share, advances or final payment. Its closing cash is the 300,000 that it started with.
+- A seat that was left in the assembly keeps its number, and is listed in the payouts with no points, share, advances or final payment.
 - A harvest that was saved by a release in which every seat counted keeps its contracts and beds, and all of its seats share a loss.
 - Deleting an account leaves all of its seasons at once. A season is deleted when its last grower leaves.
 - A member can be in 50 seasons, counting settled ones.
@@ -43,7 +42,7 @@ SPEC.md is a short brief, so these were decided here.
 - The cooperative pays for the dryer's fuel even if the batch is then sold to the buyer.
 - In the warehouse, moisture drifts slowly toward 10.5% in sun, 12% in cloud and 15% in rain. A lot stops changing once it's sold.
 - The manager has to ship a lot for a contract to be filled. At the end, unmixed deliveries become one last lot, and every unsold lot is sold in town.
-- A delivery's score loses a point for each whole 0.2% of defects. Points are rounded down for each delivery.
+- A delivery's score goes by the percentages that are shown, and loses a point for each whole 0.2% of defects. Points are rounded down for each delivery.
 - The beds are listed by seat, so that their order doesn't tell who picked first.
 - After the settlement, the farm and the yard still show the batches that were lost, with the buyer's last offer. The farm's cash then includes the final payment, which only the books list.
 - A repeated write gets its first reply for a day, even if its sender or someone that it names has since left.
