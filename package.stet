@@ -10,4 +10,4 @@ limits src/main.stet
   nobody may use saved_state.Tx.skip_proof
   // These would make an account without the federation's code.
   nobody may use members.add_account, members.add_admin_from_env, members.add_admin_from_env_with
-  nobody may use members.sign_up_as_guest, members.sign_up_with_identity
+  nobody may use members.sign_up_as_guest, members.sign_up_with_identity, server/password_reset
