@@ -621,6 +621,12 @@ test "signing up needs exactly the federation's code, whether or not the name is
   })
 }
 
+// A new store saves an id for itself soon after the start, whether or not anyone calls.
+fn rows_at_rest() -> List<scenarios.StoredRow> {
+  wait(10s)
+  stored_rows()
+}
+
 // Ways to get the code nearly right.
 type Guess = cut(u8) | changed(at: u8, to: Char) | before(Text) | after(Text) | other(Text)
 
@@ -643,7 +649,7 @@ test "whatever is guessed, an account is made for the federation's code and for 
 ) with scenarios {
   code = if is_plain { huila } else { ` Café & "Compañía" 100%+ ` }
   with_code(code, () => {
-    before = stored_rows()
+    before = rows_at_rest()
     for guess in guesses.map(guess => guess.text(code)) + [code.trim() + "\n", code.upper_ascii()] {
       if guess != code { expect refusal(join("ann", guess)) == turned_away }
     }
@@ -653,9 +659,17 @@ test "whatever is guessed, an account is made for the federation's code and for 
   })
 }
 
+test "the code still works after hundreds of wrong ones, which save nothing" with scenarios {
+  with_code(huila, () => {
+    before = rows_at_rest()
+    for _ in 0..700 { expect refusal(join("ann", "")) == turned_away }
+    expect stored_rows() == before and join("ann", huila).status() == 200
+  })
+}
+
 test "no route saves anything for someone with neither an account nor the code" with scenarios {
   with_code(huila, () => {
-    before = stored_rows()
+    before = rows_at_rest()
     for (method, path) in served_routes() {
       _ = anonymous().call(method, path, `{"name":"ann","password":"ann password"}`)
     }
