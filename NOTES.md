@@ -1,8 +1,7 @@
 # Notes
 
 ## Open questions
-- **Can an empty seat win?** The books show a seat that was left in the assembly with a closing cash of 300,000, which it started with. That's the most of anyone's if all the growers lose money. The service names no winner, so a client should leave such a seat out. The alternative is to show no closing cash for it.
-- **Should wrong federation codes be limited?** They aren't, so the code has to be hard to guess. The alternative is a limit for each address, which an outsider could use up for members who share theirs.
+- **Should an empty seat from the first release show no closing cash either?** A harvest that was saved when every seat counted doesn't record who left in the assembly, and such a seat looks just like one that was left on day 1. So it still shows a number, which includes its share of a loss. The alternative is to show null for every seat that was left without doing any work, in new seasons too.
 
 ## What must always hold
 1. A lot's weight, moisture and defects come from the deliveries that were mixed into it, and no delivery is in two lots.
@@ -10,12 +9,14 @@
 3. A contract is filled only by a lot that met both its weight and its quality by the due day. No lot is sold twice, and no contract is filled twice.
 4. The season is settled under the payment rule that the members voted for, and the settlement never changes.
 5. Only the elected manager mixes and ships lots.
-6. No bed holds two batches, and each batch is sold or delivered only once.
+6. No bed holds two batches, nobody holds more than four beds, and each batch is sold or delivered only once.
 7. Only a season's growers can see it or play in it, and each works only their own farm and casts only their own votes. Nobody can cut another's day short, or take a seat after the start.
-8. Growers see each other's deliveries and beds, but no reply tells them of each other's farms, or their cash until the settlement. Nor does one tell the weather after tomorrow, or the buyer's later prices.
+8. Growers see each other's deliveries and beds, but no reply tells them of each other's farms or wishes, or their cash until the settlement. Nor does one tell the weather after tomorrow, or the buyer's later prices. The beds and the queue are all that the sharing tells of other farms.
 9. Someone who leaves before the harvest begins adds nothing to its contracts or beds, and neither pays nor is paid.
 10. While a federation code is set, nobody gets an account without it. The code is in no reply, log or saved data.
 11. A lot is refused for its quality exactly when the figures on its page are outside the contract's.
+12. A season's choice of `beds` never changes. Under `by_turn`, who gets a bed never depends on the order in which different growers made their farm moves that day.
+13. After the sharing, no bed is free that a wish could take.
 
 ## Other rules
 - A final payment is negative if the grower's share is less than their advances.
@@ -24,13 +25,13 @@
 - The host can't turn anyone away. Anyone who has had the invitation can take a seat until the start, even after leaving.
 - There's no prize, so the draws needn't be cryptographic.
 - A `FEDERATION_CODE` that's set but empty is too short, so the server doesn't start. Its length is in characters, and not bytes.
-- While a code is set, a sign-up without it gets 403 whatever else is wrong with it, even if its body can't be read. Wrong codes don't count toward the 600 sign-ups an hour that one address may make.
+- While a code is set, a sign-up without it gets 403 whatever else is wrong with it, even if its body can't be read. Wrong codes aren't limited, and don't count toward the 600 sign-ups an hour that one address may make.
 - A tied vote goes to the earliest seat, or to the first of `by_weight`, `by_quality` and `by_lot`. So does one in which nobody voted. Votes are open, and can be changed.
 - During the harvest, a grower who has the votes of more than half of those still playing becomes the manager overnight. If the manager leaves, whoever has the most votes takes over at once.
 - The host is whoever has been in the season longest. Any grower can pass the invitation on, and it works until the season starts.
 - Someone who leaves after the start can't come back. Their name and votes are removed, their picking is called off and their batches go into sacks. Their seat keeps its deliveries and its payout.
 - Someone whose leaving ends the assembly doesn't begin the harvest, and someone who leaves after that still counts. One grower is enough to begin it.
-- A seat that was left in the assembly keeps its number, and is listed in the payouts with no points, share, advances or final payment.
+- A seat that was left in the assembly keeps its number, and is listed in the payouts with no points, share, advances or final payment. Its closing cash is null, even in a season that was already settled.
 - A harvest that was saved by a release in which every seat counted keeps its contracts and beds, and all of its seats share a loss.
 - Deleting an account leaves all of its seasons at once. A season is deleted when its last grower leaves.
 - A member can be in 50 seasons, counting settled ones.
@@ -38,7 +39,11 @@
 - Each day's time runs from the end of the last, so an outage ends at most one day.
 - Every farm bears the same crop. Only the days of its waves differ. Each night a fifth of the ripe cherries turn overripe, and a third of the overripe fall.
 - Pickers are paid even if they find nothing. Picking can't be scheduled for day 28, and a batch that's still in the yard when that day ends is lost.
-- Beds go to whoever asks first. A batch that cracks in the dryer is put back in sacks.
+- A batch that cracks in the dryer is put back in sacks. It keeps its wish until the next sharing empties it.
+- A batch can get the dryer in the evening and crack that same night. The yard then never shows it there, but the books show its fuel.
+- A wish that can't be read gets 400 before any other refusal, and so does a null one. A batch that's already dry may be given a wish, which the next sharing empties.
+- Moving a batch to sacks empties its wish even if it was in sacks already.
+- Someone who leaves after the settlement drops out of the queue too.
 - The cooperative pays for the dryer's fuel even if the batch is then sold to the buyer.
 - In the warehouse, moisture drifts slowly toward 10.5% in sun, 12% in cloud and 15% in rain. A lot stops changing once it's sold.
 - The manager has to ship a lot for a contract to be filled. At the end, unmixed deliveries become one last lot, and every unsold lot is sold in town.
