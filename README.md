@@ -35,7 +35,7 @@ api $ANN GET $S/contracts
 ```
 
 ## How to play
-**The assembly** is day 0. Growers vote for a manager and a payment rule, and the most votes win. Each day ends when everyone has finished it, or after `day_minutes`. The harvest is for those who are still there when the assembly ends: their number sets the beds and the contracts' weights, and they alone share a loss.
+**The assembly** is day 0. Growers vote for a manager and a payment rule, and the most votes win. Each day ends when everyone has finished it, or after `day_minutes`. The harvest is for those who are still there when the assembly ends: their number sets the beds and the contracts' weights, and they alone share a loss. The books show a `closing_cash` of null for a seat that was left in the assembly.
 
 **Picking.** A farm's `low`, `middle` and `high` plots each ripen in two waves. Ripe cherries turn overripe, and then fall. Each day, 1 to 4 pickers can work one plot, for 70,000 pesos each. The next morning their work is a batch in sacks, at 55% moisture, which is named by the day that it was picked.
 

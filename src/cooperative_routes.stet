@@ -273,15 +273,18 @@ fn show_contracts(caller: SignedIn<Text>, request: Request, id: Str) -> Contract
 
 data CostsView { fuel: Pesos, handling: Pesos, freight: Pesos, penalties: Pesos, total: Pesos }
 
-// `closing_cash` is the grower's score. The others only see it once the season is settled.
+// `closing_cash` is the grower's score. The others only see it once the season is settled. A seat
+// that was left in the assembly has none, so that it can't seem to win.
 data PayoutView {
   seat: Seat,
   points: Int,
   share: Pesos,
   advances: Pesos,
   final_payment: Pesos,
-  closing_cash: Pesos,
+  closing_cash: Pesos?,
 }
+
+PayoutView is Json { writes_null = true }
 
 data BooksView {
   payment_rule: PaymentRule,
@@ -294,8 +297,11 @@ data BooksView {
 BooksView is Json { writes_null = true }
 
 fn payout_view(harvest: Harvest, seat: Seat, payout: Payout) -> PayoutView {
+  claim (result.closing_cash is none) == harvest.empty_seats.has(seat)
+
   Payout { points, share, advances, final_payment } = payout
-  PayoutView { seat, points, share, advances, final_payment, closing_cash: harvest.cash(seat) }
+  closing_cash: Pesos? = if harvest.empty_seats.has(seat) { none } else { harvest.cash(seat) }
+  PayoutView { seat, points, share, advances, final_payment, closing_cash }
 }
 
 fn books_view(harvest: Harvest) -> BooksView {

@@ -487,6 +487,8 @@ fn expect_idle_loss(season: Str, grower: TestClient, seats: Size, bearers: [Int]
     expect ["seat", "points", "share", "advances", "final_payment"].map(
       field => books.int_at("payouts.{seat}.{field}")
     ) == [seat, 0, due, 0, due]
+    expect books.json_at("payouts.{seat}.closing_cash")
+      == if bearers.has(seat) { "{300_000 + due}" } else { "null" }
   }
 }
 

@@ -28,6 +28,7 @@ pub spec fn seasons_look_alike(a: Season, b: Season, viewer: Seat) -> Bool {
 pub spec fn harvests_look_alike(a: Harvest, b: Harvest, viewer: Seat) -> Bool {
   a.rule == b.rule
     and a.day == b.day
+    and a.empty_seats == b.empty_seats
     and almanacs_look_alike(a.almanac, b.almanac, a.day)
     and viewer < a.farms.size
     and a.farms.size == b.farms.size
