@@ -24,11 +24,17 @@ pub fn State.season_ids(self, member_id: Str) -> List<Text> {
 }
 
 // Adds a season whose first grower is the caller, and returns its id.
-pub fn State.host(edit self, edit tx: Tx, name: SeasonName, day_minutes: DayMinutes) -> Text {
+pub fn State.host(
+  edit self,
+  edit tx: Tx,
+  name: SeasonName,
+  day_minutes: DayMinutes,
+  beds: BedRule,
+) -> Text {
   id = tx.new_id()
   invitation = "{uuid.v4(Random.bytes(16))}"
   seed = Random.bytes(8).load_le64(0)
-  @seasons.insert(id, Season(name, day_minutes, invitation, seed, caller_as_member(tx)))
+  @seasons.insert(id, Season(name, day_minutes, invitation, seed, caller_as_member(tx), beds))
   id
 }
 

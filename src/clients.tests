@@ -1,4 +1,5 @@
 // What the tests that call the server share.
+import json
 import server/scenarios { Reply, TestClient, anonymous, as_user }
 
 pub fn sign_up(name: Str) -> TestClient {
@@ -11,8 +12,10 @@ pub fn log_in(name: Str) -> TestClient {
 }
 
 // Has `host` make a season of hour-long days, which the guests join. Returns its path.
-pub fn gather(host: TestClient, guests: [TestClient]) -> Text {
-  id = host.post("/seasons", "\{\"name\":\"{host.name}'s\",\"day_minutes\":60}").text_at("id")
+pub fn gather(host: TestClient, guests: [TestClient], beds: Str? = none) -> Text {
+  var body = json.object().put("name", "{host.name}'s").put("day_minutes", 60)
+  if beds is some(rule) { body = body.put("beds", rule) }
+  id = host.post("/seasons", body.finish()).text_at("id")
   season = "/seasons/{id}"
   invitation = host.get("{season}/invitation").body
   for guest in guests {
@@ -33,8 +36,8 @@ pub fn finish_day(season: Str, growers: [TestClient]) {
 }
 
 // Returns the path of a season on its first day of harvest, which the first grower manages.
-pub fn begin_harvest(growers: [TestClient]) -> Text {
-  season = gather(growers[0], growers[1..])
+pub fn begin_harvest(growers: [TestClient], beds: Str? = none) -> Text {
+  season = gather(growers[0], growers[1..], beds)
   expect growers[0].post("{season}/start", "").status() == 200
   finish_day(season, growers)
   season

@@ -6,8 +6,9 @@ import ./contract { Grade, max_moisture, min_moisture }
 import ./cooperative { ContractId, Cooperative, Costs, Delivery, DeliveryId, LotId }
 import ./drying { Place }
 import ./harvest { Harvest, ManagerMove }
-import ./privacy { harvests_look_alike, holders, yards_look_alike }
+import ./privacy { harvests_look_alike, holders, seasons_look_alike, yards_look_alike }
 import ./refusal { Refusal }
+import ./season { Season }
 import ./settlement { PaymentRule, Payout }
 import ./state { database }
 import ./units { Day, Pesos, Seat }
@@ -27,7 +28,9 @@ pub fn add_routes(edit router: http.Router<Text>) {
 // `taken_by` has a seat for each bed that's in use. It's sorted, since the yard's own order would
 // tell whose batch was picked first.
 data BedsView { place: Place, beds: Int, taken_by: List<Seat> }
-data YardView is Json { places: List<BedsView> }
+data YardView { places: List<BedsView>, queue: List<Seat>? }
+
+YardView is Json { writes_null = true }
 
 fn beds_view(yard: Yard, place: Place) -> BedsView? {
   claim (result is none) == (place is :sacks)
@@ -42,18 +45,23 @@ fn beds_view(yard: Yard, place: Place) -> BedsView? {
   BedsView { place, beds: try yard.beds(place), taken_by: taken_by.sorted() }
 }
 
-fn yard_view(yard: Yard) -> YardView {
-  YardView { places: Place.all.filter_map(place => beds_view(yard, place)) }
+fn yard_view(yard: Yard, take queue: List<Seat>?) -> YardView {
+  YardView { places: Place.all.filter_map(place => beds_view(yard, place)), queue }
 }
 
-pub proof fn yard_keeps_secrets(a: Yard, b: Yard, viewer: Seat) {
+pub proof fn yard_keeps_secrets(a: Yard, b: Yard, viewer: Seat, queue: List<Seat>?) {
   require yards_look_alike(a, b, viewer)
-  claim yard_view(a) == yard_view(b)
+  claim yard_view(a, queue) == yard_view(b, queue)
 
   beds_keep_secrets(a, b, viewer, :sacks)
   beds_keep_secrets(a, b, viewer, :patio)
   beds_keep_secrets(a, b, viewer, :covered)
   beds_keep_secrets(a, b, viewer, :dryer)
+}
+
+pub proof fn queue_keeps_secrets(a: Season, b: Season, viewer: Seat) {
+  require seasons_look_alike(a, b, viewer)
+  claim if a.queue() returns one and b.queue() returns other { one == other }
 }
 
 proof fn beds_keep_secrets(a: Yard, b: Yard, viewer: Seat, place: Place) {
@@ -67,7 +75,10 @@ proof fn beds_keep_secrets(a: Yard, b: Yard, viewer: Seat, place: Place) {
 }
 
 fn show_yard(caller: SignedIn<Text>, request: Request, id: Str) -> YardView {
-  database.read(request, state => yard_view(state.seated(caller.id, id).harvest().yard))
+  database.read(request, state => {
+    seated = state.seated(caller.id, id)
+    yard_view(seated.harvest().yard, seated.season.queue())
+  })
 }
 
 data DeliveryView {

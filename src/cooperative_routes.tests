@@ -44,7 +44,7 @@ test "the yard shows how many beds there are, and who is on them" {
     yard.move(grower, 1, place)
   }
 
-  expect yard_view(yard).places == [
+  expect yard_view(yard, none).places == [
     BedsView { place: :patio, beds: 10, taken_by: [0, 3] },
     BedsView { place: :covered, beds: 5, taken_by: [] },
     BedsView { place: :dryer, beds: 2, taken_by: [2] },

@@ -2,6 +2,7 @@
 import random
 import server/store
 import ./almanac { Almanac }
+import ./beds { BedRule }
 import ./buyer
 import ./coffee { Coffee }
 import ./contract
@@ -50,7 +51,13 @@ pub spec fn Harvest.is_sized_for(self, growers: Int) -> Bool {
 }
 
 // Everything that's left to chance is drawn here, from the seed.
-pub fn Harvest.new(rule: PaymentRule, seats: Size, seed: u64, empty_seats: [Seat] = []) -> Harvest {
+pub fn Harvest.new(
+  rule: PaymentRule,
+  seats: Size,
+  seed: u64,
+  empty_seats: [Seat] = [],
+  beds: BedRule = :first_come,
+) -> Harvest {
   claim result.rule == rule and result.farms.size == seats and result.empty_seats == empty_seats
   claim result.is_sized_for(growers_in(seats, empty_seats))
 
@@ -59,11 +66,12 @@ pub fn Harvest.new(rule: PaymentRule, seats: Size, seed: u64, empty_seats: [Seat
   almanac = Almanac(edit rng)
   farms = List.filled_by(seats, _ => Farm(edit rng))
   contracts = contract.draw(growers, edit rng)
+  turns: List<Seat>? = if beds is :by_turn { List.filled_by(seats, seat => seat) } else { none }
   Harvest {
     rule,
     almanac,
     farms,
-    yard: Yard(growers),
+    yard: Yard(growers, turns),
     cooperative: Cooperative(contracts),
     empty_seats,
   }

@@ -207,8 +207,8 @@ test "growers schedule picking on their own farms, once the harvest has begun" w
 }
 
 // Returns the path of a season on its second day, when each grower has batch 1 in sacks.
-fn with_first_batches(growers: [TestClient]) -> Text {
-  season = begin_harvest(growers)
+fn with_first_batches(growers: [TestClient], beds: Str? = none) -> Text {
+  season = begin_harvest(growers, beds)
   for grower in growers {
     expect grower.put("{season}/farm/picking/1", crew).status() == 200
   }
@@ -452,8 +452,8 @@ fn sign_up_growers(count: Size) -> List<TestClient> {
 }
 
 // Returns the path of a season whose assembly has just opened.
-fn open_assembly(growers: [TestClient]) -> Text {
-  season = gather(growers[0], growers[1..])
+fn open_assembly(growers: [TestClient], beds: Str? = none) -> Text {
+  season = gather(growers[0], growers[1..], beds)
   expect growers[0].post("{season}/start", "").status() == 200
   season
 }
@@ -731,5 +731,50 @@ test "the federation's code is in no reply, log or saved data" with scenarios {
     expect not replies.any(reply => reply.contains(huila))
     expect since.places_reached(huila).is_empty() and not since.output().contains(huila)
     expect count_writes_containing(huila) == 0 and count_writes_containing("carmen") > 0
+  })
+}
+
+fn queue(season: Str, grower: TestClient) -> Text { grower.get("{season}/yard").json_at("queue") }
+
+test "a season's beds go to whoever asks first, unless it's made to share them by turn"
+    with scenarios {
+  with_server(() => {
+    growers = sign_up_growers(2)
+    for rule in [`"lottery"`, `""`, "null", "1"] {
+      expect growers[0].post("/seasons", "\{\"name\":\"Huila\",\"beds\":{rule}}").status() == 400
+    }
+
+    choices: List<Str?> = [none, "first_come", "by_turn"]
+    seasons = choices.map(choice => begin_harvest(growers, choice))
+    expect seasons.map(season => growers[1].get(season).text_at("beds"))
+      == ["first_come", "first_come", "by_turn"]
+    expect seasons.map(season => queue(season, growers[1])) == ["null", "null", "[0,1]"]
+  })
+}
+
+test "the queue has just those who are still playing, even after the settlement" with scenarios {
+  with_server(() => {
+    growers = sign_up_growers(4)
+    season = open_assembly(growers, "by_turn")
+    leave(season, growers[1])
+    finish_day(season, [growers[0], growers[2], growers[3]])
+    expect queue(season, growers[3]) == "[0,2,3]"
+    leave(season, growers[2])
+    expect queue(season, growers[3]) == "[0,3]"
+    expect_idle_loss(season, growers[3], 4, [0, 2, 3])
+    leave(season, growers[0])
+    expect queue(season, growers[3]) == "[3]"
+  })
+}
+
+test "nobody can take a bed that's shared by turn" with scenarios {
+  with_server(() => {
+    growers = sign_up_growers(2)
+    batches = "{with_first_batches(growers, "by_turn")}/farm/batches"
+    for place in ["patio", "covered", "dryer"] {
+      body = json.object().put("place", place).finish()
+      expect refusal(growers[0].put("{batches}/1/place", body)) == "409 beds_by_turn"
+      expect refusal(growers[0].put("{batches}/2/place", body)) == "404 no_such_batch"
+    }
   })
 }

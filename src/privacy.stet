@@ -14,6 +14,7 @@ import ./yard { Batch, Yard, batches_not_of, batches_of }
 pub spec fn seasons_look_alike(a: Season, b: Season, viewer: Seat) -> Bool {
   a.name == b.name
     and a.day_minutes == b.day_minutes
+    and a.beds == b.beds
     and a.invitation == b.invitation
     and a.growers == b.growers
     and a.day_ends == b.day_ends
@@ -50,9 +51,11 @@ spec fn almanacs_look_alike(a: Almanac, b: Almanac, today: Day) -> Bool {
     and if today < last_day { a.weather_on(today + 1) == b.weather_on(today + 1) }
 }
 
-// Of other growers' batches, only the number of beds that each holds in each place is known.
+// Of other growers' batches, only the number of beds that each holds in each place is known. So
+// is the order of turns.
 pub spec fn yards_look_alike(a: Yard, b: Yard, viewer: Seat) -> Bool {
   batches_of(a.batches, viewer) == batches_of(b.batches, viewer)
+    and a.turns == b.turns
     and beds_look_alike(a, b, viewer, :patio)
     and beds_look_alike(a, b, viewer, :covered)
     and beds_look_alike(a, b, viewer, :dryer)

@@ -1,5 +1,6 @@
 // One game: who plays in it, what they have voted for, and when its days end.
 import server/store
+import ./beds { BedRule }
 import ./cooperative { LotId }
 import ./harvest { FarmMove, Harvest, ManagerMove }
 import ./refusal { Refusal }
@@ -30,6 +31,7 @@ pub data Grower {
 pub type Season {
   pub readonly name: SeasonName,
   pub readonly day_minutes: DayMinutes,
+  pub readonly beds: BedRule = :first_come,
   pub readonly invitation: Text,  // The code that lets someone join.
   pub readonly growers: List<Grower>,
   pub readonly day_ends: Moment? = none,  // It's set from the start until the settlement.
@@ -77,8 +79,9 @@ pub fn Season.new(
   invitation: Str,
   seed: u64,
   take host: Member,
+  beds: BedRule = :first_come,
 ) -> Season {
-  Season { name, day_minutes, invitation, seed, growers: [Grower { member: host }] }
+  Season { name, day_minutes, beds, invitation, seed, growers: [Grower { member: host }] }
 }
 
 pub fn Season.stage(self) -> Stage {
@@ -126,6 +129,12 @@ fn Season.empty_seats(self) -> List<Seat> {
   }
 
   seats
+}
+
+// Those who haven't left, in the order of their turns at the beds, if the harvest shares them so.
+pub fn Season.queue(self) -> List<Seat>? {
+  turns = try @harvest?.yard.turns
+  turns.filter(seat => @growers[seat].member is not none)
 }
 
 // The host is whoever has been in the season longest. There's none once everyone has left.
@@ -344,7 +353,7 @@ fn Season.end_day(edit self, now: Moment) {
     @replace_outvoted_manager()
   } else {
     @manager = @leading_candidate()
-    @harvest = Harvest(@leading_rule(), @growers.size, @seed, @empty_seats())
+    @harvest = Harvest(@leading_rule(), @growers.size, @seed, @empty_seats(), @beds)
   }
 
   for edit grower in @growers { grower.has_finished_day = false }

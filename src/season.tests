@@ -256,3 +256,19 @@ test "a harvest that was saved when every seat counted keeps its contracts, beds
     == (10, 5, 2)
   expect (harvest.cooperative.payouts else []).map(payout => payout.final_payment) == [-764_000; 5]
 }
+
+// The store's row for a season of two on day 5, from a release before `Season.beds`. Seat 0 has two
+// batches in sacks, of which batch 1 shows 11.34% moisture, and has scheduled picking for day 6.
+const saved_before_turns: [u8] = embed "fixtures/two_seats_day_5.row"
+
+test "a season that was saved before beds could be shared by turn plays as it did" {
+  var season = bytes.read_row<Season>(saved_before_turns) else panic("the row can't be read")
+  expect season.day() == 5 and season.beds == :first_come and season.queue() is none
+  season.work(0, :move_batch(1, :patio))
+  expect season.harvest?.yard.batches is some([dry, _])
+    and (dry.place, dry.coffee.moisture()) == (:patio, 1134)
+
+  for _ in 5..=6 { season.pass_day() }
+  expect (season.harvest?.yard.batches else []).map(batch => (batch.picked_on, batch.place))
+    == [(1, :patio), (4, :sacks), (6, :sacks)]
+}

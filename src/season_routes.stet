@@ -2,6 +2,7 @@
 import json { Json }
 import server/http { Created, Reply, Request, Response, SignedIn }
 import server/verbs { Verbs }
+import ./beds { BedRule }
 import ./privacy { seasons_look_alike }
 import ./season { DayMinutes, Season, SeasonName, Stage }
 import ./settlement { PaymentRule }
@@ -39,6 +40,7 @@ data SeasonView {
   day: Int,
   last_day: Int,
   day_minutes: Int,
+  beds: BedRule,
   day_ends: Moment?,
   your_seat: Seat,
   host: Seat?,
@@ -69,6 +71,7 @@ fn season_view(id: Str, seated: Seated) -> SeasonView {
     day: season.day(),
     last_day,
     day_minutes: season.day_minutes,
+    beds: season.beds,
     day_ends: season.day_ends,
     your_seat: seated.seat,
     host: season.host(),
@@ -83,11 +86,15 @@ pub proof fn season_keeps_secrets(id: Str, a: Seated, b: Seated) {
   claim season_view(id, a) == season_view(id, b)
 }
 
-data NewSeason is Json { name: SeasonName, day_minutes: DayMinutes = 1440 }
+data NewSeason is Json {
+  name: SeasonName,
+  day_minutes: DayMinutes = 1440,
+  beds: BedRule = :first_come,
+}
 
 fn host(caller: SignedIn<Text>, request: Request, new: NewSeason) -> Response {
   database.write(request, caller, (state, tx) => {
-    id = state.host(edit tx, new.name, new.day_minutes)
+    id = state.host(edit tx, new.name, new.day_minutes, new.beds)
     Created(season_view(id, state.seated(tx.user_id, id))).respond()
   })
 }

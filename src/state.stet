@@ -9,6 +9,7 @@ import server/jobs
 import server/saved_state { Tx }
 import server/store
 import ./season { DayMinutes, Grower, Member, Season, SeasonName, keeps_results }
+import ./beds { BedRule }
 import ./cooperative { Cooperative }
 import ./harvest { Harvest }
 import ./refusal { Refusal }

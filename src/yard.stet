@@ -1,6 +1,7 @@
 // The drying yard, which holds each batch from its picking until it's sold or delivered.
 import server/store
 import ./almanac { Weather }
+import ./beds { BedRule }
 import ./coffee { Coffee }
 import ./drying { Place }
 import ./refusal { Refusal }
@@ -12,7 +13,14 @@ const max_beds_each = 4
 // One day's picking on one farm, so its grower knows it by that day.
 pub data Batch { grower: Seat, picked_on: Day, coffee: Coffee, place: Place = :sacks }
 
-pub type Yard { growers: Size, pub readonly batches: List<Batch> = [] }
+pub type Yard {
+  growers: Size,
+  pub readonly batches: List<Batch> = [],
+
+  // Every seat, in the order of their turns at the beds. It's none if those go to whoever asks
+  // first.
+  pub readonly turns: List<Seat>? = none,
+}
   // No place has more batches than beds.
   claim @batches.count(batch => batch.place == :patio) <= 2 * @growers
   claim @batches.count(batch => batch.place == :covered) <= @growers
@@ -34,7 +42,11 @@ pub spec fn batches_not_of(batches: [Batch], grower: Int) -> [Batch] {
   batches.filter(batch => batch.grower != grower)
 }
 
-pub fn Yard.new(growers: Size) -> Yard { Yard { growers } }
+pub fn Yard.new(growers: Size, take turns: List<Seat>? = none) -> Yard { Yard { growers, turns } }
+
+pub fn Yard.bed_rule(self) -> BedRule {
+  if @turns is none { :first_come } else { :by_turn }
+}
 
 // A bed holds one batch. Sacks never run out, so they have no count.
 pub fn Yard.beds(self, place: Place) -> Int? {
@@ -85,12 +97,14 @@ pub fn Yard.move(edit self, grower: Seat, picked_on: Day, to: Place) {
 
   claim if fails { self == old self }
 
-  // A free bed is refused only to someone who holds four.
+  // Where beds go to whoever asks first, a free one is refused only to someone who holds four.
   claim match position_of(old @batches, grower, picked_on) {
     none => fails Refusal.no_such_batch
     some(at) => {
       own = batches_of(old @batches, grower)
-      if own[at].place != to and (old self).is_full(to) {
+      if old @turns is not none and to is not :sacks {
+        fails Refusal.beds_by_turn
+      } else if own[at].place != to and (old self).is_full(to) {
         fails Refusal.no_free_bed
       } else if own[at].place is :sacks
           and to is not :sacks
@@ -106,6 +120,8 @@ pub fn Yard.move(edit self, grower: Seat, picked_on: Day, to: Place) {
   at = @find(grower, picked_on)
   proof splits_at(@batches, at)
   proof counts_own_beds(@batches, grower)
+  if @bed_rule() is :by_turn and to is not :sacks { fail Refusal.beds_by_turn }
+
   from = @batches[at].place
   if from == to { return }
 
