@@ -3,6 +3,7 @@ import json { Json }
 import server/http { Request, Response, SignedIn }
 import server/verbs { Verbs }
 import ./almanac { Weather }
+import ./beds { Wish }
 import ./buyer
 import ./drying { Place }
 import ./farm { Picking }
@@ -19,6 +20,7 @@ pub fn add_routes(edit router: http.Router<Text>) {
   router.write("PUT /seasons/:id/farm/picking/:day", schedule)
   router.write("DELETE /seasons/:id/farm/picking/:day", call_off)
   router.write("PUT /seasons/:id/farm/batches/:batch/place", move_batch)
+  router.write("PUT /seasons/:id/farm/batches/:batch/wish", set_wish)
   router.write("POST /seasons/:id/farm/batches/:batch/sell", sell)
   router.write("POST /seasons/:id/farm/batches/:batch/deliver", deliver)
 }
@@ -43,13 +45,19 @@ fn plot_view(altitude: Altitude, plot: Plot) -> PlotView {
   }
 }
 
-data PickingView { day: Day, plot: Altitude, method: Method, pickers: Int }
+data PickingView { day: Day, plot: Altitude, method: Method, pickers: Int, wish: Wish }
 
 fn picking_view(day: Day, picking: Picking) -> PickingView {
-  PickingView { day, plot: picking.plot, method: picking.method, pickers: picking.pickers }
+  PickingView {
+    day,
+    plot: picking.plot,
+    method: picking.method,
+    pickers: picking.pickers,
+    wish: picking.wish,
+  }
 }
 
-data BatchView { batch: Day, place: Place, coffee: CoffeeView, buyer_offer: Pesos? }
+data BatchView { batch: Day, place: Place, wish: Wish, coffee: CoffeeView, buyer_offer: Pesos? }
 
 BatchView is Json { writes_null = true }
 
@@ -57,6 +65,7 @@ fn batch_view(batch: Batch, buyer_price: Pesos?) -> BatchView {
   BatchView {
     batch: batch.picked_on,
     place: batch.place,
+    wish: batch.wish,
     coffee: coffee_view(batch.coffee),
     buyer_offer: buyer_price.map(price => buyer.offer(batch.coffee, price)),
   }
@@ -129,7 +138,7 @@ fn work(caller: SignedIn<Text>, request: Request, id: Str, move: FarmMove) -> Re
   })
 }
 
-data NewPicking is Json { plot: Altitude, method: Method, pickers: Pickers }
+data NewPicking is Json { plot: Altitude, method: Method, pickers: Pickers, wish: Wish = [] }
 
 fn schedule(
   caller: SignedIn<Text>,
@@ -138,7 +147,7 @@ fn schedule(
   day: Day,
   new: NewPicking,
 ) -> Response {
-  picking = Picking { plot: new.plot, method: new.method, pickers: new.pickers }
+  picking = Picking { plot: new.plot, method: new.method, pickers: new.pickers, wish: new.wish }
   work(caller, request, id, :schedule(day, picking))
 }
 
@@ -156,6 +165,18 @@ fn move_batch(
   to: NewPlace,
 ) -> Response {
   work(caller, request, id, :move_batch(batch, to.place))
+}
+
+data NewWish is Json { wish: Wish }
+
+fn set_wish(
+  caller: SignedIn<Text>,
+  request: Request,
+  id: Str,
+  batch: Day,
+  new: NewWish,
+) -> Response {
+  work(caller, request, id, :wish(batch, new.wish))
 }
 
 data Sale is Json { day: Day }

@@ -49,10 +49,10 @@ test "the farm shows its own grower's plots, picking, batches and money" {
   expect view.plots[2].ripening.map(flush => (flush.day, flush.kg))
     == [(11, 160), (12, 80), (20, 55), (21, 110), (22, 165), (23, 110), (24, 55)]
   expect view.picking
-    == [11, 12].map(day => PickingView { day, plot: :low, method: :quick, pickers: 2 })
+    == [11, 12].map(day => PickingView { day, plot: :low, method: :quick, pickers: 2, wish: [] })
   expect view.batches.map(batch => batch.batch) == [6, 7]
   expect json.encode(view.batches[0])
-    == `{"batch":6,"place":"covered",`
+    == `{"batch":6,"place":"covered","wish":[],`
       + `"coffee":{"kg":36.717,"dry_kg":30.600,"moisture":16.66,"defects":6.03},`
       + `"buyer_offer":367200}`
 }

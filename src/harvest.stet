@@ -2,7 +2,7 @@
 import random
 import server/store
 import ./almanac { Almanac }
-import ./beds { BedRule }
+import ./beds { BedRule, Wish }
 import ./buyer
 import ./coffee { Coffee }
 import ./contract
@@ -87,6 +87,7 @@ pub fn Harvest.cash(self, grower: Seat) -> Pesos {
 pub type FarmMove =
   | schedule(Day, Picking?)
   | move_batch(Day, Place)
+  | wish(Day, Wish)
   | sell(batch: Day, on: Day)
   | deliver(Day)
 
@@ -118,8 +119,9 @@ pub fn Harvest.work(edit self, grower: Seat, move: FarmMove) {
       :deliver(batch) => taken_from_yard(was, now, grower, batch) is some(coffee)
         and now.cooperative.has_received(was.cooperative, grower, was.day, coffee)
         and identical(now.farms, was.farms)
-      :schedule(_, _) | :move_batch(_, _) => now.yard.batches.map(batch => batch.coffee)
-          == was.yard.batches.map(batch => batch.coffee)
+      :schedule(_, _) | :move_batch(_, _) | :wish(_, _) => now.yard.batches.map(
+        batch => batch.coffee
+      ) == was.yard.batches.map(batch => batch.coffee)
         and now.farms.map(farm => farm.buyer_sales) == was.farms.map(farm => farm.buyer_sales)
         and now.cooperative == was.cooperative
     }
@@ -128,6 +130,7 @@ pub fn Harvest.work(edit self, grower: Seat, move: FarmMove) {
   match move {
     :schedule(day, picking) => @schedule(grower, day, picking)
     :move_batch(batch, place) => @yard.move(grower, batch, place)
+    :wish(batch, wish) => @yard.set_wish(grower, batch, wish)
     :sell(batch, on) => @sell(grower, batch, on)
     // allow(slow-guard): a season has at most 12 seats.
     :deliver(batch) => @deliver(grower, batch)
@@ -138,6 +141,7 @@ pub fn Harvest.work(edit self, grower: Seat, move: FarmMove) {
 fn Harvest.schedule(edit self, grower: Seat, day: Day, picking: Picking?) {
   if day < @day { fail Refusal.day_passed }
   if day == last_day { fail Refusal.too_late_to_pick }
+  if picking is some(work) { @yard.check_wish(work.wish) }
 
   edit schedule = @farms[grower].schedule
   if picking is some(work) { schedule[day] = work } else { _ = schedule.swap_remove(day) }
@@ -173,7 +177,8 @@ pub fn Harvest.abandon_farm(edit self, grower: Seat) {
   claim @farms[grower].schedule.is_empty() and @cooperative == old @cooperative
   claim every seat, farm in old @farms { seat == grower or identical(@farms[seat], farm) }
   claim @yard.batches.size == old @yard.batches.size and every at, was in old @yard.batches {
-    @yard.batches[at] == if was.grower == grower { Batch { ..was, place: :sacks } } else { was }
+    @yard.batches[at]
+      == if was.grower == grower { Batch { ..was, place: :sacks, wish: [] } } else { was }
   }
 
   @farms[grower].schedule = Map()
@@ -215,7 +220,7 @@ pub fn Harvest.end_day(edit self) {
   @cooperative.pass_night(@day, weather, @yard.batches_in(:dryer))
   @yard.pass_night(weather)
   for seat, edit farm in @farms {
-    if farm.pick(@day) is some(coffee) { @yard.add(seat, @day, coffee) }
+    if farm.pick(@day) is some((coffee, wish)) { @yard.add(seat, @day, coffee, wish) }
     farm.pay_interest(@cooperative.paid_to(seat))
   }
 

@@ -114,3 +114,24 @@ test "a season's contracts have the usual grades and prices, and grow with its g
     expect 60_000 * growers <= terms.weight <= 85_000 * growers
   }
 }
+
+test "a batch starts with its picking's wish, which goes when it's put in sacks or its grower leaves" {
+  var harvest = Harvest(:by_weight, 2, 1, beds: :by_turn)
+  for seat in 0..2 {
+    harvest.schedule(seat, 5, Picking { ..crew, wish: [:dryer, :patio] })
+  }
+
+  harvest.skip_to(6)
+  if each(true, false) { harvest.work(0, :move_batch(5, :sacks)) } else { harvest.abandon_farm(0) }
+  expect harvest.yard.batches.map(batch => batch.wish) == [[], [:dryer, :patio]]
+}
+
+test "a wish is refused for its day or its batch before it's refused for the season's rule" {
+  var harvest = Harvest(:by_weight, 2, 1)
+  harvest.end_day()
+  wishful = Picking { ..crew, wish: [:patio] }
+  expect harvest.schedule(0, 1, wishful) fails :day_passed
+  expect harvest.schedule(0, 28, wishful) fails :too_late_to_pick
+  expect harvest.schedule(0, 2, wishful) fails :beds_first_come
+  expect harvest.work(0, :wish(1, [:patio])) fails :no_such_batch
+}

@@ -397,6 +397,7 @@ test "a grower can't tell what another has scheduled, picked, sold or owes" with
 
     // Only Ann may have a batch 6. Bo also tries the writes that the test can't make up.
     _ = bo.put("{season}/farm/batches/6/place", `{"place":"covered"}`)
+    _ = bo.put("{season}/farm/batches/6/wish", wish_body(`["covered"]`))
     _ = bo.post("{season}/farm/batches/6/deliver", "")
     _ = bo.post("{season}/farm/batches/6/sell", `{"day":7}`)
     _ = bo.put("{season}/votes/payment-rule", `{"rule":"by_lot"}`)
@@ -428,6 +429,10 @@ fn set_up_customer(name: Str) -> Customer {
   _ = host.post("{season}/lots", `{"deliveries":[0,1]}`)
   _ = host.post("{season}/lots/0/deliveries", `{"deliveries":[2,3]}`)
   _ = host.post("{season}/lots/0/ship", `{"contract":1}`)
+
+  by_turn = with_first_batches([host, guest], "by_turn")
+  _ = host.put("{by_turn}/farm/picking/4", picking_body(`["covered","patio"]`))
+  _ = host.put("{by_turn}/farm/batches/1/wish", wish_body(`["dryer","patio"]`))
   Customer { people: [host, guest], leavers: [(spare, spare.new_request("POST", "/logout", ""))] }
 }
 
@@ -776,5 +781,64 @@ test "nobody can take a bed that's shared by turn" with scenarios {
       expect refusal(growers[0].put("{batches}/1/place", body)) == "409 beds_by_turn"
       expect refusal(growers[0].put("{batches}/2/place", body)) == "404 no_such_batch"
     }
+  })
+}
+
+fn wish_body(wish: Str) -> Text { "\{\"wish\":{wish}}" }
+
+fn picking_body(wish: Str) -> Text {
+  "\{\"plot\":\"low\",\"method\":\"selective\",\"pickers\":3,\"wish\":{wish}}"
+}
+
+test "a wish is up to three different places with beds, and moves nothing" with scenarios {
+  with_server(() => {
+    growers = sign_up_growers(2)
+    (ann, farm) = (growers[0], "{with_first_batches(growers, "by_turn")}/farm")
+    for wish in [`["covered","dryer","patio"]`, "[]", `["dryer"]`] {
+      shown = ann.put("{farm}/batches/1/wish", wish_body(wish))
+      expect (shown.json_at("batches.0.wish"), shown.text_at("batches.0.place")) == (wish, "sacks")
+    }
+
+    before = ann.get(farm).body
+    for wish in [
+      `["sacks"]`,
+      `["patio","patio"]`,
+      `["patio","dryer","patio"]`,
+      `["patio","covered","dryer","patio"]`,
+      `["roof"]`,
+      `[null]`,
+      `"patio"`,
+      "null",
+    ] {
+      expect ann.put("{farm}/batches/1/wish", wish_body(wish)).status() == 400
+      expect ann.put("{farm}/picking/4", picking_body(wish)).status() == 400
+    }
+
+    expect ann.put("{farm}/batches/1/wish", "\{}").status() == 400
+    expect refusal(ann.put("{farm}/batches/2/wish", wish_body(`["patio"]`))) == "404 no_such_batch"
+    expect ann.get(farm).body == before and growers[1].get(farm).json_at("batches.0.wish") == "[]"
+  })
+}
+
+test "scheduling a day again replaces its wish" with scenarios {
+  with_server(() => {
+    growers = sign_up_growers(2)
+    picking = "{begin_harvest(growers, "by_turn")}/farm/picking/4"
+    expect growers[0].put(picking, picking_body(`["dryer"]`)).json_at("picking.0.wish")
+      == `["dryer"]`
+    expect growers[0].put(picking, crew).json_at("picking.0.wish") == "[]"
+  })
+}
+
+test "where beds go to whoever asks first, only an empty wish is accepted" with scenarios {
+  with_server(() => {
+    growers = sign_up_growers(2)
+    (ann, farm) = (growers[0], "{with_first_batches(growers)}/farm")
+    before = ann.get(farm).body
+    expect refusal(ann.put("{farm}/batches/1/wish", wish_body(`["patio"]`)))
+      == "409 beds_first_come"
+    expect refusal(ann.put("{farm}/picking/4", picking_body(`["patio"]`))) == "409 beds_first_come"
+    expect ann.put("{farm}/batches/1/wish", wish_body("[]")).body == before
+    expect ann.put("{farm}/picking/4", picking_body("[]")).json_at("picking.0.wish") == "[]"
   })
 }

@@ -24,9 +24,14 @@ fn batches(season: Season) -> List<Batch> { season.harvest?.yard.batches else []
 // What Ann does on a day, in one season. She sells only from sacks, since Bo can see her beds.
 data Secret { picking: Picking?, sells: Bool }
 
+// A wish would be refused where beds go to whoever asks first.
+fn pick_today(edit season: Season, seat: Seat, picking: Picking?) {
+  season.work(seat, :schedule(season.day(), picking.map(work => Picking { ..work, wish: [] })))
+}
+
 fn work_in_secret(edit season: Season, secret: Secret) {
   today = season.day()
-  season.work(ann, :schedule(today, secret.picking))
+  pick_today(edit season, ann, secret.picking)
   if secret.sells and in_sacks(season) is some(batch) {
     season.work(ann, :sell(batch, today)) catch :no_buyer {}
   }
@@ -55,8 +60,8 @@ test "a night tells nothing of another's farm, and nor does their leaving" (
         == refusal_of(() => b.work(ann, :move_batch(other, place)))
     }
 
-    a.work(bo, :schedule(a.day(), plan.bo_picks))
-    b.work(bo, :schedule(b.day(), plan.bo_picks))
+    pick_today(edit a, bo, plan.bo_picks)
+    pick_today(edit b, bo, plan.bo_picks)
     finish_day(edit a)
     finish_day(edit b)
     claim seasons_look_alike(a, b, bo)

@@ -19,6 +19,7 @@ pub table Refusal    | status: u16 | reason: Literal {
   no_free_bed        | 409         | "Every bed there is taken."
   too_many_beds      | 409         | "A grower may hold at most 4 beds."
   beds_by_turn       | 409         | "This season's beds are shared by turn, so wish for one."
+  beds_first_come    | 409         | "This season's beds go to whoever asks first, so take one."
   no_buyer           | 409         | "The buyer hasn't come today."
   too_wet_to_deliver | 409         | "The cooperative takes coffee of at most 14% moisture."
   not_manager        | 403         | "Only the manager can do that."

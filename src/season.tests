@@ -264,6 +264,8 @@ const saved_before_turns: [u8] = embed "fixtures/two_seats_day_5.row"
 test "a season that was saved before beds could be shared by turn plays as it did" {
   var season = bytes.read_row<Season>(saved_before_turns) else panic("the row can't be read")
   expect season.day() == 5 and season.beds == :first_come and season.queue() is none
+  expect season.work(0, :wish(1, [:patio])) fails :beds_first_come
+  season.work(0, :wish(1, []))
   season.work(0, :move_batch(1, :patio))
   expect season.harvest?.yard.batches is some([dry, _])
     and (dry.place, dry.coffee.moisture()) == (:patio, 1134)

@@ -48,8 +48,8 @@ test "a member is in at most 50 seasons" {
 }
 
 // Returns a season in which Ann voted for `rule`, after that many days.
-fn played(rule: PaymentRule, seed: u64, days: Int) -> Season {
-  var season = Season("Huila", 60, "code", seed, Member { id: "ann", name: "ann" })
+fn played(rule: PaymentRule, seed: u64, days: Int, beds: BedRule = :first_come) -> Season {
+  var season = Season("Huila", 60, "code", seed, Member { id: "ann", name: "ann" }, beds)
   season.join(Member { id: "bo", name: "bo" })
   season.start(0, Moment.epoch())
   season.vote_for_rule(0, rule)
@@ -190,6 +190,15 @@ test "nobody else can save a move on a grower's farm" {
   season.work(1, each(FarmMove.schedule(9, crew), FarmMove.move_batch(5, :patio)))
   expect may_become(under_way(), season, by: "bo")
     and not may_become(under_way(), season, by: "ann")
+}
+
+test "nobody else can save a grower's wish" {
+  var before = played(:by_lot, 1, 1, :by_turn)
+  before.work(1, :schedule(1, Picking { plot: :low, method: :strip, pickers: 1 }))
+  before.keep_time(overdue)
+  var season = copy before
+  season.work(1, :wish(1, [:dryer]))
+  expect may_become(before, season, by: "bo") and not may_become(before, season, by: "ann")
 }
 
 test "nobody else can save the manager's move" {

@@ -1,4 +1,5 @@
 // Whole seasons, played by bots. The audit is written from SPEC.md, and does its own sums.
+import ./beds { Wish }
 import ./bots { Style }
 import ./cooperative { Cooperative }
 import ./drying { Place }
@@ -97,6 +98,7 @@ type Move =
   | let_bots_play(Few)
   | schedule(Someone, Few, Picking?)
   | move_batch(Someone, Few, Place)
+  | wish(Someone, Few, Wish)
   | sell(Someone, Few)
   | deliver(Someone, Few)
   | mix(Few, Few, Few?)
@@ -107,8 +109,13 @@ fn make(edit harvest: Harvest, move: Move) {
   newest = harvest.cooperative.deliveries.size
   match move {
     :let_bots_play(_) => {}
-    :schedule(seat, ahead, picking) =>
-      harvest.work(seat, :schedule(min(today + ahead, 28), picking))
+    :schedule(seat, ahead, picking) => {
+      day = min(today + ahead, 28)
+      harvest.work(seat, :schedule(day, picking)) catch :beds_first_come {
+        harvest.work(seat, :schedule(day, picking.map(work => Picking { ..work, wish: [] })))
+      }
+    }
+    :wish(seat, ago, wish) => harvest.work(seat, :wish(max(today - ago, 1), wish))
     :move_batch(seat, ago, place) => harvest.work(seat, :move_batch(max(today - ago, 1), place))
     :sell(seat, ago) => harvest.work(seat, :sell(max(today - ago, 1), today))
     :deliver(seat, ago) => harvest.work(seat, :deliver(max(today - ago, 1)))

@@ -1,7 +1,7 @@
 // The drying yard, which holds each batch from its picking until it's sold or delivered.
 import server/store
 import ./almanac { Weather }
-import ./beds { BedRule }
+import ./beds { BedRule, Wish }
 import ./coffee { Coffee }
 import ./drying { Place }
 import ./refusal { Refusal }
@@ -11,7 +11,19 @@ import ./units { Day, Seat }
 const max_beds_each = 4
 
 // One day's picking on one farm, so its grower knows it by that day.
-pub data Batch { grower: Seat, picked_on: Day, coffee: Coffee, place: Place = :sacks }
+pub data Batch {
+  grower: Seat,
+  picked_on: Day,
+  coffee: Coffee,
+  place: Place = :sacks,
+  wish: Wish = [],
+}
+
+// Its wish goes too, or the next sharing would give it a bed again.
+fn Batch.put_in_sacks(edit self) {
+  @place = :sacks
+  @wish = []
+}
 
 pub type Yard {
   growers: Size,
@@ -60,8 +72,8 @@ pub fn Yard.beds(self, place: Place) -> Int? {
 
 pub fn Yard.batches_in(self, place: Place) -> Size { @batches.count(batch => batch.place == place) }
 
-pub fn Yard.add(edit self, grower: Seat, picked_on: Day, coffee: Coffee) {
-  @batches.push(Batch { grower, picked_on, coffee })
+pub fn Yard.add(edit self, grower: Seat, picked_on: Day, coffee: Coffee, take wish: Wish = []) {
+  @batches.push(Batch { grower, picked_on, coffee, wish })
 }
 
 fn Yard.find(self, grower: Seat, picked_on: Day) -> Size {
@@ -92,6 +104,16 @@ spec fn Yard.is_full(self, place: Place) -> Bool {
   @beds(place) is some(beds) and @batches.count(batch => batch.place == place) >= beds
 }
 
+pub fn Yard.check_wish(self, wish: Wish) {
+  if @bed_rule() is :first_come and not wish.is_empty() { fail Refusal.beds_first_come }
+}
+
+pub fn Yard.set_wish(edit self, grower: Seat, picked_on: Day, take wish: Wish) {
+  at = @find(grower, picked_on)
+  @check_wish(wish)
+  @batches[at].wish = wish
+}
+
 pub fn Yard.move(edit self, grower: Seat, picked_on: Day, to: Place) {
   claim batches_not_of(@batches, grower) == batches_not_of(old @batches, grower)
 
@@ -111,8 +133,13 @@ pub fn Yard.move(edit self, grower: Seat, picked_on: Day, to: Place) {
           and own.count(batch => batch.place != :sacks) >= 4 {
         fails Refusal.too_many_beds
       } else {
-        succeeds
-          and batches_of(@batches, grower) == own.with_item_at(at, Batch { ..own[at], place: to })
+        moved = if to is :sacks {
+          Batch { ..own[at], place: :sacks, wish: [] }
+        } else {
+          Batch { ..own[at], place: to }
+        }
+
+        succeeds and batches_of(@batches, grower) == own.with_item_at(at, moved)
       }
     }
   }
@@ -120,7 +147,8 @@ pub fn Yard.move(edit self, grower: Seat, picked_on: Day, to: Place) {
   at = @find(grower, picked_on)
   proof splits_at(@batches, at)
   proof counts_own_beds(@batches, grower)
-  if @bed_rule() is :by_turn and to is not :sacks { fail Refusal.beds_by_turn }
+  if to is :sacks { return @batches[at].put_in_sacks() }
+  if @bed_rule() is :by_turn { fail Refusal.beds_by_turn }
 
   from = @batches[at].place
   if from == to { return }
@@ -166,7 +194,7 @@ pub fn Yard.pass_night(edit self, weather: Weather) {
 
 pub fn Yard.free_beds_of(edit self, grower: Seat) {
   for edit batch in @batches {
-    if batch.grower == grower { batch.place = :sacks }
+    if batch.grower == grower { batch.put_in_sacks() }
   }
 }
 
