@@ -216,6 +216,8 @@ pub fn Harvest.end_day(edit self) {
 
   claim @day == min(old @day + 1, last_day) and @is_settled() == (old @day == last_day)
 
+  if @day < last_day { @yard.share_beds() }
+
   weather = @almanac.weather_on(@day)
   @cooperative.pass_night(@day, weather, @yard.batches_in(:dryer))
   @yard.pass_night(weather)

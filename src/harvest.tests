@@ -135,3 +135,16 @@ test "a wish is refused for its day or its batch before it's refused for the sea
   expect harvest.schedule(0, 2, wishful) fails :beds_first_come
   expect harvest.work(0, :wish(1, [:patio])) fails :no_such_batch
 }
+
+test "a batch that cracks on its first night in the dryer costs fuel, and keeps its wish for a day" {
+  var harvest = Harvest(:by_weight, 2, 1, beds: :by_turn)
+  harvest.schedule(0, 5, Picking { ..crew, wish: [:covered] })
+  harvest.skip_to(6)
+  while harvest.yard.batches[0].coffee.moisture() > 1450 { harvest.end_day() }
+  harvest.work(0, :wish(5, [:dryer]))
+  for wish in [List.filled(1, Place.dryer), []] {
+    harvest.end_day()
+    expect harvest.yard.batches is [batch] and batch.place == :sacks and batch.wish == wish
+    expect harvest.cooperative.costs.fuel == 30_000
+  }
+}

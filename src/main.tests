@@ -842,3 +842,131 @@ test "where beds go to whoever asks first, only an empty wish is accepted" with 
     expect ann.put("{farm}/picking/4", picking_body("[]")).json_at("picking.0.wish") == "[]"
   })
 }
+
+// Where a grower's oldest batch lies, and its wish.
+fn first_batch(season: Str, grower: TestClient) -> Text {
+  farm = grower.get("{season}/farm")
+  "{farm.text_at("batches.0.place")} {farm.json_at("batches.0.wish")}"
+}
+
+fn first_moisture(season: Str, grower: TestClient) -> Text {
+  grower.get("{season}/farm").json_at("batches.0.coffee.moisture")
+}
+
+fn fuel(season: Str, grower: TestClient) -> Int {
+  grower.get("{season}/books").int_at("costs.fuel")
+}
+
+type Ending = by_agreement | by_clock | after_restart
+
+test "two growers take turns in the dryer, whoever asked first and however the days end"
+    with scenarios {
+  ending = each(Ending.all)
+  with_server(() => {
+    growers = sign_up_growers(2)
+    (ann, bo, season) = (growers[0], growers[1], begin_harvest(growers, "by_turn"))
+    wish = `["dryer","covered"]`
+    for grower in [bo, ann] {
+      expect grower.put("{season}/farm/picking/4", picking_body(wish)).status() == 200
+    }
+
+    for day in 2..=8 {
+      if ending is :by_clock { wait(61m) } else { finish_day(season, growers) }
+      if ending is :after_restart and day == 5 {
+        power_loss()
+        start([])
+      }
+
+      expect ann.get(season).int_at("day") == day and queue(season, bo) == "[0,1]"
+      if day < 5 { continue }
+
+      shown = (
+        first_batch(season, ann),
+        first_moisture(season, ann),
+        first_batch(season, bo),
+        fuel(season, bo),
+      )
+      expect shown == match day {
+        5 => ("sacks {wish}", "55.00", "sacks {wish}", 0)
+        6 => ("dryer {wish}", "22.17", "covered {wish}", 30_000)
+        7 => ("dryer {wish}", "11.34", "covered {wish}", 60_000)
+        else => ("sacks []", "11.34", "dryer {wish}", 90_000)
+      }
+    }
+  })
+}
+
+test "when someone's leaving ends the day, their bed goes to the next in the queue" with scenarios {
+  with_server(() => {
+    growers = sign_up_growers(4)
+    (season, playing) = (open_assembly(growers, "by_turn"), [growers[0], growers[2], growers[3]])
+    leave(season, growers[1])
+    finish_day(season, playing)
+
+    // Each takes a turn on day 8, which leaves the queue as it began.
+    for i, grower in playing {
+      _ = grower.put(
+        "{season}/farm/picking/7",
+        picking_body(if i == 0 { `["dryer"]` } else { `["patio"]` }),
+      )
+      _ = grower.put("{season}/farm/picking/8", picking_body(`["dryer"]`))
+    }
+
+    for _ in 1..9 { finish_day(season, playing) }
+    for grower in playing[1..] {
+      _ = grower.put("{season}/farm/batches/7/place", `{"place":"sacks"}`)
+    }
+
+    expect queue(season, growers[3]) == "[0,2,3]"
+      and first_batch(season, growers[0]) == `dryer ["dryer"]`
+
+    finish_day(season, playing[1..])
+    leave(season, growers[0])
+    expect growers[2].get(season).int_at("day") == 10 and queue(season, growers[2]) == "[3,2]"
+    expect playing[1..].map(grower => grower.get("{season}/farm").text_at("batches.1.place"))
+      == ["dryer", "sacks"]
+
+    for _ in 10..=28 { finish_day(season, playing[1..]) }
+    books = growers[2].get("{season}/books")
+    expect books.json_at("payouts.1.closing_cash") == "null"
+    expect books.json_at("payouts.0.closing_cash").to_int() is not none
+  })
+}
+
+test "a batch that has a bed by turn can be moved only to sacks, which empties its wish"
+    with scenarios {
+  with_server(() => {
+    growers = sign_up_growers(2)
+    (ann, season) = (growers[0], with_first_batches(growers, "by_turn"))
+    batch = "{season}/farm/batches/1"
+    _ = ann.put("{batch}/wish", wish_body(`["patio"]`))
+    finish_day(season, growers)
+    before = ann.put("{batch}/wish", wish_body(`["dryer"]`)).body
+    for body in [`{"place":"covered"}`, `{"place":"patio"}`] {
+      expect refusal(ann.put("{batch}/place", body)) == "409 beds_by_turn"
+    }
+
+    expect ann.get("{season}/farm").body == before and first_batch(season, ann) == `patio ["dryer"]`
+    expect ann.put("{batch}/place", `{"place":"sacks"}`).json_at("batches.0.wish") == "[]"
+    expect growers[1].get("{season}/yard").json_at("places.0.taken_by") == "[]"
+  })
+}
+
+test "the beds are shared as day 27 ends, and not as day 28 does" with scenarios {
+  with_server(() => {
+    growers = sign_up_growers(2)
+    (ann, bo, season) = (growers[0], growers[1], with_first_batches(growers, "by_turn"))
+    for _ in 2..27 { finish_day(season, growers) }
+    _ = ann.put("{season}/farm/batches/1/wish", wish_body(`["patio"]`))
+    finish_day(season, growers)
+    expect first_batch(season, ann) == `patio ["patio"]` and queue(season, ann) == "[1,0]"
+
+    _ = bo.put("{season}/farm/batches/1/wish", wish_body(`["dryer"]`))
+    finish_day(season, growers)
+    expect first_batch(season, bo) == `sacks ["dryer"]`
+    expect fuel(season, bo) == 0 and queue(season, bo) == "[1,0]"
+    expect refusal(bo.put("{season}/farm/batches/1/wish", wish_body("[]"))) == "409 season_over"
+    expect refusal(bo.put("{season}/farm/batches/1/place", `{"place":"dryer"}`))
+      == "409 season_over"
+  })
+}

@@ -1,4 +1,6 @@
 // The drying yard, which holds each batch from its picking until it's sold or delivered.
+part sharing
+
 import server/store
 import ./almanac { Weather }
 import ./beds { BedRule, Wish }
@@ -71,6 +73,10 @@ pub fn Yard.beds(self, place: Place) -> Int? {
 }
 
 pub fn Yard.batches_in(self, place: Place) -> Size { @batches.count(batch => batch.place == place) }
+
+fn Yard.beds_held_by(self, grower: Seat) -> Size {
+  @batches.count(batch => batch.grower == grower and batch.place != :sacks)
+}
 
 pub fn Yard.add(edit self, grower: Seat, picked_on: Day, coffee: Coffee, take wish: Wish = []) {
   @batches.push(Batch { grower, picked_on, coffee, wish })
@@ -155,8 +161,7 @@ pub fn Yard.move(edit self, grower: Seat, picked_on: Day, to: Place) {
 
   if @beds(to) is some(beds) and @batches_in(to) >= beds { fail Refusal.no_free_bed }
 
-  held = @batches.count(batch => batch.grower == grower and batch.place != :sacks)
-  if from == :sacks and held >= max_beds_each { fail Refusal.too_many_beds }
+  if from == :sacks and @beds_held_by(grower) >= max_beds_each { fail Refusal.too_many_beds }
   @batches[at].place = to
 
   // Only the place that it moved to has gained a batch.
