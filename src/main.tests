@@ -970,3 +970,53 @@ test "the beds are shared as day 27 ends, and not as day 28 does" with scenarios
       == "409 season_over"
   })
 }
+
+test "when growers wish for the only dryer and finish the day all at once, the first in the queue gets it"
+    with scenarios {
+  with_server(() => {
+    growers = sign_up_growers(3)
+    season = with_first_batches(growers, "by_turn")
+    _ = simulate(only: [], () => tasks.map_index(3, seat => {
+      expect growers[seat].put("{season}/farm/batches/1/wish", wish_body(`["dryer","patio"]`))
+          .status()
+        == 200
+      expect growers[seat].post("{season}/days/2/finish", "").status() == 200
+    }))
+
+    yard = growers[0].get("{season}/yard")
+    expect [0, 1, 2].map(place => yard.json_at("places.{place}.taken_by")) == ["[1,2]", "[]", "[0]"]
+  })
+}
+
+// Ann gets the dryer in both worlds, but with different wishes.
+test "a grower can't tell what another has wished for" with scenarios {
+  set_time_limit(5m)
+  two_worlds.run(with_server, worlds => {
+    growers = [sign_up("ann"), sign_up("bo")]
+    (ann, bo, season) = (growers[0], growers[1], with_first_batches(growers, "by_turn"))
+    _ = bo.put("{season}/farm/batches/1/wish", wish_body(`["dryer","covered"]`))
+    _ = ann.put("{season}/farm/picking/9", picking_body("[]"))
+    _ = worlds.secretly_either(
+      owner: ann,
+      outsiders: [bo],
+      () => {
+        _ = ann.put("{season}/farm/picking/9", picking_body(`["covered"]`))
+        ann.put("{season}/farm/batches/1/wish", wish_body(`["dryer"]`))
+      },
+      () => {
+        _ = ann.put("{season}/farm/picking/9", picking_body(`["patio","dryer"]`))
+        ann.put("{season}/farm/batches/1/wish", wish_body(`["dryer","patio","covered"]`))
+      },
+    )
+
+    finish_day(season, growers)
+    expect first_batch(season, bo) == `covered ["dryer","covered"]`
+
+    // These are the writes that the test can't make up.
+    _ = bo.post("{season}/farm/batches/1/deliver", "")
+    _ = bo.put("{season}/votes/payment-rule", `{"rule":"by_lot"}`)
+    for path in ["lots", "lots/0/deliveries"] {
+      _ = bo.post("{season}/{path}", `{"deliveries":[0]}`)
+    }
+  })
+}

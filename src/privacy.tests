@@ -1,13 +1,14 @@
 // The proofs stop at the end of a day. These follow two seasons through their nights, in which Ann
 // has worked her farm differently.
+import ./beds { BedRule }
 import ./farm { Picking }
 import ./season { Member }
 
 const ann = 0
 const bo = 1
 
-fn begun(seed: u64) -> Season {
-  var season = Season("Huila", 60, "code", seed, Member { id: "ann", name: "ann" })
+fn begun(seed: u64, beds: BedRule = :first_come) -> Season {
+  var season = Season("Huila", 60, "code", seed, Member { id: "ann", name: "ann" }, beds)
   season.join(Member { id: "bo", name: "bo" })
   season.start(ann, Moment.epoch())
   finish_day(edit season)
@@ -88,4 +89,43 @@ test "a night does tell when another's batch has cracked in the dryer, since its
   finish_day(edit dry)
   finish_day(edit fresh)
   claim holders(batches(dry), :dryer).is_empty() and holders(batches(fresh), :dryer) == [ann]
+}
+
+// Where Bo's batches lie, who has the other beds, the queue, and how often the dryer has run.
+fn same_beds_and_queue(a: Season, b: Season) -> Bool {
+  places = [a, b].map(
+    season => batches(season).filter(batch => batch.grower == bo).map(batch => batch.place)
+  )
+  taken = [a, b].map(
+    season => [Place.patio, :covered, :dryer].map(
+      place => batches(season).count(batch => batch.place == place)
+    )
+  )
+  places[0] == places[1]
+    and taken[0] == taken[1]
+    and a.queue() == b.queue()
+    and a.harvest?.cooperative.costs.fuel == b.harvest?.cooperative.costs.fuel
+}
+
+// Each evening is tried with two pickings of Ann's from the day before.
+test "the sharing tells nothing of another's farm but the beds and the queue" (
+  seed: u64,
+  days: [(Picking, Picking, Picking?); 26],
+) {
+  var a = begun(seed, :by_turn)
+  for (one, other, bo_picks) in days {
+    today = a.day()
+    a.work(bo, :schedule(today, bo_picks))
+    var b = copy a
+    a.work(ann, :schedule(today, one))
+    b.work(ann, :schedule(today, other))
+    finish_day(edit a)
+    finish_day(edit b)
+    claim seasons_look_alike(a, b, bo)
+
+    var later = copy a
+    finish_day(edit later)
+    finish_day(edit b)
+    claim if same_beds_and_queue(later, b) { seasons_look_alike(later, b, bo) }
+  }
 }
