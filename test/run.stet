@@ -1,6 +1,7 @@
 // Plays the largest season on the built server, with real sockets and files: twelve growers who
-// all act at once, and a lot for every delivery. It runs in an empty folder, with the program's
-// path in PROGRAM, a free port in PORT, and its address in URL.
+// all act at once, and a lot for every delivery. Then they share the beds by turn in another. It
+// runs in an empty folder, with the program's path in PROGRAM, a free port in PORT, and its address
+// in URL.
 import exec
 import json
 import settings
@@ -94,6 +95,42 @@ fn check_books(player: web.Client, id: Str) {
   if paid != sales - books.at("costs").at("total").int() { panic("the books don't add up") }
 }
 
+// Picks every day and sells nothing, so that the yard is as full as it gets. Each batch's wish
+// changes daily, so that those with beds keep moving.
+fn wish_for_beds(player: web.Client, id: Str, day: Int) {
+  places = ["patio", "covered", "dryer", "patio", "covered"]
+  for item in get(player, "/seasons/{id}/farm").at("batches").items() {
+    batch = item.at("batch").int()
+    first = (day + batch) % 3
+    body = json.object().put("wish", places[first..first + 3]).finish()
+    if not attempt(player, "PUT", "/seasons/{id}/farm/batches/{batch}/wish", body) {
+      panic("a wish was refused")
+    }
+  }
+
+  plot = ["low", "middle", "high"][(day - 1) / 4 % 3]
+  picking = json.object().put("plot", plot).put("method", "strip").put("pickers", 1).finish()
+  _ = attempt(player, "PUT", "/seasons/{id}/farm/picking/{day}", picking)
+}
+
+fn check_turns(players: [web.Client]) {
+  id = gather(players[0], players[1..], `{"name":"Huila","beds":"by_turn"}`)
+  finish_day(players, id, 0)
+  for day in 1..=28 {
+    _ = tasks.map_index(growers, seat => wish_for_beds(players[seat], id, day))
+    finish_day(players, id, day)
+  }
+
+  yard = get(players[0], "/seasons/{id}/yard")
+  if yard.at("queue").decode<List<Int>>().sorted() != List.filled_by(growers, seat => seat) {
+    panic("the queue has lost or gained a grower")
+  }
+
+  if yard.at("places").item(1).at("taken_by").decode<List<Int>>().size != growers {
+    panic("a covered bed was left free")
+  }
+}
+
 fn vote_with_key(player: web.Client, id: Str, key: Int) -> u16? {
   sent = player.send("/seasons/{id}/votes/manager", web.Request {
     method: "PUT",
@@ -160,6 +197,8 @@ fn main() {
     finish_day(players, id, day)
   }
 
+  check_turns(players)
+
   // The season is really on the disk.
   warehouse = host.get("/seasons/{id}/warehouse").body
   _ = exec.stop(server, :kill, 0s)
@@ -167,7 +206,7 @@ fn main() {
   if host.get("/seasons/{id}/warehouse").body != warehouse { panic("the lots have changed") }
   check_books(host, id)
 
-  for _ in 1..50 { _ = post(host, "/seasons", new_season) }
+  for _ in 2..50 { _ = post(host, "/seasons", new_season) }
   if attempt(host, "POST", "/seasons", new_season) { panic("a 51st season was allowed") }
   _ = get(host, "/seasons").at("seasons").item(49).at("id").text()
   check_key_limit()
