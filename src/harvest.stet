@@ -27,7 +27,14 @@ pub type Harvest {
   pub readonly empty_seats: List<Seat> = [],
 }
   claim every method {
-    @rule == old @rule and @almanac == old @almanac and @empty_seats == old @empty_seats
+    @rule == old @rule
+      and @almanac == old @almanac
+      and @empty_seats == old @empty_seats
+      and @yard.bed_rule() == old @yard.bed_rule()
+  }
+  // Where beds are shared by turn, no seat is left out.
+  claim if @yard.turns is some(turns) {
+    every seat in 0..@farms.size { turns.has(seat) }
   }
   // An empty seat delivers nothing, and neither pays nor is paid.
   // allow(slow-guard): a season has at most 12 seats, and 324 deliveries.
@@ -60,6 +67,10 @@ pub fn Harvest.new(
 ) -> Harvest {
   claim result.rule == rule and result.farms.size == seats and result.empty_seats == empty_seats
   claim result.is_sized_for(growers_in(seats, empty_seats))
+  claim result.yard.bed_rule() == beds
+  claim if result.yard.turns is some(turns) {
+    turns.size == seats and every at, seat in turns { seat == at }
+  }
 
   growers = settlement.equal_parts(seats, empty_seats).sum()
   var rng = random.new(seed)
@@ -104,6 +115,7 @@ pub fn Harvest.work(edit self, grower: Seat, move: FarmMove) {
   claim @yard.batches.filter(batch => batch.grower != grower)
     == (old @yard.batches).filter(batch => batch.grower != grower)
 
+  claim @yard.turns == old @yard.turns
   claim if fails { identical(self, old self) }
 
   // Money comes only for a batch that was in the yard, which then leaves it. So none is paid twice.
@@ -206,6 +218,12 @@ pub fn Harvest.manage(edit self, move: ManagerMove) -> LotId {
 pub fn Harvest.end_day(edit self) {
   claim before Cooperative.settle(_, used, seats, empty_seats) {
     used == old @rule and seats == old @farms.size and empty_seats == old @empty_seats
+  }
+
+  // The beds are shared once on every evening but the last, before the night's drying and fuel.
+  claim Yard.share_beds.calls.size == if old @day < 28 { 1 } else { 0 }
+  claim before Yard.share_beds(_) {
+    Yard.pass_night never called and Cooperative.pass_night never called
   }
 
   // The night has the weather that the day showed, so it gives no later weather away.

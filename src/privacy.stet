@@ -128,10 +128,12 @@ pub fn farm_moves_keep_secrets(
   other = refusal_of(() => b.work(viewer, move))
   prove if were_alike and move is :schedule(_, _) { one == other }
   prove if were_alike and move is :move_batch(_, _) { one == other }
+  prove if were_alike and move is :wish(_, _) { one == other }
   prove if were_alike and move is :sell(_, _) { one == other }
   prove if were_alike and move is :deliver(_) { one == other }
   prove if were_alike and move is :schedule(_, _) { seasons_look_alike(a, b, viewer) }
   prove if were_alike and move is :move_batch(_, _) { seasons_look_alike(a, b, viewer) }
+  prove if were_alike and move is :wish(_, _) { seasons_look_alike(a, b, viewer) }
   prove if were_alike and move is :sell(_, _) { seasons_look_alike(a, b, viewer) }
   prove if were_alike and move is :deliver(_) { seasons_look_alike(a, b, viewer) }
   proof_only(if were_alike { one == other and seasons_look_alike(a, b, viewer) })

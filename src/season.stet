@@ -44,6 +44,7 @@ pub type Season {
     @manager == old @manager or if @manager is some(elected) { leads_vote(@growers, elected) }
   }
   claim every method { keeps_results(old @harvest, @harvest) }
+  claim every method { @beds == old @beds }
 
 pub Season is store.Row
 
@@ -338,6 +339,9 @@ fn Season.end_day(edit self, now: Moment) {
     @harvest is some(begun)
       and begun.is_sized_for((old @growers).count(grower => grower.member is not none))
   }
+
+  // They're given out as the season's page says.
+  claim if old @harvest is none { @harvest?.yard.bed_rule() == @beds }
 
   // Just those who have left by then are out of its settlement.
   claim if old @harvest is none {

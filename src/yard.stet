@@ -39,6 +39,22 @@ pub type Yard {
   claim @batches.count(batch => batch.place == :patio) <= 2 * @growers
   claim @batches.count(batch => batch.place == :covered) <= @growers
   claim @batches.count(batch => batch.place == :dryer) <= (@growers + 3) / 4
+  // Nobody comes to hold more than four.
+  claim every method {
+    every grower: Seat {
+      beds_of(@batches, grower) <= max(beds_of(old @batches, grower), 4)
+    }
+  }
+  // Every batch's grower has a turn, and nobody gains or loses one.
+  claim if @turns is some(turns) {
+    every batch in @batches { turns.has(batch.grower) }
+  }
+  claim every method {
+    match old @turns {
+      some(was) => @turns is some(now) and is_permutation(now, was)
+      none => @turns is none
+    }
+  }
 
 pub Yard is store.Row
 
@@ -54,6 +70,10 @@ pub spec fn position_of(batches: [Batch], grower: Int, picked_on: Int) -> Int? {
 
 pub spec fn batches_not_of(batches: [Batch], grower: Int) -> [Batch] {
   batches.filter(batch => batch.grower != grower)
+}
+
+spec fn beds_of(batches: [Batch], grower: Int) -> Int {
+  batches.count(batch => batch.grower == grower and batch.place != :sacks)
 }
 
 pub fn Yard.new(growers: Size, take turns: List<Seat>? = none) -> Yard { Yard { growers, turns } }
@@ -79,6 +99,8 @@ fn Yard.beds_held_by(self, grower: Seat) -> Size {
 }
 
 pub fn Yard.add(edit self, grower: Seat, picked_on: Day, coffee: Coffee, take wish: Wish = []) {
+  proved require if @turns is some(turns) { turns.has(grower) }
+
   @batches.push(Batch { grower, picked_on, coffee, wish })
 }
 
@@ -115,7 +137,20 @@ pub fn Yard.check_wish(self, wish: Wish) {
 }
 
 pub fn Yard.set_wish(edit self, grower: Seat, picked_on: Day, take wish: Wish) {
+  claim batches_not_of(@batches, grower) == batches_not_of(old @batches, grower)
+  claim if fails { self == old self }
+  claim match position_of(old @batches, grower, picked_on) {
+    none => fails Refusal.no_such_batch
+    some(at) => if old @turns is none and not wish.is_empty() {
+      fails Refusal.beds_first_come
+    } else {
+      own = batches_of(old @batches, grower)
+      succeeds and batches_of(@batches, grower) == own.with_item_at(at, Batch { ..own[at], wish })
+    }
+  }
+
   at = @find(grower, picked_on)
+  proof splits_at(@batches, at)
   @check_wish(wish)
   @batches[at].wish = wish
 }
