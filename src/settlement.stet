@@ -113,10 +113,13 @@ pub fn settle(
     invariant earned.size == seats and advances.size == seats
     invariant every total in earned { total >= 0 }
     invariant advances.sum() == contributions[..done].sum(each => each.advance)
+
+    // Each grower has the points of the deliveries so far.
     invariant every seat in 0..seats {
       earned[seat] == points_of(seat, rule, contributions[..done])
     }
 
+    // And their advances.
     invariant every seat in 0..seats { advances[seat] == advances_of(seat, contributions[..done]) }
 
     earned[contribution.grower] += points(rule, contribution)
