@@ -9,7 +9,7 @@ It listens on `HOST` and `PORT` (127.0.0.1:8080), and keeps its data in the fold
 
 **On a public server, set `FEDERATION_CODE`** to a text that's hard to guess, and give it only to the federation's members. Signing up then needs it. It must have at least 16 characters, or the server doesn't start. Accounts that already exist never need it, even after it changes. Without the setting, anyone can sign up.
 
-People who have the code can still fill a small server, since only each account's storage is limited. One can hold about 40 MB for a day under its 10,000 idempotency keys. With 256 MB, a dozen accounts filled the memory in under 20 seconds, and sign-ups then got 503.
+People who have the code can still fill a small server, since only each account's storage is limited. One can hold about 50 MB for a day under its 10,000 idempotency keys. With 256 MB, a dozen accounts filled the memory in under 20 seconds, and sign-ups then got 503.
 
 ## A first game
 With the server running, this takes two players as far as their first batch:
@@ -53,6 +53,29 @@ api $ANN GET $S/contracts
 | `covered` | 1 for each grower | 5 nights of sun, or more in other weather |
 | `dryer` | 1 for every 4 growers | 2 nights, on the cooperative's fuel |
 
+Each night, a batch's moisture moves part of the way toward a level that depends on its place and that day's weather. So the dryer takes 55% to 22.17%, and then to 11.34%.
+
+| Place | Sun | Cloud | Rain |
+|-|-|-|-|
+| `sacks` | No change | No change | No change |
+| `patio` | 50% of the way to 8% | 30% of the way to 10.5% | 15% of the way to 30% |
+| `covered` | 45% of the way to 9% | 40% of the way to 9.5% | 30% of the way to 11% |
+| `dryer` | 67% of the way to 6% | The same | The same |
+
+A night in sacks spoils 0.5% of the sound beans for each point of moisture over 12%, up to 2%. Rain on the patio spoils half as many. A night that dries coffee to below 9% cracks 1% of them.
+
+**Getting a bed.** A season's `beds` is chosen when it's made, and never changes. Under `first_come`, you move a batch to any free bed at once, and it stays there. Under `by_turn`, you give it a *wish*, and the beds are shared out each evening, so it doesn't matter who gets up first.
+
+A wish lists up to three of `patio`, `covered` and `dryer`, best first, and only you can see it. Give one with a picking, and its batch starts with it. It stands from day to day, even once it's granted, so you can miss a day. You can still move a batch to sacks at once, which empties its wish. Moving one to a bed gets 409 `beds_by_turn`, just as a wish that isn't empty gets 409 `beds_first_come` in the other kind of season.
+
+The yard shows the `queue`, which is the seats still playing, at first in seat order. It's null under `first_come`. As each of days 1 to 27 ends, before that night's drying and fuel:
+
+1. Every batch that shows 12.00% moisture or less goes into sacks, and its wish is emptied.
+2. The first grower in the queue who has a batch that can move takes a turn. Their oldest such batch moves to the best place in its wish that has a free bed, and they go to the back of the queue. Those who were passed over keep their places.
+3. Step 2 repeats until no batch can move. The queue carries over to the next day.
+
+A batch can move when there's a free bed at a place that its wish ranks above where it lies, and a place that isn't in the wish ranks last. One in sacks can't move while its grower holds four beds. A bed that a move frees is free for the next turn, so a batch may move twice. No wish pushes another batch off its bed, and batches don't swap. Take care with `dryer` as a first choice: a batch that's nearly dry will still move there, and one that's under about 15% cracks in a night.
+
 **Quick cash.** The buyer comes on days 1, 4, 7 and so on, and pays 15,000 to 21,000 a dry kilo, whatever the defects, or a fifth less above 14% moisture. Growers start with 300,000, and a debt grows by 2% a night.
 
 **The cooperative** takes batches of up to 14% moisture, and advances 7,000 a dry kilo. The manager mixes whole deliveries into lots, which can't be unmixed. Moisture evens out through a lot overnight, and all of it molds while it's over 12%.
@@ -68,11 +91,11 @@ api $ANN GET $S/contracts
 | `by_lot` | Its part, by dry weight, of what its lot was sold for |
 
 ## Routes
-`POST /join` and `POST /login` take a `name` and a `password`, and return the bearer `token` that the rest need. If the server has a code, `POST /join` also needs exactly that as `federation_code`, or it gets 403 `not_in_federation`. `POST /logout` ends a session, and `DELETE /me` an account. `POST /seasons` takes a `name` and `day_minutes` (1 to 10,080, or a day if it's left out), and `GET /seasons` lists yours. These are under `/seasons/:id`:
+`POST /join` and `POST /login` take a `name` and a `password`, and return the bearer `token` that the rest need. If the server has a code, `POST /join` also needs exactly that as `federation_code`, or it gets 403 `not_in_federation`. `POST /logout` ends a session, and `DELETE /me` an account. `POST /seasons` takes a `name`, `day_minutes` (1 to 10,080, or a day if it's left out) and `beds` (`first_come` if it's left out, or `by_turn`), and `GET /seasons` lists yours. These are under `/seasons/:id`:
 
 | Route | Body | What it does |
 |-|-|-|
-| `GET` | | Shows the stage, the day, the growers and their votes |
+| `GET` | | Shows the stage, the day, the choice of `beds`, the growers and their votes |
 | `GET /invitation` | | Shows the code that lets someone join |
 | `POST /growers` | `invitation` | Joins |
 | `DELETE /growers/me` | | Leaves |
@@ -81,11 +104,12 @@ api $ANN GET $S/contracts
 | `PUT /votes/payment-rule` | `rule` | Votes for a payment rule |
 | `POST /days/:day/finish` | | Says that you're done for the day |
 | `GET /farm` | | Shows your plots, batches and money, the weather and the buyer's price |
-| `PUT /farm/picking/:day` | `plot`, `method`, `pickers` | Schedules picking, which `DELETE` calls off |
+| `PUT /farm/picking/:day` | `plot`, `method`, `pickers`, and an optional `wish` | Schedules picking in place of any for that day, which `DELETE` calls off |
 | `PUT /farm/batches/:batch/place` | `place` | Moves a batch |
+| `PUT /farm/batches/:batch/wish` | `wish` | Replaces its wish |
 | `POST /farm/batches/:batch/sell` | `day`, which is today | Sells it to the buyer |
 | `POST /farm/batches/:batch/deliver` | | Delivers it to the cooperative |
-| `GET /yard`, `/warehouse`, `/contracts`, `/books` | | Shows the beds, the deliveries and lots, the contracts, or the accounts and payouts |
+| `GET /yard`, `/warehouse`, `/contracts`, `/books` | | Shows the beds and the queue, the deliveries and lots, the contracts, or the accounts and payouts |
 | `POST /lots` | `deliveries` | The manager mixes a new lot |
 | `POST /lots/:lot/deliveries` | `deliveries` | The manager adds to a lot |
 | `POST /lots/:lot/ship` | `contract` | The manager fills a contract |
@@ -104,7 +128,7 @@ Money is in whole pesos, and moisture and defects are percentages, rounded up to
 - In every settled season, final payments and advances add up exactly to the recorded sales minus the recorded costs, both as they're stored and as the books show them. No delivery is left unsold.
 - The points that are stored for each grower are those of the table above, so quality is scored on arrival, and a lot's proceeds are split by dry weight.
 - Each stored share is within a peso of its exact proportion of the points, or of an equal part among those who began the harvest if there's a loss or nobody has points. Without a loss, nobody owes more than they were advanced.
-- A harvest begins with contracts and beds for just the growers who are still playing, and records every other seat as empty for good. An empty seat's payout has no points, share, advances or final payment. That it makes no delivery is checked on every call.
+- A harvest begins with contracts and beds for just the growers who are still playing, and records every other seat as empty for good. An empty seat's payout has no points, share, advances or final payment, and only such a seat is shown with no closing cash. That it makes no delivery is checked on every call.
 - The harvest begins under a payment rule that no other beat in the vote, and is settled under it. No route or job changes that rule, or anything in a settled harvest, other than by deleting the season.
 
 **Who may do what**
@@ -118,17 +142,24 @@ Money is in whole pesos, and moisture and defects are percentages, rounded up to
 **Farms**
 - A sale or a delivery takes just that batch out of the yard, and a farm's other moves sell and deliver nothing. A delivery records that batch's coffee, for an advance of 7,000 a dry kilo.
 - A grower's move leaves other growers' farms and batches alone, and a refused one changes nothing.
-- No place has more batches than beds, and a free bed is refused only to someone who holds four.
+- No place has more batches than beds, and nobody comes to hold more than four. Under `first_come`, a free bed is refused only to someone who holds four.
 - The farm's forecast is the next day's weather, and each night has the weather that its day showed.
 
-**Secrets.** These are other growers' farms and batches, apart from how many beds each holds in each place; their cash, until the settlement; the weather after tomorrow; the buyer's later prices; and the season's seed. src/privacy.stet has the exact list.
+**Beds by turn**
+- A harvest begins under its season's choice of `beds`, and no move or night changes either. Under `by_turn`, moving a batch never gets it a bed.
+- Under `by_turn`, two growers' farm moves leave the same yard in either order, and no farm move changes the order of turns. The sharing goes by the yard alone. That the next mornings' new batches are the same too is only tested.
+- The beds are shared once on each of days 1 to 27, before the night's drying and fuel, and not on day 28. Under `first_come`, that changes nothing.
+- Each turn goes to the first grower in the order who has a batch that can move. It moves the first such batch of theirs in the yard to its best free place, and sends just that grower to the back. The order starts by seat, and never gains or loses one. That the yard keeps batches oldest first, and that `queue` shows that order without those who have left, are only tested.
+- The sharing comes to an end, and then no bed is free that a wish could take. Every batch of 12.00% or less is in sacks with no wish. Every other keeps its wish, and is where it was or at a place that it ranks higher.
+
+**Secrets.** These are other growers' farms, batches and wishes, apart from how many beds each holds in each place, and the order of turns; their cash, until the settlement; the weather after tomorrow; the buyer's later prices; and the season's seed. src/privacy.stet has the exact list.
 - The season's page, the farm, the yard, the contracts and the books don't depend on any of them. The warehouse is shown from the cooperative's records alone.
 - Nor does the refusal or the visible result of a grower's own farm move, manager's move or vote.
 
-These proofs stop at the functions that make a move or build a reply. They trust each route to pass the caller's seat, and to send what was built. They don't cover a route that's added later, timing, or whether the seed could be worked out from the draws that have been shown, since the generator isn't a cryptographic one. A night tells one thing about another's batch: if it cracks in the dryer, its bed is freed. That joining, starting, leaving, finishing a day and the night tell nothing else before the settlement is only tested, on generated pairs of seasons and by playing one scene on the server in two worlds.
+These proofs stop at the functions that make a move or build a reply. They trust each route to pass the caller's seat, and to send what was built. They don't cover a route that's added later, timing, or whether the seed could be worked out from the draws that have been shown, since the generator isn't a cryptographic one. A night tells one thing about another's batch: if it cracks in the dryer, its bed is freed. The sharing tells who has the beds, which the night's fuel also reflects, and the queue. That joining, starting, leaving, finishing a day, the sharing and the night tell nothing else before the settlement is only tested, on generated pairs of seasons and by playing scenes on the server in two worlds.
 
 All the proofs are about calls that don't panic, and take the store's own code on trust.
 
 **Checked at every save, and not proved:** no route or job ends a day that another grower still has time to finish, or skips one; nobody changes the votes of another grower, finishes a day for them or takes them out of a season; within a day, a grower changes only their own farm and batches, and only the manager changes the lots; and a member is in at most 50 seasons.
 
-**Only tested:** ripening, drying and mold rates; the buyer's offer, what a lot is sold for, costs, wages and interest; that a picking gives just one batch; who wins a tie; when a day's deadline falls, and that the day then ends; the replies' other figures; the limit on idempotency keys; that the federation's code is in no reply, log or saved data; that a deleted account leaves its seasons at once; that a harvest from an earlier release is settled as before; invitations, and that strangers can't see a season; and surviving crashes and simultaneous requests. Bots also play whole seasons, to check that care pays and that the vote matters.
+**Only tested:** ripening, drying and mold rates; the buyer's offer, what a lot is sold for, costs, wages and interest; that a picking gives just one batch, with its wish; who wins a tie; when a day's deadline falls, and that the day then ends; the replies' other figures; the limit on idempotency keys; that the federation's code is in no reply, log or saved data; that a deleted account leaves its seasons at once; that a harvest from an earlier release is settled as before, and gives out its beds as before; invitations, and that strangers can't see a season; and surviving crashes and simultaneous requests. Bots also play whole seasons, to check that care pays and that the vote matters. Whole `by_turn` seasons are compared with a plain model of the sharing.

@@ -44,3 +44,8 @@ test "in the warehouse, moisture drifts toward 10.5% in sun, 12% in cloud and 15
   coffee = Coffee { sound: 8700, defective: 0, water: 1300 }
   expect overnight(coffee, warehouse(weather)).moisture() == 1300 + (toward - 1300) / 20
 }
+
+test "a night takes 55% moisture as far as README.md's table says" {
+  expect Place.all.map(place => Weather.all.map(weather => left_in(place, weather, 1).moisture()))
+    == [[5500, 5500, 5500], [3150, 4165, 5125], [3430, 3680, 4180], [2217, 2217, 2217]]
+}
