@@ -41,7 +41,7 @@
 - Pickers are paid even if they find nothing. Picking can't be scheduled for day 28, and a batch that's still in the yard when that day ends is lost.
 - A batch that cracks in the dryer is put back in sacks. It keeps its wish until the next sharing empties it.
 - A batch can get the dryer in the evening and crack that same night. The yard then never shows it there, but the books show its fuel.
-- A wish that can't be read gets 400 before any other refusal, and so does a null one. A batch that's already dry may be given a wish, which the next sharing empties.
+- A wish that can't be read gets 400 before any of the game's refusals, and so does a null one. A batch that's already dry may be given a wish, which the next sharing empties.
 - Moving a batch to sacks empties its wish even if it was in sacks already.
 - Someone who leaves after the settlement drops out of the queue too.
 - The cooperative pays for the dryer's fuel even if the batch is then sold to the buyer.
