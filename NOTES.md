@@ -1,7 +1,7 @@
 # Notes
 
 ## Open questions
-- **Should an empty seat from the first release show no closing cash either?** A harvest that was saved when every seat counted doesn't record who left in the assembly, and such a seat looks just like one that was left on day 1. So it still shows a number, which includes its share of a loss. The alternative is to show null for every seat that was left without doing any work, in new seasons too.
+- **What weather should `dry_on` expect after tomorrow?** The ticket doesn't say, and the real weather would give away what rule 8 keeps secret. So it counts each of those days as cloud, which is close to the average under cover, and usually errs late on the patio. The alternatives are sun, whose day is often missed, and more of the forecast's weather, which shows null for a fresh batch on the patio whenever rain is forecast.
 
 ## What must always hold
 1. A lot's weight, moisture and defects come from the deliveries that were mixed into it, and no delivery is in two lots.
@@ -17,6 +17,9 @@
 11. A lot is refused for its quality exactly when the figures on its page are outside the contract's.
 12. A season's choice of `beds` never changes. Under `by_turn`, who gets a bed never depends on the order in which different growers made their farm moves that day.
 13. After the sharing, no bed is free that a wish could take.
+14. A batch that's left in the dryer is dry on the day that its `dry_on` showed, and not before.
+15. `dry_on` is never before today, and until the settlement it's today exactly when the batch shows 12.00% or less.
+16. Showing `dry_on` changes nothing in how a season plays or is settled.
 
 ## Other rules
 - A final payment is negative if the grower's share is less than their advances.
@@ -32,7 +35,7 @@
 - Someone who leaves after the start can't come back. Their name and votes are removed, their picking is called off and their batches go into sacks. Their seat keeps its deliveries and its payout.
 - Someone whose leaving ends the assembly doesn't begin the harvest, and someone who leaves after that still counts. One grower is enough to begin it.
 - A seat that was left in the assembly keeps its number, and is listed in the payouts with no points, share, advances or final payment. Its closing cash is null, even in a season that was already settled.
-- A harvest that was saved by a release in which every seat counted keeps its contracts and beds, and all of its seats share a loss.
+- A harvest that was saved by a release in which every seat counted keeps its contracts and beds, and all of its seats share a loss. So an empty seat there keeps a number for its closing cash, as the one exception to the rule above.
 - Deleting an account leaves all of its seasons at once. A season is deleted when its last grower leaves.
 - A member can be in 50 seasons, counting settled ones.
 - A grower who has finished a day can still make moves until it ends.
@@ -50,4 +53,4 @@
 - A delivery's score goes by the percentages that are shown, and loses a point for each whole 0.2% of defects. Points are rounded down for each delivery.
 - The beds are listed by seat, so that their order doesn't tell who picked first.
 - After the settlement, the farm and the yard still show the batches that were lost, with the buyer's last offer. The farm's cash then includes the final payment, which only the books list.
-- A repeated write gets its first reply for a day, even if its sender or someone that it names has since left.
+- A repeated write gets its first reply for a day, even if its sender or someone that it names has since left. So the `dry_on` in it is the one that was first shown.
