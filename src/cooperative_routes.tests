@@ -1,6 +1,8 @@
+import bytes
 import ./bots
 import ./coffee { Coffee }
 import ./contract { Contract }
+import ./season { Season }
 
 const clean = Coffee { sound: 90_000, defective: 0, water: 10_000 }
 const damp = Coffee { sound: 77_400, defective: 8600, water: 14_000 }
@@ -104,4 +106,15 @@ test "a lot fills a contract when its page shows 10.00% to 12.00% moisture, and 
       expect cooperative.filled_by(0) == lot
     }
   }
+}
+
+// Seat 2 of this season was left in the assembly, before a harvest recorded that.
+const saved_with_five: [u8] = embed "fixtures/five_seats_day_1.row"
+
+test "an empty seat from the first release shows a closing cash, with its share of the loss" {
+  season = bytes.read_row<Season>(saved_with_five) else panic("the row can't be read")
+  var harvest = season.harvest else panic("it has begun")
+  while not harvest.is_settled() { harvest.end_day() }
+  expect books_view(harvest).payouts is some(payouts)
+    and payouts[2].closing_cash == 300_000 - 764_000
 }
