@@ -26,6 +26,9 @@ pub table warehouse(weather: Weather) -> Climate {
   :rain  => Climate { settles_at: 1500, percent: 5, mold: 25 }
 }
 
+// A batch that shows no more than this is dry, and needs no bed.
+pub const dry_moisture = 1200
+
 const safe_moisture = 1200
 
 // Mold grows no faster once coffee is this wet.

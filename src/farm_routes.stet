@@ -57,16 +57,24 @@ fn picking_view(day: Day, picking: Picking) -> PickingView {
   }
 }
 
-data BatchView { batch: Day, place: Place, wish: Wish, coffee: CoffeeView, buyer_offer: Pesos? }
+data BatchView {
+  batch: Day,
+  place: Place,
+  wish: Wish,
+  coffee: CoffeeView,
+  dry_on: Day?,
+  buyer_offer: Pesos?,
+}
 
 BatchView is Json { writes_null = true }
 
-fn batch_view(batch: Batch, buyer_price: Pesos?) -> BatchView {
+fn batch_view(batch: Batch, dry_on: Day?, buyer_price: Pesos?) -> BatchView {
   BatchView {
     batch: batch.picked_on,
     place: batch.place,
     wish: batch.wish,
     coffee: coffee_view(batch.coffee),
+    dry_on,
     buyer_offer: buyer_price.map(price => buyer.offer(batch.coffee, price)),
   }
 }
@@ -115,7 +123,7 @@ fn farm_view(harvest: Harvest, seat: Seat) -> FarmView {
     money: money_view(harvest, seat),
     plots: farm.plots.map((altitude, plot) => plot_view(altitude, plot)),
     picking: farm.schedule.map((day, work) => picking_view(day, work)).sorted_by(work => work.day),
-    batches: batches.map(batch => batch_view(batch, buyer_price)),
+    batches: batches.map(batch => batch_view(batch, harvest.dry_on(batch), buyer_price)),
   }
 }
 

@@ -51,8 +51,10 @@ test "the farm shows its own grower's plots, picking, batches and money" {
   expect view.picking
     == [11, 12].map(day => PickingView { day, plot: :low, method: :quick, pickers: 2, wish: [] })
   expect view.batches.map(batch => batch.batch) == [6, 7]
+
+  // Two nights of rain and one of cloud leave the covered batch at 12.07% on day 13.
   expect json.encode(view.batches[0])
     == `{"batch":6,"place":"covered","wish":[],`
       + `"coffee":{"kg":36.717,"dry_kg":30.600,"moisture":16.66,"defects":6.03},`
-      + `"buyer_offer":367200}`
+      + `"dry_on":14,"buyer_offer":367200}`
 }

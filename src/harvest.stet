@@ -9,6 +9,7 @@ import ./contract
 import ./cooperative { ContractId, Cooperative, DeliveryId, LotId }
 import ./drying { Place }
 import ./farm { Farm, Picking }
+import ./outlook { Outlook }
 import ./refusal { Refusal }
 import ./settlement { PaymentRule, growers_in }
 import ./units { Day, Pesos, Seat, last_day }
@@ -92,6 +93,19 @@ pub fn Harvest.is_settled(self) -> Bool { @cooperative.is_settled() }
 
 pub fn Harvest.cash(self, grower: Seat) -> Pesos {
   @farms[grower].cash(@cooperative.paid_to(grower))
+}
+
+// The day that a batch is expected to be dry if it stays where it lies.
+pub fn Harvest.dry_on(self, batch: Batch) -> Day? {
+  if @is_settled() { return none }
+
+  outlook = Outlook {
+    today: @day,
+    weather: @almanac.weather_on(@day),
+    forecast: @almanac.forecast(@day),
+  }
+
+  outlook.dry_on(batch.coffee, batch.place)
 }
 
 // What a grower can do on their own farm. A batch is named by the day that it was picked.

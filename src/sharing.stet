@@ -1,9 +1,6 @@
 // The evening's sharing of the beds, in a yard that gives them out by turn.
 part of yard
 
-// A batch that shows no more than this needs no bed.
-const dry_moisture = 1200
-
 // 0 is the best. A place that isn't in the wish ranks below all that are.
 spec fn rank(wish: [Place], place: Place) -> Int {
   wish.find_where(each => each == place) else wish.size
@@ -67,7 +64,7 @@ pub fn Yard.share_beds(edit self) {
 
 fn Yard.put_dry_batches_in_sacks(edit self) {
   for edit batch in @batches {
-    if batch.coffee.moisture() <= dry_moisture { batch.put_in_sacks() }
+    if batch.coffee.moisture() <= drying.dry_moisture { batch.put_in_sacks() }
   }
 }
 
