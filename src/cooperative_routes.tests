@@ -118,3 +118,27 @@ test "an empty seat from the first release shows a closing cash, with its share 
   expect books_view(harvest).payouts is some(payouts)
     and payouts[2].closing_cash == 300_000 - 764_000
 }
+
+const saved_on_day_6: [u8] = embed "fixtures/two_seats_day_6.row"
+
+// These replies are those of the release that saved the row.
+test "a season that was saved before dry_on has the same yard, warehouse, contracts and books" {
+  season = bytes.read_row<Season>(saved_on_day_6) else panic("the row can't be read")
+  harvest = season.harvest else panic("it has begun")
+  expect json.encode(yard_view(harvest.yard, season.queue()))
+    == `{"places":[{"place":"patio","beds":4,"taken_by":[]},`
+      + `{"place":"covered","beds":2,"taken_by":[]},`
+      + `{"place":"dryer","beds":1,"taken_by":[0]}],"queue":null}`
+  expect json.encode(warehouse_view(harvest.cooperative))
+    == `{"unmixed":[{"delivery":0,"grower":1,"day":4,`
+      + `"received":{"kg":4.872,"dry_kg":4.320,"moisture":11.34,"defects":50.00},`
+      + `"coffee":{"kg":4.871,"dry_kg":4.320,"moisture":11.32,"defects":50.00},`
+      + `"advance":30240}],"lots":[]}`
+  expect json.encode(contracts_view(harvest).contracts[0])
+    == `{"contract":0,"status":"open","grade":"specialty","kg":168.000,"min_moisture":10.00,`
+      + `"max_moisture":12.00,"max_defects":3.00,"due":12,"price":31200,"penalty":336000,"lot":null}`
+  expect json.encode(books_view(harvest))
+    == `{"payment_rule":"by_weight","sales":0,`
+      + `"costs":{"fuel":90000,"handling":2592,"freight":0,"penalties":0,"total":92592},`
+      + `"advances":30240,"payouts":null}`
+}

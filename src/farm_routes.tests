@@ -1,3 +1,8 @@
+import bytes
+import random { Rng }
+import ./beds { BedRule }
+import ./season { Season }
+
 test "each forecast comes true, and the night is the one that was shown" (seed: u32) {
   var harvest = Harvest(:by_weight, 2, seed)
   harvest.work(0, :schedule(1, Picking { plot: :low, method: :strip, pickers: 4 }))
@@ -57,4 +62,91 @@ test "the farm shows its own grower's plots, picking, batches and money" {
     == `{"batch":6,"place":"covered","wish":[],`
       + `"coffee":{"kg":36.717,"dry_kg":30.600,"moisture":16.66,"defects":6.03},`
       + `"dry_on":14,"buyer_offer":367200}`
+}
+
+// The store's row for a season of two on day 6, from a release before `dry_on`.
+const saved_on_day_6: [u8] = embed "fixtures/two_seats_day_6.row"
+
+test "a season that was saved before dry_on shows it" {
+  season = bytes.read_row<Season>(saved_on_day_6) else panic("the row can't be read")
+  view = farm_view(season.harvest else panic("it has begun"), 0)
+  expect view.day == 6
+    and view.batches is [batch]
+    and (batch.place, "{batch.coffee.moisture}", batch.dry_on) == (:dryer, "22.17", some(7))
+}
+
+// README.md's table of how far a night takes moisture, and toward what.
+table rate(place: Place, weather: Weather) -> (Int, Int) {
+  :sacks   | _      => (0, 0)
+  :patio   | :sun   => (50, 800)
+  :patio   | :cloud => (30, 1050)
+  :patio   | :rain  => (15, 3000)
+  :covered | :sun   => (45, 900)
+  :covered | :cloud => (40, 950)
+  :covered | :rain  => (30, 1100)
+  :dryer   | _      => (67, 600)
+}
+
+// What a grower would work out from the page alone, with water in whole grams.
+fn by_hand(page: FarmView, batch: BatchView) -> Int? {
+  beans = batch.coffee.dry_kg.units
+  var moisture = batch.coffee.moisture.units
+  for day in page.day..=28 {
+    if moisture <= 1200 { return day }
+    weather = [page.weather, page.forecast else :cloud].get(day - page.day) else :cloud
+    (percent, toward) = rate(batch.place, weather)
+    next = moisture + (toward - moisture) * percent / 100
+    water = beans * next / (10_000 - next)
+    moisture = (10_000 * water).ceil_div(beans + water)
+  }
+
+  none
+}
+
+// Picks, and sends some batches to other places, by a move or by a wish.
+fn work_at_random(edit harvest: Harvest, edit rng: Rng) {
+  picking = Picking {
+    plot: Altitude.all[rng.below(3)],
+    method: Method.all[rng.below(3)],
+    pickers: 1,
+  }
+
+  if harvest.day < 28 { harvest.work(0, :schedule(harvest.day, picking)) }
+  for batch in farm_view(harvest, 0).batches {
+    if rng.below(4) > 0 { continue }
+    place = Place.all[rng.below(4)]
+    harvest.work(0, :move_batch(batch.batch, place)) catch refusal {
+      if refusal is :beds_by_turn { harvest.work(0, :wish(batch.batch, [place])) }
+    }
+  }
+}
+
+test "all season, dry_on follows from the page alone, and comes true in the dryer" (
+  seed: u64,
+  beds: BedRule,
+) {
+  var rng = random.new(seed), harvest = Harvest(:by_weight, 5, seed, beds: beds)
+  while not harvest.is_settled() {
+    work_at_random(edit harvest, edit rng)
+    page = farm_view(harvest, 0)
+    for at, batch in page.batches {
+      expect batch.dry_on == by_hand(page, batch)
+      if batch.place is :dryer { expect batch.dry_on == dry_if_left(harvest, at) }
+    }
+
+    harvest.end_day()
+  }
+
+  expect farm_view(harvest, 0).batches.all(batch => batch.dry_on is none)
+}
+
+// Plays on with no wish to move it, until that batch shows 12.00% or less.
+fn dry_if_left(take harvest: Harvest, at: Size) -> Day? {
+  harvest.work(0, :wish(harvest.yard.batches[at].picked_on, []))
+  while not harvest.is_settled() {
+    if harvest.yard.batches[at].coffee.moisture() <= 1200 { return harvest.day }
+    harvest.end_day()
+  }
+
+  none
 }

@@ -148,3 +148,17 @@ test "a batch that cracks on its first night in the dryer costs fuel, and keeps 
     expect harvest.cooperative.costs.fuel == 30_000
   }
 }
+
+test "the day that a batch will be dry takes no account of its wish" {
+  var harvest = Harvest(:by_weight, 2, 37, beds: :by_turn)
+  harvest.skip_to(9)
+  harvest.yard.add(0, 8, Coffee { sound: 7800, defective: 0, water: 2200 }, [:patio])
+  harvest.end_day()
+  harvest.yard.add(0, 9, Coffee { sound: 4500, defective: 0, water: 5500 }, [:covered])
+  harvest.work(0, :wish(8, if each(true, false) { [:dryer] } else { [] }))
+
+  expect (harvest.almanac.weather_on(10), harvest.almanac.weather_on(11)) == (:cloud, :sun)
+  expect harvest.yard.batches.map(
+    batch => (batch.place, batch.coffee.moisture(), harvest.dry_on(batch))
+  ) == [(:patio, 1500, some(12)), (:sacks, 5500, none)]
+}
