@@ -1,6 +1,6 @@
 // What a night does to coffee, depending on where it lies.
 import ./almanac { Weather }
-import ./coffee { Coffee }
+import ./coffee { Coffee, rounded_up }
 import ./units { BasisPoints, whole }
 
 pub type Place = sacks | patio | covered | dryer
@@ -40,7 +40,15 @@ const cracking = 100
 
 // Returns the coffee as it is the next morning.
 pub fn overnight(coffee: Coffee, climate: Climate) -> Coffee {
-  overnight_at(coffee.moisture(), coffee, climate)
+  // Where moisture doesn't move, rounding doesn't dry the coffee either.
+  claim if climate.percent == 0 {
+    rounded_up(result.water, result.sound + result.defective + result.water) >= coffee.moisture()
+  }
+
+  morning = overnight_at(coffee.moisture(), coffee, climate)
+  prove if climate.percent == 0 { morning.water >= coffee.water }
+  proof more_water_shows(coffee.sound + coffee.defective, coffee.water, morning.water)
+  morning
 }
 
 // The same, for coffee that takes on the moisture of a blend that it's in.
@@ -62,4 +70,19 @@ pub fn overnight_at(moisture: BasisPoints, coffee: Coffee, climate: Climate) -> 
 fn spoilage(evening: BasisPoints, morning: BasisPoints, climate: Climate) -> BasisPoints {
   if morning < brittle_moisture and morning < evening { return cracking }
   (evening.clamp(safe_moisture, soaked_moisture) - safe_moisture) * climate.mold / 100
+}
+
+proof fn more_water_shows(beans: Int, less: Int, more: Int) {
+  require beans >= 0 and less >= 0
+  claim if less <= more {
+    rounded_up(less, beans + less) <= rounded_up(more, beans + more)
+  }
+
+  if less <= more and beans + less > 0 {
+    spec shown = rounded_up(more, beans + more)
+    prove shown <= 10_000
+    prove 10_000 * more <= shown * (beans + more)
+    prove (10_000 - shown) * less <= (10_000 - shown) * more
+    prove 10_000 * less <= shown * (beans + less)
+  }
 }

@@ -12,8 +12,8 @@ import ./plot { Altitude, Method, Pickers, Plot }
 import ./privacy { harvests_look_alike }
 import ./state { database }
 import ./units { Day, Pesos, Seat, last_day }
-import ./views { CoffeeView, coffee_view }
-import ./yard { Batch }
+import ./views { CoffeeView, Percent, coffee_view }
+import ./yard { Batch, batches_of }
 
 pub fn add_routes(edit router: http.Router<Text>) {
   router.read("GET /seasons/:id/farm", show)
@@ -110,6 +110,22 @@ fn farm_view(harvest: Harvest, seat: Seat) -> FarmView {
   claim if harvest.day < last_day {
     result.forecast == harvest.almanac.weather_on(harvest.day + 1)
   }
+
+  // `dry_on` is never in the past, and it's today exactly for a batch that shows as dry.
+  claim every batch in result.batches {
+    if harvest.is_settled() {
+      batch.dry_on is none
+    } else {
+      (batch.dry_on == result.day) == (batch.coffee.moisture <= Percent.units(1200))
+        and if batch.dry_on is some(day) {
+          day >= result.day and (day == result.day or batch.place is not :sacks)
+        }
+    }
+  }
+
+  // Each batch is shown with its own day.
+  claim result.batches.map(batch => (batch.batch, batch.dry_on))
+    == batches_of(harvest.yard.batches, seat).map(batch => (batch.picked_on, harvest.dry_on(batch)))
 
   farm = harvest.farms[seat]
   buyer_price = harvest.almanac.buyer_price_on(harvest.day)

@@ -229,6 +229,13 @@ pub fn Harvest.manage(edit self, move: ManagerMove) -> LotId {
   }
 }
 
+// The sharing would move a batch that's dry, or whose wish has another place first.
+spec fn is_left_in_dryer(batch: Batch) -> Bool {
+  batch.place is :dryer
+    and batch.coffee.moisture() > 1200
+    and (batch.wish.first() else :dryer) is :dryer
+}
+
 pub fn Harvest.end_day(edit self) {
   claim before Cooperative.settle(_, used, seats, empty_seats) {
     used == old @rule and seats == old @farms.size and empty_seats == old @empty_seats
@@ -248,6 +255,16 @@ pub fn Harvest.end_day(edit self) {
 
   claim @day == min(old @day + 1, last_day) and @is_settled() == (old @day == last_day)
 
+  // A wet batch that's left in the dryer has a night there.
+  claim @yard.batches.size >= old @yard.batches.size and every at, was in old @yard.batches {
+    now = @yard.batches[at]
+    if is_left_in_dryer(was) {
+      now.coffee
+          == drying.overnight(was.coffee, drying.climate(:dryer, old @almanac.weather_on(@day)))
+        and (now.place is :dryer or now.coffee.moisture() < 900)
+    }
+  }
+
   if @day < last_day { @yard.share_beds() }
 
   weather = @almanac.weather_on(@day)
@@ -265,4 +282,17 @@ pub fn Harvest.end_day(edit self) {
 
   @day += 1
   for edit farm in @farms { farm.ripen(@day) }
+}
+
+// A wet batch that's left in the dryer is still shown the same day the next morning. Since only a
+// dry batch is shown today, it's dry on that day and not before.
+pub fn dryer_keeps_its_day(edit harvest: Harvest, at: Size) -> ProofOnly<Bool> {
+  require at < harvest.yard.batches.size and not harvest.is_settled()
+  claim result
+
+  batch = copy harvest.yard.batches[at]
+  shown = harvest.dry_on(batch)
+  harvest.end_day()
+  next = harvest.dry_on(harvest.yard.batches[at])
+  proof_only(if is_left_in_dryer(batch) { next == shown })
 }
