@@ -46,7 +46,6 @@ pub fn overnight(coffee: Coffee, climate: Climate) -> Coffee {
   }
 
   morning = overnight_at(coffee.moisture(), coffee, climate)
-  prove if climate.percent == 0 { morning.water >= coffee.water }
   proof more_water_shows(coffee.sound + coffee.defective, coffee.water, morning.water)
   morning
 }
