@@ -9,7 +9,7 @@ It listens on `HOST` and `PORT` (127.0.0.1:8080), and keeps its data in the fold
 
 **On a public server, set `FEDERATION_CODE`** to a text that's hard to guess, and give it only to the federation's members. Signing up then needs it. It must have at least 16 characters, or the server doesn't start. Accounts that already exist never need it, even after it changes. Without the setting, anyone can sign up.
 
-People who have the code can still fill a small server, since only each account's storage is limited. One can hold about 50 MB for a day under its 10,000 idempotency keys. With 256 MB, a dozen accounts filled the memory in under 20 seconds, and sign-ups then got 503.
+People who have the code can still fill a small server, since only each account's storage is limited. One with a full farm can hold about 70 MB for a day under its 10,000 idempotency keys. With 256 MB, a dozen accounts filled the memory in under 20 seconds, and sign-ups then got 503.
 
 ## A first game
 With the server running, this takes two players as far as their first batch:
@@ -35,7 +35,7 @@ api $ANN GET $S/contracts
 ```
 
 ## How to play
-**The assembly** is day 0. Growers vote for a manager and a payment rule, and the most votes win. Each day ends when everyone has finished it, or after `day_minutes`. The harvest is for those who are still there when the assembly ends: their number sets the beds and the contracts' weights, and they alone share a loss. The books show a `closing_cash` of null for a seat that was left in the assembly.
+**The assembly** is day 0. Growers vote for a manager and a payment rule, and the most votes win. Each day ends when everyone has finished it, or after `day_minutes`. The harvest is for those who are still there when the assembly ends: their number sets the beds and the contracts' weights, and they alone share a loss. The books show a `closing_cash` of null for a seat that was left in the assembly, except in a harvest from the first release, where every seat shares a loss.
 
 **Picking.** A farm's `low`, `middle` and `high` plots each ripen in two waves. Ripe cherries turn overripe, and then fall. Each day, 1 to 4 pickers can work one plot, for 70,000 pesos each. The next morning their work is a batch in sacks, at 55% moisture, which is named by the day that it was picked.
 
@@ -63,6 +63,12 @@ Each night, a batch's moisture moves part of the way toward a level that depends
 | `dryer` | 67% of the way to 6% | The same | The same |
 
 A night in sacks spoils 0.5% of the sound beans for each point of moisture over 12%, up to 2%. Rain on the patio spoils half as many. A night that dries coffee to below 9% cracks 1% of them.
+
+**When it will be dry.** Each batch on the farm's page, and in the reply to a farm move, has a `dry_on`. That's the first day, from today on, on which it's expected to show 12.00% moisture or less if it stays where it lies. It takes no account of wishes or of the evening's sharing.
+
+- It's today for a batch that's already dry, wherever it lies.
+- It's null for one that isn't expected to be dry by day 28, such as a wetter batch in sacks. Once the season is settled, it's null for all.
+- It goes by today's weather and the forecast, and counts every later day as cloud. So it's exact in the dryer, and for a day that's at most two away. Otherwise it's a guide, which can move either way as the weather becomes known, and most of all on the patio. Leave some days to spare for a contract.
 
 **Getting a bed.** A season's `beds` is chosen when it's made, and never changes. Under `first_come`, you move a batch to any free bed at once, and it stays there. Under `by_turn`, you give it a *wish*, and the beds are shared out each evening, so it doesn't matter who gets up first.
 
@@ -103,7 +109,7 @@ A batch can move when there's a free bed at a place that its wish ranks above wh
 | `PUT /votes/manager` | `seat` | Votes for a manager |
 | `PUT /votes/payment-rule` | `rule` | Votes for a payment rule |
 | `POST /days/:day/finish` | | Says that you're done for the day |
-| `GET /farm` | | Shows your plots, batches and money, the weather and the buyer's price |
+| `GET /farm` | | Shows your plots, your batches and when they'll be dry, your money, the weather and the buyer's price |
 | `PUT /farm/picking/:day` | `plot`, `method`, `pickers`, and an optional `wish` | Schedules picking in place of any for that day, which `DELETE` calls off |
 | `PUT /farm/batches/:batch/place` | `place` | Moves a batch |
 | `PUT /farm/batches/:batch/wish` | `wish` | Replaces its wish |
@@ -145,6 +151,11 @@ Money is in whole pesos, and moisture and defects are percentages, rounded up to
 - No place has more batches than beds, and nobody comes to hold more than four. Under `first_come`, a free bed is refused only to someone who holds four.
 - The farm's forecast is the next day's weather, and each night has the weather that its day showed.
 
+**The day that a batch will be dry**
+- Until the settlement, `dry_on` is today exactly when the batch shows 12.00% or less. It's never earlier, and it's null for a wetter batch in sacks, and for every batch once the season is settled.
+- A wet batch that's left in the dryer, with no other place first in its wish, has the same `dry_on` after the night. So it's dry on that day and not before, and if it has null, it isn't dry by day 28. Which later day is shown for the patio or a covered bed is only tested.
+- Working it out changes nothing, since the compiler lets it only read the harvest.
+
 **Beds by turn**
 - A harvest begins under its season's choice of `beds`, and no move or night changes either. Under `by_turn`, moving a batch never gets it a bed.
 - Under `by_turn`, two growers' farm moves leave the same yard in either order, and no farm move changes the order of turns. The sharing goes by the yard alone. That the next mornings' new batches are the same too is only tested.
@@ -162,4 +173,4 @@ All the proofs are about calls that don't panic, and take the store's own code o
 
 **Checked at every save, and not proved:** no route or job ends a day that another grower still has time to finish, or skips one; nobody changes the votes of another grower, finishes a day for them or takes them out of a season; within a day, a grower changes only their own farm and batches, and only the manager changes the lots; and a member is in at most 50 seasons.
 
-**Only tested:** ripening, drying and mold rates; the buyer's offer, what a lot is sold for, costs, wages and interest; that a picking gives just one batch, with its wish; who wins a tie; when a day's deadline falls, and that the day then ends; the replies' other figures; the limit on idempotency keys; that the federation's code is in no reply, log or saved data; that a deleted account leaves its seasons at once; that a harvest from an earlier release is settled as before, and gives out its beds as before; invitations, and that strangers can't see a season; and surviving crashes and simultaneous requests. Bots also play whole seasons, to check that care pays and that the vote matters. Whole `by_turn` seasons are compared with a plain model of the sharing.
+**Only tested:** ripening, drying and mold rates; the buyer's offer, what a lot is sold for, costs, wages and interest; that a picking gives just one batch, with its wish; who wins a tie; when a day's deadline falls, and that the day then ends; the replies' other figures; the limit on idempotency keys; that the federation's code is in no reply, log or saved data; that a deleted account leaves its seasons at once; that a harvest from an earlier release is settled as before, and gives out its beds as before; invitations, and that strangers can't see a season; and surviving crashes and simultaneous requests. Bots also play whole seasons, to check that care pays and that the vote matters. Whole `by_turn` seasons are compared with a plain model of the sharing, and `dry_on` with one that sees only the farm's page.
