@@ -123,8 +123,10 @@ A batch can move when there's a free bed at a place that its wish ranks above wh
 Money is in whole pesos, and moisture and defects are percentages, rounded up to hundredths. A refusal looks like `{"error": "lot_too_wet", "message": "…"}`, and src/refusal.stet lists the game's. A write that repeats an `Idempotency-Key` header within a day isn't made twice. A member may use 10,000 keys in that time, and then gets 429 for a new one.
 
 ## What's proved
+Most of these proofs are about one step of the game, such as mixing a lot, a night in the warehouse or building a page. Joining those steps up is only tested: that a night takes all of them, that a request acts for the caller on the batch, lot or contract that it named, and that its reply is the page that was built. All the proofs are about calls that don't panic, and take the store's own code on trust.
+
 **Lots and contracts**
-- A lot's sound beans, defective beans and water are the sums of those in the deliveries mixed into it, and its page shows those sums. Mixing adds just the deliveries that were named, to the lot that was named or else a new one. Unmixed deliveries are never refused for a new or an unsold lot, and no others are taken.
+- A lot's sound beans, defective beans and water are the sums of those in the deliveries mixed into it, and its page shows those sums. Mixing adds just the deliveries that were named, to the lot that was named or else a new one. The warehouse refuses a mix exactly when it names no delivery, one that's unknown or already mixed, or a lot that's unknown or sold.
 - Each night, a delivery ages by the moisture of its own lot, or by its own if it's in none, and doesn't change once its lot is sold. What that ageing does is only tested.
 - A delivery's grower, day, advance and weighing never change, and it never leaves its lot. It never gains or loses a bean, and its defects never fall below what was weighed in. The warehouse shows both that weighing and the coffee as it is now.
 - Every filled contract has a lot with its weight and its quality, shipped by the due day, and only such a contract is shown as filled. No contract is filled twice, and no lot is sold twice. The warehouse never refuses an unsold lot for an open contract that it meets.
@@ -134,16 +136,17 @@ Money is in whole pesos, and moisture and defects are percentages, rounded up to
 - In every settled season, final payments and advances add up exactly to the recorded sales minus the recorded costs, both as they're stored and as the books show them. No delivery is left unsold.
 - The points that are stored for each grower are those of the table above, so quality is scored on arrival, and a lot's proceeds are split by dry weight.
 - Each stored share is within a peso of its exact proportion of the points, or of an equal part among those who began the harvest if there's a loss or nobody has points. Without a loss, nobody owes more than they were advanced.
-- A harvest begins with contracts and beds for just the growers who are still playing, and records every other seat as empty for good. An empty seat's payout has no points, share, advances or final payment, and only such a seat is shown with no closing cash. That it makes no delivery is checked on every call.
+- Each stored final payment is that grower's share less their advances. The payout that the books show for each seat, and the closing cash that decides who wins, are only tested.
+- A harvest begins with contracts and beds for just the growers who are still playing. Every other seat is empty for good: it has no points, share, advances or final payment, and only such a seat is shown with no closing cash. That it makes no delivery is checked on every call.
 - The harvest begins under a payment rule that no other beat in the vote, and is settled under it. No route or job changes that rule, or anything in a settled harvest, other than by deleting the season.
 
 **Who may do what**
-- `POST /join` is the only route that signs anyone up. It does so only once the federation has admitted the code that it was handed, and a federation with a code admits exactly that text. Reading the code from the setting and from the request is only tested.
-- No route or job changes a season for someone who isn't one of its growers, unless they join it before the start, or its day has run out. Even then, a stranger can't delete it, or get a seat after the start. Looking up a member's seat never gives someone else's.
+- `POST /join` is the only route that signs anyone up. If the server has a code, it does so only for exactly that text. Reading the code from the setting and from the request is only tested.
+- A season is changed only by its growers, by someone who joins before the start, or once a day's time has run out. A stranger can never delete it, or get a seat after the start. A member is never taken for the grower in someone else's seat.
 - A vote that's accepted is recorded as it was cast, for that seat alone. No vote for a payment rule is refused during the assembly.
-- Whoever becomes the manager is still playing, and nobody who is has more votes. After the assembly, a night replaces the manager when someone has the votes of more than half of those still playing, and not otherwise.
+- Whoever becomes the manager is still playing, and has at least as many votes as anyone else who's still playing. After the assembly, a night replaces the manager when someone has the votes of more than half of those still playing, and not otherwise.
 - A request to mix or ship from any seat but the manager's is refused.
-- A season's own step for ending a day moves on just one day, and is never taken before the deadline while someone who is still playing hasn't finished. Until the others have, finishing a day marks only that grower.
+- Ending a day moves the season on by just one, and doesn't happen before the deadline unless everyone who is still playing has finished. Until the others have, finishing a day marks only that grower.
 
 **Farms**
 - A sale or a delivery takes just that batch out of the yard, and a farm's other moves sell and deliver nothing. A delivery records that batch's coffee, for an advance of 7,000 a dry kilo.
@@ -153,23 +156,21 @@ Money is in whole pesos, and moisture and defects are percentages, rounded up to
 
 **The day that a batch will be dry**
 - Until the settlement, `dry_on` is today exactly when the batch shows 12.00% or less. It's never earlier, and it's null for a wetter batch in sacks, and for every batch once the season is settled.
-- A wet batch that's left in the dryer, with no other place first in its wish, has the same `dry_on` after the night. So it's dry on that day and not before, and if it has null, it isn't dry by day 28. Which later day is shown for the patio or a covered bed is only tested.
+- A wet batch that's left in the dryer, with no other place first in its wish, has the same `dry_on` after the night. So it's dry on that day and not before, and if it has null, it isn't dry by day 28. For a wet batch on the patio or a covered bed, whether it has a day, and which, are only tested.
 - Working it out changes nothing, since the compiler lets it only read the harvest.
 
 **Beds by turn**
 - A harvest begins under its season's choice of `beds`, and no move or night changes either. Under `by_turn`, moving a batch never gets it a bed.
 - Under `by_turn`, two growers' farm moves leave the same yard in either order, and no farm move changes the order of turns. The sharing goes by the yard alone. That the next mornings' new batches are the same too is only tested.
 - The beds are shared once on each of days 1 to 27, before the night's drying and fuel, and not on day 28. Under `first_come`, that changes nothing.
-- Each turn goes to the first grower in the order who has a batch that can move. It moves the first such batch of theirs in the yard to its best free place, and sends just that grower to the back. The order starts by seat, and never gains or loses one. That the yard keeps batches oldest first, and that `queue` shows that order without those who have left, are only tested.
+- Each turn goes to the first grower in the order who has a batch that can move. It moves the first such batch of theirs in the yard to its best free place, and sends just that grower to the back. The order starts by seat, and never gains or loses one. It's only tested that the yard keeps batches oldest first, that the order carries over to the next evening, and that `queue` shows it without those who have left.
 - The sharing comes to an end, and then no bed is free that a wish could take. Every batch of 12.00% or less is in sacks with no wish. Every other keeps its wish, and is where it was or at a place that it ranks higher.
 
-**Secrets.** These are other growers' farms, batches and wishes, apart from how many beds each holds in each place, and the order of turns; their cash, until the settlement; the weather after tomorrow; the buyer's later prices; and the season's seed. src/privacy.stet has the exact list.
+**Secrets.** These are other growers' farms, batches and wishes; their cash, until the settlement; the weather after tomorrow; the buyer's later prices; and the season's seed. The beds that each grower holds, the order of turns and the cooperative's records aren't secret. src/privacy.stet has the exact list.
 - The season's page, the farm, the yard, the contracts and the books don't depend on any of them. The warehouse is shown from the cooperative's records alone.
 - Nor does the refusal or the visible result of a grower's own farm move, manager's move or vote.
 
-These proofs stop at the functions that make a move or build a reply. They trust each route to pass the caller's seat, and to send what was built. They don't cover a route that's added later, timing, or whether the seed could be worked out from the draws that have been shown, since the generator isn't a cryptographic one. A night tells one thing about another's batch: if it cracks in the dryer, its bed is freed. The sharing tells who has the beds, which the night's fuel also reflects, and the queue. That joining, starting, leaving, finishing a day, the sharing and the night tell nothing else before the settlement is only tested, on generated pairs of seasons and by playing scenes on the server in two worlds.
-
-All the proofs are about calls that don't panic, and take the store's own code on trust.
+These proofs don't cover a route that's added later, timing, or whether the seed could be worked out from the draws that have been shown, since the generator isn't a cryptographic one. A night tells one thing about another's batch: if it cracks in the dryer, its bed is freed. The sharing tells who has the beds, which the night's fuel also reflects, and the queue. That joining, starting, leaving, finishing a day, the sharing and the night tell nothing else before the settlement is only tested, on generated pairs of seasons and by playing scenes on the server in two worlds.
 
 **Checked at every save, and not proved:** no route or job ends a day that another grower still has time to finish, or skips one; nobody changes the votes of another grower, finishes a day for them or takes them out of a season; within a day, a grower changes only their own farm and batches, and only the manager changes the lots; and a member is in at most 50 seasons.
 
