@@ -33,6 +33,22 @@ test "a season needs a name, and days of a minute to a week" with scenarios {
   })
 }
 
+fn host_named(host: TestClient, name: Str) -> Reply {
+  host.post("/seasons", json.object().put("name", name).finish())
+}
+
+test "a season's name can't be only white space, or have a control character" with scenarios {
+  with_server(() => {
+    ann = sign_up("ann")
+    for name in [" ", "a\u{0}b", "a\nb", "\u{a0}\u{3000}", "a\tb", "a\u{7f}", "a\u{85}b"] {
+      expect refusal(host_named(ann, name)) == "400 bad_request"
+    }
+
+    expect ann.get("/seasons").int_at("seasons.size") == 0
+    for name in ["Nariño 2027", " Huila "] { expect host_named(ann, name).text_at("name") == name }
+  })
+}
+
 test "only someone with the invitation can join a season, or see it" with scenarios {
   with_server(() => {
     (ann, bo) = (sign_up("ann"), sign_up("bo"))

@@ -240,12 +240,16 @@ test "whoever leaves, and whenever, a harvest and its books are for just those w
   }
 }
 
+fn saved(row: [u8]) -> Season {
+  bytes.read_row<Season>(row) else panic("the row can't be read")
+}
+
 // The store's row for a season of five on day 1, whose seat 2 was left in the assembly. It was
 // written by a release from before `Harvest.empty_seats`, so it can't be made again.
 const saved_with_five: [u8] = embed "fixtures/five_seats_day_1.row"
 
 test "a harvest that was saved when every seat counted keeps its contracts, beds and shares" {
-  var season = bytes.read_row<Season>(saved_with_five) else panic("the row can't be read")
+  var season = saved(saved_with_five)
   expect season.day() == 1 and season.present() == [0, 1, 3, 4]
   for _ in 1..=28 { season.pass_day() }
 
@@ -262,7 +266,7 @@ test "a harvest that was saved when every seat counted keeps its contracts, beds
 const saved_before_turns: [u8] = embed "fixtures/two_seats_day_5.row"
 
 test "a season that was saved before beds could be shared by turn plays as it did" {
-  var season = bytes.read_row<Season>(saved_before_turns) else panic("the row can't be read")
+  var season = saved(saved_before_turns)
   expect season.day() == 5 and season.beds == :first_come and season.queue() is none
   expect season.work(0, :wish(1, [:patio])) fails :beds_first_come
   season.work(0, :wish(1, []))
@@ -273,4 +277,16 @@ test "a season that was saved before beds could be shared by turn plays as it di
   for _ in 5..=6 { season.pass_day() }
   expect (season.harvest?.yard.batches else []).map(batch => (batch.picked_on, batch.place))
     == [(1, :patio), (4, :sacks), (6, :sacks)]
+}
+
+// The store's rows for two seasons on day 1, from a release that took any name.
+const named_space: [u8] = embed "fixtures/named_space.row"
+const named_with_nul: [u8] = embed "fixtures/named_with_nul.row"
+
+test "a season that was saved under a name that's now refused keeps it, and is settled" {
+  for (row, name) in [(named_space, " "), (named_with_nul, "a\u{0}b")] {
+    var season = saved(row)
+    for _ in 1..=28 { season.pass_day() }
+    expect season.name == name and season.stage() == :settled
+  }
 }
