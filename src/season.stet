@@ -13,6 +13,11 @@ const max_growers = 12
 
 pub type SeasonName = Text where 1 <= it.char_count() <= 80
 
+// A season that's already saved may have a name that a new one can't.
+pub type NewSeasonName = SeasonName
+  where not it.is_blank() and not it.has_controls(),
+    "can't be only white space, or have a control character"
+
 // How long a day may last in real time, up to a week.
 pub type DayMinutes = Int where 1 <= it <= 10_080
 
@@ -75,7 +80,7 @@ spec fn wins_majority(growers: [Grower], seat: Int) -> Bool {
 }
 
 pub fn Season.new(
-  name: SeasonName,
+  name: NewSeasonName,
   day_minutes: DayMinutes,
   invitation: Str,
   seed: u64,
