@@ -97,7 +97,7 @@ A batch can move when there's a free bed at a place that its wish ranks above wh
 | `by_lot` | Its part, by dry weight, of what its lot was sold for |
 
 ## Routes
-`POST /join` and `POST /login` take a `name` and a `password`, and return the bearer `token` that the rest need. If the server has a code, `POST /join` also needs exactly that as `federation_code`, or it gets 403 `not_in_federation`. `POST /logout` ends a session, and `DELETE /me` an account. `POST /seasons` takes a `name`, `day_minutes` (1 to 10,080, or a day if it's left out) and `beds` (`first_come` if it's left out, or `by_turn`), and `GET /seasons` lists yours. These are under `/seasons/:id`:
+`POST /join` and `POST /login` take a `name` and a `password`, and return the bearer `token` that the rest need. If the server has a code, `POST /join` also needs exactly that as `federation_code`, or it gets 403 `not_in_federation`. `POST /logout` ends a session, and `DELETE /me` an account. `POST /seasons` takes a `name` (up to 80 characters, not only white space, and with no control character), `day_minutes` (1 to 10,080, or a day if it's left out) and `beds` (`first_come` if it's left out, or `by_turn`), and `GET /seasons` lists yours. These are under `/seasons/:id`:
 
 | Route | Body | What it does |
 |-|-|-|

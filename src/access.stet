@@ -27,7 +27,7 @@ pub fn State.season_ids(self, member_id: Str) -> List<Text> {
 pub fn State.host(
   edit self,
   edit tx: Tx,
-  name: SeasonName,
+  name: NewSeasonName,
   day_minutes: DayMinutes,
   beds: BedRule,
 ) -> Text {

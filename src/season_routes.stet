@@ -4,7 +4,7 @@ import server/http { Created, Reply, Request, Response, SignedIn }
 import server/verbs { Verbs }
 import ./beds { BedRule }
 import ./privacy { seasons_look_alike }
-import ./season { DayMinutes, Season, SeasonName, Stage }
+import ./season { DayMinutes, Season, NewSeasonName, Stage }
 import ./settlement { PaymentRule }
 import ./units { Seat, last_day }
 import ./state { database, Seated }
@@ -87,7 +87,7 @@ pub proof fn season_keeps_secrets(id: Str, a: Seated, b: Seated) {
 }
 
 data NewSeason is Json {
-  name: SeasonName,
+  name: NewSeasonName,
   day_minutes: DayMinutes = 1440,
   beds: BedRule = :first_come,
 }

@@ -8,7 +8,7 @@ import uuid
 import server/jobs
 import server/saved_state { Tx }
 import server/store
-import ./season { DayMinutes, Grower, Member, Season, SeasonName, keeps_results }
+import ./season { DayMinutes, Grower, Member, Season, NewSeasonName, keeps_results }
 import ./beds { BedRule }
 import ./cooperative { Cooperative }
 import ./harvest { Harvest }
