@@ -4,6 +4,11 @@ fn Harvest.skip_to(edit self, day: Day) {
   while @day < day { @end_day() }
 }
 
+// Each batch's place and moisture.
+fn Harvest.lying(self) -> List<(Place, Int)> {
+  @yard.batches.map(batch => (batch.place, Int(batch.coffee.moisture())))
+}
+
 test "scheduled picking gives a batch the next morning, unless it's called off" {
   var harvest = Harvest(:by_weight, 2, 1)
   for seat in 0..2 { harvest.schedule(seat, 5, crew) }
@@ -161,4 +166,34 @@ test "the day that a batch will be dry takes no account of its wish" {
   expect harvest.yard.batches.map(
     batch => (batch.place, batch.coffee.moisture(), harvest.dry_on(batch))
   ) == [(:patio, 1500, some(12)), (:sacks, 5500, none)]
+}
+
+test "a batch that shows 12.00% gives up its bed that evening, and one that shows 12.01% doesn't" {
+  var harvest = Harvest(:by_weight, 2, 7)
+  harvest.skip_to(9)
+  for day, water in [1445, 1446] {
+    harvest.yard.add(0, day + 1, Coffee { sound: 10_000 - water, defective: 0, water })
+    harvest.work(0, :move_batch(day + 1, :covered))
+  }
+
+  harvest.schedule(1, 9, Picking { ..crew, plot: :middle })
+  harvest.end_day()
+  expect harvest.almanac.weather_on(10) == :sun
+  expect harvest.lying() == [(:covered, 1200), (:covered, 1201), (:sacks, 5500)]
+  harvest.end_day()
+  expect harvest.lying() == [(:sacks, 1200), (:covered, 1066), (:sacks, 5500)]
+  expect harvest.work(1, :move_batch(9, :covered)) succeeds
+}
+
+test "a dry batch leaves the dryer as day 27 ends, and not as day 28 does" {
+  (day, nights, moisture) = each((27, 2, 1134), (28, 3, 777))
+  var harvest = Harvest(:by_weight, 2, 1)
+  harvest.schedule(0, 5, crew)
+  harvest.skip_to(day - 2)
+  harvest.work(0, :move_batch(5, :dryer))
+  harvest.skip_to(day)
+  expect harvest.lying() == [(:dryer, 1134)]
+  harvest.end_day()
+  expect harvest.cooperative.costs.fuel == nights * 30_000
+  expect harvest.lying() == [(:sacks, moisture)]
 }

@@ -1079,3 +1079,26 @@ test "day 28 is the last that a batch can be dry on, and a settled season shows 
     expect dry_on(ann.get(farm)) == "null" and dry_on(bo.get(farm)) == "null"
   })
 }
+
+test "dry coffee leaves the dryer overnight, and can't be given a bed again" with scenarios {
+  with_server(() => {
+    growers = sign_up_growers(2)
+    (ann, bo, season) = (growers[0], growers[1], with_first_batches(growers))
+    batch = "{season}/farm/batches/1/place"
+    for _ in 2..5 { finish_day(season, growers) }
+    expect ann.put(batch, `{"place":"dryer"}`).status() == 200
+    finish_day(season, growers)
+
+    for lies in ["dryer []", "sacks []"] {
+      finish_day(season, growers)
+      expect (first_batch(season, ann), first_moisture(season, ann), fuel(season, bo))
+        == (lies, "11.34", 60_000)
+      for place in ["dryer", "patio", "covered"] {
+        expect refusal(ann.put(batch, json.object().put("place", place).finish()))
+          == "409 already_dry"
+      }
+    }
+
+    expect bo.put(batch, `{"place":"dryer"}`).status() == 200
+  })
+}

@@ -290,3 +290,14 @@ test "a season that was saved under a name that's now refused keeps it, and is s
     expect season.name == name and season.stage() == :settled
   }
 }
+
+// The store's row for a season of two on day 6, with a batch at 22.17% in the dryer.
+const saved_with_wet_dryer: [u8] = embed "fixtures/two_seats_day_6.row"
+
+test "a saved season's batch leaves the dryer once it's dry, after just one more night's fuel" {
+  var season = saved(saved_with_wet_dryer)
+  for _ in 6..=7 { season.pass_day() }
+  expect season.harvest?.yard.batches is some([batch])
+    and (batch.place, batch.coffee.moisture()) == (:sacks, 1134)
+  expect season.harvest?.cooperative.costs.fuel == 90_000 + 30_000
+}
