@@ -276,6 +276,8 @@ fn local_worth(coffee: Coffee) -> Pesos { worth(coffee.sound, local_price_per_dr
 pub fn Cooperative.pass_night(edit self, today: Day, weather: Weather, batches_in_dryer: Size) {
   require not @is_settled()
 
+  claim @costs.fuel == old @costs.fuel + 30_000 * batches_in_dryer
+
   // Coffee ages by the moisture of its own lot, and stops changing once that's sold.
   claim every id, was in old @deliveries {
     (now, climate) = (@deliveries[id].coffee, drying.warehouse(weather))

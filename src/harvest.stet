@@ -247,6 +247,25 @@ pub fn Harvest.end_day(edit self) {
     Yard.pass_night never called and Cooperative.pass_night never called
   }
 
+  // On each night but the last, dry coffee has no bed, however beds are given out.
+  claim if old @day < 28 {
+    every at, was in old @yard.batches {
+      if was.coffee.moisture() <= 1200 { @yard.batches[at].place is :sacks }
+    }
+  }
+
+  claim before Yard.pass_night(yard, _) {
+    if old @day < 28 {
+      every batch in yard.batches { batch.place is :sacks or batch.coffee.moisture() > 1200 }
+    }
+  }
+
+  // Fuel is charged once, for just the batches that spend the night in the dryer.
+  claim Cooperative.pass_night.calls.size == 1 and Yard.pass_night.calls.size == 1
+  claim before Yard.pass_night(yard, _) {
+    Cooperative.pass_night(batches_in_dryer: yard.batches_in(:dryer)) called
+  }
+
   // The night has the weather that the day showed, so it gives no later weather away.
   claim before Yard.pass_night(_, tonight) { tonight == old @almanac.weather_on(@day) }
   claim before Cooperative.pass_night(_, today, tonight, _) {
