@@ -20,6 +20,7 @@
 14. A batch that's left in the dryer is dry on the day that its `dry_on` showed, and not before.
 15. `dry_on` is never before today, and until the settlement it's today exactly when the batch shows 12.00% or less.
 16. Showing `dry_on` changes nothing in how a season plays or is settled.
+17. A batch that's dry as any of days 1 to 27 ends has no bed that night, and costs no fuel.
 
 ## Other rules
 - A final payment is negative if the grower's share is less than their advances.
@@ -43,6 +44,7 @@
 - Each day's time runs from the end of the last, so an outage ends at most one day.
 - Every farm bears the same crop. Only the days of its waves differ. Each night a fifth of the ripe cherries turn overripe, and a third of the overripe fall.
 - Pickers are paid even if they find nothing. Picking can't be scheduled for day 28, and a batch that's still in the yard when that day ends is lost.
+- `already_dry` holds on day 28 too, though a dry batch that's still on a bed then stays there for the last night, and costs fuel in the dryer.
 - A batch that cracks in the dryer is put back in sacks. It keeps its wish until the next sharing empties it.
 - A batch can get the dryer in the evening and crack that same night. The yard then never shows it there, but the books show its fuel.
 - A wish that can't be read gets 400 before any of the game's refusals, and so does a null one. A batch that's already dry may be given a wish, which the next sharing empties.

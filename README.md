@@ -70,7 +70,7 @@ A night in sacks spoils 0.5% of the sound beans for each point of moisture over 
 - It's null for one that isn't expected to be dry by day 28, such as a wetter batch in sacks. Once the season is settled, it's null for all.
 - It goes by today's weather and the forecast, and counts every later day as cloud. So it's exact in the dryer, and for a day that's at most two away. Otherwise it's a guide, which can move either way as the weather becomes known, and most of all on the patio. Leave some days to spare for a contract.
 
-**Getting a bed.** A season's `beds` is chosen when it's made, and never changes. Under `first_come`, you move a batch to any free bed at once, and it stays there. Under `by_turn`, you give it a *wish*, and the beds are shared out each evening, so it doesn't matter who gets up first.
+**Getting a bed.** A season's `beds` is chosen when it's made, and never changes. Under `first_come`, you move a batch to any free bed at once, and it stays there until it's dry. As each of days 1 to 27 ends, before that night's drying and fuel, every batch that shows 12.00% or less goes into sacks, and moving such a batch to a bed gets 409 `already_dry`. Under `by_turn`, you give it a *wish*, and the beds are shared out each evening, so it doesn't matter who gets up first.
 
 A wish lists up to three of `patio`, `covered` and `dryer`, best first, and only you can see it. Give one with a picking, and its batch starts with it. It stands from day to day, even once it's granted, so you can miss a day. You can still move a batch to sacks at once, which empties its wish. Moving one to a bed gets 409 `beds_by_turn`, just as a wish that isn't empty gets 409 `beds_first_come` in the other kind of season.
 
@@ -151,7 +151,8 @@ Most of these proofs are about one step of the game, such as mixing a lot, a nig
 **Farms**
 - A sale or a delivery takes just that batch out of the yard, and a farm's other moves sell and deliver nothing. A delivery records that batch's coffee, for an advance of 7,000 a dry kilo.
 - A grower's move leaves other growers' farms and batches alone, and a refused one changes nothing.
-- No place has more batches than beds, and nobody comes to hold more than four. Under `first_come`, a free bed is refused only to someone who holds four.
+- No place has more batches than beds, and nobody comes to hold more than four. Under `first_come`, a free bed is refused only to a dry batch, or to someone who holds four.
+- A batch that shows 12.00% or less as any of days 1 to 27 ends spends that night in sacks, under either choice of `beds`. Fuel is charged for just the batches that spend the night in the dryer.
 - The farm's forecast is the next day's weather, and each night has the weather that its day showed.
 
 **The day that a batch will be dry**
@@ -162,7 +163,7 @@ Most of these proofs are about one step of the game, such as mixing a lot, a nig
 **Beds by turn**
 - A harvest begins under its season's choice of `beds`, and no move or night changes either. Under `by_turn`, moving a batch never gets it a bed.
 - Under `by_turn`, two growers' farm moves leave the same yard in either order, and no farm move changes the order of turns. The sharing goes by the yard alone. That the next mornings' new batches are the same too is only tested.
-- The beds are shared once on each of days 1 to 27, before the night's drying and fuel, and not on day 28. Under `first_come`, that changes nothing.
+- The beds are shared once on each of days 1 to 27, before the night's drying and fuel, and not on day 28. Under `first_come`, that moves only the dry batches.
 - Each turn goes to the first grower in the order who has a batch that can move. It moves the first such batch of theirs in the yard to its best free place, and sends just that grower to the back. The order starts by seat, and never gains or loses one. It's only tested that the yard keeps batches oldest first, that the order carries over to the next evening, and that `queue` shows it without those who have left.
 - The sharing comes to an end, and then no bed is free that a wish could take. Every batch of 12.00% or less is in sacks with no wish. Every other keeps its wish, and is where it was or at a place that it ranks higher.
 
@@ -170,8 +171,8 @@ Most of these proofs are about one step of the game, such as mixing a lot, a nig
 - The season's page, the farm, the yard, the contracts and the books don't depend on any of them. The warehouse is shown from the cooperative's records alone.
 - Nor does the refusal or the visible result of a grower's own farm move, manager's move or vote.
 
-These proofs don't cover a route that's added later, timing, or whether the seed could be worked out from the draws that have been shown, since the generator isn't a cryptographic one. A night tells one thing about another's batch: if it cracks in the dryer, its bed is freed. The sharing tells who has the beds, which the night's fuel also reflects, and the queue. That joining, starting, leaving, finishing a day, the sharing and the night tell nothing else before the settlement is only tested, on generated pairs of seasons and by playing scenes on the server in two worlds.
+These proofs don't cover a route that's added later, timing, or whether the seed could be worked out from the draws that have been shown, since the generator isn't a cryptographic one. A night tells two things about another's batch: its bed is freed if it was dry, or if it cracks in the dryer. The sharing tells who has the beds, which the night's fuel also reflects, and the queue. That joining, starting, leaving, finishing a day, the sharing and the night tell nothing else before the settlement is only tested, on generated pairs of seasons and by playing scenes on the server in two worlds.
 
 **Checked at every save, and not proved:** no route or job ends a day that another grower still has time to finish, or skips one; nobody changes the votes of another grower, finishes a day for them or takes them out of a season; within a day, a grower changes only their own farm and batches, and only the manager changes the lots; and a member is in at most 50 seasons.
 
-**Only tested:** ripening, drying and mold rates; the buyer's offer, what a lot is sold for, costs, wages and interest; that a picking gives just one batch, with its wish; who wins a tie; when a day's deadline falls, and that the day then ends; the replies' other figures; the limit on idempotency keys; that the federation's code is in no reply, log or saved data; that a deleted account leaves its seasons at once; that a harvest from an earlier release is settled as before, and gives out its beds as before; invitations, and that strangers can't see a season; and surviving crashes and simultaneous requests. Bots also play whole seasons, to check that care pays and that the vote matters. Whole `by_turn` seasons are compared with a plain model of the sharing, and `dry_on` with one that sees only the farm's page.
+**Only tested:** ripening, drying and mold rates; the buyer's offer, what a lot is sold for, costs, wages and interest; that a picking gives just one batch, with its wish; who wins a tie; when a day's deadline falls, and that the day then ends; the replies' other figures; the limit on idempotency keys; that the federation's code is in no reply, log or saved data; that a deleted account leaves its seasons at once; that a harvest from an earlier release keeps its contracts, its beds and who shares a loss; invitations, and that strangers can't see a season; and surviving crashes and simultaneous requests. Bots also play whole seasons, to check that care pays and that the vote matters. Whole `by_turn` seasons are compared with a plain model of the sharing, and `dry_on` with one that sees only the farm's page.

@@ -12,8 +12,9 @@ test "each forecast comes true, and the night is the one that was shown" (seed: 
     harvest.end_day()
     expect today.forecast == farm_view(harvest, 0).weather
     if was is [batch] {
+      place: Place = if batch.coffee.moisture() <= 1200 { :sacks } else { :patio }
       expect harvest.yard.batches[0].coffee
-        == drying.overnight(batch.coffee, drying.climate(:patio, today.weather))
+        == drying.overnight(batch.coffee, drying.climate(place, today.weather))
     }
   }
 

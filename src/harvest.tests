@@ -80,9 +80,13 @@ test "a forgotten batch is taken out of the dryer once it has cracked" {
   var harvest = Harvest(:by_weight, 2, 1)
   harvest.schedule(0, 5, crew)
   harvest.skip_to(6)
+  harvest.work(0, :move_batch(5, :covered))
+  while harvest.yard.batches[0].coffee.moisture() > 1450 { harvest.end_day() }
   harvest.work(0, :move_batch(5, :dryer))
-  harvest.skip_to(12)
-  expect harvest.yard.batches[0].place == :sacks and harvest.cooperative.costs.fuel == 3 * 30_000
+  for _ in 0..2 {
+    harvest.end_day()
+    expect harvest.yard.batches[0].place == :sacks and harvest.cooperative.costs.fuel == 30_000
+  }
 }
 
 test "five growers have two dryers, and the cooperative pays the fuel of each" {

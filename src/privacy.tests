@@ -42,6 +42,20 @@ fn in_sacks(season: Season) -> Day? {
   batches(season).first_where(batch => batch.grower == ann and batch.place is :sacks)?.picked_on
 }
 
+// Only a wet batch can be given a bed.
+fn wet_in_sacks(season: Season) -> Day? {
+  batches(season)
+    .first_where(batch => {
+      batch.grower == ann and batch.place is :sacks and batch.coffee.moisture() > 1200
+    })?.picked_on
+}
+
+// How many of the beds in the open air hold dry coffee, and so are freed this evening.
+fn beds_to_be_freed(season: Season) -> [Int; 2] {
+  dry = batches(season).filter(batch => batch.coffee.moisture() <= 1200)
+  [dry.count(batch => batch.place is :patio), dry.count(batch => batch.place is :covered)]
+}
+
 type OpenAir = Place where it is :patio | :covered
 
 // On each day, Ann may also take a bed in both seasons, though for different batches.
@@ -56,10 +70,13 @@ test "a night tells nothing of another's farm, and nor does their leaving" (
   for plan in plans[..leaves_on - 1] {
     work_in_secret(edit a, plan.one)
     work_in_secret(edit b, plan.other)
-    if plan.bed is some(place) and in_sacks(a) is some(one) and in_sacks(b) is some(other) {
+    if plan.bed is some(place) and wet_in_sacks(a) is some(one) and wet_in_sacks(b) is some(other) {
       expect refusal_of(() => a.work(ann, :move_batch(one, place)))
         == refusal_of(() => b.work(ann, :move_batch(other, place)))
     }
+
+    // Rounding can make one of her batches dry a day before its twin, which Bo would see.
+    if beds_to_be_freed(a) != beds_to_be_freed(b) { break }
 
     pick_today(edit a, bo, plan.bo_picks)
     pick_today(edit b, bo, plan.bo_picks)
@@ -73,7 +90,7 @@ test "a night tells nothing of another's farm, and nor does their leaving" (
   claim seasons_look_alike(a, b, bo)
 }
 
-test "a night does tell when another's batch has cracked in the dryer, since its bed is freed" {
+test "a night does tell when another's batch was dry, since its bed is freed" {
   var dry = begun(1)
   for day in 1..=3 {
     dry.work(ann, :schedule(day, Picking { plot: :low, method: :strip, pickers: 1 }))
@@ -89,6 +106,26 @@ test "a night does tell when another's batch has cracked in the dryer, since its
   finish_day(edit dry)
   finish_day(edit fresh)
   claim holders(batches(dry), :dryer).is_empty() and holders(batches(fresh), :dryer) == [ann]
+}
+
+test "so it does when another's batch has cracked in the dryer" {
+  var cracked = begun(1)
+  for day in 1..=2 {
+    cracked.work(ann, :schedule(day, Picking { plot: :low, method: :strip, pickers: 1 }))
+    finish_day(edit cracked)
+  }
+
+  cracked.work(ann, :move_batch(1, :covered))
+  while batches(cracked)[0].coffee.moisture() > 1450 { finish_day(edit cracked) }
+  var fresh = copy cracked
+  cracked.work(ann, :move_batch(1, :dryer))
+  fresh.work(ann, :move_batch(1, :sacks))
+  fresh.work(ann, :move_batch(2, :dryer))
+  claim seasons_look_alike(cracked, fresh, bo)
+
+  finish_day(edit cracked)
+  finish_day(edit fresh)
+  claim holders(batches(cracked), :dryer).is_empty() and holders(batches(fresh), :dryer) == [ann]
 }
 
 // Where Bo's batches lie, who has the other beds, the queue, and how often the dryer has run.

@@ -16,6 +16,7 @@ pub table Refusal    | status: u16 | reason: Literal {
   day_passed         | 409         | "That day has passed."
   too_late_to_pick   | 409         | "Nothing that's picked on the last day could be sold."
   no_such_batch      | 404         | "You have no batch from that day."
+  already_dry        | 409         | "That batch is dry already, so it needs no bed."
   no_free_bed        | 409         | "Every bed there is taken."
   too_many_beds      | 409         | "A grower may hold at most 4 beds."
   beds_by_turn       | 409         | "This season's beds are shared by turn, so wish for one."

@@ -265,18 +265,19 @@ test "a harvest that was saved when every seat counted keeps its contracts, beds
 // batches in sacks, of which batch 1 shows 11.34% moisture, and has scheduled picking for day 6.
 const saved_before_turns: [u8] = embed "fixtures/two_seats_day_5.row"
 
-test "a season that was saved before beds could be shared by turn plays as it did" {
+test "a season that was saved before beds could be shared by turn gives them to whoever asks" {
   var season = saved(saved_before_turns)
   expect season.day() == 5 and season.beds == :first_come and season.queue() is none
   expect season.work(0, :wish(1, [:patio])) fails :beds_first_come
   season.work(0, :wish(1, []))
-  season.work(0, :move_batch(1, :patio))
-  expect season.harvest?.yard.batches is some([dry, _])
-    and (dry.place, dry.coffee.moisture()) == (:patio, 1134)
+  expect season.work(0, :move_batch(1, :patio)) fails :already_dry
+  season.work(0, :move_batch(4, :patio))
+  expect season.harvest?.yard.batches is some([dry, wet])
+    and (dry.place, dry.coffee.moisture(), wet.place) == (:sacks, 1134, :patio)
 
   for _ in 5..=6 { season.pass_day() }
   expect (season.harvest?.yard.batches else []).map(batch => (batch.picked_on, batch.place))
-    == [(1, :patio), (4, :sacks), (6, :sacks)]
+    == [(1, :sacks), (4, :patio), (6, :sacks)]
 }
 
 // The store's rows for two seasons on day 1, from a release that took any name.

@@ -1,4 +1,5 @@
-// The evening's sharing of the beds, in a yard that gives them out by turn.
+// The evening's sharing of the beds. Dry batches give theirs up in every yard, and one that gives
+// them out by turn then does so.
 part of yard
 
 // 0 is the best. A place that isn't in the wish ranks below all that are.
@@ -31,7 +32,11 @@ spec fn is_no_worse_off(was: Batch, now: Batch) -> Bool {
 
 pub fn Yard.share_beds(edit self) {
   claim terminates
-  claim if old @turns is none { self == old self }
+
+  // Where beds go to whoever asks first, only dry batches move.
+  claim if old @turns is none {
+    every at, was in old @batches { was.coffee.moisture() <= 1200 or @batches[at] == was }
+  }
 
   // No bed is left free that a wish could take.
   claim if @turns is not none {
@@ -39,19 +44,17 @@ pub fn Yard.share_beds(edit self) {
   }
 
   // A dry batch ends in sacks, and no other loses its bed or its wish.
-  claim if old @turns is not none {
-    @batches.size == old @batches.size and every at, was in old @batches {
-      if was.coffee.moisture() <= 1200 {
-        @batches[at] == Batch { ..was, place: :sacks, wish: [] }
-      } else {
-        is_no_worse_off(was, @batches[at])
-      }
+  claim @batches.size == old @batches.size and every at, was in old @batches {
+    if was.coffee.moisture() <= 1200 {
+      @batches[at] == Batch { ..was, place: :sacks, wish: [] }
+    } else {
+      is_no_worse_off(was, @batches[at])
     }
   }
 
+  @put_dry_batches_in_sacks()
   if @turns is none { return }
 
-  @put_dry_batches_in_sacks()
   spec start = @batches
   while @next_turn() is some(turn) {
     invariant @batches.size == start.size
@@ -64,7 +67,7 @@ pub fn Yard.share_beds(edit self) {
 
 fn Yard.put_dry_batches_in_sacks(edit self) {
   for edit batch in @batches {
-    if batch.coffee.moisture() <= drying.dry_moisture { batch.put_in_sacks() }
+    if batch.is_dry() { batch.put_in_sacks() }
   }
 }
 

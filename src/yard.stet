@@ -21,6 +21,8 @@ pub data Batch {
   wish: Wish = [],
 }
 
+fn Batch.is_dry(self) -> Bool { @coffee.moisture() <= drying.dry_moisture }
+
 // Its wish goes too, or the next sharing would give it a bed again.
 fn Batch.put_in_sacks(edit self) {
   @place = :sacks
@@ -160,13 +162,16 @@ pub fn Yard.move(edit self, grower: Seat, picked_on: Day, to: Place) {
 
   claim if fails { self == old self }
 
-  // Where beds go to whoever asks first, a free one is refused only to someone who holds four.
+  // Where beds go to whoever asks first, a free one is refused only to a dry batch, or to someone
+  // who holds four.
   claim match position_of(old @batches, grower, picked_on) {
     none => fails Refusal.no_such_batch
     some(at) => {
       own = batches_of(old @batches, grower)
       if old @turns is not none and to is not :sacks {
         fails Refusal.beds_by_turn
+      } else if to is not :sacks and own[at].coffee.moisture() <= 1200 {
+        fails Refusal.already_dry
       } else if own[at].place != to and (old self).is_full(to) {
         fails Refusal.no_free_bed
       } else if own[at].place is :sacks
@@ -190,6 +195,7 @@ pub fn Yard.move(edit self, grower: Seat, picked_on: Day, to: Place) {
   proof counts_own_beds(@batches, grower)
   if to is :sacks { return @batches[at].put_in_sacks() }
   if @bed_rule() is :by_turn { fail Refusal.beds_by_turn }
+  if @batches[at].is_dry() { fail Refusal.already_dry }
 
   from = @batches[at].place
   if from == to { return }
