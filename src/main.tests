@@ -1102,3 +1102,47 @@ test "dry coffee leaves the dryer overnight, and can't be given a bed again" wit
     expect bo.put(batch, `{"place":"dryer"}`).status() == 200
   })
 }
+
+fn vote(season: Str, voter: TestClient, seat: Int) -> Reply {
+  voter.put("{season}/votes/manager", json.object().put("seat", seat).finish())
+}
+
+test "a majority takes over at once, whether a vote or someone's leaving makes it" with scenarios {
+  is_by_vote = each(true, false)
+  with_server(() => {
+    growers = sign_up_growers(4)
+    season = with_first_batches(growers)
+    for seat in 0..2 { dry_and_deliver(season, growers, seat, 1) }
+    for _ in 6..20 { finish_day(season, growers) }
+
+    for voter in growers[1..3] { expect vote(season, voter, 1).int_at("manager") == 0 }
+    expect growers[0].post("{season}/lots", `{"deliveries":[0]}`).status() == 201
+    if is_by_vote {
+      expect vote(season, growers[3], 1).int_at("manager") == 1
+    } else {
+      leave(season, growers[3])
+    }
+
+    shown = growers[0].get(season)
+    expect (shown.int_at("day"), shown.int_at("manager")) == (20, 1)
+    expect refusal(growers[0].post("{season}/lots", `{"deliveries":[1]}`)) == "403 not_manager"
+    expect refusal(growers[0].post("{season}/lots/0/ship", `{"contract":4}`)) == "403 not_manager"
+    expect growers[1].post("{season}/lots", `{"deliveries":[1]}`).status() == 201
+  })
+}
+
+test "when the old and the new manager mix as the deciding vote is cast, just one makes the lot"
+    with scenarios {
+  with_server(() => {
+    growers = sign_up_growers(3)
+    season = with_first_batches(growers)
+    dry_and_deliver(season, growers, 0, 1)
+    _ = vote(season, growers[2], 1)
+    statuses = simulate(only: [], () => tasks.map_index(2, seat => {
+      if seat == 1 { expect vote(season, growers[1], 1).int_at("manager") == 1 }
+      growers[seat].post("{season}/lots", `{"deliveries":[0]}`).status()
+    }))
+
+    expect statuses is [201, 409] | [403, 201]
+  })
+}

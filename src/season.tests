@@ -302,3 +302,28 @@ test "a saved season's batch leaves the dryer once it's dry, after just one more
     and (batch.place, batch.coffee.moisture()) == (:sacks, 1134)
   expect season.harvest?.cooperative.costs.fuel == 90_000 + 30_000
 }
+
+// The store's row for a season of four on day 20, from a release in which a majority took effect
+// overnight. Seats 1 to 3 have just voted for seat 1, and delivery 0 is unmixed.
+const saved_when_outvoted: [u8] = embed "fixtures/outvoted_day_20.row"
+
+test "a majority that was waiting for the night when its season was saved takes over at once" {
+  var season = saved(saved_when_outvoted)
+  expect season.day() == 20 and season.manager == 1
+  expect season.manage(0, :mix([0], none)) fails :not_manager
+  expect season.manage(1, :mix([0], none)) == 0
+}
+
+test "no majority forms in the assembly, or after the settlement" {
+  var season = in_assembly(["ann", "bo", "cy", "di"])
+  for voter in 0..3 { season.vote_for_manager(voter, 0) }
+  expect season.manager is none
+  season.pass_day()
+  for voter in 1..3 { season.vote_for_manager(voter, 1) }
+  for _ in 1..=28 {
+    for seat in 0..4 { season.finish_day(seat, season.day(), noon) }
+  }
+
+  season.leave(3, noon)
+  expect season.manager == 0
+}
