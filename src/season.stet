@@ -44,6 +44,13 @@ pub type Season {
   pub readonly harvest: Harvest? = none,
   seed: u64,  // It's private, since it foretells the harvest.
 }
+  // During the harvest, whoever has a majority is the manager.
+  // allow(slow-guard): a season has at most 12 seats.
+  claim if @harvest is some(harvest) and not harvest.is_settled() {
+    every seat in 0..@growers.size {
+      if wins_majority(@growers, seat) { @manager == seat }
+    }
+  }
   // Whoever becomes the manager is still playing, and nobody who is has more votes.
   claim every method {
     @manager == old @manager or if @manager is some(elected) { leads_vote(@growers, elected) }
