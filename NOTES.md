@@ -31,7 +31,7 @@
 - A `FEDERATION_CODE` that's set but empty is too short, so the server doesn't start. Its length is in characters, and not bytes.
 - While a code is set, a sign-up without it gets 403 whatever else is wrong with it, even if its body can't be read. Wrong codes aren't limited, and don't count toward the 600 sign-ups an hour that one address may make.
 - A tied vote goes to the earliest seat, or to the first of `by_weight`, `by_quality` and `by_lot`. So does one in which nobody voted. Votes are open, and can be changed.
-- During the harvest, a grower who has the votes of more than half of those still playing becomes the manager overnight. If the manager leaves, whoever has the most votes takes over at once.
+- During the harvest, a grower who has the votes of more than half of those still playing becomes the manager at once, even in a saved season where that was waiting for the night. If the manager leaves and nobody has a majority, whoever has the most votes takes over at once.
 - Zero-width spaces count as white space in a new season's name. A name is kept as it was sent, and a saved season keeps one that would now be refused.
 - The host is whoever has been in the season longest. Any grower can pass the invitation on, and it works until the season starts.
 - Someone who leaves after the start can't come back. Their name and votes are removed, their picking is called off and their batches go into sacks. Their seat keeps its deliveries and its payout.

@@ -46,19 +46,56 @@ pub type Season {
 }
   // During the harvest, whoever has a majority is the manager.
   // allow(slow-guard): a season has at most 12 seats.
-  claim if @harvest is some(harvest) and not harvest.is_settled() {
-    every seat in 0..@growers.size {
-      if wins_majority(@growers, seat) { @manager == seat }
-    }
+  claim if @harvest is some(harvest) and not harvest.is_settled() and has_majority(@growers) {
+    @manager is some(elected) and wins_majority(@growers, elected)
   }
-  // Whoever becomes the manager is still playing, and nobody who is has more votes.
+  // Only a majority replaces a manager who is still playing. Any other new manager is still
+  // playing, and nobody who is has more votes.
   claim every method {
-    @manager == old @manager or if @manager is some(elected) { leads_vote(@growers, elected) }
+    @manager == old @manager
+      or if @manager is some(elected) {
+        wins_majority(@growers, elected)
+          or (leads_vote(@growers, elected) and is_vacant(old self, @growers))
+      }
   }
   claim every method { keeps_results(old @harvest, @harvest) }
   claim every method { @beds == old @beds }
 
-pub Season is store.Row
+pub Season is store.Row {
+  version = 2
+
+  fn upgrade(take old: SeasonV1) -> Season {
+    SeasonV1 { name, day_minutes, beds, invitation, growers, day_ends, manager, harvest, seed } =
+      take old
+    in_office = majority_choice(growers, harvest) else manager
+    Season {
+      name,
+      day_minutes,
+      beds,
+      invitation,
+      growers,
+      day_ends,
+      manager: in_office,
+      harvest,
+      seed,
+    }
+  }
+}
+
+// A season as it was saved when a majority took effect overnight.
+data SeasonV1 {
+  name: SeasonName,
+  day_minutes: DayMinutes,
+  beds: BedRule = :first_come,
+  invitation: Text,
+  growers: List<Grower>,
+  day_ends: Moment? = none,
+  manager: Seat? = none,
+  harvest: Harvest? = none,
+  seed: u64,
+}
+
+pub SeasonV1 is store.Row
 
 // A harvest keeps its payment rule, and once it's settled, nothing in it changes.
 pub spec fn keeps_results(before: Harvest?, after: Harvest?) -> Bool {
@@ -71,7 +108,7 @@ spec fn is_playing(growers: [Grower], seat: Int) -> Bool {
 }
 
 spec fn votes_for(growers: [Grower], seat: Int) -> Int {
-  growers.count(grower => grower.manager_vote == seat)
+  growers.count(grower => grower.member is not none and grower.manager_vote == seat)
 }
 
 spec fn leads_vote(growers: [Grower], seat: Int) -> Bool {
@@ -84,6 +121,28 @@ spec fn leads_vote(growers: [Grower], seat: Int) -> Bool {
 spec fn wins_majority(growers: [Grower], seat: Int) -> Bool {
   is_playing(growers, seat)
     and 2 * votes_for(growers, seat) > growers.count(grower => grower.member is not none)
+}
+
+// Whether the harvest had no manager yet, or theirs has now left.
+spec fn is_vacant(was: Season, growers: [Grower]) -> Bool {
+  was.harvest is none or if was.manager is some(seat) { not is_playing(growers, seat) }
+}
+
+spec fn has_majority(growers: [Grower]) -> Bool {
+  any seat in 0..growers.size { wins_majority(growers, seat) }
+}
+
+pub proof fn only_one_has_a_majority(growers: [Grower], one: Int, other: Int) {
+  require one != other
+  claim not (wins_majority(growers, one) and wins_majority(growers, other))
+
+  votes_are_cast_once(growers, one, other)
+}
+
+proof fn votes_are_cast_once(growers: [Grower], one: Int, other: Int) {
+  require one != other
+  claim votes_for(growers, one) + votes_for(growers, other)
+    <= growers.count(grower => grower.member is not none)
 }
 
 pub fn Season.new(
@@ -172,7 +231,7 @@ pub fn Season.leave(edit self, seat: Seat, now: Moment) {
     return
   }
 
-  @growers[seat] = Grower { member: none }
+  @set_grower(seat, Grower { member: none })
   if @stage() is :settled { return }
   if edit @harvest is some(harvest) { harvest.abandon_farm(seat) }
   if @manager == seat { @manager = @leading_candidate() }
@@ -205,7 +264,7 @@ pub fn Season.vote_for_manager(edit self, voter: Seat, candidate: Seat) {
 
   @check_running()
   if not @present().has(candidate) { fail Refusal.no_such_grower }
-  @growers[voter].manager_vote = candidate
+  @set_grower(voter, Grower { ..@growers[voter], manager_vote: candidate })
 }
 
 pub fn Season.vote_for_rule(edit self, voter: Seat, rule: PaymentRule) {
@@ -225,11 +284,38 @@ fn Season.manager_votes(self) -> List<Seat> {
     each_manager_vote_counts(@growers, seat)
   }
 
-  @growers.filter_map(grower => grower.manager_vote)
+  @growers.filter(grower => grower.member is not none).filter_map(grower => grower.manager_vote)
 }
 
 proof fn each_manager_vote_counts(growers: [Grower], seat: Seat) {
-  claim growers.filter_map(grower => grower.manager_vote).count_of(seat) == votes_for(growers, seat)
+  claim growers
+      .filter(grower => grower.member is not none)
+      .filter_map(grower => grower.manager_vote)
+      .count_of(seat)
+    == votes_for(growers, seat)
+}
+
+// Any change to a grower may make a majority, which takes effect at once.
+fn Season.set_grower(edit self, seat: Seat, take grower: Grower) {
+  @growers[seat] = grower
+  @manager = majority_choice(@growers, @harvest) else @manager
+}
+
+// The grower who has a majority. There's none outside the harvest.
+fn majority_choice(growers: [Grower], harvest: Harvest?) -> Seat? {
+  claim (result is not none)
+    == (harvest is some(begun) and not begun.is_settled() and has_majority(growers))
+  claim if result is some(elected) { wins_majority(growers, elected) }
+
+  if (try harvest).is_settled() { return none }
+
+  voters = growers.count(voter => voter.member is not none)
+  for seat, candidate in growers {
+    votes = growers.count(voter => voter.member is not none and voter.manager_vote == seat)
+    if candidate.member is not none and votes > voters / 2 { return seat }
+  }
+
+  none
 }
 
 fn Season.leading_candidate(self) -> Seat? {
@@ -328,14 +414,14 @@ fn Season.end_day(edit self, now: Moment) {
     @growers[seat] == Grower { ..was, has_finished_day: false }
   }
 
-  // The assembly elects a manager. After that, a majority replaces them, and nothing less does.
+  // The assembly elects a manager, and a night doesn't change them.
   claim if old @harvest is none {
     match @manager {
       some(elected) => leads_vote(old @growers, elected)
       none => every grower in old @growers { grower.member is none }
     }
   } else {
-    follows_majority(old @growers, old @manager, @manager)
+    @manager == old @manager
   }
 
   // The harvest begins under a rule that no other beat in the vote.
@@ -366,7 +452,6 @@ fn Season.end_day(edit self, now: Moment) {
 
   if edit @harvest is some(harvest) {
     harvest.end_day()
-    @replace_outvoted_manager()
   } else {
     @manager = @leading_candidate()
     @harvest = Harvest(@leading_rule(), @growers.size, @seed, @empty_seats(), @beds)
@@ -374,21 +459,6 @@ fn Season.end_day(edit self, now: Moment) {
 
   for edit grower in @growers { grower.has_finished_day = false }
   if @stage() is :settled { @day_ends = none } else { @start_clock(now) }
-}
-
-spec fn follows_majority(growers: [Grower], was: Seat?, now: Seat?) -> Bool {
-  if any seat in 0..growers.size { wins_majority(growers, seat) } {
-    now is some(elected) and wins_majority(growers, elected)
-  } else {
-    now == was
-  }
-}
-
-fn Season.replace_outvoted_manager(edit self) {
-  claim follows_majority(@growers, old @manager, @manager)
-
-  leader = @leading_candidate() else return
-  if voting.has_majority(leader, @manager_votes(), @present().size) { @manager = leader }
 }
 
 // A day runs from now, and not from the last one's end, so an outage can't use up the season.

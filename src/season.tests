@@ -64,14 +64,13 @@ test "with no votes, the host manages and coffee is paid for by weight" {
   expect season.manager == 0 and season.harvest?.rule == :by_weight
 }
 
-test "it takes more than half of the growers to replace the manager, overnight" {
+test "it takes more than half of the growers to replace the manager" {
   var season = in_assembly(["ann", "bo", "cy", "di"])
   season.pass_day()
   for voter in [1, 2] { season.vote_for_manager(voter, 1) }
   season.pass_day()
-  season.vote_for_manager(3, 1)
   expect season.manager == 0
-  season.pass_day()
+  season.vote_for_manager(3, 1)
   expect season.manager == 1
 }
 

@@ -11,14 +11,7 @@ pub fn winner<T: Equal + Copy>(candidates: [T], votes: [T]) -> T? {
   candidates.max_by(candidate => votes.count(vote => vote == candidate))
 }
 
-pub fn has_majority<T: Equal>(candidate: T, votes: [T], voters: Size) -> Bool {
-  claim result == (votes.count_of(candidate) * 2 > voters)
-
-  votes.count(vote => vote == candidate) > voters / 2
-}
-
 expect winner([0, 1, 2], [2, 1, 2]) == 2
 expect winner([0, 1, 2], [2, 1]) == 1
 expect winner([0, 1, 2], []) == 0
 expect winner([0, 1], [2, 2, 1]) == 1
-expect has_majority(1, [1, 1], 3) and not has_majority(1, [1, 1], 4)
