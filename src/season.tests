@@ -326,3 +326,32 @@ test "no majority forms in the assembly, or after the settlement" {
   season.leave(3, noon)
   expect season.manager == 0
 }
+
+// The store's row for a season of two on day 2, from a release that didn't record moves. Seat 1 has
+// voted for seat 1, and seat 0 has never moved in the harvest.
+const saved_with_idle_manager: [u8] = embed "fixtures/idle_manager_day_2.row"
+
+test "in a saved season, everyone counts as having moved on the day that it was saved" {
+  var season = saved(saved_with_idle_manager)
+  for day in 2..=5 {
+    expect season.manager == 0
+    season.finish_day(1, day, noon)
+    season.pass_day()
+  }
+
+  expect season.day() == 6 and season.manager == 1
+}
+
+test "a mix is a move, unless it's refused" {
+  (delivery, manager) = each((0, 1), (9, 2))
+  var season = saved(saved_when_outvoted)
+  season.vote_for_manager(2, 2)
+  season.pass_day()
+  _ = season.manage(1, :mix([delivery], none)) catch :no_such_delivery { 0 }
+  for day in 21..=23 {
+    season.finish_day(2, day, noon)
+    season.pass_day()
+  }
+
+  expect season.manager == manager
+}
