@@ -8,10 +8,10 @@
 2. Final payments and advances add up to sales minus costs, to the peso.
 3. A contract is filled only by a lot that met both its weight and its quality by the due day. No lot is sold twice, and no contract is filled twice.
 4. The season is settled under the payment rule that the members voted for, and the settlement never changes.
-5. Only the elected manager mixes and ships lots.
+5. Only the elected manager mixes and ships lots. During the harvest, a grower who has the votes of more than half of those who are playing and not quiet is the manager.
 6. No bed holds two batches, nobody holds more than four beds, and each batch is sold or delivered only once.
 7. Only a season's growers can see it or play in it, and each works only their own farm and casts only their own votes. Nobody can cut another's day short, or take a seat after the start.
-8. Growers see each other's deliveries and beds, but no reply tells them of each other's farms or wishes, or their cash until the settlement. Nor does one tell the weather after tomorrow, or the buyer's later prices. The beds and the queue are all that the sharing tells of other farms.
+8. Growers see each other's deliveries and beds, but no reply tells them of each other's farms or wishes, or their cash until the settlement. Nor does one tell the weather after tomorrow, or the buyer's later prices. The beds and the queue are all that the sharing tells of other farms, and `quiet` is all that's told of when another grower last made a farm move.
 9. Someone who leaves before the harvest begins adds nothing to its contracts or beds, and neither pays nor is paid.
 10. While a federation code is set, nobody gets an account without it. The code is in no reply, log or saved data.
 11. A lot is refused for its quality exactly when the figures on its page are outside the contract's.
@@ -31,7 +31,10 @@
 - A `FEDERATION_CODE` that's set but empty is too short, so the server doesn't start. Its length is in characters, and not bytes.
 - While a code is set, a sign-up without it gets 403 whatever else is wrong with it, even if its body can't be read. Wrong codes aren't limited, and don't count toward the 600 sign-ups an hour that one address may make.
 - A tied vote goes to the earliest seat, or to the first of `by_weight`, `by_quality` and `by_lot`. So does one in which nobody voted. Votes are open, and can be changed.
-- During the harvest, a grower who has the votes of more than half of those still playing becomes the manager at once, even in a saved season where that was waiting for the night. If the manager leaves and nobody has a majority, whoever has the most votes takes over at once.
+- A majority counts however briefly it exists. So one that a finish or a leaving makes takes effect even if that also ends the day, and one that was waiting for the night in a saved season has taken effect when it opens.
+- A quiet grower can still be voted for, and a quiet manager can still mix and ship. If the manager leaves and nobody has a majority, whoever has the most votes takes over at once, and quiet growers' votes count for that.
+- A move counts even if it changes nothing, such as the same vote again. A write that's only given its first reply again isn't one.
+- In a season that was saved before moves were recorded, everyone counts as having moved on the day that it had reached.
 - Zero-width spaces count as white space in a new season's name. A name is kept as it was sent, and a saved season keeps one that would now be refused.
 - The host is whoever has been in the season longest. Any grower can pass the invitation on, and it works until the season starts.
 - Someone who leaves after the start can't come back. Their name and votes are removed, their picking is called off and their batches go into sacks. Their seat keeps its deliveries and its payout.

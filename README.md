@@ -37,6 +37,8 @@ api $ANN GET $S/contracts
 ## How to play
 **The assembly** is day 0. Growers vote for a manager and a payment rule, and the most votes win. Each day ends when everyone has finished it, or after `day_minutes`. The harvest is for those who are still there when the assembly ends: their number sets the beds and the contracts' weights, and they alone share a loss. The books show a `closing_cash` of null for a seat that was left in the assembly, except in a harvest from the first release, where every seat shares a loss.
 
+**The manager** can be replaced at any time in the harvest. Whoever has the votes of more than half of those who are playing and not quiet takes over at once. A grower is *quiet* once three harvest days running have ended with no move of theirs, until their next move. So if the manager of a game of two stops playing after day 2, the other grower's vote replaces them on day 6. A move is an accepted vote, finish, farm move, mix or shipment in that season, and reading a page isn't one. Nothing else changes for a quiet grower, and each day still waits for them. The season's page shows `quiet` for everyone, which is false outside the harvest and for someone who has left.
+
 **Picking.** A farm's `low`, `middle` and `high` plots each ripen in two waves. Ripe cherries turn overripe, and then fall. Each day, 1 to 4 pickers can work one plot, for 70,000 pesos each. The next morning their work is a batch in sacks, at 55% moisture, which is named by the day that it was picked.
 
 | Method | Kilos a picker | Takes | Defects |
@@ -101,7 +103,7 @@ A batch can move when there's a free bed at a place that its wish ranks above wh
 
 | Route | Body | What it does |
 |-|-|-|
-| `GET` | | Shows the stage, the day, the choice of `beds`, the growers and their votes |
+| `GET` | | Shows the stage, the day, the choice of `beds`, the growers, their votes and who is quiet |
 | `GET /invitation` | | Shows the code that lets someone join |
 | `POST /growers` | `invitation` | Joins |
 | `DELETE /growers/me` | | Leaves |

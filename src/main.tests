@@ -104,9 +104,12 @@ test "the season's page shows each grower's votes, who has finished, and when th
     shown = cy.post("{season}/days/0/finish", "")
     expect (shown.int_at("your_seat"), shown.int_at("host"), shown.int_at("last_day")) == (2, 1, 28)
     expect [0, 1, 2].map(seat => shown.json_at("growers.{seat}")) == [
-      `{"seat":0,"name":null,"manager_vote":null,"rule_vote":null,"has_finished_day":false}`,
-      `{"seat":1,"name":"bo","manager_vote":2,"rule_vote":null,"has_finished_day":false}`,
-      `{"seat":2,"name":"cy","manager_vote":null,"rule_vote":"by_lot","has_finished_day":true}`,
+      `{"seat":0,"name":null,"manager_vote":null,"rule_vote":null,"has_finished_day":false,`
+        + `"quiet":false}`,
+      `{"seat":1,"name":"bo","manager_vote":2,"rule_vote":null,"has_finished_day":false,`
+        + `"quiet":false}`,
+      `{"seat":2,"name":"cy","manager_vote":null,"rule_vote":"by_lot","has_finished_day":true,`
+        + `"quiet":false}`,
     ]
   })
 }

@@ -99,11 +99,12 @@ fn act(edit season: Season, edit model: Model, seat: Seat, edit rng: Rng) {
 
 fn compare(season: Season, model: Model) {
   expect (season.days_ended(), season.manager) == (model.day, model.manager)
+  for seat in 0..model.players.size { expect season.is_quiet(seat) == model.quiet().has(seat) }
 }
 
 type Seats = Int where 2 <= it <= 12
 
-test "whoever votes, stops playing, comes back or leaves, the manager is the model's" (
+test "whoever votes, stops playing, comes back or leaves, the manager and the quiet are the model's" (
   seed: u64,
   seats: Seats,
 ) {

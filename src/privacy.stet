@@ -4,19 +4,20 @@ import ./almanac { Almanac }
 import ./drying { Place }
 import ./harvest { FarmMove, Harvest, ManagerMove }
 import ./refusal { Refusal }
-import ./season { Season }
+import ./season { Grower, Season, is_counted }
 import ./settlement { PaymentRule }
 import ./units { Day, Seat, last_day }
 import ./yard { Batch, Yard, batches_not_of, batches_of }
 
-// The two may differ in their seeds, in other growers' farms and batches, in their cash until the
-// settlement, in the weather after tomorrow, and in the buyer's later prices.
+// The two may differ in their seeds, in other growers' farms and batches, in the days of their last
+// moves, in their cash until the settlement, in the weather after tomorrow, and in the buyer's
+// later prices.
 pub spec fn seasons_look_alike(a: Season, b: Season, viewer: Seat) -> Bool {
   a.name == b.name
     and a.day_minutes == b.day_minutes
     and a.beds == b.beds
     and a.invitation == b.invitation
-    and a.growers == b.growers
+    and growers_look_alike(a.growers, b.growers, a.day())
     and a.day_ends == b.day_ends
     and a.manager == b.manager
     and match (a.harvest, b.harvest) {
@@ -24,6 +25,16 @@ pub spec fn seasons_look_alike(a: Season, b: Season, viewer: Seat) -> Bool {
       (none, none) => true
       else => false
     }
+}
+
+// Of a grower's last move, it's known only whether it leaves them quiet.
+spec fn growers_look_alike(a: [Grower], b: [Grower], today: Int) -> Bool {
+  a.size == b.size and every seat, one in a {
+    other = b[seat]
+    (one.member, one.manager_vote, one.rule_vote, one.has_finished_day)
+        == (other.member, other.manager_vote, other.rule_vote, other.has_finished_day)
+      and is_counted(one, today) == is_counted(other, today)
+  }
 }
 
 pub spec fn harvests_look_alike(a: Harvest, b: Harvest, viewer: Seat) -> Bool {

@@ -5,11 +5,14 @@ import ./cooperative { LotId }
 import ./harvest { FarmMove, Harvest, ManagerMove }
 import ./refusal { Refusal }
 import ./settlement { PaymentRule }
-import ./units { Seat }
+import ./units { Day, Seat }
 import ./voting
 
 const min_growers = 2
 const max_growers = 12
+
+// A grower is quiet once this many harvest days running have ended with no move of theirs.
+const days_until_quiet = 3
 
 pub type SeasonName = Text where 1 <= it.char_count() <= 80
 
@@ -31,6 +34,12 @@ pub data Grower {
   manager_vote: Seat? = none,
   rule_vote: PaymentRule? = none,
   has_finished_day: Bool = false,
+  // The day of their last move. The others may know only whether they're quiet.
+  moved_on: Size = 0,
+}
+
+fn Grower.has_a_say_on(self, today: Day) -> Bool {
+  @member is not none and today <= @moved_on + days_until_quiet
 }
 
 pub type Season {
@@ -46,15 +55,18 @@ pub type Season {
 }
   // During the harvest, whoever has a majority is the manager.
   // allow(slow-guard): a season has at most 12 seats.
-  claim if @harvest is some(harvest) and not harvest.is_settled() and has_majority(@growers) {
-    @manager is some(elected) and wins_majority(@growers, elected)
-  }
-  // Only a majority replaces a manager who is still playing. Any other new manager is still
-  // playing, and nobody who is has more votes.
+  claim if @harvest is some(harvest)
+      and not harvest.is_settled()
+      and has_majority(@growers, harvest.day) {
+        @manager is some(elected) and wins_majority(@growers, harvest.day, elected)
+      }
+  // Only a majority, before or after any night that passes, replaces a manager who is still
+  // playing. Any other new manager is still playing, and nobody who is has more votes.
   claim every method {
     @manager == old @manager
       or if @manager is some(elected) {
-        wins_majority(@growers, elected)
+        wins_majority(@growers, old @day(), elected)
+          or wins_majority(@growers, @day(), elected)
           or (leads_vote(@growers, elected) and is_vacant(old self, @growers))
       }
   }
@@ -65,24 +77,22 @@ pub Season is store.Row {
   version = 2
 
   fn upgrade(take old: SeasonV1) -> Season {
-    SeasonV1 { name, day_minutes, beds, invitation, growers, day_ends, manager, harvest, seed } =
-      take old
-    in_office = majority_choice(growers, harvest) else manager
+    growers = old.growers.map(grower => Grower { ..grower, moved_on: old.harvest?.day else 0 })
     Season {
-      name,
-      day_minutes,
-      beds,
-      invitation,
+      name: old.name,
+      day_minutes: old.day_minutes,
+      beds: old.beds,
+      invitation: old.invitation,
       growers,
-      day_ends,
-      manager: in_office,
-      harvest,
-      seed,
+      day_ends: old.day_ends,
+      manager: majority_choice(growers, old.harvest) else old.manager,
+      harvest: old.harvest,
+      seed: old.seed,
     }
   }
 }
 
-// A season as it was saved when a majority took effect overnight.
+// A season as it was saved when moves weren't recorded, and a majority took effect overnight.
 data SeasonV1 {
   name: SeasonName,
   day_minutes: DayMinutes,
@@ -117,32 +127,43 @@ spec fn leads_vote(growers: [Grower], seat: Int) -> Bool {
   }
 }
 
-// Whether they have the votes of more than half of those still playing.
-spec fn wins_majority(growers: [Grower], seat: Int) -> Bool {
+// Whether they're playing, and fewer than three whole days have passed since the day of their last
+// move.
+pub spec fn is_counted(grower: Grower, today: Int) -> Bool {
+  grower.member is not none and today - 1 - grower.moved_on < 3
+}
+
+spec fn counted_votes_for(growers: [Grower], today: Int, seat: Int) -> Int {
+  growers.count(grower => is_counted(grower, today) and grower.manager_vote == seat)
+}
+
+// Whether they have the votes of more than half of those who are playing and not quiet.
+spec fn wins_majority(growers: [Grower], today: Int, seat: Int) -> Bool {
   is_playing(growers, seat)
-    and 2 * votes_for(growers, seat) > growers.count(grower => grower.member is not none)
+    and 2 * counted_votes_for(growers, today, seat)
+      > growers.count(grower => is_counted(grower, today))
+}
+
+spec fn has_majority(growers: [Grower], today: Int) -> Bool {
+  any seat in 0..growers.size { wins_majority(growers, today, seat) }
+}
+
+pub proof fn only_one_has_a_majority(growers: [Grower], today: Int, one: Int, other: Int) {
+  require one != other
+  claim not (wins_majority(growers, today, one) and wins_majority(growers, today, other))
+
+  votes_are_cast_once(growers, today, one, other)
+}
+
+proof fn votes_are_cast_once(growers: [Grower], today: Int, one: Int, other: Int) {
+  require one != other
+  claim counted_votes_for(growers, today, one) + counted_votes_for(growers, today, other)
+    <= growers.count(grower => is_counted(grower, today))
 }
 
 // Whether the harvest had no manager yet, or theirs has now left.
 spec fn is_vacant(was: Season, growers: [Grower]) -> Bool {
   was.harvest is none or if was.manager is some(seat) { not is_playing(growers, seat) }
-}
-
-spec fn has_majority(growers: [Grower]) -> Bool {
-  any seat in 0..growers.size { wins_majority(growers, seat) }
-}
-
-pub proof fn only_one_has_a_majority(growers: [Grower], one: Int, other: Int) {
-  require one != other
-  claim not (wins_majority(growers, one) and wins_majority(growers, other))
-
-  votes_are_cast_once(growers, one, other)
-}
-
-proof fn votes_are_cast_once(growers: [Grower], one: Int, other: Int) {
-  require one != other
-  claim votes_for(growers, one) + votes_for(growers, other)
-    <= growers.count(grower => grower.member is not none)
 }
 
 pub fn Season.new(
@@ -172,6 +193,18 @@ pub fn Season.days_ended(self) -> Int {
 
 pub fn Season.seat_of(self, member_id: Str) -> Seat? {
   @growers.find_where(grower => grower.member is some(member) and member.id == member_id)
+}
+
+// A quiet grower is left out of the majority that replaces a manager.
+pub fn Season.is_quiet(self, seat: Seat) -> Bool {
+  claim result
+    == (@stage() is :harvest
+      and is_playing(@growers, seat)
+      and not is_counted(@growers[seat], @day()))
+
+  grower = @growers[seat]
+  harvest = @harvest else return false
+  not harvest.is_settled() and grower.member is not none and not grower.has_a_say_on(harvest.day)
 }
 
 // The seats of those who haven't left.
@@ -259,12 +292,13 @@ pub fn Season.vote_for_manager(edit self, voter: Seat, candidate: Seat) {
     @growers == (old @growers).with_item_at(voter, Grower {
       ..old @growers[voter],
       manager_vote: candidate,
+      moved_on: @day(),
     })
   }
 
   @check_running()
   if not @present().has(candidate) { fail Refusal.no_such_grower }
-  @set_grower(voter, Grower { ..@growers[voter], manager_vote: candidate })
+  @set_grower(voter, Grower { ..@growers[voter], manager_vote: candidate, moved_on: @day() })
 }
 
 pub fn Season.vote_for_rule(edit self, voter: Seat, rule: PaymentRule) {
@@ -301,17 +335,21 @@ fn Season.set_grower(edit self, seat: Seat, take grower: Grower) {
   @manager = majority_choice(@growers, @harvest) else @manager
 }
 
-// The grower who has a majority. There's none outside the harvest.
+// The grower who has the votes of more than half of those who are playing and not quiet. There's
+// none outside the harvest.
 fn majority_choice(growers: [Grower], harvest: Harvest?) -> Seat? {
-  claim (result is not none)
-    == (harvest is some(begun) and not begun.is_settled() and has_majority(growers))
-  claim if result is some(elected) { wins_majority(growers, elected) }
+  claim match harvest {
+    some(begun) if not begun.is_settled() and has_majority(growers, begun.day) =>
+      result is some(elected) and wins_majority(growers, begun.day, elected)
+    else => result is none
+  }
 
-  if (try harvest).is_settled() { return none }
+  begun = try harvest
+  if begun.is_settled() { return none }
 
-  voters = growers.count(voter => voter.member is not none)
+  voters = growers.count(voter => voter.has_a_say_on(begun.day))
   for seat, candidate in growers {
-    votes = growers.count(voter => voter.member is not none and voter.manager_vote == seat)
+    votes = growers.count(voter => voter.has_a_say_on(begun.day) and voter.manager_vote == seat)
     if candidate.member is not none and votes > voters / 2 { return seat }
   }
 
@@ -348,22 +386,36 @@ proof fn each_vote_counts(growers: [Grower], rule: PaymentRule) {
     == growers.count(grower => grower.rule_vote == rule)
 }
 
+// Whether just that grower has changed, and only by having moved today.
+spec fn has_moved(was: Season, now: Season, seat: Seat) -> Bool {
+  now.growers == was.growers.with_item_at(seat, Grower { ..was.growers[seat], moved_on: was.day() })
+}
+
+fn Season.record_move(edit self, seat: Seat) {
+  @set_grower(seat, Grower { ..@growers[seat], moved_on: @day() })
+}
+
 pub fn Season.work(edit self, grower: Seat, move: FarmMove) {
   claim before Harvest.work(_, worker, _) { worker == grower }
+  claim if succeeds { has_moved(old self, self, grower) } else { @growers == old @growers }
 
   @check_running()
   edit harvest = @harvest else fail Refusal.no_harvest_yet
   harvest.work(grower, move)
+  @record_move(grower)
 }
 
 pub fn Season.manage(edit self, by: Seat, move: ManagerMove) -> LotId {
   claim if old @manager != by { fails and identical(self, old self) }
   claim if old (@manager == by and @stage() is :harvest) { Harvest.manage called }
+  claim if succeeds { has_moved(old self, self, by) } else { @growers == old @growers }
 
   @check_running()
   edit harvest = @harvest else fail Refusal.no_harvest_yet
   if @manager != by { fail Refusal.not_manager }
-  harvest.manage(move)
+  lot = harvest.manage(move)
+  @record_move(by)
+  lot
 }
 
 // The grower names the day, so that a late or repeated request can't finish the next one too.
@@ -373,12 +425,13 @@ pub fn Season.finish_day(edit self, seat: Seat, day: Int, now: Moment) {
     @growers == (old @growers).with_item_at(seat, Grower {
       ..old @growers[seat],
       has_finished_day: true,
+      moved_on: day,
     }) and identical(@harvest, old @harvest)
   }
 
   @check_running()
   if day != @day() { fail Refusal.wrong_day }
-  @growers[seat].has_finished_day = true
+  @set_grower(seat, Grower { ..@growers[seat], has_finished_day: true, moved_on: day })
   @end_day_if_all_finished(now)
 }
 
@@ -414,14 +467,14 @@ fn Season.end_day(edit self, now: Moment) {
     @growers[seat] == Grower { ..was, has_finished_day: false }
   }
 
-  // The assembly elects a manager, and a night doesn't change them.
+  // The assembly elects a manager. After that, a night replaces them only by making a majority.
   claim if old @harvest is none {
     match @manager {
       some(elected) => leads_vote(old @growers, elected)
       none => every grower in old @growers { grower.member is none }
     }
   } else {
-    @manager == old @manager
+    @manager == old @manager or (@stage() is :harvest and has_majority(@growers, @day()))
   }
 
   // The harvest begins under a rule that no other beat in the vote.
@@ -452,6 +505,7 @@ fn Season.end_day(edit self, now: Moment) {
 
   if edit @harvest is some(harvest) {
     harvest.end_day()
+    @manager = majority_choice(@growers, @harvest) else @manager  // Some may now be quiet.
   } else {
     @manager = @leading_candidate()
     @harvest = Harvest(@leading_rule(), @growers.size, @seed, @empty_seats(), @beds)

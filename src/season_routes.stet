@@ -29,6 +29,7 @@ data GrowerView {
   manager_vote: Seat?,
   rule_vote: PaymentRule?,
   has_finished_day: Bool,
+  quiet: Bool,
 }
 
 GrowerView is Json { writes_null = true }
@@ -61,6 +62,7 @@ fn season_view(id: Str, seated: Seated) -> SeasonView {
       manager_vote: grower.manager_vote,
       rule_vote: grower.rule_vote,
       has_finished_day: grower.has_finished_day,
+      quiet: season.is_quiet(seat),
     })
   }
 

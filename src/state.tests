@@ -123,9 +123,10 @@ test "the payment rule and the settlement never change" {
 test "a day ends early only once the others have finished it, and none is skipped or repeated" {
   day = each(0, 1, 28)
   var season = played(:by_lot, 1, day)
-  next = played(:by_lot, 1, day + 1)
-  expect not may_become(season, next)
+  expect not may_become(season, played(:by_lot, 1, day + 1))
   season.finish_day(1, day, Moment.epoch())
+  var next = copy season
+  next.keep_time(overdue)
   expect may_become(season, next) and not may_become(season, next, by: "bo")
 
   expect not may_become(played(:by_lot, 1, 5), played(:by_lot, 1, each(4, 7)), at: overdue)
@@ -152,6 +153,13 @@ test "nobody else can save a grower's vote, their finishing a day or their leavi
 
   expect may_become(before, season, by: "bo") and not may_become(before, season, by: "ann")
   expect not may_become(before, season, by: "", at: overdue)
+}
+
+test "nobody else can save a grower's move, even one that only keeps them from being quiet" {
+  before = played(:by_lot, 1, 2)
+  var season = copy before
+  season.work(1, :schedule(2, none))
+  expect may_become(before, season, by: "bo") and not may_become(before, season, by: "ann")
 }
 
 test "a grower can't delete a season that someone else is in" {
