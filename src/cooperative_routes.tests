@@ -149,10 +149,15 @@ fn pass_day(edit season: Season) {
   season.keep_time(season.day_ends else panic("the season is running"))
 }
 
-fn begun(seats: Int, seed: u64) -> Season {
+fn in_assembly(seats: Int, seed: u64) -> Season {
   var season = Season("Huila", 60, "code", seed, Member { id: "0", name: "0" })
   for seat in 1..seats { season.join(Member { id: "{seat}", name: "{seat}" }) }
   season.start(0, noon)
+  season
+}
+
+fn begun(seats: Int, seed: u64) -> Season {
+  var season = in_assembly(seats, seed)
   pass_day(edit season)
   season
 }
@@ -194,4 +199,45 @@ test "a saved season keeps the penalty that it was charged, and its later ones s
   expect season.day() == 13 and penalties(season) == (1_848_000, 320_000, 1_848_000)
   while season.day() < 17 { pass_day(edit season) }
   expect penalties(season) == (1_848_000, 320_000, 2_168_000)
+}
+
+type Seats = Int where 2 <= it <= 12
+
+// The assembly is day 0, and day 29 is after the settlement.
+type LeavingDay = Int where 0 <= it <= 29
+
+// Seat 0 stays to the end. Nobody ships, so each contract is missed on its due day.
+test "whoever leaves, and whenever, a penalty is for just those who played on to its due day" (
+  seed: u64,
+  seats: Seats,
+  drawn: [LeavingDay?; 11],
+  is_by_clock: Bool,
+) {
+  leaves_on: List<LeavingDay?> = [none] + drawn[..seats - 1]
+  began = leaves_on.count(day => day != 0)
+  var season = in_assembly(seats, seed)
+  for today in 0..=29 {
+    // Those who stay finish first, so that a leaver may end the day.
+    for seat, day in leaves_on {
+      if not is_by_clock and today <= 28 and (day else 30) > today {
+        season.finish_day(seat, today, noon)
+      }
+    }
+
+    for seat, day in leaves_on {
+      if day == today { season.leave(seat, noon) }
+    }
+
+    if is_by_clock and today <= 28 { pass_day(edit season) }
+
+    harvest = season.harvest else panic("it has begun")
+    contracts = contracts_view(harvest).contracts
+    for shown in contracts {
+      playing = leaves_on.count(day => (day else 30) > min(today, shown.due))
+      expect shown.penalty == 2 * shown.kg.units * playing / began
+    }
+
+    expect books_view(harvest).costs.penalties
+      == contracts.sum(shown => if shown.status is :missed { shown.penalty } else { 0 })
+  }
 }
