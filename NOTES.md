@@ -21,6 +21,7 @@
 15. `dry_on` is never before today, and until the settlement it's today exactly when the batch shows 12.00% or less.
 16. Showing `dry_on` changes nothing in how a season plays or is settled.
 17. A batch that's dry as any of days 1 to 27 ends has no bed that night, and costs no fuel.
+18. The books' penalties are the sum of those that the missed contracts show.
 
 ## Other rules
 - A final payment is negative if the grower's share is less than their advances.
@@ -40,7 +41,8 @@
 - Someone who leaves after the start can't come back. Their name and votes are removed, their picking is called off and their batches go into sacks. Their seat keeps its deliveries and its payout.
 - Someone whose leaving ends the assembly doesn't begin the harvest, and someone who leaves after that still counts. One grower is enough to begin it.
 - A seat that was left in the assembly keeps its number, and is listed in the payouts with no points, share, advances or final payment. Its closing cash is null, even in a season that was already settled.
-- A harvest that was saved by a release in which every seat counted keeps its contracts and beds, and all of its seats share a loss. So an empty seat there keeps a number for its closing cash, as the one exception to the rule above.
+- A harvest that was saved by a release in which every seat counted keeps its contracts and beds, and all of its seats share a loss. So an empty seat there keeps a number for its closing cash, as the one exception to the rule above. Its contracts were sized for every seat, so an empty one lowers their penalties as a leaver does.
+- A filled contract's page goes on showing the penalty that it would now have. No penalty changes after the settlement, whoever leaves then, and a saved season keeps those that it was already charged.
 - Deleting an account leaves all of its seasons at once. A season is deleted when its last grower leaves.
 - A member can be in 50 seasons, counting settled ones.
 - A grower who has finished a day can still make moves until it ends.

@@ -90,7 +90,9 @@ A batch can move when there's a free bed at a place that its wish ranks above wh
 
 **Contracts.** Five fall due, on days 12, 16, 20, 24 and 28. Each needs a weight of 60 to 85 kilos for each grower, 10% to 12% moisture, and at most 10% defects for `standard`, 6% for `excelso` or 3% for `specialty`. Weight goes by the gram, and the rest by the percentages on the lot's page. They pay about 21,000, 25,000 and 30,000 a kilo. All other coffee, including a lot's surplus, fetches 15,000 a dry kilo of sound beans in town.
 
-**The settlement** follows day 28. Costs are fuel (30,000 a night for a batch), handling (600 a dry kilo), freight (800 a kilo) and missed contracts (2,000 a kilo). Sales minus costs are shared in proportion to points, and a final payment is a share less its advances.
+A contract's penalty is 2,000 a kilo, times the growers still playing, divided by the number that it was sized for, and rounded down to the peso. Someone whose leaving ends the day is no longer playing. Its page shows that figure, or once it's missed, what was charged.
+
+**The settlement** follows day 28. Costs are fuel (30,000 a night for a batch), handling (600 a dry kilo), freight (800 a kilo) and the penalties of missed contracts. Sales minus costs are shared in proportion to points, and a final payment is a share less its advances.
 
 | Rule | A delivery's points |
 |-|-|

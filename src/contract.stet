@@ -17,8 +17,16 @@ pub const max_moisture = 1200
 const freight_per_kilo = 800
 const penalty_per_kilo = 2000
 
-// `price` is for a kilo. A lot can be shipped until the end of the day that's `due`.
-pub data Contract { grade: Grade, weight: Grams, price: Pesos, due: Day }
+// How many growers are still playing, of those that a contract was sized for.
+pub data Turnout { playing: Size, sized_for: Size }
+
+pub data Contract {
+  grade: Grade,
+  weight: Grams,
+  price: Pesos,              // for a kilo
+  due: Day,                  // A lot can be shipped until the end of this day.
+  turnout: Turnout? = none,  // It's none while the whole penalty is owed.
+}
 
 const due_days: [Day] = [12, 16, 20, 24, 28]
 
@@ -68,5 +76,9 @@ pub fn Contract.value(self) -> Pesos { worth(@weight, @price) }
 
 pub fn Contract.freight(self) -> Pesos { worth(@weight, freight_per_kilo) }
 
-// What the cooperative pays if the contract isn't filled.
-pub fn Contract.penalty(self) -> Pesos { worth(@weight, penalty_per_kilo) }
+// What the cooperative pays if the contract isn't filled. The part of those who have left is let
+// off.
+pub fn Contract.penalty(self) -> Pesos {
+  whole = worth(@weight, penalty_per_kilo)
+  if @turnout is some(turnout) { whole * turnout.playing / turnout.sized_for } else { whole }
+}

@@ -2,7 +2,7 @@
 import server/store
 import ./almanac { Weather }
 import ./coffee { Coffee }
-import ./contract { Contract }
+import ./contract { Contract, Turnout }
 import ./drying
 import ./refusal { Refusal }
 import ./settlement { Contribution, PaymentRule, Payout, growers_in, is_fair_share, points_due }
@@ -95,12 +95,13 @@ pub type Cooperative {
         and (was.lot is none or now.lot == was.lot)
     }
   }
-  // No lot is sold twice, and a contract's terms never change.
+  // No lot is sold twice.
   claim every method {
-    @contracts == old @contracts
-      and @lots.size >= (old @lots).size
+    @lots.size >= (old @lots).size
       and every id, was in old @lots { was.sale is none or @lots[id] == was }
   }
+  // A contract's terms never change, but for its penalty when someone leaves.
+  claim every method except [set_turnout] { @contracts == old @contracts }
 
 pub Cooperative is store.Row
 
@@ -269,6 +270,21 @@ pub fn Cooperative.ship(edit self, lot: LotId, id: ContractId, today: Day) {
   surplus = local_worth(coffee) * (coffee.weight() - contract.weight) / coffee.weight()
   @lots[lot].sale = Sale { day: today, contract: id, proceeds: contract.value() + surplus }
   @costs.freight += contract.freight()
+}
+
+// Scales each contract's penalty to those who still play. A missed one keeps what was charged.
+pub fn Cooperative.set_turnout(edit self, turnout: Turnout, today: Day) {
+  require not @is_settled()
+  claim @contracts.size == (old @contracts).size and every id, was in old @contracts {
+    is_missed = was.due < today and every lot in @lots { lot.sale?.contract != id }
+    @contracts[id] == if is_missed { was } else { Contract { ..was, turnout } }
+  }
+
+  for id in 0..@contracts.size {
+    if today <= @contracts[id].due or @filled_by(id) is not none {
+      @contracts[id].turnout = turnout
+    }
+  }
 }
 
 fn local_worth(coffee: Coffee) -> Pesos { worth(coffee.sound, local_price_per_dry_kilo) }

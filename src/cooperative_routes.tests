@@ -116,7 +116,7 @@ test "an empty seat from the first release shows a closing cash, with its share 
   var harvest = season.harvest else panic("it has begun")
   while not harvest.is_settled() { harvest.end_day() }
   expect books_view(harvest).payouts is some(payouts)
-    and payouts[2].closing_cash == 300_000 - 764_000
+    and payouts[2].closing_cash == 300_000 - 611_200
 }
 
 const saved_on_day_6: [u8] = embed "fixtures/two_seats_day_6.row"

@@ -5,7 +5,7 @@ import ./almanac { Almanac }
 import ./beds { BedRule, Wish }
 import ./buyer
 import ./coffee { Coffee }
-import ./contract
+import ./contract { Turnout }
 import ./cooperative { ContractId, Cooperative, DeliveryId, LotId }
 import ./drying { Place }
 import ./farm { Farm, Picking }
@@ -209,6 +209,12 @@ pub fn Harvest.abandon_farm(edit self, grower: Seat) {
 
   @farms[grower].schedule = Map()
   @yard.free_beds_of(grower)
+}
+
+// Scales the penalties to this many growers. Those of a settled harvest stay as they are.
+pub fn Harvest.scale_penalties(edit self, playing: Size) {
+  if @is_settled() { return }
+  @cooperative.set_turnout(Turnout { playing, sized_for: @yard.growers }, @day)
 }
 
 // What only the manager can do.

@@ -500,14 +500,27 @@ fn contract_kilos(season: Str, grower: TestClient) -> List<Int> {
 }
 
 // Lets a season run out with nobody working, and expects just the `bearers` to share its penalties.
-fn expect_idle_loss(season: Str, grower: TestClient, seats: Size, bearers: [Int]) {
+// `leavers` of them have left since the harvest began.
+fn expect_idle_loss(
+  season: Str,
+  grower: TestClient,
+  seats: Size,
+  bearers: [Int],
+  leavers: Int = 0,
+) {
   for _ in 1..=28 { wait(61m, jumps: 1) }
   expect grower.get(season).text_at("stage") == "settled"
   books = grower.get("{season}/books")
-  penalties = 2000 * contract_kilos(season, grower).sum()
+  penalties = 2000 * contract_kilos(season, grower).sum() * (bearers.size - leavers) / bearers.size
   expect books.int_at("costs.penalties") == penalties and books.int_at("payouts.size") == seats
   for seat in 0..seats {
-    due = if bearers.has(seat) { -penalties / bearers.size } else { 0 }
+    // What one share loses to rounding is carried to the next.
+    due = match bearers.find(seat) {
+      some(at) =>
+        (-penalties * (at + 1)).floor_div(bearers.size) - (-penalties * at).floor_div(bearers.size)
+      none => 0
+    }
+
     expect ["seat", "points", "share", "advances", "final_payment"].map(
       field => books.int_at("payouts.{seat}.{field}")
     ) == [seat, 0, due, 0, due]
@@ -544,7 +557,7 @@ test "someone whose leaving ends the assembly doesn't count, and someone who lea
     leave(season, growers[4])
     expect contract_kilos(season, growers[0]).all(kilos => 240 <= kilos <= 340)
     expect beds(season, growers[0]) == [8, 4, 1]
-    expect_idle_loss(season, growers[0], 5, [0, 1, 3, 4])
+    expect_idle_loss(season, growers[0], 5, [0, 1, 3, 4], leavers: 1)
   })
 }
 
@@ -785,7 +798,7 @@ test "the queue has just those who are still playing, even after the settlement"
     expect queue(season, growers[3]) == "[0,2,3]"
     leave(season, growers[2])
     expect queue(season, growers[3]) == "[0,3]"
-    expect_idle_loss(season, growers[3], 4, [0, 2, 3])
+    expect_idle_loss(season, growers[3], 4, [0, 2, 3], leavers: 1)
     leave(season, growers[0])
     expect queue(season, growers[3]) == "[3]"
   })
@@ -1239,5 +1252,28 @@ test "if everyone is quiet the manager stays, and nobody is quiet once they've l
     expect office(growers[0].get(season)) == "day 4, manager 0, quiet [0, 2, 3]"
     for _ in 4..=28 { wait(61m, jumps: 1) }
     expect office(growers[0].get(season)) == "day 28, manager 0, quiet []"
+  })
+}
+
+test "a filled contract's penalty follows the growers until the settlement, and isn't charged"
+    with scenarios {
+  is_settled_first = each(false, true)
+  with_server(() => {
+    growers = sign_up_growers(2)
+    (ann, bo, season) = (growers[0], growers[1], begin_harvest(growers))
+    deliver_a_contract_load(season, growers)
+    _ = ann.post("{season}/lots", `{"deliveries":[0,1,2,3]}`)
+    expect ann.post("{season}/lots/0/ship", `{"contract":1}`).status() == 200
+    for day in 13..=28 {
+      if day == 18 and not is_settled_first { leave(season, bo) }
+      wait(61m, jumps: 1)
+    }
+
+    if is_settled_first { leave(season, bo) }
+    (kilos, shown) = (contract_kilos(season, ann), ann.get("{season}/contracts"))
+    penalties = List.filled_by(5, i => shown.int_at("contracts.{i}.penalty"))
+    expect penalties
+      == List.filled_by(5, i => kilos[i] * if is_settled_first or i == 0 { 2000 } else { 1000 })
+    expect ann.get("{season}/books").int_at("costs.penalties") == penalties.sum() - penalties[1]
   })
 }

@@ -78,6 +78,11 @@ pub Season is store.Row {
 
   fn upgrade(take old: SeasonV1) -> Season {
     growers = old.growers.map(grower => Grower { ..grower, moved_on: old.harvest?.day else 0 })
+    var harvest = old.harvest
+    if edit harvest is some(begun) {
+      begun.scale_penalties(growers.count(grower => grower.member is not none))
+    }
+
     Season {
       name: old.name,
       day_minutes: old.day_minutes,
@@ -85,14 +90,15 @@ pub Season is store.Row {
       invitation: old.invitation,
       growers,
       day_ends: old.day_ends,
-      manager: majority_choice(growers, old.harvest) else old.manager,
-      harvest: old.harvest,
+      manager: majority_choice(growers, harvest) else old.manager,
+      harvest,
       seed: old.seed,
     }
   }
 }
 
-// A season as it was saved when moves weren't recorded, and a majority took effect overnight.
+// A season as it was saved when moves weren't recorded, a majority took effect overnight, and
+// penalties took no account of leavers.
 data SeasonV1 {
   name: SeasonName,
   day_minutes: DayMinutes,
@@ -266,7 +272,13 @@ pub fn Season.leave(edit self, seat: Seat, now: Moment) {
 
   @set_grower(seat, Grower { member: none })
   if @stage() is :settled { return }
-  if edit @harvest is some(harvest) { harvest.abandon_farm(seat) }
+
+  playing = @present().size
+  if edit @harvest is some(harvest) {
+    harvest.abandon_farm(seat)
+    harvest.scale_penalties(playing)
+  }
+
   if @manager == seat { @manager = @leading_candidate() }
   @end_day_if_all_finished(now)
 }

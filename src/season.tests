@@ -257,7 +257,9 @@ test "a harvest that was saved when every seat counted keeps its contracts, beds
     == [380, 330, 405, 425, 370]
   expect (harvest.yard.beds(:patio), harvest.yard.beds(:covered), harvest.yard.beds(:dryer))
     == (10, 5, 2)
-  expect (harvest.cooperative.payouts else []).map(payout => payout.final_payment) == [-764_000; 5]
+
+  // Four of the five that it was sized for are playing, so it owes four fifths of 3,820,000.
+  expect (harvest.cooperative.payouts else []).map(payout => payout.final_payment) == [-611_200; 5]
 }
 
 // The store's row for a season of two on day 5, from a release before `Season.beds`. Seat 0 has two

@@ -30,7 +30,7 @@ fn Batch.put_in_sacks(edit self) {
 }
 
 pub type Yard {
-  growers: Size,
+  pub readonly growers: Size,  // how many the harvest was sized for
   pub readonly batches: List<Batch> = [],
 
   // Every seat, in the order of their turns at the beds. It's none if those go to whoever asks
