@@ -17,8 +17,8 @@ pub const max_moisture = 1200
 const freight_per_kilo = 800
 const penalty_per_kilo = 2000
 
-// How many growers are still playing, of those that a contract was sized for.
-pub data Turnout { playing: Size, sized_for: Size }
+// How many growers are still playing, once that's fewer than a contract was sized for.
+pub data Turnout { playing: Size, sized_for: Size } where playing < sized_for
 
 pub data Contract {
   grade: Grade,

@@ -213,7 +213,7 @@ pub fn Harvest.abandon_farm(edit self, grower: Seat) {
 
 // Scales the penalties to this many growers. Those of a settled harvest stay as they are.
 pub fn Harvest.scale_penalties(edit self, playing: Size) {
-  if @is_settled() { return }
+  if @is_settled() or playing >= @yard.growers { return }
   @cooperative.set_turnout(Turnout { playing, sized_for: @yard.growers }, @day)
 }
 

@@ -20,15 +20,19 @@ pub spec fn seasons_look_alike(a: Season, b: Season, viewer: Seat) -> Bool {
     and growers_look_alike(a.growers, b.growers, a.day())
     and a.day_ends == b.day_ends
     and a.manager == b.manager
-    and match (a.harvest, b.harvest) {
-      (some(one), some(other)) => harvests_look_alike(one, other, viewer)
-      (none, none) => true
-      else => false
-    }
+    and have_like_harvests(a, b, viewer)
+}
+
+spec fn have_like_harvests(a: Season, b: Season, viewer: Seat) -> Bool {
+  match (a.harvest, b.harvest) {
+    (some(one), some(other)) => harvests_look_alike(one, other, viewer)
+    (none, none) => true
+    else => false
+  }
 }
 
 // Of a grower's last move, it's known only whether it leaves them quiet.
-spec fn growers_look_alike(a: [Grower], b: [Grower], today: Int) -> Bool {
+pub spec fn growers_look_alike(a: [Grower], b: [Grower], today: Int) -> Bool {
   a.size == b.size and every seat, one in a {
     other = b[seat]
     (one.member, one.manager_vote, one.rule_vote, one.has_finished_day)
@@ -125,6 +129,7 @@ pub fn farm_moves_keep_secrets(
 ) -> ProofOnly<Bool> fails nothing {
   claim result
 
+  proof maps_go_by_entries()
   spec were_alike = seasons_look_alike(a, b, viewer)
   if move is :move_batch(_, to) and a.harvest is some(first) and b.harvest is some(second) {
     prove if were_alike and to is not :sacks {
@@ -142,11 +147,13 @@ pub fn farm_moves_keep_secrets(
   prove if were_alike and move is :wish(_, _) { one == other }
   prove if were_alike and move is :sell(_, _) { one == other }
   prove if were_alike and move is :deliver(_) { one == other }
-  prove if were_alike and move is :schedule(_, _) { seasons_look_alike(a, b, viewer) }
-  prove if were_alike and move is :move_batch(_, _) { seasons_look_alike(a, b, viewer) }
-  prove if were_alike and move is :wish(_, _) { seasons_look_alike(a, b, viewer) }
-  prove if were_alike and move is :sell(_, _) { seasons_look_alike(a, b, viewer) }
-  prove if were_alike and move is :deliver(_) { seasons_look_alike(a, b, viewer) }
+  prove if were_alike and move is :schedule(_, _) { have_like_harvests(a, b, viewer) }
+  prove if were_alike and move is :move_batch(_, _) { have_like_harvests(a, b, viewer) }
+  prove if were_alike and move is :wish(_, _) { have_like_harvests(a, b, viewer) }
+  prove if were_alike and move is :sell(_, _) { have_like_harvests(a, b, viewer) }
+  prove if were_alike and move is :deliver(_) { have_like_harvests(a, b, viewer) }
+  prove if were_alike { growers_look_alike(a.growers, b.growers, a.day()) }
+  proof season.majority_keeps_secrets(a, b)
   proof_only(if were_alike { one == other and seasons_look_alike(a, b, viewer) })
 }
 
@@ -162,6 +169,7 @@ pub fn manager_moves_keep_secrets(
   var one_lot = 0, other_lot = 0
   one = refusal_of(() => { one_lot = a.manage(viewer, move) })
   other = refusal_of(() => { other_lot = b.manage(viewer, move) })
+  proof season.majority_keeps_secrets(a, b)
   proof_only(
     if were_alike {
       one == other and one_lot == other_lot and seasons_look_alike(a, b, viewer)
@@ -187,5 +195,6 @@ pub fn votes_keep_secrets(
     refusal_of(() => b.vote_for_manager(viewer, candidate)),
     refusal_of(() => b.vote_for_rule(viewer, rule)),
   )
+  proof season.majority_keeps_secrets(a, b)
   proof_only(if were_alike { one == other and seasons_look_alike(a, b, viewer) })
 }

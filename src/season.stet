@@ -3,6 +3,7 @@ import server/store
 import ./beds { BedRule }
 import ./cooperative { LotId }
 import ./harvest { FarmMove, Harvest, ManagerMove }
+import ./privacy { growers_look_alike }
 import ./refusal { Refusal }
 import ./settlement { PaymentRule }
 import ./units { Day, Seat }
@@ -55,20 +56,18 @@ pub type Season {
 }
   // During the harvest, whoever has a majority is the manager.
   // allow(slow-guard): a season has at most 12 seats.
-  claim if @harvest is some(harvest)
-      and not harvest.is_settled()
-      and has_majority(@growers, harvest.day) {
-        @manager is some(elected) and wins_majority(@growers, harvest.day, elected)
-      }
+  claim if majority_choice(@growers, day_under_way(@harvest)) is some(elected) {
+    @manager == elected
+  }
   // Only a majority, before or after any night that passes, replaces a manager who is still
   // playing. Any other new manager is still playing, and nobody who is has more votes.
   claim every method {
-    @manager == old @manager
-      or if @manager is some(elected) {
-        wins_majority(@growers, old @day(), elected)
-          or wins_majority(@growers, @day(), elected)
-          or (leads_vote(@growers, elected) and is_vacant(old self, @growers))
-      }
+    @manager == old @manager or match @manager {
+      some(elected) => wins_majority(@growers, old @day(), elected)
+        or wins_majority(@growers, @day(), elected)
+        or (leads_vote(@growers, elected) and is_vacant(old self, @growers))
+      none => every grower in @growers { grower.member is none }
+    }
   }
   claim every method { keeps_results(old @harvest, @harvest) }
   claim every method { @beds == old @beds }
@@ -90,7 +89,7 @@ pub Season is store.Row {
       invitation: old.invitation,
       growers,
       day_ends: old.day_ends,
-      manager: majority_choice(growers, harvest) else old.manager,
+      manager: majority_choice(growers, day_under_way(harvest)) else old.manager,
       harvest,
       seed: old.seed,
     }
@@ -119,7 +118,7 @@ pub spec fn keeps_results(before: Harvest?, after: Harvest?) -> Bool {
   after is some(now) and now.rule == was.rule and (not was.is_settled() or identical(now, was))
 }
 
-spec fn is_playing(growers: [Grower], seat: Int) -> Bool {
+pub spec fn is_playing(growers: [Grower], seat: Int) -> Bool {
   0 <= seat < growers.size and growers[seat].member is not none
 }
 
@@ -150,15 +149,19 @@ spec fn wins_majority(growers: [Grower], today: Int, seat: Int) -> Bool {
       > growers.count(grower => is_counted(grower, today))
 }
 
-spec fn has_majority(growers: [Grower], today: Int) -> Bool {
-  any seat in 0..growers.size { wins_majority(growers, today, seat) }
+pub proof fn a_majority_is_in_office(season: Season, seat: Seat) {
+  require season.stage() is :harvest and wins_majority(season.growers, season.day(), seat)
+  claim season.manager == seat
 }
 
-pub proof fn only_one_has_a_majority(growers: [Grower], today: Int, one: Int, other: Int) {
-  require one != other
-  claim not (wins_majority(growers, today, one) and wins_majority(growers, today, other))
+// Nobody is quiet on day 1, so a majority then is the one that led the assembly's vote.
+proof fn first_majority_leads(growers: [Grower], elected: Int, leader: Int) {
+  claim if wins_majority(growers, 1, elected) and leads_vote(growers, leader) { elected == leader }
 
-  votes_are_cast_once(growers, today, one, other)
+  prove votes_for(growers, elected) == counted_votes_for(growers, 1, elected)
+  prove votes_for(growers, leader) == counted_votes_for(growers, 1, leader)
+
+  if elected != leader { votes_are_cast_once(growers, 1, elected, leader) }
 }
 
 proof fn votes_are_cast_once(growers: [Grower], today: Int, one: Int, other: Int) {
@@ -209,8 +212,9 @@ pub fn Season.is_quiet(self, seat: Seat) -> Bool {
       and not is_counted(@growers[seat], @day()))
 
   grower = @growers[seat]
-  harvest = @harvest else return false
-  not harvest.is_settled() and grower.member is not none and not grower.has_a_say_on(harvest.day)
+  day_under_way(@harvest) is some(today)
+    and grower.member is not none
+    and not grower.has_a_say_on(today)
 }
 
 // The seats of those who haven't left.
@@ -244,12 +248,18 @@ fn Season.empty_seats(self) -> List<Seat> {
 
 // Those who haven't left, in the order of their turns at the beds, if the harvest shares them so.
 pub fn Season.queue(self) -> List<Seat>? {
+  claim match @harvest?.yard.turns {
+    some(turns) =>
+      result is some(seats) and seats == turns.filter(seat => is_playing(@growers, seat))
+    none => result is none
+  }
+
   turns = try @harvest?.yard.turns
   turns.filter(seat => @growers[seat].member is not none)
 }
 
 // The host is whoever has been in the season longest. There's none once everyone has left.
-pub fn Season.host(self) -> Seat? { @present().first() }
+pub fn Season.host(self) -> Seat? { @growers.find_where(grower => grower.member is not none) }
 
 pub fn Season.join(edit self, take member: Member) {
   if @seat_of(member.id) is not none { fail Refusal.already_joined }
@@ -344,28 +354,62 @@ proof fn each_manager_vote_counts(growers: [Grower], seat: Seat) {
 // Any change to a grower may make a majority, which takes effect at once.
 fn Season.set_grower(edit self, seat: Seat, take grower: Grower) {
   @growers[seat] = grower
-  @manager = majority_choice(@growers, @harvest) else @manager
+  @manager = majority_choice(@growers, day_under_way(@harvest)) else @manager
 }
 
-// The grower who has the votes of more than half of those who are playing and not quiet. There's
-// none outside the harvest.
-fn majority_choice(growers: [Grower], harvest: Harvest?) -> Seat? {
-  claim match harvest {
-    some(begun) if not begun.is_settled() and has_majority(growers, begun.day) =>
-      result is some(elected) and wins_majority(growers, begun.day, elected)
-    else => result is none
+// It's none outside the harvest.
+fn day_under_way(harvest: Harvest?) -> Day? {
+  if harvest is some(begun) and not begun.is_settled() { begun.day } else { none }
+}
+
+// The grower who has the votes of more than half of those who are playing and not quiet.
+fn majority_choice(growers: [Grower], harvest_day: Day?) -> Seat? {
+  claim every seat: Seat {
+    (result == seat) == (harvest_day is some(today) and wins_majority(growers, today, seat))
+  } by {
+    if result is some(elected) and harvest_day is some(today) and elected != seat {
+      votes_are_cast_once(growers, today, elected, seat)
+    }
   }
 
-  begun = try harvest
-  if begun.is_settled() { return none }
-
-  voters = growers.count(voter => voter.has_a_say_on(begun.day))
+  today = try harvest_day
+  voters = growers.count(voter => voter.has_a_say_on(today))
   for seat, candidate in growers {
-    votes = growers.count(voter => voter.has_a_say_on(begun.day) and voter.manager_vote == seat)
+    votes = growers.count(voter => voter.has_a_say_on(today) and voter.manager_vote == seat)
     if candidate.member is not none and votes > voters / 2 { return seat }
   }
 
   none
+}
+
+// The majority tells nothing of when anyone last moved, beyond who is quiet.
+pub proof fn majority_keeps_secrets(a: Season, b: Season) {
+  claim if a.stage() == b.stage()
+      and a.day() == b.day()
+      and growers_look_alike(a.growers, b.growers, a.day()) {
+    majority_choice(a.growers, day_under_way(a.harvest))
+      == majority_choice(b.growers, day_under_way(b.harvest))
+  }
+
+  if growers_look_alike(a.growers, b.growers, a.day()) {
+    same_votes(
+      a.growers,
+      b.growers,
+      a.day(),
+      majority_choice(a.growers, day_under_way(a.harvest)) else 0,
+    )
+    same_votes(
+      a.growers,
+      b.growers,
+      a.day(),
+      majority_choice(b.growers, day_under_way(b.harvest)) else 0,
+    )
+  }
+}
+
+proof fn same_votes(a: [Grower], b: [Grower], today: Int, seat: Int) {
+  require growers_look_alike(a, b, today)
+  claim wins_majority(a, today, seat) == wins_majority(b, today, seat)
 }
 
 fn Season.leading_candidate(self) -> Seat? {
@@ -486,7 +530,10 @@ fn Season.end_day(edit self, now: Moment) {
       none => every grower in old @growers { grower.member is none }
     }
   } else {
-    @manager == old @manager or (@stage() is :harvest and has_majority(@growers, @day()))
+    @manager == old @manager
+      or (@stage() is :harvest
+        and @manager is some(elected)
+        and wins_majority(@growers, @day(), elected))
   }
 
   // The harvest begins under a rule that no other beat in the vote.
@@ -517,14 +564,32 @@ fn Season.end_day(edit self, now: Moment) {
 
   if edit @harvest is some(harvest) {
     harvest.end_day()
-    @manager = majority_choice(@growers, @harvest) else @manager  // Some may now be quiet.
   } else {
     @manager = @leading_candidate()
+    prove settlement.growers_in(@growers.size, @empty_seats())
+      == @growers.count(grower => grower.member is not none)
     @harvest = Harvest(@leading_rule(), @growers.size, @seed, @empty_seats(), @beds)
   }
 
-  for edit grower in @growers { grower.has_finished_day = false }
+  clear_finishes(edit @growers)
+
+  // The night may have left some growers quiet.
+  proof first_majority_leads(@growers, majority_choice(@growers, 1) else 0, @manager else 0)
+  @manager = majority_choice(@growers, day_under_way(@harvest)) else @manager
   if @stage() is :settled { @day_ends = none } else { @start_clock(now) }
+}
+
+fn clear_finishes(edit growers: List<Grower>) {
+  claim growers.size == (old growers).size and every seat, was in old growers {
+    growers[seat] == Grower { ..was, has_finished_day: false }
+  }
+
+  claim every seat: Int { votes_for(growers, seat) == votes_for(old growers, seat) }
+  claim every today: Int, seat: Int {
+    wins_majority(growers, today, seat) == wins_majority(old growers, today, seat)
+  }
+
+  for edit grower in growers { grower.has_finished_day = false }
 }
 
 // A day runs from now, and not from the last one's end, so an outage can't use up the season.

@@ -52,20 +52,20 @@ data SeasonView {
 
 SeasonView is Json { writes_null = true }
 
+fn grower_view(season: Season, seat: Seat) -> GrowerView {
+  grower = season.growers[seat]
+  GrowerView {
+    seat,
+    name: grower.member?.name,
+    manager_vote: grower.manager_vote,
+    rule_vote: grower.rule_vote,
+    has_finished_day: grower.has_finished_day,
+    quiet: season.is_quiet(seat),
+  }
+}
+
 fn season_view(id: Str, seated: Seated) -> SeasonView {
   season = seated.season
-  var growers = List<GrowerView>()
-  for seat, grower in season.growers {
-    growers.push(GrowerView {
-      seat,
-      name: grower.member?.name,
-      manager_vote: grower.manager_vote,
-      rule_vote: grower.rule_vote,
-      has_finished_day: grower.has_finished_day,
-      quiet: season.is_quiet(seat),
-    })
-  }
-
   SeasonView {
     id,
     name: season.name,
@@ -79,7 +79,7 @@ fn season_view(id: Str, seated: Seated) -> SeasonView {
     host: season.host(),
     manager: season.manager,
     payment_rule: season.harvest?.rule,
-    growers,
+    growers: List.filled_by(season.growers.size, seat => grower_view(season, seat)),
   }
 }
 
