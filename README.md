@@ -135,6 +135,8 @@ Most of these proofs are about one step of the game, such as mixing a lot, a nig
 - A delivery's grower, day, advance and weighing never change, and it never leaves its lot. It never gains or loses a bean, and its defects never fall below what was weighed in. The warehouse shows both that weighing and the coffee as it is now.
 - Every filled contract has a lot with its weight and its quality, shipped by the due day, and only such a contract is shown as filled. No contract is filled twice, and no lot is sold twice. The warehouse never refuses an unsold lot for an open contract that it meets.
 - A lot that's heavy enough and on time is refused for its quality exactly when the moisture or the defects on its page are outside those on the contract's.
+- When someone leaves the harvest, each contract that hasn't been missed gets the penalty for those who stay, before any night that their leaving brings on. A missed one keeps its own, and none is ever over 2,000 a kilo. A contract's page shows that penalty.
+- In a harvest that this release began, the books' penalties are always the sum of those that the missed contracts show. For a harvest from an earlier release, that and the scaling of its penalties as it's opened are only tested.
 
 **The settlement**
 - In every settled season, final payments and advances add up exactly to the recorded sales minus the recorded costs, both as they're stored and as the books show them. No delivery is left unsold.
@@ -148,7 +150,8 @@ Most of these proofs are about one step of the game, such as mixing a lot, a nig
 - `POST /join` is the only route that signs anyone up. If the server has a code, it does so only for exactly that text. Reading the code from the setting and from the request is only tested.
 - A season is changed only by its growers, by someone who joins before the start, or once a day's time has run out. A stranger can never delete it, or get a seat after the start. A member is never taken for the grower in someone else's seat.
 - A vote that's accepted is recorded as it was cast, for that seat alone. No vote for a payment rule is refused during the assembly.
-- Whoever becomes the manager is still playing, and has at least as many votes as anyone else who's still playing. After the assembly, a night replaces the manager when someone has the votes of more than half of those still playing, and not otherwise.
+- Throughout the harvest, a grower who has the votes of more than half of those who are playing and not quiet is the manager, in a saved season too. Only such a majority replaces a manager who is still playing. Any other new manager is still playing, and has at least as many votes as anyone else who is.
+- A grower counts as quiet exactly when the harvest is on, they haven't left, and three whole days have passed since the day of their last recorded move. An accepted vote for a manager, farm move, mix or shipment is recorded for that grower alone, and so is a finish while others are still at work. A refused farm move, mix or shipment isn't. The other finishes and refusals, and the page's `quiet`, are only tested.
 - A request to mix or ship from any seat but the manager's is refused.
 - Ending a day moves the season on by just one, and doesn't happen before the deadline unless everyone who is still playing has finished. Until the others have, finishing a day marks only that grower.
 
@@ -171,12 +174,12 @@ Most of these proofs are about one step of the game, such as mixing a lot, a nig
 - Each turn goes to the first grower in the order who has a batch that can move. It moves the first such batch of theirs in the yard to its best free place, and sends just that grower to the back. The order starts by seat, and never gains or loses one. It's only tested that the yard keeps batches oldest first, that the order carries over to the next evening, and that `queue` shows it without those who have left.
 - The sharing comes to an end, and then no bed is free that a wish could take. Every batch of 12.00% or less is in sacks with no wish. Every other keeps its wish, and is where it was or at a place that it ranks higher.
 
-**Secrets.** These are other growers' farms, batches and wishes; their cash, until the settlement; the weather after tomorrow; the buyer's later prices; and the season's seed. The beds that each grower holds, the order of turns and the cooperative's records aren't secret. src/privacy.stet has the exact list.
+**Secrets.** These are other growers' farms, batches and wishes; the days of their last moves; their cash, until the settlement; the weather after tomorrow; the buyer's later prices; and the season's seed. Who is quiet, the beds that each grower holds, the order of turns and the cooperative's records aren't secret. src/privacy.stet has the exact list.
 - The season's page, the farm, the yard, the contracts and the books don't depend on any of them. The warehouse is shown from the cooperative's records alone.
 - Nor does the refusal or the visible result of a grower's own farm move, manager's move or vote.
 
 These proofs don't cover a route that's added later, timing, or whether the seed could be worked out from the draws that have been shown, since the generator isn't a cryptographic one. A night tells two things about another's batch: its bed is freed if it was dry, or if it cracks in the dryer. The sharing tells who has the beds, which the night's fuel also reflects, and the queue. That joining, starting, leaving, finishing a day, the sharing and the night tell nothing else before the settlement is only tested, on generated pairs of seasons and by playing scenes on the server in two worlds.
 
-**Checked at every save, and not proved:** no route or job ends a day that another grower still has time to finish, or skips one; nobody changes the votes of another grower, finishes a day for them or takes them out of a season; within a day, a grower changes only their own farm and batches, and only the manager changes the lots; and a member is in at most 50 seasons.
+**Checked at every save, and not proved:** no route or job ends a day that another grower still has time to finish, or skips one; nobody changes the votes of another grower, finishes a day or records a move for them, or takes them out of a season; within a day, a grower changes only their own farm and batches, and only the manager changes the lots; and a member is in at most 50 seasons.
 
-**Only tested:** ripening, drying and mold rates; the buyer's offer, what a lot is sold for, costs, wages and interest; that a picking gives just one batch, with its wish; who wins a tie; when a day's deadline falls, and that the day then ends; the replies' other figures; the limit on idempotency keys; that the federation's code is in no reply, log or saved data; that a deleted account leaves its seasons at once; that a harvest from an earlier release keeps its contracts, its beds and who shares a loss; invitations, and that strangers can't see a season; and surviving crashes and simultaneous requests. Bots also play whole seasons, to check that care pays and that the vote matters. Whole `by_turn` seasons are compared with a plain model of the sharing, and `dry_on` with one that sees only the farm's page.
+**Only tested:** ripening, drying and mold rates; the buyer's offer, what a lot is sold for, costs, wages and interest; that a picking gives just one batch, with its wish; who wins a tie; when a day's deadline falls, and that the day then ends; the replies' other figures; which names a season may have; the limit on idempotency keys; that the federation's code is in no reply, log or saved data; that a deleted account leaves its seasons at once; that a harvest from an earlier release keeps its contracts, its beds and who shares a loss; invitations, and that strangers can't see a season; and surviving crashes and simultaneous requests. Bots also play whole seasons, to check that care pays and that the vote matters. Whole `by_turn` seasons are compared with a plain model of the sharing, `dry_on` with one that sees only the farm's page, and the manager and who is quiet with a third.

@@ -76,9 +76,21 @@ pub fn Contract.value(self) -> Pesos { worth(@weight, @price) }
 
 pub fn Contract.freight(self) -> Pesos { worth(@weight, freight_per_kilo) }
 
+// 2,000 a kilo is 2 a gram.
+pub spec fn Contract.penalty_due(self) -> Int {
+  if @turnout is some(turnout) {
+    2 * @weight * turnout.playing / turnout.sized_for
+  } else {
+    2 * @weight
+  }
+}
+
 // What the cooperative pays if the contract isn't filled. The part of those who have left is let
 // off.
 pub fn Contract.penalty(self) -> Pesos {
+  claim result == @penalty_due()
+  claim 0 <= result <= 2 * @weight
+
   whole = worth(@weight, penalty_per_kilo)
   if @turnout is some(turnout) { whole * turnout.playing / turnout.sized_for } else { whole }
 }

@@ -117,6 +117,23 @@ spec fn water_in(deliveries: [Delivery], lot: Int) -> Int {
   deliveries.sum(each => if each.lot == lot { each.coffee.water } else { 0 })
 }
 
+// Whether that contract fell due before this day, and no lot was shipped for it.
+pub spec fn Cooperative.has_missed(self, id: Int, today: Int) -> Bool {
+  0 <= id < @contracts.size
+    and @contracts[id].due < today
+    and every lot in @lots { lot.sale?.contract != id }
+}
+
+// The penalties of those of the first `count` contracts that were missed before this day.
+spec fn Cooperative.missed_among(self, count: Int, today: Int) -> Int {
+  range_list(0, count)
+    .sum(id => if @has_missed(id, today) { @contracts[id].penalty_due() } else { 0 })
+}
+
+pub spec fn Cooperative.penalties_add_up(self, today: Int) -> Bool {
+  @costs.penalties == @missed_among(@contracts.size, today)
+}
+
 pub fn Cooperative.new(take contracts: List<Contract>) -> Cooperative { Cooperative { contracts } }
 
 pub fn Cooperative.sales(self) -> Pesos { @lots.sum(lot => lot.sale?.proceeds else 0) }
@@ -276,8 +293,8 @@ pub fn Cooperative.ship(edit self, lot: LotId, id: ContractId, today: Day) {
 pub fn Cooperative.set_turnout(edit self, turnout: Turnout, today: Day) {
   require not @is_settled()
   claim @contracts.size == (old @contracts).size and every id, was in old @contracts {
-    is_missed = was.due < today and every lot in @lots { lot.sale?.contract != id }
-    @contracts[id] == if is_missed { was } else { Contract { ..was, turnout } }
+    @contracts[id]
+      == if (old self).has_missed(id, today) { was } else { Contract { ..was, turnout } }
   }
 
   for id in 0..@contracts.size {
@@ -308,11 +325,22 @@ pub fn Cooperative.pass_night(edit self, today: Day, weather: Weather, batches_i
   }
 
   @costs.fuel += fuel_per_batch_night * batches_in_dryer
+  @costs.penalties += @penalties_for(today)
+  @age_stock(weather)
+}
+
+// The penalties of the contracts that are missed as this day ends.
+fn Cooperative.penalties_for(self, today: Day) -> Pesos {
+  claim result == @missed_among(@contracts.size, today + 1) - @missed_among(@contracts.size, today)
+
+  var total = 0
   for id, contract in @contracts {
-    if contract.due == today and @filled_by(id) is none { @costs.penalties += contract.penalty() }
+    invariant total == @missed_among(id, today + 1) - @missed_among(id, today)
+
+    if contract.due == today and @filled_by(id) is none { total += contract.penalty() }
   }
 
-  @age_stock(weather)
+  total
 }
 
 // Moisture evens out through a lot, so each of its deliveries ages as the whole blend does.
@@ -352,6 +380,7 @@ spec fn Cooperative.sales_less_costs(self) -> Int {
 
 pub fn Cooperative.settle(edit self, rule: PaymentRule, seats: Size, empty_seats: [Seat]) {
   require not @is_settled()
+  claim if old @penalties_add_up(29) { @penalties_add_up(29) }
   claim @payouts is some(payouts) and payouts.size == seats and every seat, payout in payouts {
     payout.advances == @deliveries.sum(each => if each.grower == seat { each.advance } else { 0 })
       and payout.points == @points_due_to(seat, rule)
@@ -381,6 +410,7 @@ pub fn Cooperative.settle(edit self, rule: PaymentRule, seats: Size, empty_seats
   claim every delivery in @deliveries { delivery.lot is some(lot) and @lots[lot].sale is not none }
 
   @sell_leftovers()
+  prove every id in 0..@contracts.size { @has_missed(id, 29) == (old self).has_missed(id, 29) }
   @payouts =
     settlement.settle(rule, seats, empty_seats, @sales() - @costs.total(), @contributions())
 }
@@ -388,6 +418,7 @@ pub fn Cooperative.settle(edit self, rule: PaymentRule, seats: Size, empty_seats
 // Pours the unmixed deliveries into one last lot, and sells every lot that's left in town.
 fn Cooperative.sell_leftovers(edit self) {
   require not @is_settled()
+  claim every id, lot in @lots { lot.sale?.contract == (old @lots).get(id)?.sale?.contract }
 
   var unmixed = List<DeliveryId>()
   for id, delivery in @deliveries {

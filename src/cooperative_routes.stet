@@ -226,6 +226,9 @@ fn contract_view(harvest: Harvest, id: ContractId) -> ContractView {
   // It's shown as filled only if a lot was shipped for it, and Cooperative says when that can be.
   claim (result.status is :filled)
     == any lot in harvest.cooperative.lots { lot.sale is some(sale) and sale.contract == id }
+  claim (result.status is :missed)
+    == harvest.cooperative.has_missed(id, if harvest.is_settled() { 29 } else { harvest.day })
+  claim result.penalty == harvest.cooperative.contracts[id].penalty_due()
 
   terms = harvest.cooperative.contracts[id]
   lot = harvest.cooperative.filled_by(id)
@@ -341,6 +344,15 @@ fn books_view(harvest: Harvest) -> BooksView {
     payouts: cooperative.payouts.map(payouts => {
       List.filled_by(payouts.size, seat => payout_view(harvest, seat, payouts[seat]))
     }),
+  }
+}
+
+// A harvest begins with penalties that add up, and each of its methods keeps them so.
+pub proof fn books_charge_what_contracts_show(harvest: Harvest) {
+  require harvest.penalties_add_up()
+  claim if books_view(harvest) returns books and contracts_view(harvest) returns page {
+    books.costs.penalties
+      == page.contracts.sum(shown => if shown.status is :missed { shown.penalty } else { 0 })
   }
 }
 

@@ -45,8 +45,16 @@ pub type Harvest {
       if @empty_seats.has(seat) { payout.is_nothing() }
     }
   }
+  // The books' penalties stay the sum of the missed contracts'.
+  claim every method {
+    if old @penalties_add_up() { @penalties_add_up() }
+  }
 
 pub Harvest is store.Row
+
+pub spec fn Harvest.penalties_add_up(self) -> Bool {
+  @cooperative.penalties_add_up(if @is_settled() { 29 } else { @day })
+}
 
 // Whether its contracts and its beds are those of this many growers.
 pub spec fn Harvest.is_sized_for(self, growers: Int) -> Bool {
@@ -68,7 +76,7 @@ pub fn Harvest.new(
 ) -> Harvest {
   claim result.rule == rule and result.farms.size == seats and result.empty_seats == empty_seats
   claim result.is_sized_for(growers_in(seats, empty_seats))
-  claim result.yard.bed_rule() == beds
+  claim result.yard.bed_rule() == beds and result.penalties_add_up()
   claim if result.yard.turns is some(turns) {
     turns.size == seats and every at, seat in turns { seat == at }
   }

@@ -275,6 +275,17 @@ pub fn Season.leave(edit self, seat: Seat, now: Moment) {
   // A manager who leaves during the harvest is out of office at once.
   claim if old @stage() is :harvest { @manager != seat }
 
+  // The penalties are scaled to those who stay, before any night that their leaving brings on.
+  claim before Season.end_day_if_all_finished(season, _) {
+    playing = season.growers.count(grower => grower.member is not none)
+    if season.harvest is some(harvest) and playing < harvest.yard.growers {
+      every id, terms in harvest.cooperative.contracts {
+        harvest.cooperative.has_missed(id, harvest.day)
+          or terms.penalty_due() == 2 * terms.weight * playing / harvest.yard.growers
+      }
+    }
+  }
+
   if @stage() is :joining {
     _ = @growers.remove(seat)
     return

@@ -228,11 +228,12 @@ pub fn Yard.remove(edit self, grower: Seat, picked_on: Day) -> Coffee {
 }
 
 pub fn Yard.pass_night(edit self, weather: Weather) {
-  // Each batch has the night of its own place, and stays there unless it's under 9%.
+  // Each batch has the night of its own place, and stays there unless it goes into sacks at under
+  // 9%.
   claim @batches.size == old @batches.size and every at, was in old @batches {
     now = @batches[at]
     now.coffee == drying.overnight(was.coffee, drying.climate(was.place, weather))
-      and (now.place == was.place or now.coffee.moisture() < 900)
+      and (now.place == was.place or (now.place is :sacks and now.coffee.moisture() < 900))
   }
 
   for edit batch in @batches {
