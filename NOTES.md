@@ -1,7 +1,7 @@
 # Notes
 
 ## Open questions
-- **What weather should `dry_on` expect after tomorrow?** The ticket doesn't say, and the real weather would give away what rule 8 keeps secret. So it counts each of those days as cloud, which is close to the average under cover, and usually errs late on the patio. The alternatives are sun, whose day is often missed, and more of the forecast's weather, which shows null for a fresh batch on the patio whenever rain is forecast.
+- **Should the pages say who played to the settlement?** Only they can win, but someone who leaves afterward is shown just as an earlier leaver is, with no name and a closing cash. The ticket asked for no change in behavior, so the winner can be told from the pages only until one of those growers leaves.
 
 ## What must always hold
 1. A lot's weight, moisture and defects come from the deliveries that were mixed into it, and no delivery is in two lots.
@@ -24,6 +24,7 @@
 18. The books' penalties are the sum of those that the missed contracts show.
 
 ## Other rules
+- A quiet grower is still playing, so they count toward the penalties, and can win.
 - A final payment is negative if the grower's share is less than their advances.
 - A loss is shared equally among those who began the harvest, whatever the payment rule.
 - The payment rule is fixed once the harvest has begun, while a majority can replace the manager.

@@ -1,13 +1,13 @@
 # The Coffee Cooperative Season
 
-A harvest game for 2 to 12 players, as an HTTP service. Each grows coffee on a small Colombian farm for 28 days, and chooses between a passing buyer's cash and the cooperative's pooled lots, whose price depends on how everyone picks and dries. Whoever ends with the most cash wins.
+A harvest game for 2 to 12 players, as an HTTP service. Each grows coffee on a small Colombian farm for 28 days, and chooses between a passing buyer's cash and the cooperative's pooled lots, whose price depends on how everyone picks and dries. Of those who play to the settlement, whoever ends with the most cash wins. Someone who leaves before then can't win, whatever closing cash their seat shows.
 
     stet build
     tmp/main
 
 It listens on `HOST` and `PORT` (127.0.0.1:8080), and keeps its data in the folder `DATA` (data/).
 
-**On a public server, set `FEDERATION_CODE`** to a text that's hard to guess, and give it only to the federation's members. Signing up then needs it. It must have at least 16 characters, or the server doesn't start. Accounts that already exist never need it, even after it changes. Without the setting, anyone can sign up.
+**On a public server, set `FEDERATION_CODE`** to a random text, such as what `openssl rand -hex 16` prints, and give it only to the federation's members. Signing up then needs it. Guesses aren't limited, so a name or a phrase won't do. It must have at least 16 characters, or the server doesn't start. Accounts that already exist never need it, even after it changes. Without the setting, anyone can sign up.
 
 People who have the code can still fill a small server, since only each account's storage is limited. One with a full farm can hold about 70 MB for a day under its 10,000 idempotency keys. With 256 MB, a dozen accounts filled the memory in under 20 seconds, and sign-ups then got 503.
 
@@ -69,7 +69,7 @@ A night in sacks spoils 0.5% of the sound beans for each point of moisture over 
 **When it will be dry.** Each batch on the farm's page, and in the reply to a farm move, has a `dry_on`. That's the first day, from today on, on which it's expected to show 12.00% moisture or less if it stays where it lies. It takes no account of wishes or of the evening's sharing.
 
 - It's today for a batch that's already dry, wherever it lies.
-- It's null for one that isn't expected to be dry by day 28, such as a wetter batch in sacks. Once the season is settled, it's null for all.
+- It's null for one that isn't expected to be dry by day 28, such as a wetter batch in sacks. A batch on the patio that shows null may still dry in time, if the later days are sunny. Once the season is settled, it's null for all.
 - It goes by today's weather and the forecast, and counts every later day as cloud. So it's exact in the dryer, and for a day that's at most two away. Otherwise it's a guide, which can move either way as the weather becomes known, and most of all on the patio. Leave some days to spare for a contract.
 
 **Getting a bed.** A season's `beds` is chosen when it's made, and never changes. Under `first_come`, you move a batch to any free bed at once, and it stays there until it's dry. As each of days 1 to 27 ends, before that night's drying and fuel, every batch that shows 12.00% or less goes into sacks, and moving such a batch to a bed gets 409 `already_dry`. Under `by_turn`, you give it a *wish*, and the beds are shared out each evening, so it doesn't matter who gets up first.
@@ -101,7 +101,9 @@ A contract's penalty is 2,000 a kilo, times the growers still playing, divided b
 | `by_lot` | Its part, by dry weight, of what its lot was sold for |
 
 ## Routes
-`POST /join` and `POST /login` take a `name` and a `password`, and return the bearer `token` that the rest need. If the server has a code, `POST /join` also needs exactly that as `federation_code`, or it gets 403 `not_in_federation`. `POST /logout` ends a session, and `DELETE /me` an account. `POST /seasons` takes a `name` (up to 80 characters, not only white space, and with no control character), `day_minutes` (1 to 10,080, or a day if it's left out) and `beds` (`first_come` if it's left out, or `by_turn`), and `GET /seasons` lists yours. These are under `/seasons/:id`:
+`POST /join` and `POST /login` take a `name` and a `password`, and return the bearer `token` that the rest need. If the server has a code, `POST /join` also needs exactly that as `federation_code`, or it gets 403 `not_in_federation`. Members' names can look alike, as a Latin and a Cyrillic `a` do, so make sure who is in a seat before you vote for it. `POST /logout` ends a session, and `DELETE /me` an account. Once a session is ten minutes old, `DELETE /me` needs the `password` in its body, or it gets 403.
+
+`POST /seasons` takes a `name` (up to 80 characters, not only white space, and with no control character), `day_minutes` (1 to 10,080, or a day if it's left out) and `beds` (`first_come` if it's left out, or `by_turn`), and `GET /seasons` lists yours. These are under `/seasons/:id`:
 
 | Route | Body | What it does |
 |-|-|-|
