@@ -5,7 +5,7 @@ A harvest game for 2 to 12 players, as an HTTP service. Each grows coffee on a s
     stet build
     tmp/main
 
-It listens on `HOST` and `PORT` (127.0.0.1:8080), and keeps its data in the folder `DATA` (data/).
+It listens on `HOST` and `PORT` (127.0.0.1:8080), and keeps its data in the folder `DATA` (data/). Back that up before an upgrade, since a release from before quiet growers refuses data that a later one has saved.
 
 **On a public server, set `FEDERATION_CODE`** to a random text, such as what `openssl rand -hex 16` prints, and give it only to the federation's members. Signing up then needs it. Guesses aren't limited, so a name or a phrase won't do. It must have at least 16 characters, or the server doesn't start. Accounts that already exist never need it, even after it changes. Without the setting, anyone can sign up.
 
