@@ -8,7 +8,7 @@ import ./drying { Place }
 import ./harvest { Harvest, ManagerMove }
 import ./privacy { harvests_look_alike, holders, seasons_look_alike, yards_look_alike }
 import ./refusal { Refusal }
-import ./season { Season, is_playing }
+import ./season { Season }
 import ./settlement { PaymentRule, Payout }
 import ./state { database }
 import ./units { Day, Pesos, Seat }
@@ -62,10 +62,6 @@ pub proof fn yard_keeps_secrets(a: Yard, b: Yard, viewer: Seat, queue: List<Seat
 pub proof fn queue_keeps_secrets(a: Season, b: Season, viewer: Seat) {
   require seasons_look_alike(a, b, viewer)
   claim if a.queue() returns one and b.queue() returns other { one == other }
-
-  if a.harvest?.yard.turns is some(turns) {
-    filter_same(turns, seat => is_playing(a.growers, seat), seat => is_playing(b.growers, seat))
-  }
 }
 
 proof fn beds_keep_secrets(a: Yard, b: Yard, viewer: Seat, place: Place) {

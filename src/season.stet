@@ -118,7 +118,7 @@ pub spec fn keeps_results(before: Harvest?, after: Harvest?) -> Bool {
   after is some(now) and now.rule == was.rule and (not was.is_settled() or identical(now, was))
 }
 
-pub spec fn is_playing(growers: [Grower], seat: Int) -> Bool {
+spec fn is_playing(growers: [Grower], seat: Int) -> Bool {
   0 <= seat < growers.size and growers[seat].member is not none
 }
 
@@ -157,9 +157,6 @@ pub proof fn a_majority_is_in_office(season: Season, seat: Seat) {
 // Nobody is quiet on day 1, so a majority then is the one that led the assembly's vote.
 proof fn first_majority_leads(growers: [Grower], elected: Int, leader: Int) {
   claim if wins_majority(growers, 1, elected) and leads_vote(growers, leader) { elected == leader }
-
-  prove votes_for(growers, elected) == counted_votes_for(growers, 1, elected)
-  prove votes_for(growers, leader) == counted_votes_for(growers, 1, leader)
 
   if elected != leader { votes_are_cast_once(growers, 1, elected, leader) }
 }
