@@ -1,6 +1,6 @@
 # The Coffee Cooperative Season
 
-A harvest game for 2 to 12 players, as an HTTP service. Each grows coffee on a small Colombian farm for 28 days, and chooses between a passing buyer's cash and the cooperative's pooled lots, whose price depends on how everyone picks and dries. Of those who play to the settlement, whoever ends with the most cash wins. Someone who leaves before then can't win, whatever closing cash their seat shows.
+A harvest game for 2 to 12 players, as an HTTP service. Each grows coffee on a small Colombian farm for 28 days, and chooses between a passing buyer's cash and the cooperative's pooled lots, whose price depends on how everyone picks and dries. Of those who play to the settlement, whoever ends with the most cash wins. Someone who leaves before then can't win, whatever closing cash their seat shows. Someone who leaves after the settlement looks just like an earlier leaver on the pages, so note the winner before anyone leaves.
 
     stet build
     tmp/main
@@ -37,7 +37,7 @@ api $ANN GET $S/contracts
 ## How to play
 **The assembly** is day 0. Growers vote for a manager and a payment rule, and the most votes win. Each day ends when everyone has finished it, or after `day_minutes`. The harvest is for those who are still there when the assembly ends: their number sets the beds and the contracts' weights, and they alone share a loss. The books show a `closing_cash` of null for a seat that was left in the assembly, except in a harvest from the first release, where every seat shares a loss.
 
-**The manager** can be replaced at any time in the harvest. Whoever has the votes of more than half of those who are playing and not quiet takes over at once. A grower is *quiet* once three harvest days running have ended with no move of theirs, until their next move. So if the manager of a game of two stops playing after day 2, the other grower's vote replaces them on day 6. A move is an accepted vote, finish, farm move, mix or shipment in that season, and reading a page isn't one. Nothing else changes for a quiet grower, and each day still waits for them. The season's page shows `quiet` for everyone, which is false outside the harvest and for someone who has left.
+**The manager** can be replaced at any time in the harvest. Whoever has the votes of more than half of those who are playing and not quiet takes over at once. A grower is *quiet* once three harvest days running have ended with no move of theirs, until their next move. So if the manager of a game of two stops playing after day 2, the other grower's vote replaces them on day 6. A move is an accepted vote, finish, farm move, mix or shipment in that season, and reading a page isn't one. Nothing else changes for a quiet grower: each day still waits for them, they count toward the penalties, and they can be voted for, mix and ship as the manager, and win. The season's page shows `quiet` for everyone, which is false outside the harvest and for someone who has left.
 
 **Picking.** A farm's `low`, `middle` and `high` plots each ripen in two waves. Ripe cherries turn overripe, and then fall. Each day, 1 to 4 pickers can work one plot, for 70,000 pesos each. The next morning their work is a batch in sacks, at 55% moisture, which is named by the day that it was picked.
 
@@ -92,7 +92,7 @@ A batch can move when there's a free bed at a place that its wish ranks above wh
 
 A contract's penalty is 2,000 a kilo, times the growers still playing, divided by the number that it was sized for, and rounded down to the peso. Someone whose leaving ends the day is no longer playing. Its page shows that figure, or once it's missed, what was charged.
 
-**The settlement** follows day 28. Costs are fuel (30,000 a night for a batch), handling (600 a dry kilo), freight (800 a kilo) and the penalties of missed contracts. Sales minus costs are shared in proportion to points, and a final payment is a share less its advances.
+**The settlement** follows day 28. Costs are fuel (30,000 a night for a batch), handling (600 a dry kilo), freight (800 a kilo) and the penalties of missed contracts. Sales minus costs are shared in proportion to points, but a loss is shared equally, whatever the rule. A final payment is a share less its advances, so it can be negative.
 
 | Rule | A delivery's points |
 |-|-|
