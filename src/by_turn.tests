@@ -7,7 +7,8 @@ import ./farm { Picking }
 import ./harvest { FarmMove }
 import ./plot { Altitude }
 import ./refusal { Refusal }
-import ./season { Member, Season }
+import ./sample_seasons { Seats, batches, begun, in_assembly, noon, run_out_day }
+import ./season { Season }
 import ./units { Seat }
 import ./yard { Batch }
 
@@ -61,20 +62,7 @@ fn Model.compare(self, season: Season) {
   }
 }
 
-fn batches(season: Season) -> List<Batch> { season.harvest?.yard.batches else [] }
-
 fn fuel(season: Season) -> Int { season.harvest?.cooperative.costs.fuel else 0 }
-
-fn pass_day(edit season: Season) {
-  season.keep_time(season.day_ends else panic("the season is running"))
-}
-
-fn in_assembly(seats: Int, seed: u64) -> Season {
-  var season = Season("Huila", 60, "code", seed, Member { id: "0", name: "0" }, :by_turn)
-  for seat in 1..seats { season.join(Member { id: "{seat}", name: "{seat}" }) }
-  season.start(0, Moment.epoch())
-  season
-}
 
 fn any_wish(edit rng: Rng) -> Wish {
   var places: List<Place> = [:patio, :covered, :dryer]
@@ -107,13 +95,11 @@ fn attempt(edit season: Season, seat: Seat, move: FarmMove) -> Refusal? {
   none
 }
 
-type Seats = Int where 2 <= it <= 12
-
 test "every evening's sharing agrees with a plain model, whoever leaves" (seed: u64, seats: Seats) {
-  var rng = random.new(seed), season = in_assembly(seats, seed)
+  var rng = random.new(seed), season = in_assembly(seats, seed, :by_turn)
   var queue: List<Seat> = List.filled_by(seats, seat => seat)
-  if rng.below(2) == 0 { season.leave(queue.remove(rng.below(seats)), Moment.epoch()) }
-  pass_day(edit season)
+  if rng.below(2) == 0 { season.leave(queue.remove(rng.below(seats)), noon) }
+  run_out_day(edit season)
 
   var model = Model { growers: queue.size, queue }
   for day in 1..=28 {
@@ -122,13 +108,13 @@ test "every evening's sharing agrees with a plain model, whoever leaves" (seed: 
     }
 
     if model.queue.size > 1 and rng.below(12) == 0 {
-      season.leave(model.queue.remove(rng.below(model.queue.size)), Moment.epoch())
+      season.leave(model.queue.remove(rng.below(model.queue.size)), noon)
     }
 
     model.batches = batches(season)
     if day <= 27 { model.share() }
     fuel_due = fuel(season) + 30_000 * model.batches.count(batch => batch.place is :dryer)
-    pass_day(edit season)
+    run_out_day(edit season)
     model.compare(season)
     expect fuel(season) == fuel_due
   }
@@ -138,8 +124,7 @@ test "however the growers' moves are interleaved, the same batches get the same 
   seed: u64,
   seats: Seats,
 ) {
-  var rng = random.new(seed), in_order = in_assembly(seats, seed)
-  pass_day(edit in_order)
+  var rng = random.new(seed), in_order = begun(seats, seed, :by_turn)
   var shuffled = copy in_order
   for _ in 1..=28 {
     var to_make = List<List<(FarmMove, Refusal?)>>(), order = List<Seat>()
@@ -155,8 +140,8 @@ test "however the growers' moves are interleaved, the same batches get the same 
       expect attempt(edit shuffled, seat, move) == refusal
     }
 
-    pass_day(edit in_order)
-    pass_day(edit shuffled)
+    run_out_day(edit in_order)
+    run_out_day(edit shuffled)
     expect batches(shuffled) == batches(in_order) and shuffled.queue() == in_order.queue()
   }
 }

@@ -2,7 +2,7 @@ import bytes
 import ./bots
 import ./coffee { Coffee }
 import ./contract { Contract }
-import ./season { Member }
+import ./sample_seasons { Seats, begun, in_assembly, noon, run_out_day }
 
 const clean = Coffee { sound: 90_000, defective: 0, water: 10_000 }
 const damp = Coffee { sound: 77_400, defective: 8600, water: 14_000 }
@@ -143,25 +143,6 @@ test "a season that was saved before dry_on has the same yard, warehouse, contra
       + `"advances":30240,"payouts":null}`
 }
 
-const noon = Moment.epoch() + 12h
-
-fn pass_day(edit season: Season) {
-  season.keep_time(season.day_ends else panic("the season is running"))
-}
-
-fn in_assembly(seats: Int, seed: u64) -> Season {
-  var season = Season("Huila", 60, "code", seed, Member { id: "0", name: "0" })
-  for seat in 1..seats { season.join(Member { id: "{seat}", name: "{seat}" }) }
-  season.start(0, noon)
-  season
-}
-
-fn begun(seats: Int, seed: u64) -> Season {
-  var season = in_assembly(seats, seed)
-  pass_day(edit season)
-  season
-}
-
 // The penalties that the first two contracts show, and those in the books.
 fn penalties(season: Season) -> (Pesos, Pesos, Pesos) {
   harvest = season.harvest else panic("it has begun")
@@ -174,7 +155,7 @@ test "a penalty shrinks with each grower who leaves, until it's charged" {
   expect penalties(season) == (1_848_000, 1_920_000, 0)
   for seat in 2..12 { season.leave(seat, noon) }
   expect penalties(season) == (308_000, 320_000, 0)
-  while season.day() < 13 { pass_day(edit season) }
+  while season.day() < 13 { run_out_day(edit season) }
   expect penalties(season) == (308_000, 320_000, 308_000)
   season.leave(1, noon)
   expect penalties(season) == (308_000, 160_000, 308_000)
@@ -184,7 +165,7 @@ test "a penalty shrinks with each grower who leaves, until it's charged" {
 
 test "someone whose leaving ends a contract's due day isn't counted in its penalty" {
   var season = begun(12, 1015)
-  while season.day() < 12 { pass_day(edit season) }
+  while season.day() < 12 { run_out_day(edit season) }
   for seat in 0..11 { season.finish_day(seat, 12, noon) }
   season.leave(11, noon)
   expect season.day() == 13 and penalties(season) == (1_694_000, 1_760_000, 1_694_000)
@@ -197,11 +178,9 @@ const saved_with_ten_gone: [u8] = embed "fixtures/ten_left_day_13.row"
 test "a saved season keeps the penalty that it was charged, and its later ones shrink" {
   var season = bytes.read_row<Season>(saved_with_ten_gone) else panic("the row can't be read")
   expect season.day() == 13 and penalties(season) == (1_848_000, 320_000, 1_848_000)
-  while season.day() < 17 { pass_day(edit season) }
+  while season.day() < 17 { run_out_day(edit season) }
   expect penalties(season) == (1_848_000, 320_000, 2_168_000)
 }
-
-type Seats = Int where 2 <= it <= 12
 
 // The assembly is day 0, and day 29 is after the settlement.
 type LeavingDay = Int where 0 <= it <= 29
@@ -228,7 +207,7 @@ test "whoever leaves, and whenever, a penalty is for just those who played on to
       if day == today { season.leave(seat, noon) }
     }
 
-    if is_by_clock and today <= 28 { pass_day(edit season) }
+    if is_by_clock and today <= 28 { run_out_day(edit season) }
 
     harvest = season.harvest else panic("it has begun")
     contracts = contracts_view(harvest).contracts

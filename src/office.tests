@@ -1,7 +1,8 @@
 // Who holds the manager's office through whole seasons, in which growers vote, fall silent, come
 // back and leave. The model is written from README.md, and shares no code with the season.
 import random { Rng }
-import ./season { Member, Season }
+import ./sample_seasons { Seats, in_assembly, noon, run_out_day }
+import ./season { Season }
 import ./units { Seat }
 
 data Player {
@@ -60,8 +61,6 @@ fn Model.leave(edit self, seat: Seat) {
   @count_votes()
 }
 
-const noon = Moment.epoch() + 12h
-
 // One grower does one thing in both, which may be refused.
 fn act(edit season: Season, edit model: Model, seat: Seat, edit rng: Rng) {
   playing = model.playing()
@@ -102,21 +101,16 @@ fn compare(season: Season, model: Model) {
   for seat in 0..model.players.size { expect season.is_quiet(seat) == model.quiet().has(seat) }
 }
 
-type Seats = Int where 2 <= it <= 12
-
 test "whoever votes, stops playing, comes back or leaves, the manager and the quiet are the model's" (
   seed: u64,
   seats: Seats,
 ) {
-  var season = Season("Huila", 60, "code", seed, Member { id: "0", name: "0" })
-  for seat in 1..seats { season.join(Member { id: "{seat}", name: "{seat}" }) }
-  season.start(0, noon)
-
+  var season = in_assembly(seats, seed)
   var rng = random.new(seed), model = Model { players: List.filled(seats, Player {}) }
   while model.day <= 28 {
     // A grower acts about every other day, so three silent ones in a row are common.
     if rng.below(seats + 2) < 2 {
-      season.keep_time(season.day_ends else panic("the season is running"))
+      run_out_day(edit season)
       model.end_day()
     } else {
       playing = model.playing()

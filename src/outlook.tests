@@ -1,7 +1,4 @@
-// Ten kilos of coffee that shows this moisture.
-fn coffee_at(moisture: Int) -> Coffee {
-  Coffee { sound: 10_000 - moisture, defective: 0, water: moisture }
-}
+import ./coffee { coffee_at }
 
 fn on_day_10(weather: Weather, forecast: Weather) -> Outlook {
   Outlook { today: 10, weather, forecast }

@@ -1,26 +1,15 @@
 // The proofs stop at the end of a day. These follow two seasons through their nights, in which Ann
 // has worked her farm differently.
-import ./beds { BedRule }
 import ./farm { Picking }
-import ./season { Member }
+import ./sample_seasons { batches, begun, noon }
 
 const ann = 0
 const bo = 1
 
-fn begun(seed: u64, beds: BedRule = :first_come) -> Season {
-  var season = Season("Huila", 60, "code", seed, Member { id: "ann", name: "ann" }, beds)
-  season.join(Member { id: "bo", name: "bo" })
-  season.start(ann, Moment.epoch())
-  finish_day(edit season)
-  season
-}
-
 fn finish_day(edit season: Season) {
   day = season.day()
-  for seat in [ann, bo] { season.finish_day(seat, day, Moment.epoch()) }
+  for seat in [ann, bo] { season.finish_day(seat, day, noon) }
 }
-
-fn batches(season: Season) -> List<Batch> { season.harvest?.yard.batches else [] }
 
 // What Ann does on a day, in one season. She sells only from sacks, since Bo can see her beds.
 data Secret { picking: Picking?, sells: Bool }
@@ -66,7 +55,7 @@ test "a night tells nothing of another's farm, and nor does their leaving" (
   plans: [Plan; 27],
   leaves_on: Day,
 ) {
-  var a = begun(seed), b = begun(seed)
+  var a = begun(2, seed), b = begun(2, seed)
   for plan in plans[..leaves_on - 1] {
     work_in_secret(edit a, plan.one)
     work_in_secret(edit b, plan.other)
@@ -85,13 +74,13 @@ test "a night tells nothing of another's farm, and nor does their leaving" (
     claim seasons_look_alike(a, b, bo)
   }
 
-  a.leave(ann, Moment.epoch())
-  b.leave(ann, Moment.epoch())
+  a.leave(ann, noon)
+  b.leave(ann, noon)
   claim seasons_look_alike(a, b, bo)
 }
 
 test "a night does tell when another's batch was dry, since its bed is freed" {
-  var dry = begun(1)
+  var dry = begun(2)
   for day in 1..=3 {
     dry.work(ann, :schedule(day, Picking { plot: :low, method: :strip, pickers: 1 }))
     if day == 2 { dry.work(ann, :move_batch(1, :dryer)) }
@@ -109,7 +98,7 @@ test "a night does tell when another's batch was dry, since its bed is freed" {
 }
 
 test "so it does when another's batch has cracked in the dryer" {
-  var cracked = begun(1)
+  var cracked = begun(2)
   for day in 1..=2 {
     cracked.work(ann, :schedule(day, Picking { plot: :low, method: :strip, pickers: 1 }))
     finish_day(edit cracked)
@@ -149,7 +138,7 @@ test "the sharing tells nothing of another's farm but the beds and the queue" (
   seed: u64,
   days: [(Picking, Picking, Picking?); 26],
 ) {
-  var a = begun(seed, :by_turn)
+  var a = begun(2, seed, :by_turn)
   for (one, other, bo_picks) in days {
     today = a.day()
     a.work(bo, :schedule(today, bo_picks))

@@ -1,34 +1,19 @@
 import bytes
 import ./farm { Picking }
+import ./sample_seasons {
+  Seats, batches, gathered, in_assembly, member, member_in, noon, run_out_day,
+}
 import ./units { Day }
 
-fn member(name: Str) -> Member { Member { id: name, name } }
-
-fn season_of(names: [Str]) -> Season {
-  var season = Season("Huila", 60, "code", 1, member(names[0]))
-  for name in names[1..] { season.join(member(name)) }
-  season
-}
-
 test "a season takes twelve growers, each of them once" {
-  var season = season_of(["ann"])
+  var season = gathered(1)
   expect season.join(member("ann")) fails :already_joined
   for number in 2..=12 { season.join(member("grower {number}")) }
   expect season.join(member("late")) fails :season_full
 }
 
-const noon = Moment.epoch() + 12h
-
-fn in_assembly(names: [Str]) -> Season {
-  var season = season_of(names)
-  season.start(0, noon)
-  season
-}
-
-fn Season.pass_day(edit self) { @keep_time(@day_ends else panic("the season is running")) }
-
 test "the host starts a season that has two growers, and then nobody can join" {
-  var season = season_of(["ann"])
+  var season = gathered(1)
   expect season.start(0, noon) fails :too_few_growers
   expect season.finish_day(0, 0, noon) fails :not_started
   season.join(member("bo"))
@@ -40,42 +25,42 @@ test "the host starts a season that has two growers, and then nobody can join" {
 }
 
 test "a seat that's left after the start stays empty, even for whoever had it" {
-  var season = in_assembly(["ann", "bo", "cy"])
-  for _ in 0..each(0, 1, 29) { season.pass_day() }
+  var season = in_assembly(3)
+  for _ in 0..each(0, 1, 29) { run_out_day(edit season) }
   season.leave(2, noon)
   expect season.join(member(each("cy", "di"))) fails :already_started
 }
 
 test "the assembly elects a manager, and fixes the payment rule" {
-  var season = in_assembly(["ann", "bo", "cy"])
+  var season = in_assembly(3)
   expect season.vote_for_manager(0, 3) fails :no_such_grower
   season.vote_for_manager(0, 0)
   season.vote_for_manager(0, 2)
   for voter in [0, 1] { season.vote_for_rule(voter, :by_quality) }
   for voter in [1, 2] { season.vote_for_rule(voter, :by_lot) }
-  season.pass_day()
+  run_out_day(edit season)
   expect season.manager == 2 and season.harvest?.rule == :by_lot
   expect season.vote_for_rule(1, :by_quality) fails :rule_decided
 }
 
 test "with no votes, the host manages and coffee is paid for by weight" {
-  var season = in_assembly(["ann", "bo"])
-  season.pass_day()
+  var season = in_assembly(2)
+  run_out_day(edit season)
   expect season.manager == 0 and season.harvest?.rule == :by_weight
 }
 
 test "it takes more than half of the growers to replace the manager" {
-  var season = in_assembly(["ann", "bo", "cy", "di"])
-  season.pass_day()
+  var season = in_assembly(4)
+  run_out_day(edit season)
   for voter in [1, 2] { season.vote_for_manager(voter, 1) }
-  season.pass_day()
+  run_out_day(edit season)
   expect season.manager == 0
   season.vote_for_manager(3, 1)
   expect season.manager == 1
 }
 
 test "a day ends when everyone has finished it, or its time runs out" {
-  var season = in_assembly(["ann", "bo"])
+  var season = in_assembly(2)
   for _ in 0..2 { season.finish_day(0, 0, noon) }
   expect season.day() == 0
   season.finish_day(1, 0, noon + 5m)
@@ -89,10 +74,10 @@ test "a day ends when everyone has finished it, or its time runs out" {
 }
 
 test "someone who leaves gives up their office and their vote, and isn't waited for" {
-  var season = in_assembly(["ann", "bo", "cy"])
+  var season = in_assembly(3)
   season.vote_for_manager(0, 0)
   season.vote_for_manager(1, 2)
-  season.pass_day()
+  run_out_day(edit season)
   for seat in [1, 2] { season.finish_day(seat, 1, noon) }
   season.leave(0, noon)
   expect season.manager == 2 and season.day() == 2 and season.seat_of("cy") == 2
@@ -100,54 +85,54 @@ test "someone who leaves gives up their office and their vote, and isn't waited 
 }
 
 test "the season is over after its 28th day" {
-  var season = in_assembly(["ann", "bo"])
-  for _ in 0..28 { season.pass_day() }
+  var season = in_assembly(2)
+  for _ in 0..28 { run_out_day(edit season) }
   expect season.stage() == :harvest and season.day() == 28
-  season.pass_day()
+  run_out_day(edit season)
   expect season.stage() == :settled and season.day_ends is none
   expect season.finish_day(0, 28, noon) fails :season_over
 }
 
 test "someone who leaves gives up their beds, and their farm stops picking" {
-  var season = in_assembly(["ann", "bo"])
+  var season = in_assembly(2)
   crew = Picking { plot: :low, method: :strip, pickers: 1 }
-  season.pass_day()
+  run_out_day(edit season)
   for day in 1..=2 { season.work(0, :schedule(day, crew)) }
-  season.pass_day()
+  run_out_day(edit season)
   season.work(0, :move_batch(1, :dryer))
   season.leave(0, noon)
-  season.pass_day()
+  run_out_day(edit season)
   expect season.harvest?.yard.batches is some([batch]) and batch.place == :sacks
 }
 
 test "a majority is of those still playing, and a leaver's vote isn't part of it" {
-  var season = in_assembly(["ann", "bo", "cy", "di", "ed"])
-  season.pass_day()
+  var season = in_assembly(5)
+  run_out_day(edit season)
   for voter in [1, 4] { season.vote_for_manager(voter, 1) }
   for seat in [3, 4] { season.leave(seat, noon) }
-  season.pass_day()
+  run_out_day(edit season)
   expect season.manager == 0
 
   // That's two of the three who play, though there are five seats.
   season.vote_for_manager(2, 1)
-  season.pass_day()
+  run_out_day(edit season)
   expect season.manager == 1
 }
 
 test "a tie goes to the earliest seat and the first rule, and a leaver's votes don't win" {
-  var season = in_assembly(["ann", "bo", "cy", "di", "ed"])
+  var season = in_assembly(5)
   for voter, candidate in [2, 1, 4, 4] { season.vote_for_manager(voter, candidate) }
   season.vote_for_rule(0, :by_lot)
   season.vote_for_rule(1, :by_quality)
   season.vote_for_rule(4, :by_lot)
   season.leave(4, noon)
-  season.pass_day()
+  run_out_day(edit season)
   expect season.manager == 1 and season.harvest?.rule == :by_quality
 }
 
 test "a grower who has finished the day can still move, and has to finish the next one too" {
-  var season = in_assembly(["ann", "bo"])
-  season.pass_day()
+  var season = in_assembly(2)
+  run_out_day(edit season)
   season.finish_day(0, 1, noon)
   season.work(0, :schedule(1, Picking { plot: :low, method: :strip, pickers: 1 }))
   season.finish_day(1, 1, noon)
@@ -156,8 +141,8 @@ test "a grower who has finished the day can still move, and has to finish the ne
 }
 
 test "the manager stays when someone else leaves, even if another now leads the vote" {
-  var season = in_assembly(["ann", "bo", "cy", "di"])
-  season.pass_day()
+  var season = in_assembly(4)
+  run_out_day(edit season)
   season.vote_for_manager(1, 1)
   season.leave(3, noon)
   expect season.manager == 0
@@ -175,8 +160,6 @@ fn Stay.last_day(self) -> Int? {
   }
 }
 
-type Seats = Int where 2 <= it <= 12
-
 // Those who stay finish the day first, unless it's left to the clock, so a leaver may end it.
 fn Season.pass_day_with_leavers(edit self, stays: [Stay], is_by_clock: Bool) {
   day = @day()
@@ -188,7 +171,7 @@ fn Season.pass_day_with_leavers(edit self, stays: [Stay], is_by_clock: Bool) {
     if stay.last_day() == day { @leave(seat, noon) }
   }
 
-  if is_by_clock { @pass_day() }
+  if is_by_clock { run_out_day(edit self) }
 }
 
 // Has the grower pick on day 5, and dry and deliver that batch.
@@ -209,10 +192,8 @@ test "whoever leaves, and whenever, a harvest and its books are for just those w
   is_by_clock: Bool,
   delivers: Bool,
 ) {
-  var stays = copy drawn[..seats], season = Season("Huila", 60, "code", seed, member("0"))
+  var stays = copy drawn[..seats], season = in_assembly(seats, seed)
   stays[Int(stayer) % seats] = :throughout  // A season that everyone leaves is deleted.
-  for seat in 1..seats { season.join(member("{seat}")) }
-  season.start(0, noon)
   for _ in 0..=28 {
     if delivers { season.deliver_a_batch(Int(stayer) % seats) }
     season.pass_day_with_leavers(stays, is_by_clock)
@@ -220,7 +201,7 @@ test "whoever leaves, and whenever, a harvest and its books are for just those w
 
   for seat, stay in stays {
     if stay is :until_settled { season.leave(seat, noon) }
-    if stay is :throughout { expect season.seat_of("{seat}") == seat }
+    if stay is :throughout { expect season.seat_of(member_in(seat).id) == seat }
   }
 
   began = stays.count(stay => stay is not :until_assembly)
@@ -250,7 +231,7 @@ const saved_with_five: [u8] = embed "fixtures/five_seats_day_1.row"
 test "a harvest that was saved when every seat counted keeps its contracts, beds and shares" {
   var season = saved(saved_with_five)
   expect season.day() == 1 and season.present() == [0, 1, 3, 4]
-  for _ in 1..=28 { season.pass_day() }
+  for _ in 1..=28 { run_out_day(edit season) }
 
   harvest = season.harvest else panic("it has begun")
   expect harvest.cooperative.contracts.map(terms => terms.weight / 1000)
@@ -276,8 +257,8 @@ test "a season that was saved before beds could be shared by turn gives them to 
   expect season.harvest?.yard.batches is some([dry, wet])
     and (dry.place, dry.coffee.moisture(), wet.place) == (:sacks, 1134, :patio)
 
-  for _ in 5..=6 { season.pass_day() }
-  expect (season.harvest?.yard.batches else []).map(batch => (batch.picked_on, batch.place))
+  for _ in 5..=6 { run_out_day(edit season) }
+  expect batches(season).map(batch => (batch.picked_on, batch.place))
     == [(1, :sacks), (4, :patio), (6, :sacks)]
 }
 
@@ -288,7 +269,7 @@ const named_with_nul: [u8] = embed "fixtures/named_with_nul.row"
 test "a season that was saved under a name that's now refused keeps it, and is settled" {
   for (row, name) in [(named_space, " "), (named_with_nul, "a\u{0}b")] {
     var season = saved(row)
-    for _ in 1..=28 { season.pass_day() }
+    for _ in 1..=28 { run_out_day(edit season) }
     expect season.name == name and season.stage() == :settled
   }
 }
@@ -298,7 +279,7 @@ const saved_with_wet_dryer: [u8] = embed "fixtures/two_seats_day_6.row"
 
 test "a saved season's batch leaves the dryer once it's dry, after just one more night's fuel" {
   var season = saved(saved_with_wet_dryer)
-  for _ in 6..=7 { season.pass_day() }
+  for _ in 6..=7 { run_out_day(edit season) }
   expect season.harvest?.yard.batches is some([batch])
     and (batch.place, batch.coffee.moisture()) == (:sacks, 1134)
   expect season.harvest?.cooperative.costs.fuel == 90_000 + 30_000
@@ -316,10 +297,10 @@ test "a majority that was waiting for the night when its season was saved takes 
 }
 
 test "no majority forms in the assembly, or after the settlement" {
-  var season = in_assembly(["ann", "bo", "cy", "di"])
+  var season = in_assembly(4)
   for voter in 0..3 { season.vote_for_manager(voter, 0) }
   expect season.manager is none
-  season.pass_day()
+  run_out_day(edit season)
   for voter in 1..3 { season.vote_for_manager(voter, 1) }
   for _ in 1..=28 {
     for seat in 0..4 { season.finish_day(seat, season.day(), noon) }
@@ -338,7 +319,7 @@ test "in a saved season, everyone counts as having moved on the day that it was 
   for day in 2..=5 {
     expect season.manager == 0
     season.finish_day(1, day, noon)
-    season.pass_day()
+    run_out_day(edit season)
   }
 
   expect season.day() == 6 and season.manager == 1
@@ -348,11 +329,11 @@ test "a mix is a move, unless it's refused" {
   (delivery, manager) = each((0, 1), (9, 2))
   var season = saved(saved_when_outvoted)
   season.vote_for_manager(2, 2)
-  season.pass_day()
+  run_out_day(edit season)
   _ = season.manage(1, :mix([delivery], none)) catch :no_such_delivery { 0 }
   for day in 21..=23 {
     season.finish_day(2, day, noon)
-    season.pass_day()
+    run_out_day(edit season)
   }
 
   expect season.manager == manager

@@ -1,7 +1,4 @@
-// Ten kilos of coffee that shows this moisture.
-fn coffee_at(moisture: Int) -> Coffee {
-  Coffee { sound: 10_000 - moisture, defective: 0, water: moisture }
-}
+import ./coffee { coffee_at }
 
 fn wet(grower: Seat, picked_on: Day, place: Place, take wish: Wish = []) -> Batch {
   Batch { grower, picked_on, coffee: coffee_at(3000), place, wish }

@@ -2,6 +2,7 @@
 // would notice if a rule were weakened or removed.
 import ./farm { Picking }
 import ./harvest { FarmMove, ManagerMove }
+import ./sample_seasons { gathered, in_assembly, member, noon, run_out_day }
 import ./settlement { PaymentRule }
 
 // Returns whether the rules let `user_id` make this edit, starting from a State in which Ann hosts
@@ -9,14 +10,14 @@ import ./settlement { PaymentRule }
 fn is_allowed(user_id: Str, make_edit: fn(edit State)) -> Bool {
   var before = State {}
   add_season(edit before, "ann", 0)
-  var after = copy before, tx = saved_state.fake_tx(user_id, Moment.epoch())
+  var after = copy before, tx = saved_state.fake_tx(user_id, noon)
   make_edit(edit after)
   saved_state.run_rules(before, after, edit tx)
   tx.broken_rule is none
 }
 
 fn add_season(edit state: State, host: Str, number: Int) {
-  state.seasons.put("{number}", Season("Huila", 60, "code", 1, Member { id: host, name: host }))
+  state.seasons.put("{number}", Season("Huila", 60, "code", 1, member(host)))
 }
 
 test "only its growers can change a season" {
@@ -27,17 +28,12 @@ test "only its growers can change a season" {
 
 test "anyone can end a day once its time has run out, and not before" {
   var before = State {}
-  add_season(edit before, "ann", 0)
-  _ = before.seasons.update("0", season => {
-    season.join(Member { id: "bo", name: "bo" })
-    season.start(0, Moment.epoch())
-  })
-
+  before.seasons.put("0", in_assembly(2))
   var after = copy before
-  _ = after.seasons.update("0", season => season.keep_time(Moment.epoch() + 60m))
+  _ = after.seasons.update("0", season => season.keep_time(noon + 60m))
 
   minutes = each(59, 60)
-  var tx = saved_state.fake_tx("", Moment.epoch() + 1m * minutes)
+  var tx = saved_state.fake_tx("", noon + 1m * minutes)
   saved_state.run_rules(before, after, edit tx)
   expect (tx.broken_rule is none) == (minutes == 60)
 }
@@ -49,19 +45,14 @@ test "a member is in at most 50 seasons" {
 
 // Returns a season in which Ann voted for `rule`, after that many days.
 fn played(rule: PaymentRule, seed: u64, days: Int, beds: BedRule = :first_come) -> Season {
-  var season = Season("Huila", 60, "code", seed, Member { id: "ann", name: "ann" }, beds)
-  season.join(Member { id: "bo", name: "bo" })
-  season.start(0, Moment.epoch())
+  var season = in_assembly(2, seed, beds)
   season.vote_for_rule(0, rule)
-  for _ in 0..days {
-    season.keep_time(season.day_ends else panic("the season is running"))
-  }
-
+  for _ in 0..days { run_out_day(edit season) }
   season
 }
 
 // `now` is none for a season that's deleted.
-fn may_become(was: Season, now: Season?, by: Str = "ann", at: Moment = Moment.epoch()) -> Bool {
+fn may_become(was: Season, now: Season?, by: Str = "ann", at: Moment = noon) -> Bool {
   broken_rule(was, now, by, at) is none
 }
 
@@ -74,31 +65,19 @@ fn broken_rule(was: Season, now: Season?, by: Str, at: Moment) -> Text? {
   tx.broken_rule.map(rule => "{rule}")
 }
 
-fn gathered(names: [Str]) -> Season {
-  var season = Season("Huila", 60, "code", 1, Member { id: names[0], name: names[0] })
-  for name in names[1..] { season.join(Member { id: name, name }) }
-  season
-}
-
-fn in_assembly(names: [Str]) -> Season {
-  var season = gathered(names)
-  season.start(0, Moment.epoch())
-  season
-}
-
-const overdue = Moment.epoch() + 1000h
+const overdue = noon + 1000h
 
 test "a stranger can take a seat only before the start" {
-  expect may_become(gathered(["ann", "bo"]), gathered(["ann", "bo", "cy"]), by: "cy")
+  expect may_become(gathered(2), gathered(3), by: "cy")
 
-  var vacant = in_assembly(["ann", "bo", "cy"])
-  vacant.leave(2, Moment.epoch())
-  at = each(Moment.epoch(), overdue)
-  expect not may_become(vacant, in_assembly(["ann", "bo", "cy"]), by: "cy", at: at)
+  var vacant = in_assembly(3)
+  vacant.leave(2, noon)
+  at = each(noon, overdue)
+  expect not may_become(vacant, in_assembly(3), by: "cy", at: at)
 }
 
 test "a stranger can't delete a season whose day has run out" {
-  expect not may_become(in_assembly(["ann", "bo"]), none, by: "cy", at: overdue)
+  expect not may_become(in_assembly(2), none, by: "cy", at: overdue)
 }
 
 test "the payment rule and the settlement never change" {
@@ -116,7 +95,7 @@ test "the payment rule and the settlement never change" {
   }
 
   var left = played(:by_lot, 1, 29)
-  left.leave(0, Moment.epoch())
+  left.leave(0, noon)
   expect may_become(played(:by_lot, 1, 29), left)
 }
 
@@ -124,7 +103,7 @@ test "a day ends early only once the others have finished it, and none is skippe
   day = each(0, 1, 28)
   var season = played(:by_lot, 1, day)
   expect not may_become(season, played(:by_lot, 1, day + 1))
-  season.finish_day(1, day, Moment.epoch())
+  season.finish_day(1, day, noon)
   var next = copy season
   next.keep_time(overdue)
   expect may_become(season, next) and not may_become(season, next, by: "bo")
@@ -134,7 +113,7 @@ test "a day ends early only once the others have finished it, and none is skippe
 
 test "someone who plays alone can finish the day after one that has run out" {
   var season = played(:by_lot, 1, 5)
-  season.leave(1, Moment.epoch())
+  season.leave(1, noon)
   var later = copy season
   later.keep_time(overdue)
   later.finish_day(0, 6, overdue)
@@ -142,13 +121,13 @@ test "someone who plays alone can finish the day after one that has run out" {
 }
 
 test "nobody else can save a grower's vote, their finishing a day or their leaving" {
-  before = in_assembly(["ann", "bo", "cy"])
+  before = in_assembly(3)
   var season = copy before
   match each(0..4) {
     0 => season.vote_for_manager(1, 0)
     1 => season.vote_for_rule(1, :by_lot)
-    2 => season.finish_day(1, 0, Moment.epoch())
-    else => season.leave(1, Moment.epoch())
+    2 => season.finish_day(1, 0, noon)
+    else => season.leave(1, noon)
   }
 
   expect may_become(before, season, by: "bo") and not may_become(before, season, by: "ann")
@@ -163,7 +142,7 @@ test "nobody else can save a grower's move, even one that only keeps them from b
 }
 
 test "a grower can't delete a season that someone else is in" {
-  expect not may_become(gathered(["ann", "bo"]), none)
+  expect not may_become(gathered(2), none)
 }
 
 // Returns a season on day 9, which Ann manages. Bo has made deliveries 0 and 1, of which the first
@@ -185,7 +164,7 @@ fn under_way() -> Season {
       if day == season.day() { season.work(1, move) }
     }
 
-    season.keep_time(season.day_ends else panic("the season is running"))
+    run_out_day(edit season)
   }
 
   _ = season.manage(0, :mix([0], none))
@@ -219,7 +198,7 @@ test "nobody else can save the manager's move" {
 test "a move that comes after the day's time is made on the next day, even if the clock's job is late" {
   var state = State {}
   state.seasons.put("0", played(:by_lot, 1, 12))
-  tx = saved_state.fake_tx("ann", Moment.epoch() + 13h)
+  tx = saved_state.fake_tx("ann", noon + 13h)
   expect state.play(
     tx,
     "0",
