@@ -2,7 +2,7 @@ import bytes
 import ./bots
 import ./coffee { Coffee }
 import ./contract { Contract }
-import ./sample_seasons { Seats, begun, in_assembly, noon, run_out_day }
+import ./sample_seasons { begun, noon, run_out_day }
 
 const clean = Coffee { sound: 90_000, defective: 0, water: 10_000 }
 const damp = Coffee { sound: 77_400, defective: 8600, water: 14_000 }
@@ -143,11 +143,26 @@ test "a season that was saved before dry_on has the same yard, warehouse, contra
       + `"advances":30240,"payouts":null}`
 }
 
+// What a contract's page shows that bears on its penalty.
+pub data ShownPenalty { due: Day, grams: Int, penalty: Pesos, is_missed: Bool }
+
+pub fn shown_penalties(season: Season) -> List<ShownPenalty> {
+  contracts_view(season.harvest else panic("it has begun")).contracts.map(shown => ShownPenalty {
+    due: shown.due,
+    grams: shown.kg.units,
+    penalty: shown.penalty,
+    is_missed: shown.status is :missed,
+  })
+}
+
+pub fn charged_penalties(season: Season) -> Pesos {
+  books_view(season.harvest else panic("it has begun")).costs.penalties
+}
+
 // The penalties that the first two contracts show, and those in the books.
 fn penalties(season: Season) -> (Pesos, Pesos, Pesos) {
-  harvest = season.harvest else panic("it has begun")
-  shown = contracts_view(harvest).contracts
-  (shown[0].penalty, shown[1].penalty, books_view(harvest).costs.penalties)
+  shown = shown_penalties(season)
+  (shown[0].penalty, shown[1].penalty, charged_penalties(season))
 }
 
 test "a penalty shrinks with each grower who leaves, until it's charged" {
@@ -180,43 +195,4 @@ test "a saved season keeps the penalty that it was charged, and its later ones s
   expect season.day() == 13 and penalties(season) == (1_848_000, 320_000, 1_848_000)
   while season.day() < 17 { run_out_day(edit season) }
   expect penalties(season) == (1_848_000, 320_000, 2_168_000)
-}
-
-// The assembly is day 0, and day 29 is after the settlement.
-type LeavingDay = Int where 0 <= it <= 29
-
-// Seat 0 stays to the end. Nobody ships, so each contract is missed on its due day.
-test "whoever leaves, and whenever, a penalty is for just those who played on to its due day" (
-  seed: u64,
-  seats: Seats,
-  drawn: [LeavingDay?; 11],
-  is_by_clock: Bool,
-) {
-  leaves_on: List<LeavingDay?> = [none] + drawn[..seats - 1]
-  began = leaves_on.count(day => day != 0)
-  var season = in_assembly(seats, seed)
-  for today in 0..=29 {
-    // Those who stay finish first, so that a leaver may end the day.
-    for seat, day in leaves_on {
-      if not is_by_clock and today <= 28 and (day else 30) > today {
-        season.finish_day(seat, today, noon)
-      }
-    }
-
-    for seat, day in leaves_on {
-      if day == today { season.leave(seat, noon) }
-    }
-
-    if is_by_clock and today <= 28 { run_out_day(edit season) }
-
-    harvest = season.harvest else panic("it has begun")
-    contracts = contracts_view(harvest).contracts
-    for shown in contracts {
-      playing = leaves_on.count(day => (day else 30) > min(today, shown.due))
-      expect shown.penalty == 2 * shown.kg.units * playing / began
-    }
-
-    expect books_view(harvest).costs.penalties
-      == contracts.sum(shown => if shown.status is :missed { shown.penalty } else { 0 })
-  }
 }

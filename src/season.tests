@@ -1,9 +1,6 @@
 import bytes
 import ./farm { Picking }
-import ./sample_seasons {
-  Seats, batches, gathered, in_assembly, member, member_in, noon, run_out_day,
-}
-import ./units { Day }
+import ./sample_seasons { batches, gathered, in_assembly, member, noon, run_out_day }
 
 test "a season takes twelve growers, each of them once" {
   var season = gathered(1)
@@ -146,78 +143,6 @@ test "the manager stays when someone else leaves, even if another now leads the 
   season.vote_for_manager(1, 1)
   season.leave(3, noon)
   expect season.manager == 0
-}
-
-// When a grower leaves, if they do. The assembly is day 0, and day 29 is after the settlement.
-type Stay = throughout | until_assembly | until_day(Day) | until_settled
-
-fn Stay.last_day(self) -> Int? {
-  match self {
-    :throughout => none
-    :until_assembly => 0
-    :until_day(day) => day
-    :until_settled => 29
-  }
-}
-
-// Those who stay finish the day first, unless it's left to the clock, so a leaver may end it.
-fn Season.pass_day_with_leavers(edit self, stays: [Stay], is_by_clock: Bool) {
-  day = @day()
-  for seat in @present() {
-    if not is_by_clock and stays[seat].last_day() != day { @finish_day(seat, day, noon) }
-  }
-
-  for seat, stay in stays {
-    if stay.last_day() == day { @leave(seat, noon) }
-  }
-
-  if is_by_clock { run_out_day(edit self) }
-}
-
-// Has the grower pick on day 5, and dry and deliver that batch.
-fn Season.deliver_a_batch(edit self, seat: Seat) {
-  match @day() {
-    5 => @work(seat, :schedule(5, Picking { plot: :low, method: :strip, pickers: 4 }))
-    6 => @work(seat, :move_batch(5, :dryer))
-    8 => @work(seat, :deliver(5))
-    else => {}
-  }
-}
-
-test "whoever leaves, and whenever, a harvest and its books are for just those who began it" (
-  seed: u64,
-  seats: Seats,
-  drawn: [Stay; 12],
-  stayer: u8,
-  is_by_clock: Bool,
-  delivers: Bool,
-) {
-  var stays = copy drawn[..seats], season = in_assembly(seats, seed)
-  stays[Int(stayer) % seats] = :throughout  // A season that everyone leaves is deleted.
-  for _ in 0..=28 {
-    if delivers { season.deliver_a_batch(Int(stayer) % seats) }
-    season.pass_day_with_leavers(stays, is_by_clock)
-  }
-
-  for seat, stay in stays {
-    if stay is :until_settled { season.leave(seat, noon) }
-    if stay is :throughout { expect season.seat_of(member_in(seat).id) == seat }
-  }
-
-  began = stays.count(stay => stay is not :until_assembly)
-  harvest = season.harvest else panic("it has begun")
-  claim harvest.is_sized_for(began)
-
-  books = harvest.cooperative
-  (net, payouts) = (books.sales() - books.costs.total(), books.payouts else panic("it's settled"))
-  expect payouts.size == seats and payouts.sum(each => each.final_payment) + books.advances() == net
-  for seat, payout in payouts {
-    if stays[seat] is :until_assembly {
-      expect (payout.points, payout.share, payout.advances, payout.final_payment) == (0, 0, 0, 0)
-    } else if net < 0 {
-      expect (payout.share * began - net).abs() < began
-    }
-  }
 }
 
 fn saved(row: [u8]) -> Season {
