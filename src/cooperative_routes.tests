@@ -1,8 +1,42 @@
-import bytes
 import ./bots
 import ./coffee { Coffee }
 import ./contract { Contract }
-import ./sample_seasons { begun, noon, run_out_day }
+import ./sample_seasons { begun, harvest_of, noon, run_out_day }
+
+// The pages as they're sent, for other modules' tests.
+pub fn yard_page(season: Season) -> Text {
+  json.encode(yard_view(harvest_of(season).yard, season.queue()))
+}
+
+pub fn warehouse_page(season: Season) -> Text {
+  json.encode(warehouse_view(harvest_of(season).cooperative))
+}
+
+pub fn contract_page(season: Season, id: ContractId) -> Text {
+  json.encode(contracts_view(harvest_of(season)).contracts[id])
+}
+
+pub fn books_page(season: Season) -> Text { json.encode(books_view(harvest_of(season))) }
+
+// What a contract's page shows that bears on its penalty.
+pub data ShownPenalty { due: Day, grams: Int, penalty: Pesos, is_missed: Bool }
+
+pub fn shown_penalties(season: Season) -> List<ShownPenalty> {
+  contracts_view(harvest_of(season)).contracts.map(shown => ShownPenalty {
+    due: shown.due,
+    grams: shown.kg.units,
+    penalty: shown.penalty,
+    is_missed: shown.status is :missed,
+  })
+}
+
+pub fn charged_penalties(season: Season) -> Pesos { books_view(harvest_of(season)).costs.penalties }
+
+// The penalties that the first two contracts show, and those in the books.
+pub fn penalties(season: Season) -> (Pesos, Pesos, Pesos) {
+  shown = shown_penalties(season)
+  (shown[0].penalty, shown[1].penalty, charged_penalties(season))
+}
 
 const clean = Coffee { sound: 90_000, defective: 0, water: 10_000 }
 const damp = Coffee { sound: 77_400, defective: 8600, water: 14_000 }
@@ -108,63 +142,6 @@ test "a lot fills a contract when its page shows 10.00% to 12.00% moisture, and 
   }
 }
 
-// Seat 2 of this season was left in the assembly, before a harvest recorded that.
-const saved_with_five: [u8] = embed "fixtures/five_seats_day_1.row"
-
-test "an empty seat from the first release shows a closing cash, with its share of the loss" {
-  season = bytes.read_row<Season>(saved_with_five) else panic("the row can't be read")
-  var harvest = season.harvest else panic("it has begun")
-  while not harvest.is_settled() { harvest.end_day() }
-  expect books_view(harvest).payouts is some(payouts)
-    and payouts[2].closing_cash == 300_000 - 611_200
-}
-
-const saved_on_day_6: [u8] = embed "fixtures/two_seats_day_6.row"
-
-// These replies are those of the release that saved the row.
-test "a season that was saved before dry_on has the same yard, warehouse, contracts and books" {
-  season = bytes.read_row<Season>(saved_on_day_6) else panic("the row can't be read")
-  harvest = season.harvest else panic("it has begun")
-  expect json.encode(yard_view(harvest.yard, season.queue()))
-    == `{"places":[{"place":"patio","beds":4,"taken_by":[]},`
-      + `{"place":"covered","beds":2,"taken_by":[]},`
-      + `{"place":"dryer","beds":1,"taken_by":[0]}],"queue":null}`
-  expect json.encode(warehouse_view(harvest.cooperative))
-    == `{"unmixed":[{"delivery":0,"grower":1,"day":4,`
-      + `"received":{"kg":4.872,"dry_kg":4.320,"moisture":11.34,"defects":50.00},`
-      + `"coffee":{"kg":4.871,"dry_kg":4.320,"moisture":11.32,"defects":50.00},`
-      + `"advance":30240}],"lots":[]}`
-  expect json.encode(contracts_view(harvest).contracts[0])
-    == `{"contract":0,"status":"open","grade":"specialty","kg":168.000,"min_moisture":10.00,`
-      + `"max_moisture":12.00,"max_defects":3.00,"due":12,"price":31200,"penalty":336000,"lot":null}`
-  expect json.encode(books_view(harvest))
-    == `{"payment_rule":"by_weight","sales":0,`
-      + `"costs":{"fuel":90000,"handling":2592,"freight":0,"penalties":0,"total":92592},`
-      + `"advances":30240,"payouts":null}`
-}
-
-// What a contract's page shows that bears on its penalty.
-pub data ShownPenalty { due: Day, grams: Int, penalty: Pesos, is_missed: Bool }
-
-pub fn shown_penalties(season: Season) -> List<ShownPenalty> {
-  contracts_view(season.harvest else panic("it has begun")).contracts.map(shown => ShownPenalty {
-    due: shown.due,
-    grams: shown.kg.units,
-    penalty: shown.penalty,
-    is_missed: shown.status is :missed,
-  })
-}
-
-pub fn charged_penalties(season: Season) -> Pesos {
-  books_view(season.harvest else panic("it has begun")).costs.penalties
-}
-
-// The penalties that the first two contracts show, and those in the books.
-fn penalties(season: Season) -> (Pesos, Pesos, Pesos) {
-  shown = shown_penalties(season)
-  (shown[0].penalty, shown[1].penalty, charged_penalties(season))
-}
-
 test "a penalty shrinks with each grower who leaves, until it's charged" {
   var season = begun(12, 1015)
   expect penalties(season) == (1_848_000, 1_920_000, 0)
@@ -184,15 +161,4 @@ test "someone whose leaving ends a contract's due day isn't counted in its penal
   for seat in 0..11 { season.finish_day(seat, 12, noon) }
   season.leave(11, noon)
   expect season.day() == 13 and penalties(season) == (1_694_000, 1_760_000, 1_694_000)
-}
-
-// The store's row for that season on day 13, with two still playing, from a release that charged
-// whole penalties.
-const saved_with_ten_gone: [u8] = embed "fixtures/ten_left_day_13.row"
-
-test "a saved season keeps the penalty that it was charged, and its later ones shrink" {
-  var season = bytes.read_row<Season>(saved_with_ten_gone) else panic("the row can't be read")
-  expect season.day() == 13 and penalties(season) == (1_848_000, 320_000, 1_848_000)
-  while season.day() < 17 { run_out_day(edit season) }
-  expect penalties(season) == (1_848_000, 320_000, 2_168_000)
 }

@@ -1,7 +1,12 @@
-import bytes
 import random { Rng }
 import ./beds { BedRule }
+import ./sample_seasons { harvest_of }
 import ./season { Season }
+
+// The page as it's sent, for other modules' tests.
+pub fn farm_page(season: Season, seat: Seat) -> Text {
+  json.encode(farm_view(harvest_of(season), seat))
+}
 
 test "each forecast comes true, and the night is the one that was shown" (seed: u32) {
   var harvest = Harvest(:by_weight, 2, seed)
@@ -63,17 +68,6 @@ test "the farm shows its own grower's plots, picking, batches and money" {
     == `{"batch":6,"place":"covered","wish":[],`
       + `"coffee":{"kg":36.717,"dry_kg":30.600,"moisture":16.66,"defects":6.03},`
       + `"dry_on":14,"buyer_offer":367200}`
-}
-
-// The store's row for a season of two on day 6, from a release before `dry_on`.
-const saved_on_day_6: [u8] = embed "fixtures/two_seats_day_6.row"
-
-test "a season that was saved before dry_on shows it" {
-  season = bytes.read_row<Season>(saved_on_day_6) else panic("the row can't be read")
-  view = farm_view(season.harvest else panic("it has begun"), 0)
-  expect view.day == 6
-    and view.batches is [batch]
-    and (batch.place, "{batch.coffee.moisture}", batch.dry_on) == (:dryer, "22.17", some(7))
 }
 
 // README.md's table of how far a night takes moisture, and toward what.

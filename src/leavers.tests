@@ -1,7 +1,7 @@
 // Whole seasons, in which anyone may leave at any stage.
 import ./cooperative_routes { charged_penalties, shown_penalties }
 import ./farm { Picking }
-import ./sample_seasons { Seats, in_assembly, member_in, noon, run_out_day }
+import ./sample_seasons { Seats, harvest_of, in_assembly, member_in, noon, run_out_day }
 import ./season { Season }
 import ./units { Day, Seat }
 
@@ -70,7 +70,7 @@ test "whoever leaves, and whenever, a harvest and its books are for just those w
   }
 
   began = stays.count(stay => stay is not :until_assembly)
-  harvest = season.harvest else panic("it has begun")
+  harvest = harvest_of(season)
   claim harvest.is_sized_for(began)
 
   books = harvest.cooperative

@@ -1,5 +1,6 @@
 // What the tests that play a season without a server share.
 import ./beds { BedRule }
+import ./harvest { Harvest }
 import ./season { Member, Season }
 import ./units { Seat }
 import ./yard { Batch }
@@ -39,5 +40,7 @@ pub fn begun(seats: Size, seed: u64 = 1, beds: BedRule = :first_come) -> Season 
 pub fn run_out_day(edit season: Season) {
   season.keep_time(season.day_ends else panic("the season is running"))
 }
+
+pub fn harvest_of(season: Season) -> read Harvest { season.harvest else panic("it has begun") }
 
 pub fn batches(season: Season) -> List<Batch> { season.harvest?.yard.batches else [] }
