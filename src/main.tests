@@ -8,7 +8,11 @@ import server/scenarios {
   run_command, served_routes, start, stored_rows, wait,
 }
 import server/two_worlds
-import ./clients { begin_harvest, finish_day, gather, log_in, refusal, sign_up }
+import ./clients {
+  begin_harvest, contract_kilos, crew, deliver_a_contract_load, dry_and_deliver, finish_day,
+  first_batch, first_moisture, fuel, gather, leave, log_in, open_assembly, picking_body, queue,
+  refusal, sign_up, sign_up_growers, wish_body, with_first_batches,
+}
 
 fn with_server(scenario: fn()) { scenarios.run(main, scenario) }
 
@@ -203,8 +207,6 @@ test "when everyone finishes at once, and twice, just one day passes" with scena
   })
 }
 
-const crew = `{"plot":"low","method":"strip","pickers":2}`
-
 test "growers schedule picking on their own farms, once the harvest has begun" with scenarios {
   with_server(() => {
     (ann, bo) = (sign_up("ann"), sign_up("bo"))
@@ -223,17 +225,6 @@ test "growers schedule picking on their own farms, once the harvest has begun" w
     expect ann.get("{season}/farm").json_at("batches.0.coffee.moisture") == "55.00"
     expect bo.get("{season}/farm").int_at("batches.size") == 0
   })
-}
-
-// Returns the path of a season on its second day, when each grower has batch 1 in sacks.
-fn with_first_batches(growers: [TestClient], beds: Str? = none) -> Text {
-  season = begin_harvest(growers, beds)
-  for grower in growers {
-    expect grower.put("{season}/farm/picking/1", crew).status() == 200
-  }
-
-  finish_day(season, growers)
-  season
 }
 
 test "when two growers race for the only dryer, one gets it" with scenarios {
@@ -278,14 +269,6 @@ test "a batch that's sold twice at once is paid for once, at the offer" with sce
   })
 }
 
-// Has a grower dry a batch in the dryer, which takes two days, and deliver it.
-fn dry_and_deliver(season: Str, growers: [TestClient], seat: Int, batch: Int) {
-  path = "{season}/farm/batches/{batch}"
-  expect growers[seat].put("{path}/place", `{"place":"dryer"}`).status() == 200
-  for _ in 0..2 { finish_day(season, growers) }
-  expect growers[seat].post("{path}/deliver", "").status() == 200
-}
-
 test "only the manager mixes lots, and a delivery goes into just one" with scenarios {
   with_server(() => {
     growers = [sign_up("ann"), sign_up("bo")]
@@ -321,19 +304,6 @@ test "a contract stays open through its due day, and a poor lot can't fill it" w
     expect bo.get("{season}/contracts").text_at("contracts.0.status") == "missed"
     expect refusal(ann.post("{season}/lots/0/ship", `{"contract":0}`)) == "409 past_due"
   })
-}
-
-// From the first day, two growers take turns in the dryer, and by day 13 have made deliveries 0
-// to 3. Whatever the season's seed, those are enough for contract 1, and good enough.
-fn deliver_a_contract_load(season: Str, growers: [TestClient]) {
-  turns = [(0, 4, "low"), (1, 6, "low"), (0, 8, "middle"), (1, 10, "middle")]
-  for (seat, day, plot) in turns {
-    picking = json.object().put("plot", plot).put("method", "selective").put("pickers", 4).finish()
-    expect growers[seat].put("{season}/farm/picking/{day}", picking).status() == 200
-  }
-
-  for _ in 1..5 { finish_day(season, growers) }
-  for (seat, day, _) in turns { dry_and_deliver(season, growers, seat, day) }
 }
 
 test "whatever fails, a shipment that was acknowledged is kept, and is made once" with scenarios {
@@ -471,32 +441,10 @@ test "no sequence of requests breaks a rule" (seed: request_search.Seed) with sc
   request_search.run(with_server, seed, set_up_customer)
 }
 
-fn sign_up_growers(count: Size) -> List<TestClient> {
-  List.filled_by(count, seat => sign_up("grower{seat}"))
-}
-
-// Returns the path of a season whose assembly has just opened.
-fn open_assembly(growers: [TestClient], beds: Str? = none) -> Text {
-  season = gather(growers[0], growers[1..], beds)
-  expect growers[0].post("{season}/start", "").status() == 200
-  season
-}
-
-fn leave(season: Str, grower: TestClient) {
-  expect grower.delete("{season}/growers/me").status() == 204
-}
-
 // The patio's beds, the covered ones and the dryers.
 fn beds(season: Str, grower: TestClient) -> List<Int> {
   yard = grower.get("{season}/yard")
   List.filled_by(3, place => yard.int_at("places.{place}.beds"))
-}
-
-fn contract_kilos(season: Str, grower: TestClient) -> List<Int> {
-  shown = grower.get("{season}/contracts")
-  List.filled_by(5, i => {
-    shown.json_at("contracts.{i}.kg").trim_suffix(".000").to_int() else panic("it's whole kilos")
-  })
 }
 
 // Lets a season run out with nobody working, and expects just the `bearers` to share its penalties.
@@ -771,8 +719,6 @@ test "the federation's code is in no reply, log or saved data" with scenarios {
   })
 }
 
-fn queue(season: Str, grower: TestClient) -> Text { grower.get("{season}/yard").json_at("queue") }
-
 test "a season's beds go to whoever asks first, unless it's made to share them by turn"
     with scenarios {
   with_server(() => {
@@ -814,12 +760,6 @@ test "nobody can take a bed that's shared by turn" with scenarios {
       expect refusal(growers[0].put("{batches}/2/place", body)) == "404 no_such_batch"
     }
   })
-}
-
-fn wish_body(wish: Str) -> Text { "\{\"wish\":{wish}}" }
-
-fn picking_body(wish: Str) -> Text {
-  "\{\"plot\":\"low\",\"method\":\"selective\",\"pickers\":3,\"wish\":{wish}}"
 }
 
 test "a wish is up to three different places with beds, and moves nothing" with scenarios {
@@ -873,20 +813,6 @@ test "where beds go to whoever asks first, only an empty wish is accepted" with 
     expect ann.put("{farm}/batches/1/wish", wish_body("[]")).body == before
     expect ann.put("{farm}/picking/4", picking_body("[]")).json_at("picking.0.wish") == "[]"
   })
-}
-
-// Where a grower's oldest batch lies, and its wish.
-fn first_batch(season: Str, grower: TestClient) -> Text {
-  farm = grower.get("{season}/farm")
-  "{farm.text_at("batches.0.place")} {farm.json_at("batches.0.wish")}"
-}
-
-fn first_moisture(season: Str, grower: TestClient) -> Text {
-  grower.get("{season}/farm").json_at("batches.0.coffee.moisture")
-}
-
-fn fuel(season: Str, grower: TestClient) -> Int {
-  grower.get("{season}/books").int_at("costs.fuel")
 }
 
 type Ending = by_agreement | by_clock | after_restart

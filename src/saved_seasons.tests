@@ -37,7 +37,8 @@ const idle_manager_day_2: [u8] = embed "fixtures/idle_manager_day_2.row"
 // Four seats on day 20. Seats 1 to 3 have just voted for seat 1, and delivery 0 is unmixed.
 pub const outvoted_day_20: [u8] = embed "fixtures/outvoted_day_20.row"
 
-// Twelve seats on day 13, from seed 1015. Ten have left the harvest, and contract 0 has been missed.
+// Twelve seats on day 13, from seed 1015. Ten have left the harvest, and contract 0 has been
+// missed.
 const ten_left_day_13: [u8] = embed "fixtures/ten_left_day_13.row"
 
 pub fn opened(row: [u8]) -> Season {
