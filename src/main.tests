@@ -3,163 +3,18 @@ import json
 import tasks
 import server/access_test { Customer }
 import server/request_search
-import server/scenarios {
-  Reply, TestClient, anonymous, as_user, checkpoint, count_writes_containing, kill, power_loss,
-  run_command, served_routes, start, stored_rows, wait,
-}
+import server/scenarios { Reply, TestClient, kill, power_loss, start, stored_rows, wait }
 import server/two_worlds
-import ./clients {
+import ./scenes/clients {
   begin_harvest, contract_kilos, crew, deliver_a_contract_load, dry_and_deliver, finish_day,
   first_batch, first_moisture, fuel, gather, leave, log_in, open_assembly, picking_body, queue,
   refusal, sign_up, sign_up_growers, wish_body, with_first_batches,
 }
 
-fn with_server(scenario: fn()) { scenarios.run(main, scenario) }
+pub fn with_server(scenario: fn()) { scenarios.run(main, scenario) }
 
-test "a season is made once for each idempotency key, even across a crash" with scenarios {
-  with_server(() => {
-    ann = sign_up("ann").with_header("idempotency-key", "k")
-    id = ann.post("/seasons", `{"name":"Huila"}`).text_at("id")
-    kill()
-    start([])
-    expect ann.post("/seasons", `{"name":"Huila"}`).text_at("id") == id
-  })
-}
-
-test "a season needs a name, and days of a minute to a week" with scenarios {
-  with_server(() => {
-    ann = sign_up("ann")
-    expect anonymous().post("/seasons", `{"name":"Huila"}`).status() == 401
-    expect ann.post("/seasons", `{"name":""}`).status() == 400
-    expect ann.post("/seasons", `{"name":"Huila","day_minutes":0}`).status() == 400
-    expect ann.post("/seasons", `{"name":"Huila","day_minutes":10081}`).status() == 400
-    expect ann.post("/seasons", `{"name":"Huila","day_minutes":10080}`).status() == 201
-  })
-}
-
-fn host_named(host: TestClient, name: Str) -> Reply {
-  host.post("/seasons", json.object().put("name", name).finish())
-}
-
-test "a season's name can't be only white space, or have a control character" with scenarios {
-  with_server(() => {
-    ann = sign_up("ann")
-    for name in [" ", "a\u{0}b", "a\nb", "\u{a0}\u{3000}", "a\tb", "a\u{7f}", "a\u{85}b"] {
-      expect refusal(host_named(ann, name)) == "400 bad_request"
-    }
-
-    expect ann.get("/seasons").int_at("seasons.size") == 0
-    for name in ["Nariño 2027", " Huila "] { expect host_named(ann, name).text_at("name") == name }
-  })
-}
-
-test "only someone with the invitation can join a season, or see it" with scenarios {
-  with_server(() => {
-    (ann, bo) = (sign_up("ann"), sign_up("bo"))
-    season = gather(ann, [])
-    expect bo.get(season).status() == 404 and bo.get("{season}/invitation").status() == 404
-    expect bo.post("{season}/growers", `{"invitation":"a guess"}`).status() == 404
-    expect bo.get("/seasons").int_at("seasons.size") == 0
-
-    invitation = ann.get("{season}/invitation").body
-    expect bo.post("{season}/growers", invitation).int_at("your_seat") == 1
-    expect refusal(bo.post("{season}/growers", invitation)) == "409 already_joined"
-    expect bo.get("/seasons").text_at("seasons.0.growers.0.name") == "ann"
-  })
-}
-
-test "only the whole of this season's own invitation will do" with scenarios {
-  with_server(() => {
-    (ann, bo) = (sign_up("ann"), sign_up("bo"))
-    (season, other) = (gather(ann, []), gather(ann, []))
-    code = ann.get("{season}/invitation").text_at("invitation")
-    for guess in [
-      "",
-      code.first_bytes(code.size - 1),
-      "{code}0",
-      ann.get("{other}/invitation").text_at("invitation"),
-    ] {
-      expect bo.post("{season}/growers", json.object().put("invitation", guess).finish()).status()
-        == 404
-    }
-  })
-}
-
-test "each season draws its own harvest, so an earlier one doesn't foretell it" with scenarios {
-  with_server(() => {
-    growers = [sign_up("ann"), sign_up("bo")]
-    (first, second) = (begin_harvest(growers), begin_harvest(growers))
-    expect growers[0].get("{first}/contracts").body != growers[0].get("{second}/contracts").body
-  })
-}
-
-test "the season's page shows each grower's votes, who has finished, and when the day ends"
-    with scenarios {
-  with_server(() => {
-    (ann, bo, cy) = (sign_up("ann"), sign_up("bo"), sign_up("cy"))
-    expect ann.post("/seasons", `{"name":"Huila"}`).int_at("day_minutes") == 1440
-
-    season = gather(ann, [bo, cy])
-    expect ann.post("{season}/start", "").is_time_near("day_ends", 1h)
-    _ = ann.put("{season}/votes/manager", `{"seat":0}`)
-    _ = ann.delete("{season}/growers/me")
-    _ = bo.put("{season}/votes/manager", `{"seat":2}`)
-    _ = cy.put("{season}/votes/payment-rule", `{"rule":"by_lot"}`)
-    shown = cy.post("{season}/days/0/finish", "")
-    expect (shown.int_at("your_seat"), shown.int_at("host"), shown.int_at("last_day")) == (2, 1, 28)
-    expect [0, 1, 2].map(seat => shown.json_at("growers.{seat}")) == [
-      `{"seat":0,"name":null,"manager_vote":null,"rule_vote":null,"has_finished_day":false,`
-        + `"quiet":false}`,
-      `{"seat":1,"name":"bo","manager_vote":2,"rule_vote":null,"has_finished_day":false,`
-        + `"quiet":false}`,
-      `{"seat":2,"name":"cy","manager_vote":null,"rule_vote":"by_lot","has_finished_day":true,`
-        + `"quiet":false}`,
-    ]
-  })
-}
-
-test "the next grower hosts when the host leaves, and the last one takes the season away"
-    with scenarios {
-  with_server(() => {
-    (ann, bo) = (sign_up("ann"), sign_up("bo"))
-    season = gather(ann, [bo])
-    invitation = ann.get("{season}/invitation").body
-    expect ann.delete("{season}/growers/me").status() == 204
-    expect ann.get(season).status() == 404
-    expect bo.get(season).int_at("host") == bo.get(season).int_at("your_seat")
-
-    expect bo.delete("{season}/growers/me").status() == 204
-    expect ann.post("{season}/growers", invitation).status() == 404
-  })
-}
-
-test "deleting an account takes its name out of its seasons" with scenarios {
-  with_server(() => {
-    (ann, bo) = (sign_up("ann"), sign_up("bolivar"))
-    season = gather(ann, [bo])
-    expect bo.delete("/me").status() == 204
-    wait(1m)
-    expect not ann.get(season).contains("bolivar")
-  })
-}
-
-test "someone who deletes their account as they join isn't left in the season" with scenarios {
-  with_server(() => {
-    (ann, bo) = (sign_up("ann"), sign_up("bo"))
-    season = gather(ann, [])
-    invitation = ann.get("{season}/invitation").body
-    statuses = simulate(only: [], () => tasks.map_index(2, i => {
-      if i == 0 {
-        bo.delete("/me").status()
-      } else {
-        bo.post("{season}/growers", invitation).status()
-      }
-    }))
-
-    expect statuses[0] == 204 and statuses[1] is 201 | 401 | 403
-    wait(1m)
-    expect ann.get(season).int_at("growers.size") == 1
-  })
+pub fn with_code(code: Str, scenario: fn()) {
+  scenarios.run(main, settings: ["FEDERATION_CODE={code}"], scenario)
 }
 
 test "the growers elect a manager and choose a payment rule" with scenarios {
@@ -394,15 +249,6 @@ test "a grower can't tell what another has scheduled, picked, sold or owes" with
   })
 }
 
-test "an old session needs the password to delete the account" with scenarios {
-  with_server(() => {
-    ann = sign_up("ann")
-    wait(24h)
-    expect ann.delete("/me").status() == 403
-    expect ann.call("DELETE", "/me", `{"password":"ann password"}`).status() == 204
-  })
-}
-
 // Makes one group of players, who have to be kept apart from every other. The next two tests find
 // each route by themselves.
 fn set_up_customer(name: Str) -> Customer {
@@ -557,165 +403,6 @@ test "an account that's deleted just before an outage doesn't count, though the 
     wait(1m)
     expect beds(season, ann) == [2, 1, 1]
     expect_idle_loss(season, ann, 2, [0])
-  })
-}
-
-test "whatever fails, an account has left all of its seasons as soon as it's gone" with scenarios {
-  with_server(() => {
-    (ann, bo) = (sign_up("ann"), sign_up("bo"))
-    _ = (gather(ann, [bo]), open_assembly([ann, bo]), begin_harvest([ann, bo]))
-    simulate(() => {
-      if bo.delete("/me").end is :status(204) {
-        shown = ann.get("/seasons")
-        if shown.end is :status(200) { expect not shown.contains(`"name":"bo"`) }
-      }
-    })
-
-    seats = ann.get("/seasons").body.count(`"name":"bo"`)
-    expect (bo.get("/seasons").status(), seats) is (200, 3) | (401, 0)
-  })
-}
-
-const huila = "cafeteros-del-huila"
-
-fn with_code(code: Str, scenario: fn()) {
-  scenarios.run(main, settings: ["FEDERATION_CODE={code}"], scenario)
-}
-
-fn join(name: Str, code: Str?) -> Reply {
-  var body = json.object().put("name", name).put("password", "{name} password")
-  if code is some(text) { body = body.put("federation_code", text) }
-  anonymous().post("/join", body.finish())
-}
-
-fn can_log_in(name: Str) -> Bool {
-  anonymous().post("/login", "name={name}&password={name}+password", :form).status() == 200
-}
-
-const turned_away = "403 not_in_federation"
-
-test "signing up needs exactly the federation's code, whether or not the name is taken"
-    with scenarios {
-  with_code(huila, () => {
-    guesses: List<Str?> = [none, "", "cafeteros-del-huil", "Cafeteros-del-huila"]
-    for guess in guesses { expect refusal(join("ann", guess)) == turned_away }
-    expect not can_log_in("ann")
-
-    ann = anonymous().with_login(join("ann", huila))
-    expect ann.get("/seasons").status() == 200
-    expect refusal(join("ann", "cafeteros-del-cauca")) == turned_away
-    expect refusal(join("ann", huila)) == "409 taken"
-  })
-}
-
-// A new store saves an id for itself soon after the start, whether or not anyone calls.
-fn rows_at_rest() -> List<scenarios.StoredRow> {
-  wait(10s)
-  stored_rows()
-}
-
-// Ways to get the code nearly right.
-type Guess = cut(u8) | changed(at: u8, to: Char) | before(Text) | after(Text) | other(Text)
-
-fn Guess.text(self, code: Str) -> Text {
-  var letters = code.char_list()
-  match self {
-    :cut(at) => letters.truncate(Int(at) % letters.size)
-    :changed(at, to) => letters[Int(at) % letters.size] = to
-    :before(text) => return text + code
-    :after(text) => return code + text
-    :other(text) => return text
-  }
-
-  letters.map(letter => "{letter}").join("")
-}
-
-test "whatever is guessed, an account is made for the federation's code and for nothing else" (
-  guesses: List<Guess>,
-  is_plain: Bool,
-) with scenarios {
-  code = if is_plain { huila } else { ` Café & "Compañía" 100%+ ` }
-  with_code(code, () => {
-    before = rows_at_rest()
-    for guess in guesses.map(guess => guess.text(code)) + [code.trim() + "\n", code.upper_ascii()] {
-      if guess != code { expect refusal(join("ann", guess)) == turned_away }
-    }
-
-    expect stored_rows() == before
-    expect join("ann", code).status() == 200 and can_log_in("ann")
-  })
-}
-
-test "the code still works after hundreds of wrong ones, which save nothing" with scenarios {
-  with_code(huila, () => {
-    before = rows_at_rest()
-    for _ in 0..700 { expect refusal(join("ann", "")) == turned_away }
-    expect stored_rows() == before and join("ann", huila).status() == 200
-  })
-}
-
-test "no route saves anything for someone with neither an account nor the code" with scenarios {
-  with_code(huila, () => {
-    before = rows_at_rest()
-    for (method, path) in served_routes() {
-      _ = anonymous().call(method, path, `{"name":"ann","password":"ann password"}`)
-    }
-
-    for code in ["null", "true", "7", "[]", "\{}", `"\u0000"`, `["cafeteros-del-huila"]`] {
-      body = "\{\"name\":\"ann\",\"password\":\"ann password\",\"federation_code\":{code}}"
-      expect refusal(anonymous().post("/join", body)) == turned_away
-    }
-
-    for body in ["", "\{", "\{}", `{"name":"","password":"short"}`] {
-      expect refusal(anonymous().post("/join", body)) == turned_away
-    }
-
-    expect stored_rows() == before
-  })
-}
-
-test "without a federation code, anyone can sign up, whatever they send as one" with scenarios {
-  with_server(() => {
-    expect join("bo", none).status() == 200 and join("cy", huila).status() == 200
-    body = `{"name":"di","password":"di password","federation_code":7}`
-    expect anonymous().post("/join", body).status() == 200
-  })
-}
-
-test "a code needs 16 characters, and changing it shuts out no account" with scenarios {
-  with_code(huila, () => {
-    expect join("ann", huila).status() == 200
-    kill()
-    for short in ["fifteen-letters", "", "ñ".repeat(15)] {
-      refused = run_command("FEDERATION_CODE={short}")
-      expect refused.exit_code == 2 and not refused.stderr.contains("fifteen")
-      expect refused.stderr.contains("FEDERATION_CODE: must have at least 16 characters")
-    }
-
-    start(["FEDERATION_CODE=sixteen-letters!"])
-    expect log_in("ann").post("/seasons", `{"name":"Huila"}`).status() == 201
-    expect refusal(join("bo", huila)) == turned_away
-    expect join("bo", "sixteen-letters!").status() == 200
-  })
-}
-
-test "the federation's code is in no reply, log or saved data" with scenarios {
-  with_server(() => {
-    since = checkpoint()
-    start(["FEDERATION_CODE={huila}"])
-    form = "name=carmen&password=carmen+password&federation_code={huila}"
-    replies = [
-      anonymous().with_header("idempotency-key", "k").post("/join", form, :form),
-      join("carmen", huila),
-      join("", huila),
-      join("bo", "{huila}!"),
-      anonymous().post("/join", "\{\"federation_code\":\"{huila}\""),
-    ]
-
-    expect replies.map(reply => reply.status()) == [200, 409, 400, 403, 403]
-    expect not replies.any(reply => reply.contains(huila))
-    expect since.places_reached(huila).is_empty() and not since.output().contains(huila)
-    expect count_writes_containing(huila) == 0 and count_writes_containing("carmen") > 0
   })
 }
 
