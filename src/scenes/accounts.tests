@@ -1,10 +1,20 @@
 // Sessions, and deleting an account.
 import tasks
-import server/scenarios { wait }
+import server/scenarios { anonymous, wait }
 import ../main { with_server }
-import ./clients { begin_harvest, gather, open_assembly, sign_up }
+import ./clients { begin_harvest, gather, log_in, open_assembly, sign_up }
 
 with scenarios
+
+test "logging out ends just that session, and only the health check needs none" {
+  with_server(() => {
+    (first, second) = (sign_up("cy"), log_in("cy"))
+    expect second.post("/logout", "").status() == 204
+    expect second.get("/seasons").status() == 401 and first.get("/seasons").status() == 200
+    expect anonymous().get("/seasons").status() == 401
+    expect anonymous().get("/healthz").status() == 200
+  })
+}
 
 test "an old session needs the password to delete the account" {
   with_server(() => {

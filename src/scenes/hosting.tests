@@ -2,7 +2,7 @@
 import json
 import server/scenarios { Reply, TestClient, anonymous, kill, start }
 import ../main { with_server }
-import ./clients { begin_harvest, gather, refusal, sign_up }
+import ./clients { begin_harvest, gather, leave, refusal, sign_up }
 
 with scenarios
 
@@ -40,6 +40,21 @@ test "a season's name can't be only white space, or have a control character" {
 
     expect ann.get("/seasons").int_at("seasons.size") == 0
     for name in ["Nariño 2027", " Huila "] { expect host_named(ann, name).text_at("name") == name }
+  })
+}
+
+test "a season's name has up to 80 characters, and zero-width spaces alone don't make one" {
+  with_server(() => {
+    ann = sign_up("ann")
+    for name in ["ñ".repeat(81), "\u{200b}", "\u{200b} \u{200b}"] {
+      expect refusal(host_named(ann, name)) == "400 bad_request"
+    }
+
+    for name in ["ñ".repeat(80), "a\u{200b}b"] {
+      made = host_named(ann, name)
+      expect made.status() == 201 and made.text_at("name") == name
+      expect ann.get("/seasons/{made.text_at("id")}").text_at("name") == name
+    }
   })
 }
 
@@ -86,6 +101,26 @@ test "the next grower hosts when the host leaves, and the last one takes the sea
 
     expect bo.delete("{season}/growers/me").status() == 204
     expect ann.post("{season}/growers", invitation).status() == 404
+  })
+}
+
+test "a host who leaves before the start can join again, in the last seat and not as the host" {
+  with_server(() => {
+    (ann, bo, cy) = (sign_up("ann"), sign_up("bo"), sign_up("cy"))
+    season = gather(ann, [bo, cy])
+    invitation = ann.get("{season}/invitation").body
+    leave(season, ann)
+    shown = bo.get(season)
+    expect shown.int_at("growers.size") == 2
+    for seat, name in ["bo", "cy"] {
+      expect shown.int_at("growers.{seat}.seat") == seat
+      expect shown.text_at("growers.{seat}.name") == name
+    }
+
+    back = ann.post("{season}/growers", invitation)
+    expect (back.status(), back.int_at("your_seat"), back.int_at("host")) == (201, 2, 0)
+    expect refusal(ann.post("{season}/start", "")) == "403 not_host"
+    expect bo.post("{season}/start", "").text_at("stage") == "assembly"
   })
 }
 

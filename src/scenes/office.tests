@@ -123,6 +123,46 @@ test "a picking counts as a move on the day that it's scheduled, even across a r
   })
 }
 
+test "a vote that only gets its first reply again isn't a move" {
+  with_server(() => {
+    growers = sign_up_growers(2)
+    (ann, bo, season) = (growers[0], growers[1], begin_harvest(growers))
+    keyed = ann.with_header("idempotency-key", "vote")
+    expect vote(season, bo, 1).status() == 200
+    first = vote(season, keyed, 0)
+    expect first.status() == 200
+    finish_day(season, growers)
+
+    for day in 2..=4 {
+      finish_day(season, [bo])
+      expect vote(season, keyed, 0).body == first.body
+      expect office(ann.get(season)) == "day {day}, manager 0, quiet []"
+      wait(61m)
+    }
+
+    expect office(ann.get(season)) == "day 5, manager 1, quiet [0]"
+    expect vote(season, keyed, 0).body == first.body
+    expect office(ann.get(season)) == "day 5, manager 1, quiet [0]"
+  })
+}
+
+test "a quiet manager can still mix, which is a move unless it's refused" {
+  with_server(() => {
+    growers = sign_up_growers(2)
+    (ann, bo, season) = (growers[0], growers[1], with_first_batches(growers))
+    dry_and_deliver(season, growers, 0, 1)
+    finish_day(season, growers)
+    expect office(vote(season, bo, 0)) == "day 5, manager 0, quiet []"
+    for _ in 5..=7 { run_out(season, [bo]) }
+    expect office(ann.get(season)) == "day 8, manager 0, quiet [0]"
+
+    expect refusal(ann.post("{season}/lots", `{"deliveries":[9]}`)) == "404 no_such_delivery"
+    expect office(ann.get(season)) == "day 8, manager 0, quiet [0]"
+    expect ann.post("{season}/lots", `{"deliveries":[0]}`).status() == 201
+    expect office(ann.get(season)) == "day 8, manager 0, quiet []"
+  })
+}
+
 // Three of four vote for seat 0, and seat 3 for seat 3. Returns the path of that season on day 1.
 fn with_split_vote(growers: [TestClient]) -> Text {
   season = open_assembly(growers)
