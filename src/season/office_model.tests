@@ -1,9 +1,9 @@
 // Who holds the manager's office through whole seasons, in which growers vote, fall silent, come
 // back and leave. The model is written from README.md, and shares no code with the season.
 import random { Rng }
-import ./sample_seasons { Seats, in_assembly, noon, run_out_day }
-import ./season { Season }
-import ./units { Seat }
+import ../sample_seasons { Seats, in_assembly, noon, run_out_day }
+import ../season { Season }
+import ../units { Seat }
 
 data Player {
   has_left: Bool = false,

@@ -1,0 +1,133 @@
+// How a season starts, and how each of its days ends.
+part of season
+
+const min_growers = 2
+
+// Closes the season to newcomers, and opens the assembly.
+pub fn Season.start(edit self, by: Seat, now: Moment) {
+  if @host() != by { fail Refusal.not_host }
+  if @stage() is not :joining { fail Refusal.already_started }
+  if @growers.size < min_growers { fail Refusal.too_few_growers }
+  @start_clock(now)
+}
+
+// The grower names the day, so that a late or repeated request can't finish the next one too.
+pub fn Season.finish_day(edit self, seat: Seat, day: Int, now: Moment) {
+  // While someone else is still at work, it only marks this grower as finished.
+  claim if succeeds and old is_waiting_for_others(@growers, seat) {
+    @growers == (old @growers).with_item_at(seat, Grower {
+      ..old @growers[seat],
+      has_finished_day: true,
+      moved_on: day,
+    }) and identical(@harvest, old @harvest)
+  }
+
+  @check_running()
+  if day != @day() { fail Refusal.wrong_day }
+  @set_grower(seat, Grower { ..@growers[seat], has_finished_day: true, moved_on: day })
+  @end_day_if_all_finished(now)
+}
+
+spec fn is_waiting_for_others(growers: [Grower], seat: Int) -> Bool {
+  any other in 0..growers.size {
+    other != seat and is_playing(growers, other) and not growers[other].has_finished_day
+  }
+}
+
+pub fn Season.is_day_overdue(self, now: Moment) -> Bool { @day_ends is some(ends) and ends <= now }
+
+// Ends the day if its time has run out.
+pub fn Season.keep_time(edit self, now: Moment) {
+  claim if not old @is_day_overdue(now) { identical(self, old self) }
+
+  if @is_day_overdue(now) { @end_day(now) }
+}
+
+fn Season.end_day_if_all_finished(edit self, now: Moment) {
+  if @growers.all(grower => grower.has_finished_day or grower.member is none) { @end_day(now) }
+}
+
+fn Season.end_day(edit self, now: Moment) {
+  // No day ends on someone who still has time and hasn't finished it.
+  proved require (@day_ends is some(ends) and ends <= now)
+    or every grower in @growers { grower.has_finished_day or grower.member is none }
+
+  // No day is skipped.
+  claim if old @stage() is not :settled { @days_ended() == old @days_ended() + 1 }
+
+  // Everyone keeps their seat and their votes, and has the new day still to finish.
+  claim @growers.size == (old @growers).size and every seat, was in old @growers {
+    @growers[seat] == Grower { ..was, has_finished_day: false }
+  }
+
+  // The assembly elects a manager. After that, a night replaces them only by making a majority.
+  claim if old @harvest is none {
+    match @manager {
+      some(elected) => leads_vote(old @growers, elected)
+      none => every grower in old @growers { grower.member is none }
+    }
+  } else {
+    @manager == old @manager
+      or (@stage() is :harvest
+        and @manager is some(elected)
+        and wins_majority(@growers, @day(), elected))
+  }
+
+  // The harvest begins under a rule that no other beat in the vote.
+  claim if old @harvest is none {
+    @harvest is some(begun) and every other: PaymentRule {
+      (old @growers).count(grower => grower.rule_vote == other)
+        <= (old @growers).count(grower => grower.rule_vote == begun.rule)
+    }
+  }
+
+  // Its contracts and its beds are for those who begin it, however many seats there are.
+  claim if old @harvest is none {
+    @harvest is some(begun)
+      and begun.is_sized_for((old @growers).count(grower => grower.member is not none))
+  }
+
+  // They're given out as the season's page says.
+  claim if old @harvest is none { @harvest?.yard.bed_rule() == @beds }
+
+  // Just those who have left by then are out of its settlement.
+  claim if old @harvest is none {
+    @harvest is some(begun)
+      and begun.farms.size == @growers.size
+      and every seat, grower in old @growers {
+        begun.empty_seats.has(seat) == (grower.member is none)
+      }
+  }
+
+  if edit @harvest is some(harvest) {
+    harvest.end_day()
+  } else {
+    @manager = @leading_candidate()
+    prove settlement.growers_in(@growers.size, @empty_seats())
+      == @growers.count(grower => grower.member is not none)
+    @harvest = Harvest(@leading_rule(), @growers.size, @seed, @empty_seats(), @beds)
+  }
+
+  clear_finishes(edit @growers)
+
+  // The night may have left some growers quiet.
+  proof first_majority_leads(@growers, majority_choice(@growers, 1) else 0, @manager else 0)
+  @manager = majority_choice(@growers, day_under_way(@harvest)) else @manager
+  if @stage() is :settled { @day_ends = none } else { @start_clock(now) }
+}
+
+fn clear_finishes(edit growers: List<Grower>) {
+  claim growers.size == (old growers).size and every seat, was in old growers {
+    growers[seat] == Grower { ..was, has_finished_day: false }
+  }
+
+  claim every seat: Int { votes_for(growers, seat) == votes_for(old growers, seat) }
+  claim every today: Int, seat: Int {
+    wins_majority(growers, today, seat) == wins_majority(old growers, today, seat)
+  }
+
+  for edit grower in growers { grower.has_finished_day = false }
+}
+
+// A day runs from now, and not from the last one's end, so an outage can't use up the season.
+fn Season.start_clock(edit self, now: Moment) { @day_ends = now + 1m * @day_minutes }

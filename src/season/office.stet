@@ -1,0 +1,89 @@
+// Who is the manager. The assembly elects whoever has the most votes, and so does a manager's
+// leaving. Otherwise it takes a majority of those who are playing and not quiet.
+part of season
+
+pub fn Season.vote_for_manager(edit self, voter: Seat, candidate: Seat) {
+  claim if succeeds {
+    @growers == (old @growers).with_item_at(voter, Grower {
+      ..old @growers[voter],
+      manager_vote: candidate,
+      moved_on: @day(),
+    })
+  }
+
+  @check_running()
+  if not @present().has(candidate) { fail Refusal.no_such_grower }
+  @set_grower(voter, Grower { ..@growers[voter], manager_vote: candidate, moved_on: @day() })
+}
+
+fn Season.leading_candidate(self) -> Seat? {
+  claim match result {
+    some(leader) => leads_vote(@growers, leader)
+    none => every grower in @growers { grower.member is none }
+  }
+
+  voting.winner(@present(), @manager_votes())
+}
+
+fn Season.manager_votes(self) -> List<Seat> {
+  claim every seat: Seat { result.count_of(seat) == votes_for(@growers, seat) } by {
+    each_manager_vote_counts(@growers, seat)
+  }
+
+  @growers.filter(grower => grower.member is not none).filter_map(grower => grower.manager_vote)
+}
+
+// Any change to a grower may make a majority, which takes effect at once.
+fn Season.set_grower(edit self, seat: Seat, take grower: Grower) {
+  @growers[seat] = grower
+  @manager = majority_choice(@growers, day_under_way(@harvest)) else @manager
+}
+
+// The grower who has the votes of more than half of those who are playing and not quiet.
+fn majority_choice(growers: [Grower], harvest_day: Day?) -> Seat? {
+  claim every seat: Seat {
+    (result == seat) == (harvest_day is some(today) and wins_majority(growers, today, seat))
+  } by {
+    if result is some(elected) and harvest_day is some(today) and elected != seat {
+      votes_are_cast_once(growers, today, elected, seat)
+    }
+  }
+
+  today = try harvest_day
+  voters = growers.count(voter => voter.has_a_say_on(today))
+  for seat, candidate in growers {
+    votes = growers.count(voter => voter.has_a_say_on(today) and voter.manager_vote == seat)
+    if candidate.member is not none and votes > voters / 2 { return seat }
+  }
+
+  none
+}
+
+// It's none outside the harvest.
+fn day_under_way(harvest: Harvest?) -> Day? {
+  if harvest is some(begun) and not begun.is_settled() { begun.day } else { none }
+}
+
+// A grower is quiet once this many harvest days running have ended with no move of theirs.
+const days_until_quiet = 3
+
+fn Grower.has_a_say_on(self, today: Day) -> Bool {
+  @member is not none and today <= @moved_on + days_until_quiet
+}
+
+// A quiet grower is left out of the majority that replaces a manager.
+pub fn Season.is_quiet(self, seat: Seat) -> Bool {
+  claim result
+    == (@stage() is :harvest
+      and is_playing(@growers, seat)
+      and not is_counted(@growers[seat], @day()))
+
+  grower = @growers[seat]
+  day_under_way(@harvest) is some(today)
+    and grower.member is not none
+    and not grower.has_a_say_on(today)
+}
+
+fn Season.record_move(edit self, seat: Seat) {
+  @set_grower(seat, Grower { ..@growers[seat], moved_on: @day() })
+}
