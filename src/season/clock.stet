@@ -60,59 +60,65 @@ fn Season.end_day(edit self, now: Moment) {
     @growers[seat] == Grower { ..was, has_finished_day: false }
   }
 
-  // The assembly elects a manager. After that, a night replaces them only by making a majority.
-  claim if old @harvest is none {
-    match @manager {
-      some(elected) => leads_vote(old @growers, elected)
-      none => every grower in old @growers { grower.member is none }
-    }
-  } else {
-    @manager == old @manager
-      or (@stage() is :harvest
-        and @manager is some(elected)
-        and wins_majority(@growers, @day(), elected))
+  // The assembly's day begins the harvest, and every other has a night.
+  claim Season.begin_harvest.calls.size == if old @harvest is none { 1 } else { 0 }
+  claim Season.pass_night.calls.size == if old @harvest is none { 0 } else { 1 }
+
+  clear_finishes(edit @growers)
+  if @harvest is none { @begin_harvest(now) } else { @pass_night(now) }
+}
+
+fn Season.begin_harvest(edit self, now: Moment) {
+  proved require @harvest is none
+
+  // The assembly elects a manager.
+  claim match @manager {
+    some(elected) => leads_vote(old @growers, elected)
+    none => every grower in old @growers { grower.member is none }
   }
 
   // The harvest begins under a rule that no other beat in the vote.
-  claim if old @harvest is none {
-    @harvest is some(begun) and every other: PaymentRule {
-      (old @growers).count(grower => grower.rule_vote == other)
-        <= (old @growers).count(grower => grower.rule_vote == begun.rule)
-    }
+  claim @harvest is some(begun) and every other: PaymentRule {
+    (old @growers).count(grower => grower.rule_vote == other)
+      <= (old @growers).count(grower => grower.rule_vote == begun.rule)
   }
 
   // Its contracts and its beds are for those who begin it, however many seats there are.
-  claim if old @harvest is none {
-    @harvest is some(begun)
-      and begun.is_sized_for((old @growers).count(grower => grower.member is not none))
-  }
+  claim @harvest is some(begun)
+    and begun.is_sized_for((old @growers).count(grower => grower.member is not none))
 
-  // They're given out as the season's page says.
-  claim if old @harvest is none { @harvest?.yard.bed_rule() == @beds }
+  // The beds are given out as the season's page says.
+  claim @harvest?.yard.bed_rule() == @beds
 
   // Just those who have left by then are out of its settlement.
-  claim if old @harvest is none {
-    @harvest is some(begun)
-      and begun.farms.size == @growers.size
-      and every seat, grower in old @growers {
-        begun.empty_seats.has(seat) == (grower.member is none)
-      }
-  }
+  claim @harvest is some(begun)
+    and begun.farms.size == @growers.size
+    and every seat, grower in old @growers {
+      begun.empty_seats.has(seat) == (grower.member is none)
+    }
 
-  if edit @harvest is some(harvest) {
-    harvest.end_day()
-  } else {
-    @manager = @leading_candidate()
-    prove settlement.growers_in(@growers.size, @empty_seats())
-      == @growers.count(grower => grower.member is not none)
-    @harvest = Harvest(@leading_rule(), @growers.size, @seed, @empty_seats(), @beds)
-  }
+  @manager = @leading_candidate()
+  prove settlement.growers_in(@growers.size, @empty_seats())
+    == @growers.count(grower => grower.member is not none)
+  @harvest = Harvest(@leading_rule(), @growers.size, @seed, @empty_seats(), @beds)
 
-  clear_finishes(edit @growers)
-
-  // The night may have left some growers quiet.
+  // No recount is needed, since a majority on day 1 can only be the leader's.
   proof first_majority_leads(@growers, majority_choice(@growers, 1) else 0, @manager else 0)
-  @manager = majority_choice(@growers, day_under_way(@harvest)) else @manager
+  @start_clock(now)
+}
+
+fn Season.pass_night(edit self, now: Moment) {
+  proved require @harvest is not none
+
+  // A night replaces the manager only by making a majority, as it may by leaving someone quiet.
+  claim @manager == old @manager
+    or (@stage() is :harvest
+      and @manager is some(elected)
+      and wins_majority(@growers, @day(), elected))
+
+  edit harvest = @harvest else panic("the harvest has begun")
+  harvest.end_day()
+  @manager = recount(@manager, @growers, @harvest)
   if @stage() is :settled { @day_ends = none } else { @start_clock(now) }
 }
 

@@ -1,21 +1,9 @@
-// Who is the manager. The assembly elects whoever has the most votes, and so does a manager's
-// leaving. Otherwise it takes a majority of those who are playing and not quiet.
+// Who is the manager. Two functions decide that:
+// - `leading_candidate` fills an empty office, as the assembly ends or when the manager leaves.
+// - `recount` lets a majority take it over, after each change to a grower and after each night.
 part of season
 
-pub fn Season.vote_for_manager(edit self, voter: Seat, candidate: Seat) {
-  claim if succeeds {
-    @growers == (old @growers).with_item_at(voter, Grower {
-      ..old @growers[voter],
-      manager_vote: candidate,
-      moved_on: @day(),
-    })
-  }
-
-  @check_running()
-  if not @present().has(candidate) { fail Refusal.no_such_grower }
-  @set_grower(voter, Grower { ..@growers[voter], manager_vote: candidate, moved_on: @day() })
-}
-
+// Whoever has the most votes, counting quiet growers' too. There's none once everyone has left.
 fn Season.leading_candidate(self) -> Seat? {
   claim match result {
     some(leader) => leads_vote(@growers, leader)
@@ -33,10 +21,10 @@ fn Season.manager_votes(self) -> List<Seat> {
   @growers.filter(grower => grower.member is not none).filter_map(grower => grower.manager_vote)
 }
 
-// Any change to a grower may make a majority, which takes effect at once.
-fn Season.set_grower(edit self, seat: Seat, take grower: Grower) {
-  @growers[seat] = grower
-  @manager = majority_choice(@growers, day_under_way(@harvest)) else @manager
+// The manager once the votes have been counted again. It isn't a method, since a season whose
+// recount is due breaks its own claim, and can't be passed to one.
+fn recount(manager: Seat?, growers: [Grower], harvest: Harvest?) -> Seat? {
+  majority_choice(growers, day_under_way(harvest)) else manager
 }
 
 // The grower who has the votes of more than half of those who are playing and not quiet.
@@ -82,6 +70,26 @@ pub fn Season.is_quiet(self, seat: Seat) -> Bool {
   day_under_way(@harvest) is some(today)
     and grower.member is not none
     and not grower.has_a_say_on(today)
+}
+
+// Any change to a grower may make a majority, which takes effect at once.
+fn Season.set_grower(edit self, seat: Seat, take grower: Grower) {
+  @growers[seat] = grower
+  @manager = recount(@manager, @growers, @harvest)
+}
+
+pub fn Season.vote_for_manager(edit self, voter: Seat, candidate: Seat) {
+  claim if succeeds {
+    @growers == (old @growers).with_item_at(voter, Grower {
+      ..old @growers[voter],
+      manager_vote: candidate,
+      moved_on: @day(),
+    })
+  }
+
+  @check_running()
+  if not @present().has(candidate) { fail Refusal.no_such_grower }
+  @set_grower(voter, Grower { ..@growers[voter], manager_vote: candidate, moved_on: @day() })
 }
 
 fn Season.record_move(edit self, seat: Seat) {

@@ -18,7 +18,7 @@ pub Season is store.Row {
       invitation: old.invitation,
       growers,
       day_ends: old.day_ends,
-      manager: majority_choice(growers, day_under_way(harvest)) else old.manager,
+      manager: recount(old.manager, growers, harvest),
       harvest,
       seed: old.seed,
     }
