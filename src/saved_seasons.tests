@@ -48,7 +48,7 @@ pub fn opened(row: [u8]) -> Season {
 test "a harvest that was saved when every seat counted keeps its contracts, beds and shares" {
   var season = opened(five_seats_day_1)
   expect season.day() == 1
-  expect season.growers.map(grower => grower.member is not none) == [true, true, false, true, true]
+  expect season.growers.map(grower => grower.is_playing()) == [true, true, false, true, true]
   for _ in 1..=28 { run_out_day(edit season) }
 
   harvest = harvest_of(season)

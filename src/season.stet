@@ -47,7 +47,7 @@ pub type Season {
       some(elected) => wins_majority(@growers, old @day(), elected)
         or wins_majority(@growers, @day(), elected)
         or (leads_vote(@growers, elected) and is_vacant(old self, @growers))
-      none => every grower in @growers { grower.member is none }
+      none => have_all_left(@growers)
     }
   }
   claim every method { keeps_results(old @harvest, @harvest) }

@@ -44,13 +44,13 @@ pub fn Season.keep_time(edit self, now: Moment) {
 }
 
 fn Season.end_day_if_all_finished(edit self, now: Moment) {
-  if @growers.all(grower => grower.has_finished_day or grower.member is none) { @end_day(now) }
+  if @growers.all(grower => grower.has_finished_day or not grower.is_playing()) { @end_day(now) }
 }
 
 fn Season.end_day(edit self, now: Moment) {
   // No day ends on someone who still has time and hasn't finished it.
   proved require (@day_ends is some(ends) and ends <= now)
-    or every grower in @growers { grower.has_finished_day or grower.member is none }
+    or every seat, grower in @growers { grower.has_finished_day or not is_playing(@growers, seat) }
 
   // No day is skipped.
   claim if old @stage() is not :settled { @days_ended() == old @days_ended() + 1 }
@@ -74,7 +74,7 @@ fn Season.begin_harvest(edit self, now: Moment) {
   // The assembly elects a manager.
   claim match @manager {
     some(elected) => leads_vote(old @growers, elected)
-    none => every grower in old @growers { grower.member is none }
+    none => have_all_left(old @growers)
   }
 
   // The harvest begins under a rule that no other beat in the vote.
@@ -84,8 +84,7 @@ fn Season.begin_harvest(edit self, now: Moment) {
   }
 
   // Its contracts and its beds are for those who begin it, however many seats there are.
-  claim @harvest is some(begun)
-    and begun.is_sized_for((old @growers).count(grower => grower.member is not none))
+  claim @harvest is some(begun) and begun.is_sized_for(count_playing(old @growers))
 
   // The beds are given out as the season's page says.
   claim @harvest?.yard.bed_rule() == @beds
@@ -93,14 +92,13 @@ fn Season.begin_harvest(edit self, now: Moment) {
   // Just those who have left by then are out of its settlement.
   claim @harvest is some(begun)
     and begun.farms.size == @growers.size
-    and every seat, grower in old @growers {
-      begun.empty_seats.has(seat) == (grower.member is none)
+    and every seat in 0..@growers.size {
+      begun.empty_seats.has(seat) == not is_playing(old @growers, seat)
     }
 
   @manager = @leading_candidate()
-  prove settlement.growers_in(@growers.size, @empty_seats())
-    == @growers.count(grower => grower.member is not none)
-  @harvest = Harvest(@leading_rule(), @growers.size, @seed, @empty_seats(), @beds)
+  prove settlement.growers_in(@growers.size, @leavers()) == count_playing(@growers)
+  @harvest = Harvest(@leading_rule(), @growers.size, @seed, @leavers(), @beds)
 
   // No recount is needed, since a majority on day 1 can only be the leader's.
   proof first_majority_leads(@growers, majority_choice(@growers, 1) else 0, @manager else 0)

@@ -7,10 +7,10 @@ part of season
 fn Season.leading_candidate(self) -> Seat? {
   claim match result {
     some(leader) => leads_vote(@growers, leader)
-    none => every grower in @growers { grower.member is none }
+    none => have_all_left(@growers)
   }
 
-  voting.winner(@present(), @manager_votes())
+  voting.winner(@playing_seats(), @manager_votes())
 }
 
 fn Season.manager_votes(self) -> List<Seat> {
@@ -18,7 +18,7 @@ fn Season.manager_votes(self) -> List<Seat> {
     each_manager_vote_counts(@growers, seat)
   }
 
-  @growers.filter(grower => grower.member is not none).filter_map(grower => grower.manager_vote)
+  @growers.filter(grower => grower.is_playing()).filter_map(grower => grower.manager_vote)
 }
 
 // The manager once the votes have been counted again. It isn't a method, since a season whose
@@ -41,7 +41,7 @@ fn majority_choice(growers: [Grower], harvest_day: Day?) -> Seat? {
   voters = growers.count(voter => voter.has_a_say_on(today))
   for seat, candidate in growers {
     votes = growers.count(voter => voter.has_a_say_on(today) and voter.manager_vote == seat)
-    if candidate.member is not none and votes > voters / 2 { return seat }
+    if candidate.is_playing() and votes > voters / 2 { return seat }
   }
 
   none
@@ -56,7 +56,7 @@ fn day_under_way(harvest: Harvest?) -> Day? {
 const days_until_quiet = 3
 
 fn Grower.has_a_say_on(self, today: Day) -> Bool {
-  @member is not none and today <= @moved_on + days_until_quiet
+  @is_playing() and today <= @moved_on + days_until_quiet
 }
 
 // A quiet grower is left out of the majority that replaces a manager.
@@ -67,9 +67,7 @@ pub fn Season.is_quiet(self, seat: Seat) -> Bool {
       and not is_counted(@growers[seat], @day()))
 
   grower = @growers[seat]
-  day_under_way(@harvest) is some(today)
-    and grower.member is not none
-    and not grower.has_a_say_on(today)
+  day_under_way(@harvest) is some(today) and grower.is_playing() and not grower.has_a_say_on(today)
 }
 
 // Any change to a grower may make a majority, which takes effect at once.
@@ -88,7 +86,7 @@ pub fn Season.vote_for_manager(edit self, voter: Seat, candidate: Seat) {
   }
 
   @check_running()
-  if not @present().has(candidate) { fail Refusal.no_such_grower }
+  if not @playing_seats().has(candidate) { fail Refusal.no_such_grower }
   @set_grower(voter, Grower { ..@growers[voter], manager_vote: candidate, moved_on: @day() })
 }
 

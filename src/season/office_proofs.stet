@@ -54,7 +54,7 @@ proof fn votes_are_cast_once(growers: [Grower], today: Int, one: Int, other: Int
 
 proof fn each_manager_vote_counts(growers: [Grower], seat: Seat) {
   claim growers
-      .filter(grower => grower.member is not none)
+      .filter(grower => grower.is_playing())
       .filter_map(grower => grower.manager_vote)
       .count_of(seat)
     == votes_for(growers, seat)

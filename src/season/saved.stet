@@ -8,7 +8,7 @@ pub Season is store.Row {
     growers = old.growers.map(grower => Grower { ..grower, moved_on: old.harvest?.day else 0 })
     var harvest = old.harvest
     if edit harvest is some(begun) {
-      begun.scale_penalties(growers.count(grower => grower.member is not none))
+      begun.scale_penalties(growers.count(grower => grower.is_playing()))
     }
 
     Season {

@@ -15,8 +15,19 @@ pub data Grower {
   moved_on: Size = 0,
 }
 
+pub fn Grower.is_playing(self) -> Bool { @member is not none }
+
+// The claims have their own terms for who is still playing, so that one slip can't change both.
 spec fn is_playing(growers: [Grower], seat: Int) -> Bool {
   0 <= seat < growers.size and growers[seat].member is not none
+}
+
+spec fn count_playing(growers: [Grower]) -> Int {
+  growers.count(grower => grower.member is not none)
+}
+
+spec fn have_all_left(growers: [Grower]) -> Bool {
+  every grower in growers { grower.member is none }
 }
 
 pub fn Season.seat_of(self, member_id: Str) -> Seat? {
@@ -24,11 +35,10 @@ pub fn Season.seat_of(self, member_id: Str) -> Seat? {
 }
 
 // The host is whoever has been in the season longest. There's none once everyone has left.
-pub fn Season.host(self) -> Seat? { @growers.find_where(grower => grower.member is not none) }
+pub fn Season.host(self) -> Seat? { @growers.find_where(grower => grower.is_playing()) }
 
-// The seats of those who haven't left.
-fn Season.present(self) -> List<Seat> {
-  claim result.size == @growers.count(grower => grower.member is not none)
+fn Season.playing_seats(self) -> List<Seat> {
+  claim result.size == count_playing(@growers)
   claim every seat in result { is_playing(@growers, seat) }
   claim every seat in 0..@growers.size {
     if is_playing(@growers, seat) { result.has(seat) }
@@ -36,20 +46,22 @@ fn Season.present(self) -> List<Seat> {
 
   var seats = List<Seat>()
   for seat, grower in @growers {
-    if grower.member is not none { seats.push(seat) }
+    if grower.is_playing() { seats.push(seat) }
   }
 
   seats
 }
 
-fn Season.empty_seats(self) -> List<Seat> {
+// Everyone who has left since the start, at any stage. A harvest's `empty_seats` are just those who
+// had left when it began.
+fn Season.leavers(self) -> List<Seat> {
   claim every seat: Seat {
     result.has(seat) == (seat < @growers.size and not is_playing(@growers, seat))
   }
 
   var seats = List<Seat>()
   for seat, grower in @growers {
-    if grower.member is none { seats.push(seat) }
+    if not grower.is_playing() { seats.push(seat) }
   }
 
   seats
@@ -64,7 +76,7 @@ pub fn Season.queue(self) -> List<Seat>? {
   }
 
   turns = try @harvest?.yard.turns
-  turns.filter(seat => @growers[seat].member is not none)
+  turns.filter(seat => @growers[seat].is_playing())
 }
 
 pub fn Season.join(edit self, take member: Member) {
@@ -83,7 +95,7 @@ pub fn Season.leave(edit self, seat: Seat, now: Moment) {
 
   // The penalties are scaled to those who stay, before any night that their leaving brings on.
   claim before Season.end_day_if_all_finished(season, _) {
-    playing = season.growers.count(grower => grower.member is not none)
+    playing = count_playing(season.growers)
     if season.harvest is some(harvest) and playing < harvest.yard.growers {
       every id, terms in harvest.cooperative.contracts {
         harvest.cooperative.has_missed(id, harvest.day)
@@ -100,7 +112,7 @@ pub fn Season.leave(edit self, seat: Seat, now: Moment) {
   @set_grower(seat, Grower { member: none })
   if @stage() is :settled { return }
 
-  playing = @present().size
+  playing = @playing_seats().size
   if edit @harvest is some(harvest) {
     harvest.abandon_farm(seat)
     harvest.scale_penalties(playing)
