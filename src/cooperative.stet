@@ -6,7 +6,7 @@ import ./contract { Contract, Turnout }
 import ./drying
 import ./refusal { Refusal }
 import ./settlement { Contribution, PaymentRule, Payout, growers_in, is_fair_share, points_due }
-import ./units { Day, Pesos, Seat, last_day, worth }
+import ./units { Day, Pesos, Seat, after_settlement, last_day, worth }
 
 // Wetter coffee is turned away. This is wetter than a contract allows, so the manager has to blend.
 const wettest_accepted = 1400
@@ -101,7 +101,7 @@ pub type Cooperative {
       and every id, was in old @lots { was.sale is none or @lots[id] == was }
   }
   // A contract's terms never change, but for its penalty when someone leaves.
-  claim every method except [set_turnout] { @contracts == old @contracts }
+  claim every method except [scale_penalties] { @contracts == old @contracts }
 
 pub Cooperative is store.Row
 
@@ -256,6 +256,13 @@ pub fn Cooperative.filled_by(self, contract: ContractId) -> LotId? {
   @lots.find_where(lot => lot.sale is some(sale) and sale.contract == contract)
 }
 
+// A contract is missed once its due day has ended with no lot shipped for it.
+pub fn Cooperative.is_missed(self, id: ContractId, today: Int) -> Bool {
+  claim result == @has_missed(id, if @is_settled() { after_settlement } else { today })
+
+  (@contracts[id].due < today or @is_settled()) and @filled_by(id) is none
+}
+
 // The whole lot goes. What it weighs beyond the contract fetches only the local price.
 pub fn Cooperative.ship(edit self, lot: LotId, id: ContractId, today: Day) {
   require not @is_settled()
@@ -290,7 +297,7 @@ pub fn Cooperative.ship(edit self, lot: LotId, id: ContractId, today: Day) {
 }
 
 // Scales each contract's penalty to those who still play. A missed one keeps what was charged.
-pub fn Cooperative.set_turnout(edit self, turnout: Turnout, today: Day) {
+pub fn Cooperative.scale_penalties(edit self, turnout: Turnout, today: Day) {
   require not @is_settled()
   claim @contracts.size == (old @contracts).size and every id, was in old @contracts {
     @contracts[id]
@@ -298,9 +305,7 @@ pub fn Cooperative.set_turnout(edit self, turnout: Turnout, today: Day) {
   }
 
   for id in 0..@contracts.size {
-    if today <= @contracts[id].due or @filled_by(id) is not none {
-      @contracts[id].turnout = turnout
-    }
+    if not @is_missed(id, today) { @contracts[id].turnout = turnout }
   }
 }
 
@@ -331,13 +336,14 @@ pub fn Cooperative.pass_night(edit self, today: Day, weather: Weather, batches_i
 
 // The penalties of the contracts that are missed as this day ends.
 fn Cooperative.penalties_for(self, today: Day) -> Pesos {
+  proved require not @is_settled()
   claim result == @missed_among(@contracts.size, today + 1) - @missed_among(@contracts.size, today)
 
   var total = 0
   for id, contract in @contracts {
     invariant total == @missed_among(id, today + 1) - @missed_among(id, today)
 
-    if contract.due == today and @filled_by(id) is none { total += contract.penalty() }
+    if contract.due == today and @is_missed(id, today + 1) { total += contract.penalty() }
   }
 
   total
@@ -380,7 +386,7 @@ spec fn Cooperative.sales_less_costs(self) -> Int {
 
 pub fn Cooperative.settle(edit self, rule: PaymentRule, seats: Size, empty_seats: [Seat]) {
   require not @is_settled()
-  claim if old @penalties_add_up(29) { @penalties_add_up(29) }
+  claim if old @penalties_add_up(after_settlement) { @penalties_add_up(after_settlement) }
   claim @payouts is some(payouts) and payouts.size == seats and every seat, payout in payouts {
     payout.advances == @deliveries.sum(each => if each.grower == seat { each.advance } else { 0 })
       and payout.points == @points_due_to(seat, rule)
@@ -410,7 +416,10 @@ pub fn Cooperative.settle(edit self, rule: PaymentRule, seats: Size, empty_seats
   claim every delivery in @deliveries { delivery.lot is some(lot) and @lots[lot].sale is not none }
 
   @sell_leftovers()
-  prove every id in 0..@contracts.size { @has_missed(id, 29) == (old self).has_missed(id, 29) }
+  prove every id in 0..@contracts.size {
+    @has_missed(id, after_settlement) == (old self).has_missed(id, after_settlement)
+  }
+
   @payouts =
     settlement.settle(rule, seats, empty_seats, @sales() - @costs.total(), @contributions())
 }

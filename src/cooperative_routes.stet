@@ -222,17 +222,16 @@ fn contract_view(harvest: Harvest, id: ContractId) -> ContractView {
   // It's shown as filled only if a lot was shipped for it, and Cooperative says when that can be.
   claim (result.status is :filled)
     == any lot in harvest.cooperative.lots { lot.sale is some(sale) and sale.contract == id }
-  claim (result.status is :missed)
-    == harvest.cooperative.has_missed(id, if harvest.is_settled() { 29 } else { harvest.day })
+  claim (result.status is :missed) == harvest.cooperative.has_missed(id, harvest.day_reached())
   claim result.penalty == harvest.cooperative.contracts[id].penalty_due()
 
   terms = harvest.cooperative.contracts[id]
-  lot = harvest.cooperative.filled_by(id)
-  is_late = harvest.day > terms.due or harvest.is_settled()
+  is_missed = harvest.cooperative.is_missed(id, harvest.day)
+  lot = if is_missed { none } else { harvest.cooperative.filled_by(id) }
 
   ContractView {
     contract: id,
-    status: if lot is not none { :filled } else if is_late { :missed } else { :open },
+    status: if is_missed { :missed } else if lot is none { :open } else { :filled },
     grade: terms.grade,
     kg: kg(terms.weight),
     min_moisture: percent(min_moisture),

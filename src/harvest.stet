@@ -12,7 +12,7 @@ import ./farm { Farm, Picking }
 import ./outlook { Outlook }
 import ./refusal { Refusal }
 import ./settlement { PaymentRule, growers_in }
-import ./units { Day, Pesos, Seat, last_day }
+import ./units { Day, Pesos, Seat, after_settlement, last_day }
 import ./yard { Batch, Yard, batches_of, position_of }
 
 pub type Harvest {
@@ -52,9 +52,12 @@ pub type Harvest {
 
 pub Harvest is store.Row
 
-pub spec fn Harvest.penalties_add_up(self) -> Bool {
-  @cooperative.penalties_add_up(if @is_settled() { 29 } else { @day })
+// A contract that was due before this day can no longer be filled.
+pub spec fn Harvest.day_reached(self) -> Int {
+  if @is_settled() { after_settlement } else { @day }
 }
+
+pub spec fn Harvest.penalties_add_up(self) -> Bool { @cooperative.penalties_add_up(@day_reached()) }
 
 // Whether its contracts and its beds are those of this many growers.
 pub spec fn Harvest.is_sized_for(self, growers: Int) -> Bool {
@@ -221,8 +224,10 @@ pub fn Harvest.abandon_farm(edit self, grower: Seat) {
 
 // Scales the penalties to this many growers. Those of a settled harvest stay as they are.
 pub fn Harvest.scale_penalties(edit self, playing: Size) {
-  if @is_settled() or playing >= @yard.growers { return }
-  @cooperative.set_turnout(Turnout { playing, sized_for: @yard.growers }, @day)
+  // The contracts were sized for the same number as the beds, and only the yard saved it.
+  sized_for = @yard.growers
+  if @is_settled() or playing >= sized_for { return }
+  @cooperative.scale_penalties(Turnout { playing, sized_for }, @day)
 }
 
 // What only the manager can do.

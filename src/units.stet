@@ -5,6 +5,10 @@ pub const last_day = 28
 // A day of the harvest. The assembly meets on day 0, before it.
 pub type Day = Int where 1 <= it <= last_day
 
+// A settled harvest stays on its last day, though that day has ended. So claims count it as being
+// on this one, by which every contract has fallen due.
+pub const after_settlement = 29
+
 // A grower's position in the season's list of them. It's fixed once the season has started.
 pub type Seat = Size
 
