@@ -84,7 +84,7 @@ pub fn Harvest.new(
     turns.size == seats and every at, seat in turns { seat == at }
   }
 
-  growers = settlement.equal_parts(seats, empty_seats).sum()
+  growers = List.filled_by(seats, seat => seat).count(seat => not empty_seats.has(seat))
   var rng = random.new(seed)
   almanac = Almanac(edit rng)
   farms = List.filled_by(seats, _ => Farm(edit rng))
@@ -248,7 +248,7 @@ pub fn Harvest.manage(edit self, move: ManagerMove) -> LotId {
   }
 }
 
-// The sharing would move a batch that's dry, or whose wish has another place first.
+// The evening would move a batch that's dry, or whose wish has another place first.
 spec fn is_left_in_dryer(batch: Batch) -> Bool {
   batch.place is :dryer
     and batch.coffee.moisture() > 1200
@@ -260,22 +260,25 @@ pub fn Harvest.end_day(edit self) {
     used == old @rule and seats == old @farms.size and empty_seats == old @empty_seats
   }
 
-  // The beds are shared once on every evening but the last, before the night's drying and fuel.
-  claim Yard.share_beds.calls.size == if old @day < 28 { 1 } else { 0 }
-  claim before Yard.share_beds(_) {
+  // The yard has one evening on every day but the last, before the night's drying and fuel.
+  claim Yard.pass_evening.calls.size == if old @day < 28 { 1 } else { 0 }
+  claim before Yard.pass_evening(_) {
     Yard.pass_night never called and Cooperative.pass_night never called
   }
 
-  // On each night but the last, dry coffee has no bed, however beds are given out.
-  claim if old @day < 28 {
-    every at, was in old @yard.batches {
-      if was.coffee.moisture() <= 1200 { @yard.batches[at].place is :sacks }
-    }
-  }
-
+  // As each night but the last begins, dry coffee has no bed, however beds are given out. So it
+  // isn't dried further, and burns no fuel.
   claim before Yard.pass_night(yard, _) {
     if old @day < 28 {
       every batch in yard.batches { batch.place is :sacks or batch.coffee.moisture() > 1200 }
+    }
+  }
+
+  // The claim above stops at nightfall. This adds that such a batch is still in sacks by morning,
+  // so that another can take its bed.
+  claim if old @day < 28 {
+    every at, was in old @yard.batches {
+      if was.coffee.moisture() <= 1200 { @yard.batches[at].place is :sacks }
     }
   }
 
@@ -303,7 +306,7 @@ pub fn Harvest.end_day(edit self) {
     }
   }
 
-  if @day < last_day { @yard.share_beds() }
+  if @day < last_day { @yard.pass_evening() }
 
   weather = @almanac.weather_on(@day)
   @cooperative.pass_night(@day, weather, @yard.batches_in(:dryer))

@@ -76,7 +76,7 @@ test "a batch can be delivered once it's dry, which frees its bed and brings an 
   expect harvest.deliver(0, 5) fails :no_such_batch
 }
 
-test "a forgotten batch is taken out of the dryer once it has cracked" {
+test "a nearly dry batch cracks in the dryer, and is in sacks by morning for one night's fuel" {
   var harvest = Harvest(:by_weight, 2, 1)
   harvest.schedule(0, 5, crew)
   harvest.skip_to(6)

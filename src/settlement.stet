@@ -64,7 +64,7 @@ pub spec fn growers_in(seats: Int, empty_seats: [Seat]) -> Int {
 }
 
 // By seat, one part for each grower who began the harvest.
-pub fn equal_parts(seats: Size, empty_seats: [Seat]) -> List<Int> {
+fn equal_parts(seats: Size, empty_seats: [Seat]) -> List<Int> {
   claim result.size == seats and result.sum() == growers_in(seats, empty_seats)
   claim every seat, part in result {
     part == if empty_seats.has(seat) { 0 } else { 1 }

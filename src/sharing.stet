@@ -1,5 +1,5 @@
-// The evening's sharing of the beds. Dry batches give theirs up in every yard, and one that gives
-// them out by turn then does so.
+// The evening in the yard. Dry batches give up their beds, and a yard that gives beds out by turn
+// then shares the free ones.
 part of yard
 
 // 0 is the best. A place that isn't in the wish ranks below all that are.
@@ -30,7 +30,7 @@ spec fn is_no_worse_off(was: Batch, now: Batch) -> Bool {
     and (now.place == was.place or rank(was.wish, now.place) < rank(was.wish, was.place))
 }
 
-pub fn Yard.share_beds(edit self) {
+pub fn Yard.pass_evening(edit self) {
   claim terminates
 
   // Where beds go to whoever asks first, only dry batches move.
@@ -53,7 +53,23 @@ pub fn Yard.share_beds(edit self) {
   }
 
   @put_dry_batches_in_sacks()
-  if @turns is none { return }
+  if @turns is not none { @share_beds() }
+}
+
+fn Yard.put_dry_batches_in_sacks(edit self) {
+  for edit batch in @batches {
+    if batch.is_dry() { batch.put_in_sacks() }
+  }
+}
+
+// The growers take turns until no batch can move.
+fn Yard.share_beds(edit self) {
+  claim if @turns is not none {
+    every batch in @batches { not @can_move(batch) }
+  }
+
+  claim @batches.size == old @batches.size
+    and every at, was in old @batches { is_no_worse_off(was, @batches[at]) }
 
   spec start = @batches
   while @next_turn() is some(turn) {
@@ -62,12 +78,6 @@ pub fn Yard.share_beds(edit self) {
     decreases @batches.sum(batch => rank(batch.wish, batch.place))
 
     @take_turn(turn)
-  }
-}
-
-fn Yard.put_dry_batches_in_sacks(edit self) {
-  for edit batch in @batches {
-    if batch.is_dry() { batch.put_in_sacks() }
   }
 }
 

@@ -6,7 +6,7 @@ fn wet(grower: Seat, picked_on: Day, place: Place, take wish: Wish = []) -> Batc
 
 fn after_sharing(take turns: List<Seat>, take batches: List<Batch>) -> Yard {
   var yard = Yard { growers: turns.size, batches, turns }
-  yard.share_beds()
+  yard.pass_evening()
   yard
 }
 

@@ -239,7 +239,7 @@ pub fn Yard.pass_night(edit self, weather: Weather) {
   for edit batch in @batches {
     batch.coffee = drying.overnight(batch.coffee, drying.climate(batch.place, weather))
 
-    // Otherwise one forgotten batch would hold the dryer, and burn fuel, all season.
+    // Cracked coffee doesn't wait for the evening, so the dryer is free again by morning.
     if batch.place == :dryer and batch.coffee.moisture() < drying.brittle_moisture {
       batch.place = :sacks
     }
