@@ -1,38 +1,67 @@
 # The Coffee Cooperative Season
 
-A harvest game for 2 to 12 players, as an HTTP service. Each grows coffee on a small Colombian farm for 28 days, and chooses between a passing buyer's cash and the cooperative's pooled lots, whose price depends on how everyone picks and dries. Of those who play to the settlement, whoever ends with the most cash wins. Someone who leaves before then can't win, whatever closing cash their seat shows. Someone who leaves after the settlement looks just like an earlier leaver on the pages, so note the winner before anyone leaves.
+This is an HTTP service that runs a harvest game for 2 to 12 players. Each grows coffee on a small Colombian farm for 28 days, and chooses between a passing buyer's cash and the cooperative's pooled lots, whose price depends on how everyone picks and dries.
+
+Of those who play to the settlement, whoever ends with the most cash wins. Someone who leaves before then can't win, whatever closing cash their seat shows. Someone who leaves after the settlement looks just like an earlier leaver on the pages, so note the winner before anyone leaves.
+
+## A first game
+Build the server and start it. It listens on 127.0.0.1:8080, and keeps its data in data/.
 
     stet build
     tmp/main
 
-It listens on `HOST` and `PORT` (127.0.0.1:8080), and keeps its data in the folder `DATA` (data/). Back that up before an upgrade, since a release from before quiet growers refuses data that a later one has saved.
-
-**On a public server, set `FEDERATION_CODE`** to a random text, such as what `openssl rand -hex 16` prints, and give it only to the federation's members. Signing up then needs it. Guesses aren't limited, so a name or a phrase won't do. It must have at least 16 characters, or the server doesn't start. Accounts that already exist never need it, even after it changes. Without the setting, anyone can sign up.
-
-People who have the code can still fill a small server, since only each account's storage is limited. One with a full farm can hold about 70 MB for a day under its 10,000 idempotency keys. With 256 MB, a dozen accounts filled the memory in under 20 seconds, and sign-ups then got 503.
-
-## A first game
-With the server running, this takes two players as far as their first batch:
+In another terminal, this plays a whole season for two. It needs curl and python3, and a server on which Ann and Bo haven't signed up yet.
 
 ```sh
 api() { curl -s -X "$2" "127.0.0.1:8080$3" -H "Authorization: Bearer $1" ${4:+--json "$4"}; echo; }
 field() { python3 -c "import json, sys; print(json.load(sys.stdin)['$1'])"; }
+finish_days() {
+  for day in $(seq $1 $2); do
+    for who in $ANN $BO; do api $who POST $S/days/$day/finish > /dev/null; done
+  done
+}
+
+# Ann and Bo sign up. Ann makes a season, Bo joins it with her invitation, and she starts it.
 ANN=$(curl -s 127.0.0.1:8080/join --json '{"name": "ann", "password": "a long password"}' | field token)
 BO=$(curl -s 127.0.0.1:8080/join --json '{"name": "bo", "password": "another long one"}' | field token)
-
 S=/seasons/$(api $ANN POST /seasons '{"name": "Huila", "day_minutes": 10}' | field id)
 api $BO POST $S/growers "$(api $ANN GET $S/invitation)"
 api $ANN POST $S/start
 
+# The assembly makes Bo the manager, and chooses to pay by quality.
 api $ANN PUT $S/votes/manager '{"seat": 1}'
 api $BO PUT $S/votes/payment-rule '{"rule": "by_quality"}'
-for who in $ANN $BO; do api $who POST $S/days/0/finish; done
+finish_days 0 0
 
-api $ANN PUT $S/farm/picking/4 '{"plot": "low", "method": "selective", "pickers": 3}'
-for day in 1 2 3 4; do for who in $ANN $BO; do api $who POST $S/days/$day/finish; done; done
-api $ANN PUT $S/farm/batches/4/place '{"place": "patio"}'
+# Each schedules two days of careful picking.
+api $ANN PUT $S/farm/picking/4 '{"plot": "low", "method": "selective", "pickers": 4}'
+api $BO PUT $S/farm/picking/6 '{"plot": "low", "method": "selective", "pickers": 4}'
+api $ANN PUT $S/farm/picking/8 '{"plot": "middle", "method": "selective", "pickers": 4}'
+api $BO PUT $S/farm/picking/10 '{"plot": "middle", "method": "selective", "pickers": 4}'
+finish_days 1 4
+
+# Each batch has two nights in the dryer, and is then delivered to the cooperative.
+dry_and_deliver() {
+  api $1 PUT $S/farm/batches/$2/place '{"place": "dryer"}'
+  finish_days $(($2 + 1)) $(($2 + 2))
+  api $1 POST $S/farm/batches/$2/deliver
+}
+dry_and_deliver $ANN 4
+dry_and_deliver $BO 6
+dry_and_deliver $ANN 8
+dry_and_deliver $BO 10
+
+# On day 13, Bo mixes the four deliveries into a lot, and ships it for the contract of day 16.
+api $BO POST $S/lots '{"deliveries": [0, 1, 2, 3]}'
+api $BO POST $S/lots/0/ship '{"contract": 1}'
+
+# They let the rest of the season pass, and read the contracts and the settled books.
+finish_days 13 28
 api $ANN GET $S/contracts
+api $ANN GET $S/books
 ```
+
+The figures differ in each season, but contract 1 always shows as `filled`, and the other four as `missed`. The books end with each grower's `final_payment` and `closing_cash`. These two left most of their crop on the trees, so you can do better.
 
 ## How to play
 **The assembly** is day 0. Growers vote for a manager and a payment rule, and the most votes win. Each day ends when everyone has finished it, or after `day_minutes`. The harvest is for those who are still there when the assembly ends: their number sets the beds and the contracts' weights, and they alone share a loss. The books show a `closing_cash` of null for a seat that was left in the assembly, except in a harvest from the first release, where every seat shares a loss.
@@ -128,60 +157,61 @@ A contract's penalty is 2,000 a kilo, times the growers still playing, divided b
 
 Money is in whole pesos, and moisture and defects are percentages, rounded up to hundredths. A refusal looks like `{"error": "lot_too_wet", "message": "…"}`, and src/refusal.stet lists the game's. A write that repeats an `Idempotency-Key` header within a day isn't made twice. A member may use 10,000 keys in that time, and then gets 429 for a new one.
 
+## Running a server
+`stet build` makes a program to try, and `stet release --scripts` makes one to deploy, in out/. It takes its settings from the environment.
+
+- It listens on `HOST` and `PORT`, which are 127.0.0.1 and 8080 unless they're set.
+- `HOSTS` lists the names that it answers to, such as `coffee.example.com`. Any other name with a dot then gets 421.
+- It keeps its data in the folder `DATA`, which is data/ unless that's set.
+- `FEDERATION_CODE` is what someone needs to sign up. Without that setting, anyone can.
+
+**On a public server, set `FEDERATION_CODE`** to a random text, such as what `openssl rand -hex 16` prints, and give it only to the federation's members. Guesses aren't limited, so a name or a phrase won't do. It must have at least 16 characters, or the server doesn't start. Accounts that already exist never need it, even after it changes.
+
+**Health.** `GET /healthz` needs no token, and gets 200 while the server is ready for requests.
+
+**Memory.** People who have the code can still fill a small server, since only each account's storage is limited. One with a full farm can hold about 70 MB for a day under its 10,000 idempotency keys. With 256 MB, a dozen accounts filled the memory in under 20 seconds, and sign-ups then got 503.
+
+**Backups.** Back up the data folder before an upgrade, since an earlier release may refuse data that a later one has saved. **Stop the server before you restore a backup.** If the folder is replaced while the server runs, a write can get 200 and still be lost.
+
 ## What's proved
-Most of these proofs are about one step of the game, such as mixing a lot, a night in the warehouse or building a page. Joining those steps up is only tested: that a night takes all of them, that a request acts for the caller on the batch, lot or contract that it named, and that its reply is the page that was built. All the proofs are about calls that don't panic, and take the store's own code on trust.
+The compiler proves what's in this section for every input. Most of the proofs are about one step of the game, such as mixing a lot or building a page. All of them are about calls that don't panic, and take the store's own code on trust.
 
-**Lots and contracts**
-- A lot's sound beans, defective beans and water are the sums of those in the deliveries mixed into it, and its page shows those sums. Mixing adds just the deliveries that were named, to the lot that was named or else a new one. The warehouse refuses a mix exactly when it names no delivery, one that's unknown or already mixed, or a lot that's unknown or sold.
-- Each night, a delivery ages by the moisture of its own lot, or by its own if it's in none, and doesn't change once its lot is sold. What that ageing does is only tested.
-- A delivery's grower, day, advance and weighing never change, and it never leaves its lot. It never gains or loses a bean, and its defects never fall below what was weighed in. The warehouse shows both that weighing and the coffee as it is now.
-- Every filled contract has a lot with its weight and its quality, shipped by the due day, and only such a contract is shown as filled. No contract is filled twice, and no lot is sold twice. The warehouse never refuses an unsold lot for an open contract that it meets.
-- A lot that's heavy enough and on time is refused for its quality exactly when the moisture or the defects on its page are outside those on the contract's.
-- When someone leaves the harvest, each contract that hasn't been missed gets the penalty for those who stay, before any night that their leaving brings on. A missed one keeps its own, and none is ever over 2,000 a kilo. A contract's page shows that penalty.
-- In a harvest that this release began, the books' penalties are always the sum of those that the missed contracts show. For a harvest from an earlier release, that and the scaling of its penalties as it's opened are only tested.
+The three rules of SPEC.md come first.
 
-**The settlement**
-- In every settled season, final payments and advances add up exactly to the recorded sales minus the recorded costs, both as they're stored and as the books show them. No delivery is left unsold.
-- The points that are stored for each grower are those of the table above, so quality is scored on arrival, and a lot's proceeds are split by dry weight.
-- Each stored share is within a peso of its exact proportion of the points, or of an equal part among those who began the harvest if there's a loss or nobody has points. Without a loss, nobody owes more than they were advanced.
-- Each stored final payment is that grower's share less their advances. The payout that the books show for each seat, and the closing cash that decides who wins, are only tested.
-- A harvest begins with contracts and beds for just the growers who are still playing. Every other seat is empty for good: it has no points, share, advances or final payment, and only such a seat is shown with no closing cash. That it makes no delivery is checked on every call.
-- The harvest begins under a payment rule that no other beat in the vote, and is settled under it. No route or job changes that rule, or anything in a settled harvest, other than by deleting the season.
+1. **A lot's quality comes from the deliveries that were mixed into it.** Its sound beans, defective beans and water are the sums of theirs, and its page shows those sums. Mixing adds just the deliveries that were named, and a delivery never leaves its lot.
+2. **Final payments and advances add up exactly to sales minus costs.** That holds for the recorded sales and costs of every settled season, both as they're stored and as the books show them.
+3. **A contract is filled only when its weight and its quality are met by the due day.** Only such a contract is shown as filled. No contract is filled twice, and no lot is sold twice.
 
-**Who may do what**
-- `POST /join` is the only route that signs anyone up. If the server has a code, it does so only for exactly that text. Reading the code from the setting and from the request is only tested.
-- A season is changed only by its growers, by someone who joins before the start, or once a day's time has run out. A stranger can never delete it, or get a seat after the start. A member is never taken for the grower in someone else's seat.
-- A vote that's accepted is recorded as it was cast, for that seat alone. No vote for a payment rule is refused during the assembly.
-- Throughout the harvest, a grower who has the votes of more than half of those who are playing and not quiet is the manager, in a saved season too. Only such a majority replaces a manager who is still playing. Any other new manager is still playing, and has at least as many votes as anyone else who is.
-- A grower counts as quiet exactly when the harvest is on, they haven't left, and three whole days have passed since the day of their last recorded move. An accepted vote for a manager, farm move, mix or shipment is recorded for that grower alone, and so is a finish while others are still at work. A refused farm move, mix or shipment isn't. The other finishes and refusals, and the page's `quiet`, are only tested.
-- A request to mix or ship from any seat but the manager's is refused.
-- Ending a day moves the season on by just one, and doesn't happen before the deadline unless everyone who is still playing has finished. Until the others have, finishing a day marks only that grower.
+These are proved too, and `stet prove --list-claims` gives the exact claims.
 
-**Farms**
-- A sale or a delivery takes just that batch out of the yard, and a farm's other moves sell and deliver nothing. A delivery records that batch's coffee, for an advance of 7,000 a dry kilo.
-- A grower's move leaves other growers' farms and batches alone, and a refused one changes nothing.
-- No place has more batches than beds, and nobody comes to hold more than four. Under `first_come`, a free bed is refused only to a dry batch, or to someone who holds four.
-- A batch that shows 12.00% or less as any of days 1 to 27 ends spends that night in sacks, under either choice of `beds`. Fuel is charged for just the batches that spend the night in the dryer.
-- The farm's forecast is the next day's weather, and each night has the weather that its day showed.
+- **Lots.** An unsold lot is never refused for an open contract that it meets, and its quality is judged by the figures on its page. A delivery never gains or loses a bean, and its defects never fall below what was weighed in.
+- **Penalties.** When someone leaves the harvest, each contract that hasn't been missed gets the penalty for those who stay. The books' penalties are the sum of those that the missed contracts show, in any harvest that this release begins.
+- **The settlement.** It uses a payment rule that no other beat in the vote, and never changes. Each stored share is within a peso of its proportion of the points, or of an equal part if there's a loss or nobody has points. A new harvest is sized for those who begin it, and any other seat neither pays nor is paid.
+- **Access.** Only `POST /join` signs anyone up, and if the server has a code, it does so only for exactly that text. A season is changed only by its growers, by someone who joins before the start, or once a day's time has run out.
+- **The manager.** Nobody else can mix or ship. Throughout the harvest, a grower who has a majority of those who are playing and not quiet is the manager, and only such a majority replaces one who is still playing.
+- **Days.** Ending a day moves the season on by just one, and doesn't happen before the deadline unless everyone who is still playing has finished.
+- **Farms.** A sale or a delivery takes just that batch out of the yard. A farm move leaves other growers' farms and batches alone, and a refused one changes nothing.
+- **Beds.** No place has more batches than beds, and nobody comes to hold more than four. A batch that's dry as any of days 1 to 27 ends spends that night in sacks, and costs no fuel. Under `by_turn`, two growers' farm moves leave the same yard in either order, and the sharing leaves no bed free that a wish could take.
+- **`dry_on`.** It's never before today, and until the settlement it's today exactly for a dry batch. It comes true for a wet batch that's left in the dryer, with no other place first in its wish.
+- **Secrets.** The season's page, the farm, the yard, the contracts and the books don't depend on other growers' farms, batches or wishes, the days of their last moves, their cash before the settlement, the weather after tomorrow or the buyer's later prices. Nor does the refusal or the visible result of a grower's own farm move, manager's move or vote. The warehouse is shown from the cooperative's records alone. Who is quiet, the beds that each holds, the queue and the cooperative's records aren't secret, and src/privacy.stet has the exact list.
 
-**The day that a batch will be dry**
-- Until the settlement, `dry_on` is today exactly when the batch shows 12.00% or less. It's never earlier, and it's null for a wetter batch in sacks, and for every batch once the season is settled.
-- A wet batch that's left in the dryer, with no other place first in its wish, has the same `dry_on` after the night. So it's dry on that day and not before, and if it has null, it isn't dry by day 28. For a wet batch on the patio or a covered bed, whether it has a day, and which, are only tested.
-- Working it out changes nothing, since the compiler lets it only read the harvest.
+## What's checked as it runs
+These aren't proved, but the server checks them on each change, and saves nothing if one is broken.
 
-**Beds by turn**
-- A harvest begins under its season's choice of `beds`, and no move or night changes either. Under `by_turn`, moving a batch never gets it a bed.
-- Under `by_turn`, two growers' farm moves leave the same yard in either order, and no farm move changes the order of turns. The sharing goes by the yard alone. That the next mornings' new batches are the same too is only tested.
-- The beds are shared once on each of days 1 to 27, before the night's drying and fuel, and not on day 28. Under `first_come`, that moves only the dry batches.
-- Each turn goes to the first grower in the order who has a batch that can move. It moves the first such batch of theirs in the yard to its best free place, and sends just that grower to the back. The order starts by seat, and never gains or loses one. It's only tested that the yard keeps batches oldest first, that the order carries over to the next evening, and that `queue` shows it without those who have left.
-- The sharing comes to an end, and then no bed is free that a wish could take. Every batch of 12.00% or less is in sacks with no wish. Every other keeps its wish, and is where it was or at a place that it ranks higher.
+- No day is skipped, or ended while another grower still has time to finish it.
+- Nobody votes, finishes a day, records a move or leaves for another grower.
+- Within a day, a grower changes only their own farm and batches, and only the manager changes the lots.
+- A seat that was left in the assembly makes no delivery, and a member is in at most 50 seasons.
 
-**Secrets.** These are other growers' farms, batches and wishes; the days of their last moves; their cash, until the settlement; the weather after tomorrow; the buyer's later prices; and the season's seed. Who is quiet, the beds that each grower holds, the order of turns and the cooperative's records aren't secret. src/privacy.stet has the exact list.
-- The season's page, the farm, the yard, the contracts and the books don't depend on any of them. The warehouse is shown from the cooperative's records alone.
-- Nor does the refusal or the visible result of a grower's own farm move, manager's move or vote.
+## What's only tested
+`stet test` runs the tests, some of which crash the server or make requests at the same time. They're all that checks the following.
 
-These proofs don't cover a route that's added later, timing, or whether the seed could be worked out from the draws that have been shown, since the generator isn't a cryptographic one. A night tells two things about another's batch: its bed is freed if it was dry, or if it cracks in the dryer. The sharing tells who has the beds, which the night's fuel also reflects, and the queue. That joining, starting, leaving, finishing a day, the sharing and the night tell nothing else before the settlement is only tested, on generated pairs of seasons and by playing scenes on the server in two worlds.
+- **The steps fit together.** A night takes all of its steps, a request acts for its caller on what it named, and its reply is the page that was built.
+- **The figures are right.** That covers ripening, drying, mold, the buyer's offer, what a lot is sold for, the costs, wages and interest. It also covers the payout that the books show for each seat, the closing cash that decides who wins, and the pages' other figures.
+- **The smaller rules hold.** Those include ties, deadlines, invitations, names, the limit on idempotency keys, and that a picking gives just one batch. They also include that strangers can't see a season, that a deleted account leaves its seasons at once, and that the federation's code is read correctly and never shown, logged or saved.
+- **Whole seasons agree with plain models** of the sharing and its queue, of `dry_on` in every place, and of the manager, what counts as a move and who is shown as quiet.
+- **Seasons that earlier releases saved still play,** with their contracts, beds, shares and penalties.
+- **The other steps keep secrets.** Joining, starting, leaving, finishing a day, the sharing and the night tell nothing more before the settlement than the beds, the queue and the fuel do. So a night does tell that another's batch was dry or has cracked, since its bed is freed.
+- **Care pays, and the vote matters,** when bots play whole seasons. They compare selective picking only with stripping, and never with `quick`.
 
-**Checked at every save, and not proved:** no route or job ends a day that another grower still has time to finish, or skips one; nobody changes the votes of another grower, finishes a day or records a move for them, or takes them out of a season; within a day, a grower changes only their own farm and batches, and only the manager changes the lots; and a member is in at most 50 seasons.
-
-**Only tested:** ripening, drying and mold rates; the buyer's offer, what a lot is sold for, costs, wages and interest; that a picking gives just one batch, with its wish; who wins a tie; when a day's deadline falls, and that the day then ends; the replies' other figures; which names a season may have; the limit on idempotency keys; that the federation's code is in no reply, log or saved data; that a deleted account leaves its seasons at once; that a harvest from an earlier release keeps its contracts, its beds and who shares a loss; invitations, and that strangers can't see a season; and surviving crashes and simultaneous requests. Bots also play whole seasons, to check that care pays and that the vote matters. Whole `by_turn` seasons are compared with a plain model of the sharing, `dry_on` with one that sees only the farm's page, and the manager and who is quiet with a third.
+Nothing checks whether the timing of replies gives a secret away, or whether a season's seed could be worked out from the draws that have been shown. The proofs of secrets don't cover a route that's added later.

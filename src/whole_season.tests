@@ -5,7 +5,9 @@ import ./cooperative { Cooperative }
 import ./drying { Place }
 import ./farm { Picking }
 import ./harvest { Harvest }
+import ./plot { Altitude }
 import ./settlement { PaymentRule }
+import ./units { Day, Seat }
 
 // Each seat's closing cash, added up over twenty seasons.
 fn earnings(rule: PaymentRule, styles: [Style]) -> List<Int> {
@@ -32,6 +34,32 @@ test "careful pooling beats both quick cash and careless pooling, by a tenth or 
   careful = earnings(:by_weight, all_careful).sum()
   other = each(Style.hasty, Style.sloppy)
   expect careful * 10 > earnings(:by_weight, [other; 4]).sum() * 11
+}
+
+test "README.md's first game fills its contract, whatever the season draws" (seed: u64) {
+  var harvest = Harvest(:by_quality, 2, seed)
+  turns: List<(Seat, Day, Altitude)> = [
+    (0, 4, :low),
+    (1, 6, :low),
+    (0, 8, :middle),
+    (1, 10, :middle),
+  ]
+  for (seat, day, plot) in turns {
+    harvest.work(seat, :schedule(day, Picking { plot, method: :selective, pickers: 4 }))
+  }
+
+  for _ in 1..=4 { harvest.end_day() }
+  for (seat, day, _) in turns {
+    harvest.work(seat, :move_batch(day, :dryer))
+    for _ in 0..2 { harvest.end_day() }
+    harvest.work(seat, :deliver(day))
+  }
+
+  lot = harvest.manage(:mix([0, 1, 2, 3], none))
+  expect harvest.manage(:ship(lot, 1)) succeeds
+  for _ in 13..=28 { harvest.end_day() }
+  expect harvest.is_settled()
+  audit(harvest)
 }
 
 fn audit(harvest: Harvest) {
