@@ -40,6 +40,7 @@ fn attempt(edit harvest: Harvest, grower: Seat, move: FarmMove) {
     harvest.yard.batches == after(old harvest.yard.batches, grower, move, buyers_day(old harvest))
   }
 
+  // Each kind of move is proved by itself, since together they take a much longer search.
   spec due = after(harvest.yard.batches, grower, move, buyers_day(harvest))
   harvest.work(grower, move) catch _ {}
   prove if move is :schedule(_, _) { harvest.yard.batches == due }

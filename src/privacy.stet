@@ -129,7 +129,6 @@ pub fn farm_moves_keep_secrets(
 ) -> ProofOnly<Bool> fails nothing {
   claim result
 
-  proof maps_go_by_entries()
   spec were_alike = seasons_look_alike(a, b, viewer)
   if move is :move_batch(_, to) and a.harvest is some(first) and b.harvest is some(second) {
     prove if were_alike and to is not :sacks {

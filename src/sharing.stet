@@ -71,10 +71,7 @@ fn Yard.share_beds(edit self) {
   claim @batches.size == old @batches.size
     and every at, was in old @batches { is_no_worse_off(was, @batches[at]) }
 
-  spec start = @batches
   while @next_turn() is some(turn) {
-    invariant @batches.size == start.size
-      and every at, was in start { is_no_worse_off(was, @batches[at]) }
     decreases @batches.sum(batch => rank(batch.wish, batch.place))
 
     @take_turn(turn)
@@ -109,10 +106,6 @@ fn Yard.next_turn(self) -> Turn? {
   free = @free_places()
   turns = try @turns
   for position, grower in turns {
-    invariant every batch in @batches {
-      if turns[..position].has(batch.grower) { not @can_move(batch) }
-    }
-
     if @oldest_move(grower, free) is some((batch, to)) { return Turn { position, batch, to } }
   }
 

@@ -119,5 +119,11 @@ pub fn Season.leave(edit self, seat: Seat, now: Moment) {
   }
 
   if @manager == seat { @manager = @leading_candidate() }
+  spec was = self
   @end_day_if_all_finished(now)
+
+  // The end of the day leaves the same grower in the lead.
+  prove if was.manager is some(elected) and leads_vote(was.growers, elected) {
+    leads_vote(@growers, elected)
+  }
 }
